@@ -1,0 +1,59 @@
+// The oscillators that turn modes into samples.
+//
+// A recurrence from one sample to the next can't be vectorized. So each oscillator keeps its tone's
+// first 32 values, and a block of output is those values times one complex number. That takes two
+// fused multiply-adds for each sample, and rounding errors only build up once in a block.
+
+import ./complex { Complex, one, zero }
+import ./tone { Mode, Tone }
+
+pub const block_size = 32
+
+pub type Block = [F64; block_size]
+
+// A mode is dropped once it has fallen by 180 dB, which saves work and keeps slow subnormal numbers
+// away from the audio thread.
+pub const inaudible = 1e-9
+
+// A tone's values over one block, and the factor that takes it on to the next block.
+pub data Powers { re: Block, im: Block, leap: Complex }
+
+pub fn Powers.new(tone: Tone) -> Powers {
+  pole = tone.pole()
+  var powers = Powers { re: [0.0; block_size], im: [0.0; block_size], leap: one }
+  for lane in 0..block_size {
+    powers.re[lane] = powers.leap.re
+    powers.im[lane] = powers.leap.im
+    powers.leap = powers.leap * pole
+  }
+
+  powers
+}
+
+pub type Oscillator { powers: Powers, state: Complex, cutoff: F64 }
+
+pub fn Oscillator.new(mode: Mode) -> Oscillator {
+  cutoff = inaudible * rough_size(mode.weight)
+  Oscillator { powers: Powers(mode.tone), state: mode.weight, cutoff }
+}
+
+pub fn Oscillator.is_ringing(self) -> Bool { rough_size(@state) > @cutoff }
+
+fn rough_size(z: Complex) -> F64 { max(z.re.abs(), z.im.abs()) }
+
+// Returns the sum of the oscillators' next samples, and moves them on by a block.
+pub simd fn next_block(edit bank: [Oscillator]) -> Block {
+  var sum = [0.0; block_size]
+  for edit oscillator in bank {
+    if not oscillator.is_ringing() { continue }
+    state = oscillator.state
+    for lane in 0..block_size {
+      partial = oscillator.powers.re[lane].mul_add(state.re, sum[lane])
+      sum[lane] = oscillator.powers.im[lane].mul_add(-state.im, partial)
+    }
+
+    oscillator.state = state * oscillator.powers.leap
+  }
+
+  sum
+}

@@ -1,0 +1,26 @@
+// Slow, obvious versions of the math, for tests to compare with.
+
+import math { pi }
+import random
+import ./complex { Complex }
+import ./tone { Mode, Tone }
+
+pub fn sample_of(mode: Mode, n: Int) -> F64 {
+  angle = mode.tone.angle * F64(n)
+  (-mode.tone.decay * F64(n)).exp() * (mode.weight.re * angle.cos() - mode.weight.im * angle.sin())
+}
+
+pub fn samples_of(modes: [Mode], size: Size) -> List<F64> {
+  List.filled_by(size, n => modes.sum(mode => sample_of(mode, n)))
+}
+
+// Returns modes from nearly steady to gone in a few samples, at any pitch.
+pub fn random_modes(seed: Int, count: Size) -> List<Mode> {
+  var rng = random.new(seed), modes = List<Mode>()
+  for _ in 0..count {
+    tone = Tone { decay: (-12.0 * rng.float()).exp(), angle: pi * rng.float() }
+    modes.push(Mode { tone, weight: Complex { re: rng.normal(), im: rng.normal() } })
+  }
+
+  modes
+}
