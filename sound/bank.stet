@@ -18,9 +18,13 @@ pub const inaudible = 1e-9
 // A tone's values over one block, and the factor that takes it on to the next block.
 pub data Powers { re: Block, im: Block, leap: Complex }
 
+fn Powers.silent(leap: Complex) -> Powers {
+  Powers { re: [0.0; block_size], im: [0.0; block_size], leap }
+}
+
 pub fn Powers.new(tone: Tone) -> Powers {
   pole = tone.pole()
-  var powers = Powers { re: [0.0; block_size], im: [0.0; block_size], leap: one }
+  var powers = Powers.silent(one)
   for lane in 0..block_size {
     powers.re[lane] = powers.leap.re
     powers.im[lane] = powers.leap.im
@@ -33,8 +37,27 @@ pub fn Powers.new(tone: Tone) -> Powers {
 pub type Oscillator { powers: Powers, state: Complex, cutoff: F64 }
 
 pub fn Oscillator.new(mode: Mode) -> Oscillator {
-  cutoff = inaudible * rough_size(mode.weight)
-  Oscillator { powers: Powers(mode.tone), state: mode.weight, cutoff }
+  var oscillator = Oscillator.silent()
+  oscillator.tune(mode.tone)
+  oscillator.strike(mode.weight)
+  oscillator
+}
+
+pub fn Oscillator.silent() -> Oscillator {
+  Oscillator { powers: Powers.silent(zero), state: zero, cutoff: 0.0 }
+}
+
+pub fn Oscillator.strike(edit self, weight: Complex) {
+  @state = weight
+  @cutoff = inaudible * rough_size(weight)
+}
+
+// Changes the pitch and the decay, and carries on from the same level and phase.
+pub fn Oscillator.tune(edit self, tone: Tone) { @powers = Powers(tone) }
+
+// Silences the oscillator until it's next tuned. It goes on decaying in the meantime.
+pub fn Oscillator.mute(edit self, decay: F64) {
+  @powers = Powers.silent(one * (-decay * block_size).exp())
 }
 
 pub fn Oscillator.is_ringing(self) -> Bool { rough_size(@state) > @cutoff }

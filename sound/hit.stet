@@ -1,0 +1,79 @@
+// A drum hit as a caller sees it, and the controls that reshape it.
+
+import math { tau }
+import ./complex { polar }
+import ./tone { Mode, Tone }
+
+// The natural logarithm of 1000, which is how far a tone falls in its ring time.
+const sixty_db = 6.907755278982137
+
+// Samples in a second.
+pub type SampleRate = u32 where it > 0
+
+// One decaying tone. At t seconds after the hit's onset, its value is
+// amplitude * 1000^(-t / ring) * cos(2 pi * frequency * t + phase).
+pub data Resonator {
+  frequency: F64,  // In hertz, and not negative.
+  ring: F64,       // The seconds that it takes to fall by 60 dB, which is more than 0.
+  amplitude: F64,
+  phase: F64 = 0.0,  // In radians.
+}
+
+pub data Hit {
+  sample_rate: SampleRate,
+  onset: Size,  // The sample at which the resonators are struck.
+  resonators: List<Resonator>,
+  attack: List<F32>,  // Whatever the resonators leave out, from the recording's first sample.
+}
+
+// The defaults leave a hit as it was recorded.
+pub data Controls {
+  pitch: F64 = 0.0,   // Semitones to move each resonator by.
+  ring: F64 = 1.0,    // Multiplies each resonator's ring time, and is more than 0.
+  attack: F64 = 1.0,  // Multiplies the attack's level.
+}
+
+// Why a hit can't be played. A bad resonator comes with its position in the list.
+pub type PlayError = bad_resonator(Size) | bad_attack_sample(Size) | bad_controls
+
+PlayError is Shown {
+  fn text(self) -> Text {
+    match self {
+      :bad_resonator(at) =>
+        "resonator {at} needs finite numbers, a frequency of 0 or more, and a ring above 0"
+      :bad_attack_sample(at) => "sample {at} of the attack isn't finite"
+      :bad_controls => "the controls need finite numbers, and a ring above 0"
+    }
+  }
+}
+
+pub fn Resonator.is_playable(self) -> Bool {
+  [@frequency, @ring, @amplitude, @phase].all(x => x.is_finite())
+    and @frequency >= 0.0
+    and @ring > 0.0
+}
+
+pub fn Controls.is_playable(self) -> Bool {
+  [@pitch, @ring, @attack].all(x => x.is_finite()) and @ring > 0.0
+}
+
+pub fn Hit.check(self) fails PlayError {
+  if @resonators.find_where(each => not each.is_playable()) is some(at) { fail :bad_resonator(at) }
+  if @attack.find_where(x => not x.is_finite()) is some(at) { fail :bad_attack_sample(at) }
+}
+
+// Converts a ring time in seconds to a decay for each sample.
+pub fn decay_of(ring: F64, rate: SampleRate) -> F64 { sixty_db / (ring * F64(rate)) }
+
+pub fn mode_of(resonator: Resonator, rate: SampleRate) -> Mode {
+  angle = tau * (resonator.frequency / F64(rate))
+  tone = Tone { decay: decay_of(resonator.ring, rate), angle }
+  Mode { tone, weight: polar(resonator.amplitude, resonator.phase) }
+}
+
+// Returns the resonator as the controls make it sound.
+pub fn Resonator.under(self, controls: Controls) -> Resonator {
+  // A huge pitch multiplies by infinity, which would make 0 Hz a NaN.
+  frequency = if @frequency == 0.0 { 0.0 } else { @frequency * (controls.pitch / 12.0).exp2() }
+  Resonator { ..self, frequency, ring: @ring * controls.ring }
+}

@@ -1,0 +1,91 @@
+// Plays a hit a buffer at a time, as an audio callback does.
+
+import ./bank { Block, Oscillator, block_size, next_block }
+import ./hit { Controls, Hit, PlayError, mode_of }
+
+// Blocks are counted from the onset and not from the start of each buffer, so that the host's
+// buffer size can't change the sound. The last `unplayed` samples of `block` are still to come.
+pub type Voice {
+  hit: Hit,
+  controls: Controls,
+  oscillators: List<Oscillator>,
+  block: Block = [0.0; block_size],
+  unplayed: Size = 0,
+  position: Size,
+}
+
+// Returns a voice that is silent until it's struck. This allocates, unlike the other methods.
+export fn Voice.new(take hit: Hit, controls: Controls = Controls {}) -> Voice fails PlayError {
+  hit.check()
+  if not controls.is_playable() { fail :bad_controls }
+
+  oscillators = List.filled(hit.resonators.size, Oscillator.silent())
+  position = hit.attack.size
+  var voice = Voice { hit, controls, oscillators, position }
+  voice.tune()
+  voice
+}
+
+fn Voice.tune(edit self) {
+  rate = @hit.sample_rate
+  for index, resonator in @hit.resonators {
+    edited = resonator.under(@controls)
+    tone = mode_of(edited, rate).tone
+
+    // Above half the sample rate, a tone would fold back down to a wrong pitch.
+    edit oscillator = @oscillators[index]
+    if edited.frequency > F64(rate) / 2.0 {
+      oscillator.mute(tone.decay)
+    } else {
+      oscillator.tune(tone)
+    }
+  }
+}
+
+// Starts the hit from its first sample, and cuts off whatever the voice was playing.
+export fn Voice.strike(edit self) {
+  claim never allocates
+  claim never frees
+
+  for index, resonator in @hit.resonators {
+    @oscillators[index].strike(mode_of(resonator, @hit.sample_rate).weight)
+  }
+
+  @position = 0
+  @unplayed = 0
+}
+
+// Overwrites `out` with the voice's next samples.
+export simd fn Voice.fill(edit self, edit out: [F32]) {
+  claim never allocates
+  claim never frees
+
+  var done: Size = 0
+  while done < out.size {
+    if @unplayed == 0 { @start_block() }
+    count = min(@unplayed, out.size - done)
+    attack = @hit.attack[min(@position, @hit.attack.size)..].first_items(count)
+    mix(edit out[done..done + count], @block[block_size - @unplayed..], attack, @controls.attack)
+    done += count
+    @position += count
+    @unplayed -= count
+  }
+}
+
+inline fn Voice.start_block(edit self) {
+  if @position < @hit.onset {
+    @block = [0.0; block_size]
+    @unplayed = min(block_size, @hit.onset - @position)
+  } else {
+    @block = next_block(edit @oscillators)
+    @unplayed = block_size
+  }
+}
+
+// The attack may end before the buffer does.
+inline fn mix(edit out: [F32], ringing: [F64], attack: [F32], gain: F64) {
+  require attack.size <= out.size <= ringing.size
+
+  for n in 0..attack.size { out[n] = F32(ringing[n] + gain * F64(attack[n])) }
+  for n in attack.size..out.size { out[n] = F32(ringing[n]) }
+}

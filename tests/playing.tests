@@ -1,0 +1,100 @@
+import random
+import resonators { Controls, Hit, Resonator, Voice, render }
+import ./plain { is_within, plain_render }
+
+fn random_hit(seed: Int) -> Hit {
+  var rng = random.new(seed)
+  tones = List.filled_by(rng.below(5), _ => Resonator {
+    frequency: 4000.0 * rng.float(),
+    ring: 0.001 + 0.2 * rng.float(),
+    amplitude: rng.float(),
+    phase: 3.0 * rng.normal(),
+  })
+
+  attack = List.filled_by(rng.below(200), _ => F32(rng.float() - 0.5))
+  Hit { sample_rate: 8000, onset: rng.below(100), resonators: tones, attack }
+}
+
+fn one_tone(frequency: F64, ring: F64) -> Hit {
+  resonator = Resonator { frequency, ring, amplitude: 1.0 }
+  Hit { sample_rate: 8000, onset: 0, resonators: [resonator], attack: [] }
+}
+
+test "each control does its own job, as the formula says" (
+  seed: Int,
+  pitch: i8,
+  ring: u8,
+  attack: u8,
+  tail: u8,
+) {
+  hit = random_hit(seed)
+  controls = Controls {
+    pitch: F64(pitch) / 4.0,
+    ring: (F64(ring) + 1.0) / 32.0,
+    attack: F64(attack) / 128.0,
+  }
+
+  expected = plain_render(hit, controls, hit.attack.size + tail)
+  expect is_within(render(hit, controls, tail), expected, 1e-6)
+}
+
+test "a ring time is the time that it takes to fall by 60 dB" {
+  expect render(one_tone(1000.0, 0.1), tail: 801)[800].is_near(0.001, 1e-9)
+}
+
+test "a tone that is pitched past half the sample rate is silent" {
+  expect render(one_tone(2000.0, 1.0), Controls { pitch: 12.0 }, 2)[1] < -0.99
+  expect render(one_tone(2001.0, 1.0), Controls { pitch: 12.0 }, 99).all(x => x == 0.0)
+}
+
+test "the size of the host's buffers doesn't change the sound" (seed: Int, sizes: List<u8>) {
+  hit = random_hit(seed)
+  var voice = Voice(hit), heard = List<F32>()
+  voice.strike()
+  for size in sizes {
+    var buffer = List.filled(size, F32(9))
+    voice.fill(edit buffer)
+    heard.extend(buffer)
+  }
+
+  expect heard == render(hit, tail: heard.size)[..heard.size]
+}
+
+test "a voice is silent until it's struck, and each strike starts again" (seed: Int) {
+  hit = random_hit(seed)
+  var voice = Voice(hit), buffer = List.filled(hit.attack.size + 50, F32(9))
+  voice.fill(edit buffer)
+  expect buffer.all(x => x == 0.0)
+  for _ in 0..2 {
+    voice.strike()
+    voice.fill(edit buffer)
+    expect buffer == render(hit, tail: 50)
+  }
+}
+
+test "extreme settings give finite samples" {
+  hit = one_tone(each(0.0, 5e-324, 440.0, 1e308), each(5e-324, 1.0, 1e308))
+  controls = Controls { pitch: each(-1e308, 0.0, 1e308), ring: each(5e-324, 1.0, 1e308) }
+  expect render(hit, controls, 70).all(x => x.abs() <= 1.0)
+}
+
+test "numbers that can't be played are refused" {
+  bad = each(F64.nan(), F64.infinity())
+  good = Resonator { frequency: 100.0, ring: 1.0, amplitude: 1.0 }
+  broken = each(
+    Resonator { ..good, frequency: bad },
+    Resonator { ..good, frequency: -1.0 },
+    Resonator { ..good, ring: bad },
+    Resonator { ..good, ring: 0.0 },
+    Resonator { ..good, amplitude: bad },
+    Resonator { ..good, phase: bad },
+  )
+
+  hit = one_tone(100.0, 1.0)
+  expect render(Hit { ..hit, resonators: [good, broken] }) fails :bad_resonator(1)
+  expect render(Hit { ..hit, attack: [0.0, 0.0, F32(bad)] }) fails :bad_attack_sample(2)
+  expect render(hit, Controls { pitch: bad }) fails :bad_controls
+  expect render(hit, Controls { ring: bad }) fails :bad_controls
+  expect render(hit, Controls { ring: 0.0 }) fails :bad_controls
+  expect render(hit, Controls { attack: bad }) fails :bad_controls
+}
