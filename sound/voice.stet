@@ -17,13 +17,35 @@ pub type Voice {
 // Returns a voice that is silent until it's struck. This allocates, unlike the other methods.
 export fn Voice.new(take hit: Hit, controls: Controls = Controls {}) -> Voice fails PlayError {
   hit.check()
-  if not controls.is_playable() { fail :bad_controls }
 
   oscillators = List.filled(hit.resonators.size, Oscillator.silent())
   position = hit.attack.size
   var voice = Voice { hit, controls, oscillators, position }
-  voice.tune()
+  voice.set_controls(controls)
   voice
+}
+
+// Changes the controls, even while the hit rings. Within 32 samples, each resonator carries on from
+// its level and phase with the new pitch and ring, so there's no click.
+export fn Voice.set_controls(edit self, controls: Controls) fails PlayError {
+  claim never allocates
+  claim never frees
+  claim fails == not controls.is_playable()
+  claim if fails { identical(self, old self) }
+
+  if not controls.is_playable() { fail :bad_controls }
+  @controls = controls
+  @tune()
+}
+
+// Whether the voice has nothing more to play until it's struck again.
+export fn Voice.is_finished(self) -> Bool {
+  claim never allocates
+  claim never frees
+
+  @position >= @hit.attack.size
+    and @block[block_size - @unplayed..].all(sample => sample == 0.0)
+    and not @oscillators.any(oscillator => oscillator.is_ringing())
 }
 
 fn Voice.tune(edit self) {

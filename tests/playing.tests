@@ -1,3 +1,4 @@
+import math { tau }
 import random
 import resonators { Controls, Hit, Resonator, Voice, render }
 import ./plain { is_within, plain_render }
@@ -97,4 +98,42 @@ test "numbers that can't be played are refused" {
   expect render(hit, Controls { ring: bad }) fails :bad_controls
   expect render(hit, Controls { ring: 0.0 }) fails :bad_controls
   expect render(hit, Controls { attack: bad }) fails :bad_controls
+}
+
+test "a control that is turned mid-ring carries on from the same level and phase" {
+  var voice = Voice(one_tone(100.0, 1.0)), before = [F32(0); 96], after = [F32(0); 400]
+  voice.strike()
+  voice.fill(edit before)
+  voice.set_controls(Controls { pitch: 12.0, ring: 0.5 })
+  voice.fill(edit after)
+
+  seconds = 96.0 / 8000.0
+  amplitude = F64(1000).pow(-seconds)
+  rest = Resonator { frequency: 200.0, ring: 0.5, amplitude, phase: tau * 100.0 * seconds }
+  expected = plain_render(Hit { ..one_tone(0.0, 1.0), resonators: [rest] }, Controls {}, 400)
+  expect is_within(after, expected, 1e-6)
+}
+
+test "a tone goes on decaying while it's pitched out of range" {
+  var voice = Voice(one_tone(1000.0, 0.1), Controls { pitch: 36.0 }), buffer = [F32(0); 800]
+  voice.strike()
+  voice.fill(edit buffer)
+  voice.set_controls(Controls {})
+  voice.fill(edit buffer)
+  expect buffer[0].is_near(0.001, 1e-9)
+}
+
+test "a voice that says it has finished stays silent" (seed: Int) {
+  var voice = Voice(random_hit(seed)), buffer = [F32(0); 7]
+  expect voice.is_finished()
+  voice.strike()
+
+  // No ring is over 0.201 seconds, and a tone is dropped after three ring times.
+  for _ in 0..750 {
+    was_finished = voice.is_finished()
+    voice.fill(edit buffer)
+    if was_finished { expect buffer.all(x => x == 0.0) }
+  }
+
+  expect voice.is_finished()
 }
