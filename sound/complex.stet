@@ -14,3 +14,7 @@ pub fn polar(radius: F64, angle: F64) -> Complex {
 pub fn Complex.times(self, other: Complex) -> Complex {
   Complex { re: @re * other.re - @im * other.im, im: @re * other.im + @im * other.re }
 }
+
+pub fn Complex.conjugate(self) -> Complex { Complex { re: @re, im: -@im } }
+
+pub fn Complex.size_squared(self) -> F64 { @re * @re + @im * @im }

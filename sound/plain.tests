@@ -24,3 +24,24 @@ pub fn random_modes(seed: Int, count: Size) -> List<Mode> {
 
   modes
 }
+
+pub fn noise(seed: Int, size: Size) -> List<F64> {
+  var rng = random.new(seed)
+  List.filled_by(size, _ => rng.normal())
+}
+
+// Returns the signal's products with the tone's cosine and sine.
+pub fn plain_product(signal: [F64], tone: Tone) -> Complex {
+  var sum = Complex { re: 0.0, im: 0.0 }
+  for n, sample in signal {
+    level = sample * (-tone.decay * F64(n)).exp()
+    sum.re += level * (tone.angle * F64(n)).cos()
+    sum.im += level * (tone.angle * F64(n)).sin()
+  }
+
+  sum
+}
+
+pub fn are_near(a: Complex, b: Complex, tolerance: F64) -> Bool {
+  a.re.is_near(b.re, tolerance) and a.im.is_near(b.im, tolerance)
+}
