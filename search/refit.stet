@@ -1,0 +1,84 @@
+// Fits the weights of all the chosen tones together, by least squares.
+//
+// Left alone, least squares will use loud tones that cancel each other for a tiny gain, and any
+// edit would then unmask them. So each tone's own energy, times `ridge`, counts as error too. That
+// also keeps the equations solvable at 0 Hz, where a tone has no sine part.
+
+import math
+import ../sound/complex { Complex }
+import ../sound/tone { Mode, Tone }
+import ./products { power_sums }
+
+// Each tone has two unknowns, which are the parts of its weight. `lower` has the rows of the
+// Cholesky factor of their products, and `projected` is the signal's products divided by it. So a
+// new tone only adds two rows, and the earlier ones stay as they are.
+pub type Refit {
+  size: Size,
+  pub readonly ridge: F64,
+  tones: List<Tone> = [],
+  poles: List<Complex> = [],
+  lower: List<List<F64>> = [],
+  projected: List<F64> = [],
+}
+
+// Starts with no tones, for a signal of `size` samples.
+pub fn Refit.new(size: Size, ridge: F64) -> Refit { Refit { size, ridge } }
+
+// Adds a tone, given the signal's product with it.
+pub fn Refit.push(edit self, tone: Tone, product: Complex) {
+  pole = tone.pole()
+  @tones.push(tone)
+  @poles.push(pole)
+
+  // A weight of 1 gives the tone's cosine, and a weight of i gives its sine, negated.
+  var cosine_row = List<F64>(), sine_row = List<F64>()
+  for index, other in @poles {
+    direct = power_sums(pole * other, @size).plain / 2.0
+    var mirror = power_sums(pole.conjugate() * other, @size).plain / 2.0
+    if index == @poles.size - 1 { mirror = mirror * (1.0 + @ridge) }
+    cosine_row.extend([direct.re + mirror.re, -direct.im - mirror.im])
+    sine_row.extend([mirror.im - direct.im, mirror.re - direct.re])
+  }
+
+  _ = cosine_row.pop()  // The factor is triangular.
+  @push_row(cosine_row, product.re)
+  @push_row(sine_row, -product.im)
+}
+
+fn Refit.push_row(edit self, take products: List<F64>, signal_product: F64) {
+  var row = products
+  for at, above in @lower {
+    row[at] = (row[at] - math.dot(row[..at], above[..at])) / above[at]
+  }
+
+  last = @lower.size
+  row[last] = (row[last] - math.dot(row[..last], row[..last])).sqrt()
+  @projected.push((signal_product - math.dot(row[..last], @projected)) / row[last])
+  @lower.push(row)
+}
+
+// Takes back the tone that was added last.
+pub fn Refit.pop(edit self) {
+  require @tones.size > 0
+
+  count = @tones.size - 1
+  @tones.truncate(count)
+  @poles.truncate(count)
+  @lower.truncate(2 * count)
+  @projected.truncate(2 * count)
+}
+
+// Returns the tones with the weights that fit best.
+pub simd fn Refit.modes(self) -> List<Mode> {
+  var parts = copy @projected
+  for at, row in reverse @lower {
+    solved = parts[at] / row[at]
+    parts[at] = solved
+    for earlier in 0..at { parts[earlier] -= solved * row[earlier] }
+  }
+
+  List.filled_by(@tones.size, index => {
+    weight = Complex { re: parts[2 * index], im: parts[2 * index + 1] }
+    Mode { tone: @tones[index], weight }
+  })
+}

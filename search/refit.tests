@@ -1,0 +1,60 @@
+import ../sound/plain { are_near, noise, plain_product, random_modes, samples_of }
+
+fn refit_of(signal: [F64], modes: [Mode], ridge: F64) -> Refit {
+  var refit = Refit(signal.size, ridge)
+  for mode in modes { refit.push(mode.tone, plain_product(signal, mode.tone)) }
+  refit
+}
+
+// What the refit promises to make as small as it can.
+fn cost(signal: [F64], modes: [Mode], ridge: F64) -> F64 {
+  var total = 0.0
+  for n, sample in samples_of(modes, signal.size) {
+    total += (signal[n] - sample).powi(2)
+    for mode in modes {
+      total += ridge * mode.weight.size_squared() * (-2.0 * mode.tone.decay * F64(n)).exp() / 2.0
+    }
+  }
+
+  total
+}
+
+test "no nudge to a weight gives a better fit" (seed: Int, size: u8, count: u8) {
+  signal = noise(seed, 1 + size % 64)
+  best = refit_of(signal, random_modes(seed, 1 + count % 4), 0.01).modes()
+  for index in 0..best.size {
+    for (re, im) in [(1e-4, 0.0), (-1e-4, 0.0), (0.0, 1e-4), (0.0, -1e-4)] {
+      var nudged = copy best
+      nudged[index].weight += Complex { re, im }
+      expect cost(signal, nudged, 0.01) > cost(signal, best, 0.01)
+    }
+  }
+}
+
+test "it separates tones that overlap" {
+  modes = [
+    Mode { tone: Tone { decay: 0.01, angle: 0.10 }, weight: Complex { re: 1.0, im: -0.5 } },
+    Mode { tone: Tone { decay: 0.02, angle: 0.11 }, weight: Complex { re: -0.3, im: 2.0 } },
+  ]
+
+  for index, found in refit_of(samples_of(modes, 300), modes, 1e-9).modes() {
+    expect are_near(found.weight, modes[index].weight, 1e-6)
+  }
+}
+
+test "a tone with no sine part gets a sensible weight" {
+  mode = Mode {
+    tone: Tone { decay: 0.01, angle: each(0.0, math.pi) },
+    weight: Complex { re: 2.0, im: 0.0 },
+  }
+
+  found = refit_of(samples_of([mode], 100), [mode], 1e-9).modes()
+  expect are_near(found[0].weight, mode.weight, 1e-4)
+}
+
+test "popping a tone leaves no trace of it" (seed: Int) {
+  (signal, modes) = (noise(seed, 50), random_modes(seed, 3))
+  var refit = refit_of(signal, modes, 0.01)
+  refit.pop()
+  expect refit == refit_of(signal, modes[..2], 0.01)
+}
