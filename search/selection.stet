@@ -1,0 +1,90 @@
+// The resonators that have been accepted so far. The search only proposes changes. This module
+// plays each proposal, measures what it leaves, and refuses it if it would break a rule.
+
+import ../sound/bank { Oscillator, block_size, next_block }
+import ../sound/hit { Resonator, SampleRate, mode_of }
+import ./products { energy }
+
+// A new tone has to remove this share of the error. Less isn't worth an oscillator, and might be
+// no more than rounding.
+pub const least_gain = 1e-4
+
+pub type Selection {
+  pub readonly signal: List<F64>,
+  pub readonly rate: SampleRate,
+  pub readonly budget: Size,
+  pub readonly resonators: List<Resonator>,
+  pub readonly residual: List<F64>,  // The signal minus the resonators.
+  pub readonly errors: List<F64>,  // The residual's energy with no resonators, with one, and so on.
+}
+  claim @resonators.size <= @budget
+  claim has_no_repeats(@resonators)
+  claim @errors.size == @resonators.size + 1
+  claim is_falling(@errors)
+
+pub spec fn has_no_repeats(resonators: [Resonator]) -> Bool {
+  every i in 0..resonators.size {
+    every j in 0..i {
+      resonators[i].frequency != resonators[j].frequency or resonators[i].ring != resonators[j].ring
+    }
+  }
+}
+
+pub spec fn is_falling(errors: [F64]) -> Bool {
+  every i in 1..errors.size { errors[i] < errors[i - 1] }
+}
+
+pub fn Selection.new(take signal: List<F64>, rate: SampleRate, budget: Size) -> Selection {
+  residual = residual_of(signal, [], rate)
+  Selection { signal, rate, budget, resonators: [], errors: [energy(residual)], residual }
+}
+
+pub fn Selection.error(self) -> F64 { @errors[@errors.size - 1] }
+
+// Proposes a refitted list with one more resonator, and returns whether it was accepted.
+pub fn Selection.offer(edit self, take proposal: List<Resonator>) -> Bool {
+  require proposal.size == @resonators.size + 1
+
+  claim @budget == old @budget and identical(@signal, old @signal)
+  claim if result { identical(@resonators, old proposal) } else { identical(self, old self) }
+
+  if proposal.size > @budget or repeats_a_tone(proposal) { return false }
+  residual = residual_of(@signal, proposal, @rate)
+  error = energy(residual)
+  if not (error < @error() and error <= (1.0 - least_gain) * @error()) { return false }
+
+  @resonators = proposal
+  @residual = residual
+  @errors.push(error)
+  true
+}
+
+fn repeats_a_tone(resonators: [Resonator]) -> Bool {
+  claim result or has_no_repeats(resonators)
+
+  for index, later in resonators {
+    invariant has_no_repeats(resonators[..index])
+
+    if resonators[..index].any(
+      each => each.frequency == later.frequency and each.ring == later.ring
+    ) {
+      return true
+    }
+  }
+
+  false
+}
+
+// This uses the oscillators that a Voice does, so it subtracts exactly what a Voice will add.
+simd fn residual_of(signal: [F64], resonators: [Resonator], rate: SampleRate) -> List<F64> {
+  claim result.size == signal.size
+
+  var bank = resonators.map(resonator => Oscillator(mode_of(resonator, rate)))
+  var residual = copy signal
+  for at in 0..residual.size by block_size {
+    block = next_block(edit bank)
+    for lane in 0..min(block_size, residual.size - at) { residual[at + lane] -= block[lane] }
+  }
+
+  residual
+}

@@ -1,0 +1,38 @@
+import ../sound/plain { samples_of }
+
+const low = Resonator { frequency: 200.0, ring: 0.05, amplitude: 1.0 }
+const high = Resonator { frequency: 900.0, ring: 0.05, amplitude: 0.5, phase: 1.0 }
+
+// Starts on a signal that is made of both resonators, and accepts the low one.
+fn halfway(budget: Size) -> Selection {
+  signal = samples_of([mode_of(low, 8000), mode_of(high, 8000)], 100)
+  var selection = Selection(signal, 8000, budget)
+  expect selection.offer([low])
+  selection
+}
+
+test "a tone that lowers the error is accepted, and subtracted" {
+  var selection = halfway(2)
+  rest = samples_of([mode_of(high, 8000)], 100)
+  expect every n in 0..100 { selection.residual[n].is_near(rest[n], 1e-12) }
+  expect selection.error().is_near(rest.sum(x => x * x), 1e-9)
+  expect selection.offer([low, high]) and selection.error() < 1e-20
+}
+
+test "a good tone is refused once the budget is spent" {
+  var selection = halfway(1)
+  expect not selection.offer([low, high])
+}
+
+test "a tone is refused a second time, even if the error would fall" {
+  var selection = halfway(3)
+  half = Resonator { ..high, amplitude: 0.25 }
+  expect selection.offer([low, half])
+  expect not selection.offer([low, half, half])
+}
+
+test "a tone that doesn't help enough is refused" {
+  var selection = halfway(2)
+  amplitude = each(-0.5, 0.0, 1e-6, F64.nan(), F64.infinity())
+  expect not selection.offer([low, Resonator { ..high, amplitude }])
+}
