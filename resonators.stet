@@ -1,8 +1,10 @@
-// Plays a drum hit from a few decaying tones and a leftover attack, with separate controls for
-// pitch, ring and attack.
+// Rebuilds a recorded drum hit from a few decaying tones and a leftover attack, and plays it with
+// separate controls for pitch, ring and attack.
 
 pub module
 
+import ./search/pursuit
+import ./search/selection { Selection, has_no_repeats, is_falling }
 import ./sound/hit as hits
 import ./sound/voice as voices
 
@@ -12,6 +14,57 @@ pub type Hit = hits.Hit
 pub type Controls = hits.Controls
 pub type PlayError = hits.PlayError
 pub type Voice = voices.Voice
+pub type Options = pursuit.Options
+
+pub data Analysis {
+  hit: Hit,
+
+  // The sum of the squared samples that were left, from the onset on: with no resonators, then with
+  // one, and so on.
+  errors: List<F64>,
+}
+
+// Why a recording can't be analyzed. A bad sample comes with its position.
+pub type AnalysisError = bad_sample(Size) | bad_options | too_loud
+
+AnalysisError is Shown {
+  fn text(self) -> Text {
+    match self {
+      :bad_sample(at) => "sample {at} of the recording isn't finite"
+      :bad_options =>
+        "the options need 0 < shortest_ring <= longest_ring, and a depth above 0, all finite"
+      :too_loud => "the recording is so loud that its attack doesn't fit in 32-bit floats"
+    }
+  }
+}
+
+// Splits one channel of a recording into at most `budget` resonators, in the order that they were
+// found, and the attack that they leave. It allocates, so keep it off the audio thread.
+export fn analyze(
+  samples: [F32],
+  rate: SampleRate,
+  budget: Size,
+  options: Options = Options {},
+) -> Analysis fails AnalysisError {
+  claim if succeeds { result.hit.resonators.size <= budget }
+  claim if succeeds { has_no_repeats(result.hit.resonators) }
+  claim if succeeds { result.errors.size == result.hit.resonators.size + 1 }
+  claim if succeeds { is_falling(result.errors) }
+  claim if succeeds {
+    result.hit.attack.size == samples.size and result.hit.sample_rate == rate
+  }
+
+  if not options.is_valid() { fail :bad_options }
+  if samples.find_where(x => not x.is_finite()) is some(at) { fail :bad_sample(at) }
+
+  var chosen = Selection(samples.map(x => F64(x)), rate, budget)
+  pursuit.pursue(edit chosen, options)
+
+  attack = chosen.residual.map(x => F32(x))
+  if not attack.all(x => x.is_finite()) { fail :too_loud }
+  hit = Hit { sample_rate: rate, onset: 0, resonators: chosen.resonators, attack }
+  Analysis { hit, errors: chosen.errors }
+}
 
 // Returns the whole hit, with as many samples as its attack has. To make room for a longer ring,
 // ask for `tail` samples more.

@@ -21,6 +21,7 @@ pub type Selection {
   claim has_no_repeats(@resonators)
   claim @errors.size == @resonators.size + 1
   claim is_falling(@errors)
+  claim @residual.size == @signal.size
 
 pub spec fn has_no_repeats(resonators: [Resonator]) -> Bool {
   every i in 0..resonators.size {
@@ -34,6 +35,10 @@ pub spec fn is_falling(errors: [F64]) -> Bool {
   every i in 1..errors.size { errors[i] < errors[i - 1] }
 }
 
+pub spec fn Selection.has_same_task(self, other: Selection) -> Bool {
+  identical(@signal, other.signal) and @rate == other.rate and @budget == other.budget
+}
+
 pub fn Selection.new(take signal: List<F64>, rate: SampleRate, budget: Size) -> Selection {
   residual = residual_of(signal, [], rate)
   Selection { signal, rate, budget, resonators: [], errors: [energy(residual)], residual }
@@ -45,7 +50,7 @@ pub fn Selection.error(self) -> F64 { @errors[@errors.size - 1] }
 pub fn Selection.offer(edit self, take proposal: List<Resonator>) -> Bool {
   require proposal.size == @resonators.size + 1
 
-  claim @budget == old @budget and identical(@signal, old @signal)
+  claim @has_same_task(old self)
   claim if result { identical(@resonators, old proposal) } else { identical(self, old self) }
 
   if proposal.size > @budget or repeats_a_tone(proposal) { return false }

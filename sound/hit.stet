@@ -71,6 +71,15 @@ pub fn mode_of(resonator: Resonator, rate: SampleRate) -> Mode {
   Mode { tone, weight: polar(resonator.amplitude, resonator.phase) }
 }
 
+pub fn resonator_of(mode: Mode, rate: SampleRate) -> Resonator {
+  Resonator {
+    frequency: mode.tone.angle / tau * F64(rate),
+    ring: sixty_db / (mode.tone.decay * F64(rate)),
+    amplitude: mode.weight.re.hypot(mode.weight.im),
+    phase: mode.weight.im.atan2(mode.weight.re),
+  }
+}
+
 // Returns the resonator as the controls make it sound.
 pub fn Resonator.under(self, controls: Controls) -> Resonator {
   // A huge pitch multiplies by infinity, which would make 0 Hz a NaN.

@@ -1,7 +1,8 @@
 // A slow, obvious renderer, written from the README's formula, and some measures of a sound.
 
 import math { tau }
-import resonators { Controls, Hit }
+import random
+import resonators { Controls, Hit, Resonator, SampleRate }
 
 pub fn plain_render(hit: Hit, controls: Controls, size: Size) -> List<F64> {
   rate = F64(hit.sample_rate)
@@ -22,4 +23,15 @@ pub fn plain_render(hit: Hit, controls: Controls, size: Size) -> List<F64> {
 pub fn is_within(actual: [F32], expected: [F64], tolerance: F64) -> Bool {
   actual.size == expected.size
     and every n in 0..actual.size { (F64(actual[n]) - expected[n]).abs() <= tolerance }
+}
+
+pub fn energy_of(samples: [F32]) -> F64 { samples.sum(x => F64(x) * F64(x)) }
+
+// Returns a recording of these resonators, over a burst of noise that is `click` loud at first.
+pub fn record(tones: [Resonator], rate: SampleRate, size: Size, click: F64 = 0.0) -> List<F32> {
+  var rng = random.new(size)
+  attack =
+    List.filled_by(size, n => F32(click * rng.normal() * (-400.0 * F64(n) / F64(rate)).exp()))
+  hit = Hit { sample_rate: rate, onset: 0, resonators: copy tones, attack }
+  plain_render(hit, Controls {}, size).map(x => F32(x))
 }

@@ -1,0 +1,116 @@
+// Orthogonal matching pursuit: take the dictionary's best tone, tune it, refit it together with the
+// earlier ones, and update the scores from the table.
+
+import ../sound/complex { zero }
+import ../sound/hit { Resonator, SampleRate, decay_of, resonator_of }
+import ../sound/tone { Mode, Tone }
+import ./dictionary { Dictionary }
+import ./products { correlate }
+import ./refit { Refit }
+import ./scores { Scores }
+import ./selection { Selection, least_gain }
+import ./tuning { Tuner }
+
+pub data Options {
+  // The range of ring times to look for, in seconds. What dies away sooner is left in the attack.
+  shortest_ring: F64 = 0.02,
+  longest_ring: F64 = 20.0,
+
+  // The search stops once the error is this many decibels below the recording.
+  depth: F64 = 60.0,
+}
+
+pub fn Options.is_valid(self) -> Bool {
+  0.0 < @shortest_ring <= @longest_ring
+    and @longest_ring.is_finite()
+    and 0.0 < @depth
+    and @depth.is_finite()
+}
+
+// The dictionary's longest ring, in seconds. Tuning reaches longer ones from there, at much less
+// cost than another grid, which would double the table.
+const longest_listed_ring = 0.7
+
+// The best tones are tried first, so after this many refusals in a row the rest won't do better.
+const most_refusals = 8
+
+// The share of the error by which a row of the table may lag.
+const slack = 2e-6
+
+const ridge = 1e-3
+
+type Pursuit {
+  options: Options,
+  dictionary: Dictionary,
+  scores: Scores,
+  refit: Refit,
+  modes: List<Mode> = [],  // The selection's resonators, measured in samples.
+}
+
+// Adds resonators to an empty selection, until its budget is spent or nothing is left to find.
+pub fn pursue(edit chosen: Selection, options: Options) {
+  claim chosen.has_same_task(old chosen)
+
+  goal = chosen.error() * F64(10).pow(-options.depth / 10.0)
+  if not wants_more(chosen, goal) { return }
+
+  var pursuit = Pursuit(chosen, options), refusals = 0
+  while wants_more(chosen, goal) and refusals < most_refusals {
+    pursuit.scores.update(pursuit.modes, slack * chosen.error())
+    best = pursuit.scores.take_best() else return
+    tuner = pursuit.tuner(chosen)
+    tone = tuner.limit(pursuit.dictionary.tones[best])
+    if pursuit.modes.any(mode => tuner.are_alike(mode.tone, tone)) { continue }
+    refusals = if pursuit.add(edit chosen, tone) { 0 } else { refusals + 1 }
+  }
+}
+
+fn wants_more(chosen: Selection, goal: F64) -> Bool {
+  chosen.resonators.size < chosen.budget and chosen.error() > goal
+}
+
+fn Pursuit.new(chosen: Selection, options: Options) -> Pursuit {
+  size = chosen.signal.size
+  fastest = decay_of(options.shortest_ring, chosen.rate)
+  slowest = decay_of(min(options.longest_ring, longest_listed_ring), chosen.rate)
+  dictionary = Dictionary(size, fastest, slowest)
+  scores = Scores(dictionary, chosen.signal, chosen.error())
+  Pursuit { options, dictionary, scores, refit: Refit(size, ridge) }
+}
+
+fn Pursuit.tuner(self, chosen: Selection) -> Tuner {
+  Tuner {
+    size: chosen.signal.size,
+    fastest: decay_of(@options.shortest_ring, chosen.rate),
+    slowest: decay_of(@options.longest_ring, chosen.rate),
+    ridge: @refit.ridge,
+    tolerance: least_gain * chosen.error(),
+  }
+}
+
+// Tunes a tone and refits it with the others. Returns whether the selection accepted it.
+fn Pursuit.add(edit self, edit chosen: Selection, listed: Tone) -> Bool {
+  claim chosen.has_same_task(old chosen)
+
+  tuner = @tuner(chosen)
+  tone = tuner.tune(chosen.residual, Mode { tone: listed, weight: zero }, candidate => {
+    @modes.any(mode => tuner.are_alike(mode.tone, candidate))
+  }).tone
+
+  @refit.push(tone, correlate(chosen.signal, tone).plain)
+  modes = @refit.modes()
+  is_accepted = chosen.offer(@resonators_of(modes, chosen.rate))
+  if is_accepted { @modes = modes } else { @refit.pop() }
+  is_accepted
+}
+
+fn Pursuit.resonators_of(self, modes: [Mode], rate: SampleRate) -> List<Resonator> {
+  modes.map(mode => {
+    // Rounding can put a ring at either end of its range just outside it.
+    resonator = resonator_of(mode, rate)
+    Resonator {
+      ..resonator,
+      ring: resonator.ring.clamp(@options.shortest_ring, @options.longest_ring),
+    }
+  })
+}
