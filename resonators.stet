@@ -3,6 +3,7 @@
 
 pub module
 
+import ./search/onset { find_onset }
 import ./search/pursuit
 import ./search/selection { Selection, has_no_repeats, is_falling }
 import ./sound/hit as hits
@@ -25,7 +26,7 @@ pub data Analysis {
 }
 
 // Why a recording can't be analyzed. A bad sample comes with its position.
-pub type AnalysisError = bad_sample(Size) | bad_options | too_loud
+pub type AnalysisError = bad_sample(Size) | bad_options | late_onset | too_loud
 
 AnalysisError is Shown {
   fn text(self) -> Text {
@@ -33,6 +34,7 @@ AnalysisError is Shown {
       :bad_sample(at) => "sample {at} of the recording isn't finite"
       :bad_options =>
         "the options need 0 < shortest_ring <= longest_ring, and a depth above 0, all finite"
+      :late_onset => "the onset is past the end of the recording"
       :too_loud => "the recording is so loud that its attack doesn't fit in 32-bit floats"
     }
   }
@@ -57,12 +59,15 @@ export fn analyze(
   if not options.is_valid() { fail :bad_options }
   if samples.find_where(x => not x.is_finite()) is some(at) { fail :bad_sample(at) }
 
-  var chosen = Selection(samples.map(x => F64(x)), rate, budget)
+  onset = options.onset else find_onset(samples)
+  if onset > samples.size { fail :late_onset }
+
+  var chosen = Selection(samples[onset..].map(x => F64(x)), rate, budget)
   pursuit.pursue(edit chosen, options)
 
-  attack = chosen.residual.map(x => F32(x))
+  attack = copy samples[..onset] + chosen.residual.map(x => F32(x))
   if not attack.all(x => x.is_finite()) { fail :too_loud }
-  hit = Hit { sample_rate: rate, onset: 0, resonators: chosen.resonators, attack }
+  hit = Hit { sample_rate: rate, onset, resonators: chosen.resonators, attack }
   Analysis { hit, errors: chosen.errors }
 }
 

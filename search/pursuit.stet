@@ -18,6 +18,9 @@ pub data Options {
 
   // The search stops once the error is this many decibels below the recording.
   depth: F64 = 60.0,
+
+  // The sample at which the drum was struck. By default, it's where the sound first rises.
+  onset: Size? = none,
 }
 
 pub fn Options.is_valid(self) -> Bool {
