@@ -1,6 +1,7 @@
 // Orthogonal matching pursuit: take the dictionary's best tone, tune it, refit it together with the
 // earlier ones, and update the scores from the table.
 
+import ../sound/bank { subtract_modes }
 import ../sound/complex { zero }
 import ../sound/hit { Resonator, SampleRate, decay_of, resonator_of }
 import ../sound/tone { Mode, Tone }
@@ -40,13 +41,22 @@ const most_refusals = 8
 // The share of the error by which a row of the table may lag.
 const slack = 2e-6
 
-const ridge = 1e-3
+// The refit's penalty on loudness shrinks with the share of the recording that is unexplained. So
+// a noisy hit isn't fitted by tones that cancel, and a clean one still gets its exact amplitudes.
+const first_ridge = 0.02
+const least_ridge = 1e-9
+
+// Retuning costs several passes over the signal for each tone, so it waits until the error has
+// fallen to this share of what it was when the last one began.
+const retune_share = 0.97
 
 type Pursuit {
   options: Options,
   dictionary: Dictionary,
   scores: Scores,
   refit: Refit,
+  energy: F64,             // The signal's.
+  retuned_at: F64,         // The error when retuning last began.
   modes: List<Mode> = [],  // The selection's resonators, measured in samples.
 }
 
@@ -65,6 +75,7 @@ pub fn pursue(edit chosen: Selection, options: Options) {
     tone = tuner.limit(pursuit.dictionary.tones[best])
     if pursuit.modes.any(mode => tuner.are_alike(mode.tone, tone)) { continue }
     refusals = if pursuit.add(edit chosen, tone) { 0 } else { refusals + 1 }
+    while goal < chosen.error() < retune_share * pursuit.retuned_at { pursuit.retune(edit chosen) }
   }
 }
 
@@ -78,7 +89,14 @@ fn Pursuit.new(chosen: Selection, options: Options) -> Pursuit {
   slowest = decay_of(min(options.longest_ring, longest_listed_ring), chosen.rate)
   dictionary = Dictionary(size, fastest, slowest)
   scores = Scores(dictionary, chosen.signal, chosen.error())
-  Pursuit { options, dictionary, scores, refit: Refit(size, ridge) }
+  Pursuit {
+    options,
+    dictionary,
+    scores,
+    refit: Refit(size, first_ridge),
+    energy: chosen.error(),
+    retuned_at: chosen.error(),
+  }
 }
 
 fn Pursuit.tuner(self, chosen: Selection) -> Tuner {
@@ -105,6 +123,34 @@ fn Pursuit.add(edit self, edit chosen: Selection, listed: Tone) -> Bool {
   is_accepted = chosen.offer(@resonators_of(modes, chosen.rate))
   if is_accepted { @modes = modes } else { @refit.pop() }
   is_accepted
+}
+
+// Each tone was tuned while its neighbors still pulled at it. This tunes them again in turn, with
+// the others subtracted, and then refits them all.
+fn Pursuit.retune(edit self, edit chosen: Selection) {
+  claim chosen.has_same_task(old chosen)
+
+  @retuned_at = chosen.error()
+  ridge = max(first_ridge * chosen.error() / @energy, least_ridge)
+  tuner = Tuner { ..@tuner(chosen), ridge }
+  var residual = copy chosen.residual, modes = copy @modes, refit = Refit(residual.size, ridge)
+  for index, before in @modes {
+    after = tuner.tune(residual, before, candidate => {
+      any other in 0..modes.size {
+        other != index and tuner.are_alike(modes[other].tone, candidate)
+      }
+    })
+
+    if after.tone != before.tone {
+      subtract_modes(edit residual, [after, Mode { ..before, weight: -before.weight }])
+      modes[index] = after
+    }
+
+    refit.push(after.tone, correlate(chosen.signal, after.tone).plain)
+  }
+
+  modes = refit.modes()
+  if chosen.offer(@resonators_of(modes, chosen.rate)) { (@modes, @refit) = (modes, refit) }
 }
 
 fn Pursuit.resonators_of(self, modes: [Mode], rate: SampleRate) -> List<Resonator> {

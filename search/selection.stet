@@ -1,7 +1,7 @@
 // The resonators that have been accepted so far. The search only proposes changes. This module
 // plays each proposal, measures what it leaves, and refuses it if it would break a rule.
 
-import ../sound/bank { Oscillator, block_size, next_block }
+import ../sound/bank { subtract_modes }
 import ../sound/hit { Resonator, SampleRate, mode_of }
 import ./products { energy }
 
@@ -46,9 +46,10 @@ pub fn Selection.new(take signal: List<F64>, rate: SampleRate, budget: Size) -> 
 
 pub fn Selection.error(self) -> F64 { @errors[@errors.size - 1] }
 
-// Proposes a refitted list with one more resonator, and returns whether it was accepted.
+// Proposes better values for the resonators, perhaps with one more, and returns whether they were
+// accepted.
 pub fn Selection.offer(edit self, take proposal: List<Resonator>) -> Bool {
-  require proposal.size == @resonators.size + 1
+  require @resonators.size <= proposal.size <= @resonators.size + 1
 
   claim @has_same_task(old self)
   claim if result { identical(@resonators, old proposal) } else { identical(self, old self) }
@@ -56,11 +57,17 @@ pub fn Selection.offer(edit self, take proposal: List<Resonator>) -> Bool {
   if proposal.size > @budget or repeats_a_tone(proposal) { return false }
   residual = residual_of(@signal, proposal, @rate)
   error = energy(residual)
-  if not (error < @error() and error <= (1.0 - least_gain) * @error()) { return false }
+  if not (error < @error()) { return false }
+
+  if proposal.size == @resonators.size {
+    @errors[@errors.size - 1] = error
+  } else {
+    if error > (1.0 - least_gain) * @error() { return false }
+    @errors.push(error)
+  }
 
   @resonators = proposal
   @residual = residual
-  @errors.push(error)
   true
 }
 
@@ -81,15 +88,10 @@ fn repeats_a_tone(resonators: [Resonator]) -> Bool {
 }
 
 // This uses the oscillators that a Voice does, so it subtracts exactly what a Voice will add.
-simd fn residual_of(signal: [F64], resonators: [Resonator], rate: SampleRate) -> List<F64> {
+fn residual_of(signal: [F64], resonators: [Resonator], rate: SampleRate) -> List<F64> {
   claim result.size == signal.size
 
-  var bank = resonators.map(resonator => Oscillator(mode_of(resonator, rate)))
   var residual = copy signal
-  for at in 0..residual.size by block_size {
-    block = next_block(edit bank)
-    for lane in 0..min(block_size, residual.size - at) { residual[at + lane] -= block[lane] }
-  }
-
+  subtract_modes(edit residual, resonators.map(resonator => mode_of(resonator, rate)))
   residual
 }

@@ -36,3 +36,10 @@ test "a tone that doesn't help enough is refused" {
   amplitude = each(-0.5, 0.0, 1e-6, F64.nan(), F64.infinity())
   expect not selection.offer([low, Resonator { ..high, amplitude }])
 }
+
+test "better values for the same resonators replace the last error, and worse ones are refused" {
+  var selection = halfway(2)
+  expect selection.offer([low, Resonator { ..high, amplitude: 0.25 }])
+  expect not selection.offer([low, Resonator { ..high, amplitude: 0.2 }])
+  expect selection.offer([low, high]) and selection.errors.size == 3 and selection.error() < 1e-20
+}

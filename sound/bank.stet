@@ -80,3 +80,16 @@ pub simd fn next_block(edit bank: [Oscillator]) -> Block {
 
   sum
 }
+
+pub simd fn subtract_modes(edit signal: [F64], modes: [Mode]) {
+  var bank = modes.map(mode => Oscillator(mode))
+  for at in 0..signal.size by block_size {
+    if not bank.any(oscillator => oscillator.is_ringing()) { return }
+    block = next_block(edit bank)
+    if at + block_size <= signal.size {
+      for lane in 0..block_size { signal[at + lane] -= block[lane] }
+    } else {
+      for n in at..signal.size { signal[n] -= block[n - at] }
+    }
+  }
+}

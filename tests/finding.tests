@@ -1,7 +1,8 @@
 // The rules would hold for an analysis that found nothing. These check that it finds the drum.
 
-import resonators { Options, Resonator, analyze }
-import ./plain { record }
+import random
+import resonators { Controls, Hit, Options, Resonator, analyze, render }
+import ./plain { energy_of, is_within, plain_render, record }
 
 const rate = 4000
 const thud = Resonator { frequency: 123.4, ring: 0.3, amplitude: 0.8, phase: 0.4 }
@@ -26,4 +27,63 @@ test "the caller can say where the drum was struck" {
   expect hit.onset == 50 and is_close(hit.resonators[0], thud, 0.02)
   expect analyze(samples, rate, 1, Options { onset: 1050 }).hit.attack == samples
   expect analyze(samples, rate, 1, Options { onset: 1051 }) fails :late_onset
+}
+
+// Three partials, anywhere in their own bands.
+fn random_partials(seed: Int) -> List<Resonator> {
+  var rng = random.new(seed)
+  List.filled_by(3, band => Resonator {
+    frequency: 80.0 + 300.0 * F64(band) + 200.0 * rng.float(),
+    ring: 0.1 + 0.5 * rng.float(),
+    amplitude: 0.2 + rng.float(),
+    phase: 2.0 * rng.float() - 1.0,
+  })
+}
+
+test "each partial of a clean hit becomes one resonator, and the rest of the budget is unspent" (
+  seed: Int,
+) {
+  partials = random_partials(seed)
+  hit = analyze(record(partials, rate, 800), rate, 20).hit
+  expect hit.resonators.size == 3
+  for index, found in hit.resonators.sorted_by(r => r.frequency) {
+    expect is_close(found, partials[index], 0.02)
+  }
+}
+
+test "an edited hit sounds like a drum that was built that way" (seed: Int) {
+  partials = random_partials(seed)
+  hit = analyze(record(partials, rate, 800), rate, 20, Options { depth: 90.0 }).hit
+  controls = Controls { pitch: 7.0, ring: 3.0 }
+  truth = Hit { sample_rate: rate, onset: 0, resonators: partials, attack: [] }
+  expect is_within(render(hit, controls, 800), plain_render(truth, controls, 1600), 0.005)
+}
+
+test "two partials that beat are told apart" {
+  twin = Resonator { ..thud, frequency: 131.0, amplitude: 0.5 }
+  found =
+    analyze(record([thud, twin], rate, 1200), rate, 20).hit.resonators.sorted_by(r => r.frequency)
+  expect found.size == 2 and is_close(found[0], thud, 0.02) and is_close(found[1], twin, 0.02)
+}
+
+test "a ring that outlasts the recording is measured" {
+  gong = Resonator { ..thud, ring: 8.0 }
+  expect is_close(analyze(record([gong], rate, 1000), rate, 1).hit.resonators[0], gong, 0.02)
+}
+
+test "a small budget goes to the strongest partial" {
+  faint = Resonator { frequency: 700.0, ring: 0.3, amplitude: 0.2 }
+  expect is_close(analyze(record([faint, thud], rate, 1000), rate, 1).hit.resonators[0], thud, 0.02)
+}
+
+test "the stick's click is left in the attack, and the ring isn't" {
+  attack = analyze(record([thud], rate, 1000, click: 0.5), rate, 1).hit.attack
+  click = energy_of(record([], rate, 1000, click: 0.5))
+  expect energy_of(attack).is_near(click, 0.2 * click) and energy_of(attack[80..]) < 0.1 * click
+}
+
+test "a recording's level only changes the amplitudes" {
+  level = each(1e-30, 1e30)
+  scaled = Resonator { ..thud, amplitude: level }
+  expect is_close(analyze(record([scaled], rate, 1000), rate, 1).hit.resonators[0], scaled, 0.02)
 }
