@@ -1,0 +1,32 @@
+import resonators { Hit, Resonator }
+import system { FakeDisk, FakeEnv, FakeLog, FakeStdout }
+
+fn one_tone(frequency: F64, ring: F64, size: Size) -> List<F32> {
+  tone = Resonator { frequency, ring, amplitude: 0.5 }
+  resonators.render(Hit { sample_rate: 2000, onset: 0, resonators: [tone], attack: [] }, tail: size)
+}
+
+fn disk_with_hit() -> FakeDisk {
+  var disk = FakeDisk.new()
+  disk.files["hit.wav"] = wav.encode(Sound {
+    rate: 2000,
+    samples: one_tone(100.0, 0.1, 200),
+  }) catch _ {
+    panic("a short sound fits")
+  }
+
+  disk
+}
+
+with Fs, Disk, FileInfo, FileControl = disk_with_hit()
+
+test "the demo lists a file's resonators, and saves it an octave up and twice as long" {
+  var stdout = FakeStdout.new()
+  env = FakeEnv { arguments: ["hit.wav", "--out", "new.wav", "--pitch", "12", "--ring", "2"] }
+  code = with Console = edit stdout, Log = FakeLog.new(), Env = env { main() }
+  expect code == 0
+  expect stdout.out.utf8_lossy().lines()[1].words().list()[..3] == ["100.0", "0.10", "0.500"]
+
+  (saved, expected) = (wav.decode(io.read("new.wav")).samples, one_tone(200.0, 0.2, 400))
+  expect saved.size == 400 and every n in 0..400 { saved[n].is_near(expected[n], 0.002) }
+}
