@@ -80,4 +80,9 @@ pub fn correlate_mode(mode: Mode, tone: Tone, size: Size) -> Correlation {
   }
 }
 
+// The sum of two modes' samples multiplied together.
+pub fn inner_product(a: Mode, b: Mode, size: Size) -> F64 {
+  (correlate_mode(a, b.tone, size).plain * b.weight).re
+}
+
 pub fn energy(signal: [F64]) -> F64 { math.dot(signal, signal) }

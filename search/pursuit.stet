@@ -6,7 +6,7 @@ import ../sound/complex { zero }
 import ../sound/hit { Resonator, SampleRate, decay_of, resonator_of }
 import ../sound/tone { Mode, Tone }
 import ./dictionary { Dictionary }
-import ./products { correlate }
+import ./products { correlate, inner_product }
 import ./refit { Refit }
 import ./scores { Scores }
 import ./selection { Selection, least_gain }
@@ -41,9 +41,10 @@ const most_refusals = 8
 // The share of the error by which a row of the table may lag.
 const slack = 2e-6
 
-// The refit's penalty on loudness shrinks with the share of the recording that is unexplained. So
-// a noisy hit isn't fitted by tones that cancel, and a clean one still gets its exact amplitudes.
+// The parts of the refit's penalty on loudness, which `ridge_for` explains. They were chosen by
+// trying the demo's drums, and the results change little if they're halved or doubled.
 const first_ridge = 0.02
+const canceling_ridge = 0.5
 const least_ridge = 1e-9
 
 // Retuning costs several passes over the signal for each tone, so it waits until the error has
@@ -131,7 +132,7 @@ fn Pursuit.retune(edit self, edit chosen: Selection) {
   claim chosen.has_same_task(old chosen)
 
   @retuned_at = chosen.error()
-  ridge = max(first_ridge * chosen.error() / @energy, least_ridge)
+  ridge = @ridge_for(chosen)
   tuner = Tuner { ..@tuner(chosen), ridge }
   var residual = copy chosen.residual, modes = copy @modes, refit = Refit(residual.size, ridge)
   for index, before in @modes {
@@ -151,6 +152,16 @@ fn Pursuit.retune(edit self, edit chosen: Selection) {
 
   modes = refit.modes()
   if chosen.offer(@resonators_of(modes, chosen.rate)) { (@modes, @refit) = (modes, refit) }
+}
+
+// A pitch that bends is fitted best by loud tones that partly cancel, and a longer ring would
+// unmask them. So the penalty grows as the tones have more energy apart than the recording has. It
+// shrinks with the error, so that a clean hit still gets its exact amplitudes.
+fn Pursuit.ridge_for(self, chosen: Selection) -> F64 {
+  unexplained = chosen.error() / @energy
+  apart = @modes.sum(mode => inner_product(mode, mode, chosen.signal.size))
+  canceled = max(apart / @energy - 1.0, 0.0)
+  least_ridge + first_ridge * unexplained + canceling_ridge * canceled * unexplained.sqrt()
 }
 
 fn Pursuit.resonators_of(self, modes: [Mode], rate: SampleRate) -> List<Resonator> {

@@ -7,7 +7,7 @@
 import ../sound/complex { Complex, one, polar, zero }
 import ../sound/tone { Mode, Tone }
 import ./dictionary { Dictionary, group_size }
-import ./products { correlate_mode }
+import ./products { inner_product }
 
 type Lanes = [F32; group_size]
 
@@ -149,10 +149,6 @@ pub fn Scores.update(edit self, modes: [Mode], slack: F64) {
 // The energy of the difference between two modes.
 fn distance(a: Mode, b: Mode, size: Size) -> F64 {
   inner_product(a, a, size) + inner_product(b, b, size) - 2.0 * inner_product(a, b, size)
-}
-
-fn inner_product(a: Mode, b: Mode, size: Size) -> F64 {
-  (correlate_mode(a, b.tone, size).plain * b.weight).re
 }
 
 // Fills in a tone's row of the table.

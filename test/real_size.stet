@@ -1,0 +1,58 @@
+// Analyzes and plays drums of real sizes in the built code, checks the rules, and prints the times.
+
+import resonators { Controls, Hit, Voice, analyze, render }
+import ../demo/kit { Drum }
+
+data Broken { rule: Text }
+
+fn check(holds: Bool, rule: Str) {
+  if not holds { fail Broken { rule } }
+}
+
+fn peak_of(samples: [F32]) -> F32 { samples.map(x => x.abs()).max() else 0.0 }
+
+// The resonators have to take the error at least `depth` decibels down.
+fn try_drum(drum: Drum, rate: u32, seconds: F64, budget: Size, depth: F64) {
+  samples = drum.record(rate, seconds)
+  start = Clock.monotonic()
+  analysis = analyze(samples, rate, budget)
+  took = Clock.monotonic() - start
+
+  (hit, errors, peak) = (analysis.hit, analysis.errors, peak_of(samples))
+  played = render(hit)
+  worst = peak_of(List.filled_by(samples.size, n => played[n] - samples[n])) / peak
+  reached = 10.0 * (errors[0] / errors[errors.size - 1]).log10()
+  Console.print(
+    "{drum.name}, {seconds} s at {rate} Hz: {hit.resonators.size} resonators, -{reached.to_fixed(1)} dB, "
+      + "found in {took.ms()} ms, played at {speed_of(hit).to_fixed(0)} times real time"
+  )
+
+  check(played.size == samples.size and worst <= 1e-6, "an unedited hit is the recording")
+  check(reached >= depth, "the resonators explain the drum")
+
+  // Resonators that cancel each other in the recording would be unmasked by an edit.
+  for pitch in [-24.0, -5.0, 0.0, 7.0, 24.0] {
+    for ring in [0.1, 1.0, 8.0] {
+      edited = render(hit, Controls { pitch, ring }, samples.size)
+      check(peak_of(edited) <= 2.5 * peak, "an edit doesn't blast the listener")
+    }
+  }
+}
+
+// Plays a second in small buffers, with a ring so long that no resonator stops early.
+fn speed_of(hit: Hit) -> F64 {
+  var voice = Voice(hit, Controls { ring: 100.0 }), buffer = [F32(0); 128]
+  start = Clock.monotonic()
+  voice.strike()
+  for _ in 0..hit.sample_rate / 128 { voice.fill(edit buffer) }
+  1.0 / (Clock.monotonic() - start).float_seconds()
+}
+
+fn main() {
+  try_drum(:kick, 44_100, 1.0, 32, 20.0)
+  try_drum(:tom, 48_000, 1.0, 32, 22.0)
+  try_drum(:snare, 48_000, 0.5, 32, 15.0)
+  try_drum(:bell, 48_000, 2.0, 12, 25.0)
+  try_drum(:tom, 192_000, 2.0, 64, 24.0)
+  try_drum(:cymbal, 48_000, 4.0, 256, 25.0)
+}
