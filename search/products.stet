@@ -2,7 +2,7 @@
 
 import math
 import ../sound/bank { Powers, block_size, inaudible }
-import ../sound/complex { Complex, one, zero }
+import ../sound/complex { Complex, one, polar, zero }
 import ../sound/tone { Mode, Tone }
 
 // A signal's products with a tone, and with n times that tone. The second says which way to tune
@@ -32,16 +32,37 @@ pub simd fn correlate(signal: [F64], tone: Tone) -> Correlation {
     at += block_size
   }
 
+  // The loop below indexes its rows, so it reads copies, and the sums above can stay in registers.
+  var sums = [[0.0; block_size]; 4]
+  for lane in 0..block_size {
+    (sums[0][lane], sums[1][lane]) = (plain_re[lane], plain_im[lane])
+    (sums[2][lane], sums[3][lane]) = (timed_re[lane], timed_im[lane])
+  }
+
   var total = Correlation { plain: zero, timed: zero }
   for lane in 0..block_size {
     last = if at + lane < signal.size { state * signal[at + lane] } else { zero }
-    plain = Complex { re: plain_re[lane], im: plain_im[lane] } + last
-    timed = Complex { re: timed_re[lane], im: timed_im[lane] } + last * F64(at) + plain * F64(lane)
+    plain = Complex { re: sums[0][lane], im: sums[1][lane] } + last
+    timed = Complex { re: sums[2][lane], im: sums[3][lane] } + last * F64(at) + plain * F64(lane)
     power = Complex { re: powers.re[lane], im: powers.im[lane] }
     total += Correlation { plain: plain * power, timed: timed * power }
   }
 
   total
+}
+
+// Returns the tone's first sample past the end of a signal.
+pub fn end_of(tone: Tone, size: Size) -> Complex {
+  // Anything smaller is lost beside 1, and its products could be subnormal, which is slow.
+  level = (-tone.decay * F64(size)).exp()
+  if level < F64.epsilon() { zero } else { polar(level, tone.angle * F64(size)) }
+}
+
+// The sum of a tone's samples, from its pole and its first sample past the end. This loses digits
+// as the pole nears 1.
+pub inline fn geometric_sum(pole: Complex, end: Complex) -> Complex {
+  gap = one - pole
+  (one - end) * gap.conjugate() * (1.0 / gap.size_squared())
 }
 
 // The sums of pole^n, n pole^n and n^2 pole^n, for n in 0..size.

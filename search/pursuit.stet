@@ -142,12 +142,13 @@ fn Pursuit.retune(edit self, edit chosen: Selection) {
       }
     })
 
-    if after.tone != before.tone {
+    if after.tone == before.tone {
+      refit.push(before.tone, @refit.product(index))
+    } else {
       subtract_modes(edit residual, [after, Mode { ..before, weight: -before.weight }])
       modes[index] = after
+      refit.push(after.tone, correlate(chosen.signal, after.tone).plain)
     }
-
-    refit.push(after.tone, correlate(chosen.signal, after.tone).plain)
   }
 
   modes = refit.modes()

@@ -5,9 +5,12 @@
 // also keeps the equations solvable at 0 Hz, where a tone has no sine part.
 
 import math
-import ../sound/complex { Complex }
+import ../sound/complex { Complex, one }
 import ../sound/tone { Mode, Tone }
-import ./products { power_sums }
+import ./products { end_of, geometric_sum, power_sums }
+
+// A tone, and the signal's product with it.
+data Member { tone: Tone, pole: Complex, end: Complex, product: Complex }
 
 // Each tone has two unknowns, which are the parts of its weight. `lower` has the rows of the
 // Cholesky factor of their products, and `projected` is the signal's products divided by it. So a
@@ -15,8 +18,7 @@ import ./products { power_sums }
 pub type Refit {
   size: Size,
   pub readonly ridge: F64,
-  tones: List<Tone> = [],
-  poles: List<Complex> = [],
+  members: List<Member> = [],
   lower: List<List<F64>> = [],
   projected: List<F64> = [],
 }
@@ -26,16 +28,15 @@ pub fn Refit.new(size: Size, ridge: F64) -> Refit { Refit { size, ridge } }
 
 // Adds a tone, given the signal's product with it.
 pub fn Refit.push(edit self, tone: Tone, product: Complex) {
-  pole = tone.pole()
-  @tones.push(tone)
-  @poles.push(pole)
+  (pole, end) = (tone.pole(), end_of(tone, @size))
+  @members.push(Member { tone, pole, end, product })
 
   // A weight of 1 gives the tone's cosine, and a weight of i gives its sine, negated.
   var cosine_row = List<F64>(), sine_row = List<F64>()
-  for index, other in @poles {
-    direct = power_sums(pole * other, @size).plain / 2.0
-    var mirror = power_sums(pole.conjugate() * other, @size).plain / 2.0
-    if index == @poles.size - 1 { mirror = mirror * (1.0 + @ridge) }
+  for index, other in @members {
+    direct = @sum(pole * other.pole, end * other.end) / 2.0
+    var mirror = @sum(pole.conjugate() * other.pole, end.conjugate() * other.end) / 2.0
+    if index == @members.size - 1 { mirror = mirror * (1.0 + @ridge) }
     cosine_row.extend([direct.re + mirror.re, -direct.im - mirror.im])
     sine_row.extend([mirror.im - direct.im, mirror.re - direct.re])
   }
@@ -43,6 +44,15 @@ pub fn Refit.push(edit self, tone: Tone, product: Complex) {
   _ = cosine_row.pop()  // The factor is triangular.
   @push_row(cosine_row, product.re)
   @push_row(sine_row, -product.im)
+}
+
+// The sum of a tone's samples, by the quick formula wherever that's accurate.
+fn Refit.sum(self, pole: Complex, end: Complex) -> Complex {
+  if (one - pole).size_squared() > 1e-6 {
+    geometric_sum(pole, end)
+  } else {
+    power_sums(pole, @size).plain
+  }
 }
 
 fn Refit.push_row(edit self, take products: List<F64>, signal_product: F64) {
@@ -57,13 +67,15 @@ fn Refit.push_row(edit self, take products: List<F64>, signal_product: F64) {
   @lower.push(row)
 }
 
+// The signal's product with one of the tones, as it was pushed.
+pub fn Refit.product(self, index: Size) -> Complex { @members[index].product }
+
 // Takes back the tone that was added last.
 pub fn Refit.pop(edit self) {
-  require @tones.size > 0
+  require @members.size > 0
 
-  count = @tones.size - 1
-  @tones.truncate(count)
-  @poles.truncate(count)
+  count = @members.size - 1
+  @members.truncate(count)
   @lower.truncate(2 * count)
   @projected.truncate(2 * count)
 }
@@ -77,8 +89,8 @@ pub simd fn Refit.modes(self) -> List<Mode> {
     for earlier in 0..at { parts[earlier] -= solved * row[earlier] }
   }
 
-  List.filled_by(@tones.size, index => {
+  List.filled_by(@members.size, index => {
     weight = Complex { re: parts[2 * index], im: parts[2 * index + 1] }
-    Mode { tone: @tones[index], weight }
+    Mode { tone: @members[index].tone, weight }
   })
 }

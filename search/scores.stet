@@ -4,10 +4,10 @@
 // with every tone of the dictionary, and a change of weight subtracts a multiple of that row.
 // Scores only rank the candidates, so they're F32s, which halves the memory that an update reads.
 
-import ../sound/complex { Complex, one, polar, zero }
+import ../sound/complex { Complex, zero }
 import ../sound/tone { Mode, Tone }
 import ./dictionary { Dictionary, group_size }
-import ./products { inner_product }
+import ./products { end_of, geometric_sum, inner_product }
 
 type Lanes = [F32; group_size]
 
@@ -63,18 +63,6 @@ pub fn Scores.new(dictionary: Dictionary, signal: [F64], energy: F64) -> Scores 
   }
 
   Scores { size, scale, poles, normalizers, products }
-}
-
-fn end_of(tone: Tone, size: Size) -> Complex {
-  // Anything smaller is lost beside 1, and its products could be subnormal, which is slow.
-  level = (-tone.decay * F64(size)).exp()
-  if level < F64.epsilon() { zero } else { polar(level, tone.angle * F64(size)) }
-}
-
-// The sum of a tone's samples, from its pole and its first sample past the end.
-inline fn geometric_sum(pole: Complex, end: Complex) -> Complex {
-  gap = one - pole
-  (one - end) * gap.conjugate() * (1.0 / gap.size_squared())
 }
 
 fn Poles.set(edit self, lane: Size, pole: Complex, end: Complex) {

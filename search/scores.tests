@@ -1,3 +1,4 @@
+import ../sound/complex { one }
 import ../sound/plain { noise, random_modes, samples_of }
 
 fn dot(a: [F64], b: [F64]) -> F64 { range_sum(a.size, n => a[n] * b[n]) }

@@ -49,7 +49,7 @@ pub fn Oscillator.silent() -> Oscillator {
 
 pub fn Oscillator.strike(edit self, weight: Complex) {
   @state = weight
-  @cutoff = inaudible * rough_size(weight)
+  @cutoff = rough_size(weight * inaudible)
 }
 
 // Changes the pitch and the decay, and carries on from the same level and phase.
@@ -62,7 +62,7 @@ pub fn Oscillator.mute(edit self, decay: F64) {
 
 pub fn Oscillator.is_ringing(self) -> Bool { rough_size(@state) > @cutoff }
 
-fn rough_size(z: Complex) -> F64 { max(z.re.abs(), z.im.abs()) }
+fn rough_size(z: Complex) -> F64 { z.re.abs() + z.im.abs() }
 
 // Returns the sum of the oscillators' next samples, and moves them on by a block.
 pub simd fn next_block(edit bank: [Oscillator]) -> Block {
