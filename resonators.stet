@@ -56,6 +56,14 @@ export fn analyze(
     result.hit.attack.size == samples.size and result.hit.sample_rate == rate
   }
 
+  claim (fails :bad_options) == not options.is_valid()
+  claim if fails :bad_sample(at) { at < samples.size and not samples[at].is_finite() }
+  claim if fails :late_onset { options.onset is some(given) and given > samples.size }
+  claim terminates
+
+  tested claim if succeeds { reproduces(result.hit, samples) }
+  tested claim if fails :too_loud { samples.any(x => x.abs() > 1e30) }
+
   if not options.is_valid() { fail :bad_options }
   if samples.find_where(x => not x.is_finite()) is some(at) { fail :bad_sample(at) }
 
@@ -71,11 +79,23 @@ export fn analyze(
   Analysis { hit, errors: chosen.errors }
 }
 
+// Whether each sample comes back to within a millionth of the peak, or the smallest step of an F32.
+spec fn reproduces(hit: Hit, samples: [F32]) -> Bool {
+  played = render(hit) catch _ { return false }
+  tolerance = 1e-6 * F64(samples.map(x => x.abs()).max() else 0.0) + 1.5e-45
+  played.size == samples.size
+    and every n in 0..samples.size { F64(played[n]).is_near(F64(samples[n]), tolerance) }
+}
+
 // Returns the whole hit, with as many samples as its attack has. To make room for a longer ring,
 // ask for `tail` samples more.
 export fn render(hit: Hit, controls: Controls = Controls {}, tail: Size = 0) -> List<F32>
     fails PlayError {
   claim if succeeds { result.size == hit.attack.size + tail }
+  claim succeeds
+    == (controls.is_playable()
+      and hit.resonators.all(each => each.is_playable())
+      and hit.attack.all(x => x.is_finite()))
 
   var voice = Voice.new(hit, controls), samples = List.filled(hit.attack.size + tail, F32(0))
   voice.strike()

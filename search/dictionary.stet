@@ -14,6 +14,12 @@ pub const group_size = 16
 // `count` tones that decay alike, at the middles of equal steps from 0 Hz to half the sample rate.
 data Grid { decay: F64, count: Size }
 
+// Neighbors are at most two decays apart, so a pitch between them keeps 80% of its score.
+fn Grid.new(decay: F64) -> Grid {
+  doublings = (pi / (2.0 * decay * group_size)).log2().ceil().to_int_clamped(0)
+  Grid { decay, count: group_size << doublings }
+}
+
 pub type Dictionary { grids: List<Grid>, pub readonly tones: List<Tone> }
 
 // Returns tones for a signal of `size` samples, with decays from `fastest` down to `slowest`.
@@ -23,15 +29,9 @@ pub fn Dictionary.new(size: Size, fastest: F64, slowest: F64) -> Dictionary {
 
   // The signal can't tell apart tones that outlast it, or tones that are gone in a sample.
   flat = 0.5 / F64(size)
-  var grids = List<Grid>(), decay = fastest.clamp(flat, 1.0)
-  loop {
-    // Neighbors are at most two decays apart, so a pitch between them keeps 80% of its score.
-    var count: Size = group_size
-    while pi / F64(count) > 2.0 * decay { count *= 2 }
-    grids.push(Grid { decay, count })
-    decay /= 2.0
-    if decay < max(slowest, flat) { break }
-  }
+  first = fastest.clamp(flat, 1.0)
+  halvings = (first / max(slowest, flat)).log2().to_int_clamped(0)
+  grids = List.filled_by(halvings + 1, index => Grid(first.ldexp(-index)))
 
   tones = grids.flat_map(grid => List.filled_by(grid.count, step => {
     Tone { decay: grid.decay, angle: pi * (F64(step) + 0.5) / F64(grid.count) }

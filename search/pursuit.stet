@@ -51,6 +51,9 @@ const least_ridge = 1e-9
 // fallen to this share of what it was when the last one began.
 const retune_share = 0.97
 
+// Tones that haven't settled after this many rounds carry on once the next one is added.
+const most_retunes = 200
+
 type Pursuit {
   options: Options,
   dictionary: Dictionary,
@@ -69,14 +72,18 @@ pub fn pursue(edit chosen: Selection, options: Options) {
   if not wants_more(chosen, goal) { return }
 
   var pursuit = Pursuit(chosen, options), refusals = 0
-  while wants_more(chosen, goal) and refusals < most_refusals {
+  for _ in 0..pursuit.dictionary.tones.size {
+    if not wants_more(chosen, goal) or refusals == most_refusals { return }
     pursuit.scores.update(pursuit.modes, slack * chosen.error())
     best = pursuit.scores.take_best() else return
     tuner = pursuit.tuner(chosen)
     tone = tuner.limit(pursuit.dictionary.tones[best])
     if pursuit.modes.any(mode => tuner.are_alike(mode.tone, tone)) { continue }
     refusals = if pursuit.add(edit chosen, tone) { 0 } else { refusals + 1 }
-    while goal < chosen.error() < retune_share * pursuit.retuned_at { pursuit.retune(edit chosen) }
+    for _ in 0..most_retunes {
+      if not (goal < chosen.error() < retune_share * pursuit.retuned_at) { break }
+      pursuit.retune(edit chosen)
+    }
   }
 }
 

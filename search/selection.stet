@@ -22,6 +22,8 @@ pub type Selection {
   claim @errors.size == @resonators.size + 1
   claim is_falling(@errors)
   claim @residual.size == @signal.size
+  claim identical(@residual, residual_of(@signal, @resonators, @rate))
+  claim identical(@errors[@errors.size - 1], energy(@residual))
 
 pub spec fn has_no_repeats(resonators: [Resonator]) -> Bool {
   every i in 0..resonators.size {
