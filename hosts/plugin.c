@@ -1,0 +1,39 @@
+// Calls the package from C, as a plugin would. test/hosts.sh builds and runs it.
+#include "resonators.h"
+#include <assert.h>
+#include <math.h>
+
+enum { RATE = 48000, SIZE = 24000, BUFFER = 120 };
+
+static float thud(double frequency, int n) {
+  double t = (double)n / RATE;
+  return (float)(0.8 * pow(1000, -t / 0.3) * cos(2 * M_PI * frequency * t));
+}
+
+int main(void) {
+  static float recording[SIZE];
+  for (int n = 0; n < SIZE; n++) recording[n] = thud(110, n);
+
+  // When a sample is dropped in. C has no defaults, so every option and control is spelled out.
+  resonators_Options options = {.shortest_ring = 0.02, .longest_ring = 20, .depth = 90};
+  resonators_AnalysisOrAnalysisError analysis =
+      resonators_analyze((resonators_F32Slice){recording, SIZE}, RATE, 16, &options);
+  assert(analysis.kind == resonators_AnalysisOrAnalysisError_ok);
+  assert(analysis.ok.hit.resonators.size == 1);
+
+  // The voice takes the hit, which leaves only the errors to free.
+  resonators_Controls controls = {.pitch = 12, .ring = 1, .attack = 1};
+  resonators_VoiceOrPlayError voice = resonators_Voice_new(analysis.ok.hit, &controls);
+  assert(voice.kind == resonators_VoiceOrPlayError_ok);
+  resonators_drop_F64List(&analysis.ok.errors);
+
+  // On the audio thread.
+  resonators_Voice_strike(&voice.ok);
+  for (int at = 0; at < SIZE; at += BUFFER) {
+    float out[BUFFER];
+    resonators_Voice_fill(&voice.ok, (resonators_MutableF32Slice){out, BUFFER});
+    for (int n = 0; n < BUFFER; n++) assert(fabsf(out[n] - thud(220, at + n)) < 1e-3f);
+  }
+
+  resonators_drop_Voice(&voice.ok);
+}
