@@ -75,7 +75,7 @@ export fn analyze(
 
   attack = copy samples[..onset] + chosen.residual.map(x => F32(x))
   if not attack.all(x => x.is_finite()) { fail :too_loud }
-  hit = Hit { sample_rate: rate, onset, resonators: chosen.resonators, attack }
+  hit = Hit { sample_rate: rate, onset, resonators: chosen.resonators, attack, end: samples.size }
   Analysis { hit, errors: chosen.errors }
 }
 

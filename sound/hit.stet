@@ -24,6 +24,10 @@ pub data Hit {
   onset: Size,  // The sample at which the resonators are struck.
   resonators: List<Resonator>,
   attack: List<F32>,  // Whatever the resonators leave out, from the recording's first sample.
+
+  // The sample at which the resonators are stopped, unless a longer ring moves it later. Without
+  // one, they ring until they die away, which may be long after a recording that was faded out.
+  end: Size? = none,
 }
 
 // The defaults leave a hit as it was recorded.

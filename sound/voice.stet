@@ -1,7 +1,11 @@
 // Plays a hit a buffer at a time, as an audio callback does.
 
 import ./bank { Block, Oscillator, block_size, next_block }
+import ./complex { zero }
 import ./hit { Controls, Hit, PlayError, mode_of }
+
+// The seconds over which resonators fade out, when they've rung on past the hit's end.
+const fade_time = 0.02
 
 // Blocks are counted from the onset and not from the start of each buffer, so that the host's
 // buffer size can't change the sound. The last `unplayed` samples of `block` are still to come.
@@ -12,6 +16,7 @@ pub type Voice {
   block: Block = [0.0; block_size],
   unplayed: Size = 0,
   position: Size,
+  fade_start: Size? = none,
 }
 
 // Returns a voice that is silent until it's struck. This allocates, unlike the other methods.
@@ -75,6 +80,7 @@ export fn Voice.strike(edit self) {
 
   @position = 0
   @unplayed = 0
+  @fade_start = none
 }
 
 // Overwrites `out` with the voice's next samples.
@@ -101,6 +107,31 @@ inline fn Voice.start_block(edit self) {
   } else {
     @block = next_block(edit @oscillators)
     @unplayed = block_size
+    if @hit.end is some(end) { @fade_block(end) }
+  }
+}
+
+// Up to the hit's end, the resonators have to be whole to add up to the recording. So an unedited
+// hit stops dead there, as its recording did, and only a longer ring has room to fade.
+fn Voice.fade_block(edit self, end: Size) {
+  fade_size = (fade_time * F64(@hit.sample_rate)).round()
+  if @fade_start is none {
+    stretched = F64(@hit.onset) + F64(end - @hit.onset) * max(@controls.ring, 1.0)
+    due = max(F64(end), (stretched - fade_size).floor())
+    if due >= F64(@position + block_size) { return }
+    @fade_start = due.to_int_clamped(@position, @position + block_size)
+  }
+
+  start = @fade_start else return
+  steps = min(fade_size, F64(max(start - end, 0))) + 1.0
+  var level = 1.0
+  for lane in 0..block_size {
+    level = (1.0 - F64(@position + lane + 1 - start) / steps).clamp(0.0, 1.0)
+    @block[lane] *= level
+  }
+
+  if level == 0.0 {
+    for edit oscillator in @oscillators { oscillator.strike(zero) }
   }
 }
 

@@ -48,9 +48,14 @@ test "a tone that is pitched past half the sample rate is silent" {
   expect render(one_tone(2001.0, 1.0), Controls { pitch: 12.0 }, 99).all(x => x == 0.0)
 }
 
-test "the size of the host's buffers doesn't change the sound" (seed: Int, sizes: List<u8>) {
-  hit = random_hit(seed)
-  var voice = Voice(hit), heard = List<F32>()
+test "the size of the host's buffers doesn't change the sound" (
+  seed: Int,
+  end: u8?,
+  sizes: List<u8>,
+) {
+  hit = Hit { ..random_hit(seed), end: end.map(n => Size(n)) }
+  controls = Controls { ring: 3.0 }
+  var voice = Voice(hit, controls), heard = List<F32>()
   voice.strike()
   for size in sizes {
     var buffer = List.filled(size, F32(9))
@@ -58,11 +63,11 @@ test "the size of the host's buffers doesn't change the sound" (seed: Int, sizes
     heard.extend(buffer)
   }
 
-  expect heard == render(hit, tail: heard.size)[..heard.size]
+  expect heard == render(hit, controls, heard.size)[..heard.size]
 }
 
-test "a voice is silent until it's struck, and each strike starts again" (seed: Int) {
-  hit = random_hit(seed)
+test "a voice is silent until it's struck, and each strike starts again" (seed: Int, end: u8?) {
+  hit = Hit { ..random_hit(seed), end: end.map(n => Size(n)) }
   var voice = Voice(hit), buffer = List.filled(hit.attack.size + 50, F32(9))
   voice.fill(edit buffer)
   expect buffer.all(x => x == 0.0)
@@ -135,5 +140,30 @@ test "a voice that says it has finished stays silent" (seed: Int) {
     if was_finished { expect buffer.all(x => x == 0.0) }
   }
 
+  expect voice.is_finished()
+}
+
+// A level that never falls, from sample 100 to sample 500.
+fn steady() -> Hit { Hit { ..one_tone(0.0, 1e300), onset: 100, end: 500 } }
+
+test "resonators stop at the hit's end" {
+  samples = render(steady(), Controls { ring: each(0.5, 1.0) }, 1000)
+  expect samples[100..500].all(x => x == 1.0) and samples[500..].all(x => x == 0.0)
+}
+
+test "a longer ring moves the end later, and fades for the last 20 ms" {
+  samples = render(steady(), Controls { ring: 3.0 }, 2000)
+  expect samples[100..1140].all(x => x == 1.0) and samples[1300..].all(x => x == 0.0)
+  expect every n in 1140..=1300 { (samples[n - 1] - samples[n]).is_near(1.0 / 161.0, 1e-6) }
+}
+
+test "a ring that is turned down after the hit's end fades, and turning it up doesn't revive it" {
+  var voice = Voice(steady(), Controls { ring: 9.0 }), before = [F32(0); 900], after = [F32(0); 200]
+  voice.strike()
+  voice.fill(edit before)
+  voice.set_controls(Controls {})
+  voice.fill(edit after)
+  expect after[0] > 0.99 and every n in 1..200 { 0.0 <= after[n - 1] - after[n] < 0.01 }
+  voice.set_controls(Controls { ring: 9.0 })
   expect voice.is_finished()
 }

@@ -27,6 +27,7 @@ fn expect_rules(samples: [F32], rate: SampleRate, budget: Size, options: Options
   expect errors.size == hit.resonators.size + 1
   expect every i in 1..errors.size { errors[i] < errors[i - 1] }
   expect hit.attack.size == samples.size
+  expect render(hit, tail: 100)[samples.size..].all(x => x == 0.0)
 
   // The second term is the gap between the smallest F32s.
   tolerance = 1e-6 * F64(samples.map(x => x.abs()).max() else 0.0) + 1.5e-45
