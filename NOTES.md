@@ -2,7 +2,11 @@
 
 ## Open questions
 - SPEC.md gives no figure for "within tolerance". Here it is a millionth of the recording's peak
-  (-120 dB), at every sample.
+  (-120 dB) at every sample, plus the smallest step of a 32-bit float.
+- SPEC.md says that the best tone is picked and that the chosen ones are refitted. Here the refit
+  moves their frequencies and ring times too, so that a partial is one resonator and not a cluster.
+  "The same tone" therefore means the same frequency and ring, and not just the same dictionary entry.
+- Should pitch and ring act on the leftover too? SPEC.md calls the controls separate, so they don't.
 
 ## Rules that must always hold
 1. I never get more resonators than my budget.
@@ -14,3 +18,16 @@
 6. Pitch, ring and attack are separate: turning one leaves the other two alone.
 7. Playing a hit is safe on an audio thread: it never allocates, and the size of the host's buffers
    doesn't change the sound.
+
+## Other rules
+- Silence, an empty recording or a budget of 0 gives no resonators, and the attack is the recording.
+- The search also stops early after eight tones in a row that each remove under 0.01% of the error.
+- The onset is the foot of the first rise to a tenth of the peak. What comes before it is all attack.
+- Numbers that aren't finite are refused, and so are a negative frequency and a ring of 0 or less.
+- A recording near the largest 32-bit float is refused if its attack would overflow.
+- Output isn't clipped or normalized. A negative amplitude or attack turns that part upside down.
+- A new voice is silent until it's struck, and striking it again cuts off what it was playing.
+- New pitch and ring settings take effect within 32 samples. The attack's level changes at once.
+- When a longer ring moves a hit's end later, the resonators fade over up to 20 ms before they stop.
+- A resonator is dropped once it has fallen by 180 dB.
+- The demo mixes a file's channels down to one, writes 32-bit floats, and takes a ring of at most 100.

@@ -1,4 +1,5 @@
-// Analyzes and plays drums of real sizes in the built code, checks the rules, and prints the times.
+// Analyzes and plays drums of real sizes, and checks the rules. The times that it prints only mean
+// something in an optimized build.
 
 import resonators { Controls, Hit, Voice, analyze, render }
 import ../demo/kit { Drum }
