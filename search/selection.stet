@@ -77,8 +77,6 @@ fn repeats_a_tone(resonators: [Resonator]) -> Bool {
   claim result or has_no_repeats(resonators)
 
   for index, later in resonators {
-    invariant has_no_repeats(resonators[..index])
-
     if resonators[..index].any(
       each => each.frequency == later.frequency and each.ring == later.ring
     ) {
