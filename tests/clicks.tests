@@ -1,0 +1,86 @@
+// A click stays in the attack at any budget, and what rings is still found.
+
+import math { tau }
+import resonators { Controls, Hit, Options, Resonator, analyze, render }
+import ./plain { energy_of }
+
+const rate = 48_000
+
+data Partial { frequency: F64, ring: F64, amplitude: F64, bend: F64 = 0.0 }
+
+fn Partial.new(frequency: F64, ring: F64, amplitude: F64) -> Partial {
+  Partial { frequency, ring, amplitude }
+}
+
+const body = [Partial(110.0, 0.8, 0.5), Partial(175.0, 0.5, 0.25), Partial(235.0, 0.4, 0.15)]
+
+fn fall(n: Int, ring: F64) -> F64 { F64(1000).pow(-F64(n) / rate / ring) }
+
+// Returns these partials, plus `clicks` times the stick's click.
+fn sound(partials: [Partial], clicks: F64, size: Size = rate) -> List<F32> {
+  List.filled_by(size, n => {
+    t = F64(n) / rate
+    tones = partials.sum(p => {
+      bent = t + p.bend * 0.03 * (1.0 - (-t / 0.03).exp())
+      p.amplitude * fall(n, p.ring) * (tau * p.frequency * bent).sin()
+    })
+
+    F32(tones + clicks * 0.3 * fall(n, 0.005) * F64(n * n).cos_full_range())
+  })
+}
+
+// Whether the first 0.1 s differ by at most a sixteenth of the click's energy.
+fn matches(hit: Hit, controls: Controls, partials: [Partial], clicks: F64) -> Bool {
+  (played, expected) = (render(hit, controls), sound(partials, clicks, rate / 10))
+  difference = List.filled_by(expected.size, n => played[n] - expected[n])
+  energy_of(difference) <= energy_of(sound([], 1.0, rate / 10)) / 16.0
+}
+
+fn near(hit: Hit, frequency: F64, hertz: F64) -> List<Resonator> {
+  hit.resonators.filter(r => r.frequency.is_near(frequency, hertz))
+}
+
+test "the attack control reaches a tom's click at any budget" {
+  hit = analyze(sound(body, 1.0), rate, each(3, 8, 32, 128)).hit
+  expect hit.resonators.size == 3 and body.all(p => near(hit, p.frequency, 1.0).size == 1)
+  expect matches(hit, Controls { attack: 0.0 }, body, 0.0)
+  expect matches(hit, Controls { attack: 2.0 }, body, 2.0)
+}
+
+test "pitch and ring leave a tom's click as it was recorded" {
+  hit = analyze(sound(body, 1.0), rate, 32).hit
+  longer = body.map(p => Partial { ..p, ring: 4.0 * p.ring })
+  lower = body.map(p => Partial { ..p, frequency: p.frequency * F64(2).pow(-5.0 / 12.0) })
+  expect matches(hit, Controls { ring: 4.0 }, longer, 1.0)
+  expect matches(hit, Controls { pitch: -5.0 }, lower, 1.0)
+}
+
+test "a click alone is all attack" {
+  samples = sound([], 1.0)
+  hit = analyze(samples, rate, 32).hit
+  expect hit.resonators.is_empty() and hit.attack == samples
+}
+
+test "a short knock is found under the click" {
+  hit = analyze(sound(copy body[..] + [Partial(2000.0, 0.04, 0.3)], 1.0), rate, 32).hit
+  expect hit.resonators.size == 4 and near(hit, 2000.0, 20.0).any(r => 0.03 <= r.ring <= 0.05)
+}
+
+test "a partial that is weaker than the click is found" {
+  hit = analyze(sound(copy body[..] + [Partial(620.0, 0.6, 0.005)], 1.0), rate, 8).hit
+  expect hit.resonators.size == 4 and near(hit, 620.0, 2.0).size == 1
+}
+
+test "the shortest ring says whether a tick is a click or a tone" {
+  samples = sound(copy body[..] + [Partial(3000.0, 0.008, 0.3)], 0.0)
+  expect analyze(samples, rate, 32).hit.resonators.all(r => r.frequency <= 1000.0)
+  hit = analyze(samples, rate, 32, Options { shortest_ring: 0.004 }).hit
+  expect near(hit, 3000.0, 20.0).any(r => 0.007 <= r.ring <= 0.009)
+}
+
+test "a pitch that bends is followed, and its click isn't" {
+  samples = sound(body.map(p => Partial { ..p, bend: 0.08 }), 1.0)
+  hit = analyze(samples, rate, 32).hit
+  expect hit.resonators.all(r => r.frequency <= 1000.0)
+  expect energy_of(hit.attack[rate / 20..]) <= energy_of(samples[rate / 20..]) / 1000.0
+}
