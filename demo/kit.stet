@@ -13,14 +13,17 @@ pub table Drum | pitch: F64 | partials: Size | spread: F64 | ring: F64 | bend: F
   cymbal       | 310.0      | 300            | 0.9         | 2.5       | 0.0       | 0.01
 }
 
+// A recording, and the parts of it that are the stick's click and the rattle.
+pub data Take { samples: List<F32>, stick: List<F32>, rattle: List<F32> }
+
 // Returns a hit with a peak of 0.8, after 5 ms of hiss.
-pub fn Drum.record(self, rate: u32, seconds: F64) -> List<F32> {
+pub fn Drum.record(self, rate: u32, seconds: F64) -> Take {
   var rng = random.new(Int(self))
   times = List.filled_by((seconds * F64(rate)).to_int_clamped(0), n => F64(n) / F64(rate) - 0.005)
-  var sound = times.map(t => {
-    stick = 0.5 * fall(t, 0.012) + @rattle * fall(t, @ring)
-    rng.normal() * (stick + 1e-4)
-  })
+  noise = times.map(_ => rng.normal())
+  stick = List.filled_by(times.size, n => noise[n] * 0.5 * fall(times[n], 0.012))
+  rattle = List.filled_by(times.size, n => noise[n] * @rattle * fall(times[n], @ring))
+  var sound = List.filled_by(times.size, n => stick[n] + rattle[n] + noise[n] * 1e-4)
 
   for partial in 0..@partials {
     order = F64(partial)
@@ -35,9 +38,11 @@ pub fn Drum.record(self, rate: u32, seconds: F64) -> List<F32> {
     }
   }
 
-  peak = sound.map(x => x.abs()).max() else return []
-  sound.map(x => F32(0.8 * x / peak))
+  peak = sound.map(x => x.abs()).max() else 0.0
+  Take { samples: scaled(sound, peak), stick: scaled(stick, peak), rattle: scaled(rattle, peak) }
 }
+
+fn scaled(sound: [F64], peak: F64) -> List<F32> { sound.map(x => F32(0.8 * x / peak)) }
 
 // An envelope that starts at time 0, and falls by 60 dB in `ring` seconds.
 fn fall(t: F64, ring: F64) -> F64 {

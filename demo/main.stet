@@ -38,7 +38,7 @@ fn main() -> u8 {
 
 fn load(source: Path) -> Sound {
   drum = Drum.from_name("{source}") else return wav.decode(io.read(source))
-  Sound { rate: 48_000, samples: drum.record(48_000, 1.5) }
+  Sound { rate: 48_000, samples: drum.record(48_000, 1.5).samples }
 }
 
 fn print_resonators(analysis: Analysis) {

@@ -2,7 +2,7 @@
 // something in an optimized build.
 
 import resonators { Controls, Hit, Voice, analyze, render }
-import ../demo/kit { Drum }
+import ../demo/kit { Drum, Take }
 
 data Broken { rule: Text }
 
@@ -12,9 +12,11 @@ fn check(holds: Bool, rule: Str) {
 
 fn peak_of(samples: [F32]) -> F32 { samples.map(x => x.abs()).max() else 0.0 }
 
+fn dot(a: [F32], b: [F32]) -> F64 { List.filled_by(a.size, n => F64(a[n]) * F64(b[n])).sum() }
+
 // The resonators have to take the error at least `depth` decibels down.
 pub fn try_drum(drum: Drum, rate: u32, seconds: F64, budget: Size, depth: F64) {
-  samples = drum.record(rate, seconds)
+  Take { samples, stick, .. } = drum.record(rate, seconds)
   start = Clock.monotonic()
   analysis = analyze(samples, rate, budget)
   took = Clock.monotonic() - start
@@ -30,6 +32,7 @@ pub fn try_drum(drum: Drum, rate: u32, seconds: F64, budget: Size, depth: F64) {
 
   check(played.size == samples.size and worst <= 1e-6, "an unedited hit is the recording")
   check(reached >= depth, "the resonators explain the drum")
+  check(dot(hit.attack, stick) >= 2.0 / 3.0 * dot(stick, stick), "the attack has the stick's click")
 
   // Resonators that cancel each other in the recording would be unmasked by an edit.
   for pitch in [-24.0, -5.0, 0.0, 7.0, 24.0] {
@@ -54,5 +57,6 @@ fn main() {
   try_drum(:tom, 48_000, 1.0, 32, 22.0)
   try_drum(:snare, 48_000, 0.5, 32, 15.0)
   try_drum(:bell, 48_000, 2.0, 12, 25.0)
+  try_drum(:bell, 48_000, 1.0, 128, 25.0)
   try_drum(:cymbal, 48_000, 1.0, 64, 11.0)
 }

@@ -1,6 +1,7 @@
 // A click stays in the attack at any budget, and what rings is still found.
 
 import math { tau }
+import random
 import resonators { Controls, Hit, Options, Resonator, analyze, render }
 import ./plain { energy_of }
 
@@ -83,4 +84,56 @@ test "a pitch that bends is followed, and its click isn't" {
   hit = analyze(samples, rate, 32).hit
   expect hit.resonators.all(r => r.frequency <= 1000.0)
   expect energy_of(hit.attack[rate / 20..]) <= energy_of(samples[rate / 20..]) / 1000.0
+}
+
+type Stick = bright | dull | tick
+
+// A click that falls by 60 dB in `ring` seconds. It's noise, muffled noise or a high tone.
+fn random_click(edit rng: random.Rng, stick: Stick, ring: F64, size: Size) -> List<F32> {
+  level = 0.1 + 0.4 * rng.float()
+  if stick is :tick {
+    return sound([Partial(1500.0 + 9000.0 * rng.float(), ring, level)], 0.0, size)
+  }
+
+  var click = List<F32>(), noise = 0.0
+  for n in 0..size {
+    noise = if stick is :dull { 0.8 * noise + 0.6 * rng.normal() } else { rng.normal() }
+    click.push(F32(level * fall(n, ring) * noise))
+  }
+
+  click
+}
+
+fn mix(a: [F32], b: [F32]) -> List<F32> { List.filled_by(a.size, n => a[n] + b[n]) }
+
+test "a sound that dies away clearly sooner than the shortest ring gets no resonators" (
+  seed: Int,
+  stick: Stick,
+  budget: Size,
+) {
+  var rng = random.new(seed)
+  shortest_ring = 0.004 + 0.06 * rng.float()
+  click = random_click(edit rng, stick, shortest_ring * (0.1 + 0.55 * rng.float()), rate / 10)
+  hit = analyze(click, rate, budget, Options { shortest_ring }).hit
+  expect hit.resonators.is_empty() and hit.attack == click
+}
+
+test "whatever budget is to spare, the resonators are the partials and the attack is the click" (
+  seed: Int,
+  stick: Stick,
+  spare: u8,
+) {
+  var rng = random.new(seed)
+  partials = List.filled_by(1 + rng.below(4), band => Partial {
+    frequency: 80.0 + 200.0 * F64(band) + 100.0 * rng.float(),
+    ring: 0.1 + 0.5 * rng.float(),
+    amplitude: 0.1 + 0.4 * rng.float(),
+  })
+
+  click = random_click(edit rng, stick, 0.002 + 0.011 * rng.float(), rate / 10)
+  samples = mix(sound(partials, 0.0, click.size), click)
+  hit = analyze(samples, rate, partials.size + spare, Options { onset: 0 }).hit
+  expect hit.resonators.size == partials.size
+  expect partials.all(p => near(hit, p.frequency, 1.0).size == 1)
+  expect energy_of(mix(hit.attack, click.map(x => -x))) <= energy_of(click) / 16.0
 }
