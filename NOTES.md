@@ -1,27 +1,27 @@
 # Notes
 
 ## Open questions
-- SPEC.md gives no figure for "within tolerance". Here it is a millionth of the recording's peak
-  (-120 dB) at every sample, plus the smallest step of a 32-bit float.
-- SPEC.md says that the best tone is picked and that the chosen ones are refitted. Here the refit
-  moves their frequencies and ring times too, so that a partial is one resonator and not a cluster.
-  "The same tone" therefore means the same frequency and ring, and not just the same dictionary entry.
-- Should pitch and ring act on the leftover too? SPEC.md calls the controls separate, so they don't.
+None.
 
 ## Rules that must always hold
 1. I never get more resonators than my budget.
-2. No tone is selected twice.
-3. Each accepted tone lowers the remaining error.
-4. If I edit nothing, I hear my recording again, within tolerance.
+2. No tone is selected twice. The same tone means the same frequency and ring.
+3. Each accepted tone lowers the remaining error, which includes the click.
+4. If I edit nothing, I hear my recording again, within tolerance. That's a millionth of its peak
+   (-120 dB) at every sample, plus the smallest step of a 32-bit float.
 5. The leftover attack, and an unedited rendering, have exactly as many samples as my recording.
    Nothing drones on after it.
-6. Pitch, ring and attack are separate: turning one leaves the other two alone.
+6. Pitch, ring and attack are separate: turning one leaves the other two alone. Pitch and ring
+   leave the leftover alone.
 7. Playing a hit is safe on an audio thread: it never allocates, and the size of the host's buffers
    doesn't change the sound.
+8. A larger budget doesn't take the stick's click away from the attack control.
+9. What rings in my drum follows pitch and ring.
 
 ## Other rules
 - Silence, an empty recording or a budget of 0 gives no resonators, and the attack is the recording.
-- The search also stops early after eight tones in a row that each remove under 0.01% of the error.
+- The search also stops early after eight tones in a row that each remove under 0.01% of the error,
+  either in all or after the opening.
 - The onset is the foot of the first rise to a tenth of the peak. What comes before it is all attack.
 - Numbers that aren't finite are refused, and so are a negative frequency and a ring of 0 or less.
 - A recording near the largest 32-bit float is refused if its attack would overflow.

@@ -70,7 +70,8 @@ export fn analyze(
   onset = options.onset else find_onset(samples)
   if onset > samples.size { fail :late_onset }
 
-  var chosen = Selection(samples[onset..].map(x => F64(x)), rate, budget)
+  opening = pursuit.opening_size(options, rate, samples.size - onset)
+  var chosen = Selection(samples[onset..].map(x => F64(x)), rate, budget, opening)
   pursuit.pursue(edit chosen, options)
 
   attack = copy samples[..onset] + chosen.residual.map(x => F32(x))

@@ -68,6 +68,8 @@ pub inline fn geometric_sum(pole: Complex, end: Complex) -> Complex {
 // The sums of pole^n, n pole^n and n^2 pole^n, for n in 0..size.
 pub data PowerSums { plain: Complex, timed: Complex, twice_timed: Complex }
 
+pub PowerSums is vector
+
 // This doubles the number of terms for each bit of `size`. The textbook formulas divide by powers
 // of 1 - pole, and lose all their digits for a tone that barely decays.
 pub fn power_sums(pole: Complex, size: Size) -> PowerSums {

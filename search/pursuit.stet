@@ -6,14 +6,16 @@ import ../sound/complex { zero }
 import ../sound/hit { Resonator, SampleRate, decay_of, resonator_of }
 import ../sound/tone { Mode, Tone }
 import ./dictionary { Dictionary }
-import ./products { correlate, inner_product }
+import ./opening { Opening }
+import ./products { end_of, inner_product }
 import ./refit { Refit }
 import ./scores { Scores }
 import ./selection { Selection, least_gain }
 import ./tuning { Tuner }
 
 pub data Options {
-  // The range of ring times to look for, in seconds. What dies away sooner is left in the attack.
+  // The range of ring times to look for, in seconds. What has fallen by 40 dB within half of the
+  // shortest is a click, and is left in the attack.
   shortest_ring: F64 = 0.02,
   longest_ring: F64 = 20.0,
 
@@ -29,6 +31,11 @@ pub fn Options.is_valid(self) -> Bool {
     and @longest_ring.is_finite()
     and 0.0 < @depth
     and @depth.is_finite()
+}
+
+// The samples that a click is over within. A very short signal keeps half of its own for the tones.
+pub fn opening_size(options: Options, rate: SampleRate, size: Size) -> Size {
+  (0.5 * options.shortest_ring * F64(rate)).to_int_clamped(0, size / 2)
 }
 
 // The dictionary's longest ring, in seconds. Tuning reaches longer ones from there, at much less
@@ -47,7 +54,7 @@ const first_ridge = 0.02
 const canceling_ridge = 0.5
 const least_ridge = 1e-9
 
-// Retuning costs several passes over the signal for each tone, so it waits until the error has
+// Retuning costs several passes over the signal for each tone, so it waits until the misfit has
 // fallen to this share of what it was when the last one began.
 const retune_share = 0.97
 
@@ -57,10 +64,10 @@ const most_retunes = 200
 type Pursuit {
   options: Options,
   dictionary: Dictionary,
-  scores: Scores,
+  scores: Scores,  // Of the signal after the opening, so that a click proposes no tones.
   refit: Refit,
   energy: F64,             // The signal's.
-  retuned_at: F64,         // The error when retuning last began.
+  retuned_at: F64,         // The misfit when retuning last began.
   modes: List<Mode> = [],  // The selection's resonators, measured in samples.
 }
 
@@ -74,37 +81,59 @@ pub fn pursue(edit chosen: Selection, options: Options) {
   var pursuit = Pursuit(chosen, options), refusals = 0
   for _ in 0..pursuit.dictionary.tones.size {
     if not wants_more(chosen, goal) or refusals == most_refusals { return }
-    pursuit.scores.update(pursuit.modes, slack * chosen.error())
+    pursuit.scores.update(pursuit.late_modes(), slack * chosen.late_error)
     best = pursuit.scores.take_best() else return
     tuner = pursuit.tuner(chosen)
     tone = tuner.limit(pursuit.dictionary.tones[best])
     if pursuit.modes.any(mode => tuner.are_alike(mode.tone, tone)) { continue }
     refusals = if pursuit.add(edit chosen, tone) { 0 } else { refusals + 1 }
     for _ in 0..most_retunes {
-      if not (goal < chosen.error() < retune_share * pursuit.retuned_at) { break }
+      if not (goal < chosen.error() and misfit_of(chosen) < retune_share * pursuit.retuned_at) {
+        break
+      }
+
       pursuit.retune(edit chosen)
     }
   }
 }
 
 fn wants_more(chosen: Selection, goal: F64) -> Bool {
-  chosen.resonators.size < chosen.budget and chosen.error() > goal
+  chosen.resonators.size < chosen.budget
+    and chosen.error() > goal
+    and chosen.late_error >= least_gain * chosen.error()
+}
+
+// A click would pull the tones toward itself, and more tones would then be spent on putting them
+// right. So in a fit, the opening's error never counts for more than half of the late error.
+fn misfit_of(chosen: Selection) -> F64 { min(chosen.error(), 1.5 * chosen.late_error) }
+
+// The opening that makes a fit's error equal to the misfit.
+fn opening_for(chosen: Selection) -> Opening {
+  excess = chosen.error() - misfit_of(chosen)
+  ignored = if excess > 0.0 { excess / (chosen.error() - chosen.late_error) } else { 0.0 }
+  Opening { size: chosen.opening, ignored }
 }
 
 fn Pursuit.new(chosen: Selection, options: Options) -> Pursuit {
   size = chosen.signal.size
   fastest = decay_of(options.shortest_ring, chosen.rate)
   slowest = decay_of(min(options.longest_ring, longest_listed_ring), chosen.rate)
-  dictionary = Dictionary(size, fastest, slowest)
-  scores = Scores(dictionary, chosen.signal, chosen.error())
+  late = chosen.signal[chosen.opening..]
+  dictionary = Dictionary(late.size, fastest, slowest)
+  scores = Scores(dictionary, late, chosen.error())
   Pursuit {
     options,
     dictionary,
     scores,
-    refit: Refit(size, first_ridge),
+    refit: Refit(size, first_ridge, opening_for(chosen)),
     energy: chosen.error(),
-    retuned_at: chosen.error(),
+    retuned_at: misfit_of(chosen),
   }
+}
+
+// The modes as they carry on after the opening.
+fn Pursuit.late_modes(self) -> List<Mode> {
+  @modes.map(mode => Mode { ..mode, weight: mode.weight * end_of(mode.tone, @refit.opening.size) })
 }
 
 fn Pursuit.tuner(self, chosen: Selection) -> Tuner {
@@ -113,7 +142,8 @@ fn Pursuit.tuner(self, chosen: Selection) -> Tuner {
     fastest: decay_of(@options.shortest_ring, chosen.rate),
     slowest: decay_of(@options.longest_ring, chosen.rate),
     ridge: @refit.ridge,
-    tolerance: least_gain * chosen.error(),
+    tolerance: least_gain * misfit_of(chosen),
+    opening: @refit.opening,
   }
 }
 
@@ -126,7 +156,7 @@ fn Pursuit.add(edit self, edit chosen: Selection, listed: Tone) -> Bool {
     @modes.any(mode => tuner.are_alike(mode.tone, candidate))
   }).tone
 
-  @refit.push(tone, correlate(chosen.signal, tone).plain)
+  @refit.push(tone, @refit.opening.correlate(chosen.signal, tone).plain)
   modes = @refit.modes()
   is_accepted = chosen.offer(@resonators_of(modes, chosen.rate))
   if is_accepted { @modes = modes } else { @refit.pop() }
@@ -138,10 +168,11 @@ fn Pursuit.add(edit self, edit chosen: Selection, listed: Tone) -> Bool {
 fn Pursuit.retune(edit self, edit chosen: Selection) {
   claim chosen.has_same_task(old chosen)
 
-  @retuned_at = chosen.error()
-  ridge = @ridge_for(chosen)
-  tuner = Tuner { ..@tuner(chosen), ridge }
-  var residual = copy chosen.residual, modes = copy @modes, refit = Refit(residual.size, ridge)
+  @retuned_at = misfit_of(chosen)
+  (ridge, opening) = (@ridge_for(chosen), opening_for(chosen))
+  tuner = Tuner { ..@tuner(chosen), ridge, opening }
+  var residual = copy chosen.residual, modes = copy @modes
+  var refit = Refit(residual.size, ridge, opening)
   for index, before in @modes {
     after = tuner.tune(residual, before, candidate => {
       any other in 0..modes.size {
@@ -149,12 +180,12 @@ fn Pursuit.retune(edit self, edit chosen: Selection) {
       }
     })
 
-    if after.tone == before.tone {
+    if after.tone == before.tone and opening == @refit.opening {
       refit.push(before.tone, @refit.product(index))
     } else {
       subtract_modes(edit residual, [after, Mode { ..before, weight: -before.weight }])
       modes[index] = after
-      refit.push(after.tone, correlate(chosen.signal, after.tone).plain)
+      refit.push(after.tone, opening.correlate(chosen.signal, after.tone).plain)
     }
   }
 
@@ -164,9 +195,10 @@ fn Pursuit.retune(edit self, edit chosen: Selection) {
 
 // A pitch that bends is fitted best by loud tones that partly cancel, and a longer ring would
 // unmask them. So the penalty grows as the tones have more energy apart than the recording has. It
-// shrinks with the error, so that a clean hit still gets its exact amplitudes.
+// shrinks with the error, so that a clean hit still gets its exact amplitudes. A click's error
+// never shrinks, so it only counts until it's 30 times what still rings.
 fn Pursuit.ridge_for(self, chosen: Selection) -> F64 {
-  unexplained = chosen.error() / @energy
+  unexplained = min(chosen.error(), 30.0 * chosen.late_error) / @energy
   apart = @modes.sum(mode => inner_product(mode, mode, chosen.signal.size))
   canceled = max(apart / @energy - 1.0, 0.0)
   least_ridge + first_ridge * unexplained + canceling_ridge * canceled * unexplained.sqrt()

@@ -7,10 +7,11 @@
 import math
 import ../sound/complex { Complex, one }
 import ../sound/tone { Mode, Tone }
-import ./products { end_of, geometric_sum, power_sums }
+import ./opening { Opening }
+import ./products { end_of, geometric_sum }
 
-// A tone, and the signal's product with it.
-data Member { tone: Tone, pole: Complex, end: Complex, product: Complex }
+// A tone, its first samples past the opening and past the end, and the signal's product with it.
+data Member { tone: Tone, pole: Complex, late: Complex, end: Complex, product: Complex }
 
 // Each tone has two unknowns, which are the parts of its weight. `lower` has the rows of the
 // Cholesky factor of their products, and `projected` is the signal's products divided by it. So a
@@ -18,24 +19,31 @@ data Member { tone: Tone, pole: Complex, end: Complex, product: Complex }
 pub type Refit {
   size: Size,
   pub readonly ridge: F64,
+  pub readonly opening: Opening,
   members: List<Member> = [],
   lower: List<List<F64>> = [],
   projected: List<F64> = [],
 }
 
 // Starts with no tones, for a signal of `size` samples.
-pub fn Refit.new(size: Size, ridge: F64) -> Refit { Refit { size, ridge } }
+pub fn Refit.new(size: Size, ridge: F64, opening: Opening = Opening {}) -> Refit {
+  Refit { size, ridge, opening }
+}
 
-// Adds a tone, given the signal's product with it.
+// Adds a tone, given the signal's product with it, as `opening.correlate` returns it.
 pub fn Refit.push(edit self, tone: Tone, product: Complex) {
-  (pole, end) = (tone.pole(), end_of(tone, @size))
-  @members.push(Member { tone, pole, end, product })
+  (pole, late, end) = (tone.pole(), end_of(tone, @opening.size), end_of(tone, @size))
+  @members.push(Member { tone, pole, late, end, product })
 
   // A weight of 1 gives the tone's cosine, and a weight of i gives its sine, negated.
   var cosine_row = List<F64>(), sine_row = List<F64>()
   for index, other in @members {
-    direct = @sum(pole * other.pole, end * other.end) / 2.0
-    var mirror = @sum(pole.conjugate() * other.pole, end.conjugate() * other.end) / 2.0
+    direct = @sum(pole * other.pole, late * other.late, end * other.end) / 2.0
+    var mirror = @sum(
+      pole.conjugate() * other.pole,
+      late.conjugate() * other.late,
+      end.conjugate() * other.end,
+    ) / 2.0
     if index == @members.size - 1 { mirror = mirror * (1.0 + @ridge) }
     cosine_row.extend([direct.re + mirror.re, -direct.im - mirror.im])
     sine_row.extend([mirror.im - direct.im, mirror.re - direct.re])
@@ -47,11 +55,11 @@ pub fn Refit.push(edit self, tone: Tone, product: Complex) {
 }
 
 // The sum of a tone's samples, by the quick formula wherever that's accurate.
-fn Refit.sum(self, pole: Complex, end: Complex) -> Complex {
+fn Refit.sum(self, pole: Complex, late: Complex, end: Complex) -> Complex {
   if (one - pole).size_squared() > 1e-6 {
-    geometric_sum(pole, end)
+    geometric_sum(pole, end + (one - late) * @opening.ignored)
   } else {
-    power_sums(pole, @size).plain
+    @opening.power_sums(pole, @size).plain
   }
 }
 

@@ -1,19 +1,25 @@
 import ../sound/plain { are_near, noise, plain_product, random_modes, samples_of }
 
-fn refit_of(signal: [F64], modes: [Mode], ridge: F64) -> Refit {
-  var refit = Refit(signal.size, ridge)
-  for mode in modes { refit.push(mode.tone, plain_product(signal, mode.tone)) }
+fn refit_of(signal: [F64], modes: [Mode], ridge: F64, opening: Opening = Opening {}) -> Refit {
+  var refit = Refit(signal.size, ridge, opening)
+  for mode in modes {
+    early = plain_product(signal[..opening.size], mode.tone)
+    refit.push(mode.tone, plain_product(signal, mode.tone) - early * opening.ignored)
+  }
+
   refit
 }
 
 // What the refit promises to make as small as it can.
-fn cost(signal: [F64], modes: [Mode], ridge: F64) -> F64 {
+fn cost(signal: [F64], modes: [Mode], ridge: F64, opening: Opening) -> F64 {
   var total = 0.0
   for n, sample in samples_of(modes, signal.size) {
-    total += (signal[n] - sample).powi(2)
+    var error = (signal[n] - sample).powi(2)
     for mode in modes {
-      total += ridge * mode.weight.size_squared() * (-2.0 * mode.tone.decay * F64(n)).exp() / 2.0
+      error += ridge * mode.weight.size_squared() * (-2.0 * mode.tone.decay * F64(n)).exp() / 2.0
     }
+
+    total += if n < opening.size { (1.0 - opening.ignored) * error } else { error }
   }
 
   total
@@ -21,12 +27,13 @@ fn cost(signal: [F64], modes: [Mode], ridge: F64) -> F64 {
 
 test "no nudge to a weight gives a better fit" (seed: Int, size: u8, count: u8) {
   signal = noise(seed, 1 + size % 64)
-  best = refit_of(signal, random_modes(seed, 1 + count % 4), 0.01).modes()
+  opening = Opening { size: signal.size / 3, ignored: each(0.0, 0.9) }
+  best = refit_of(signal, random_modes(seed, 1 + count % 4), 0.01, opening).modes()
   for index in 0..best.size {
     for (re, im) in [(1e-4, 0.0), (-1e-4, 0.0), (0.0, 1e-4), (0.0, -1e-4)] {
       var nudged = copy best
       nudged[index].weight += Complex { re, im }
-      expect cost(signal, nudged, 0.01) > cost(signal, best, 0.01)
+      expect cost(signal, nudged, 0.01, opening) > cost(signal, best, 0.01, opening)
     }
   }
 }

@@ -6,16 +6,19 @@ import ../sound/hit { Resonator, SampleRate, mode_of }
 import ./products { energy }
 
 // A new tone has to remove this share of the error. Less isn't worth an oscillator, and might be
-// no more than rounding.
+// no more than rounding. It also has to remove that much after the opening, so a click that has
+// fallen by 40 dB by then gets no tones.
 pub const least_gain = 1e-4
 
 pub type Selection {
   pub readonly signal: List<F64>,
   pub readonly rate: SampleRate,
   pub readonly budget: Size,
+  pub readonly opening: Size,  // The samples that a click is over within.
   pub readonly resonators: List<Resonator>,
   pub readonly residual: List<F64>,  // The signal minus the resonators.
   pub readonly errors: List<F64>,  // The residual's energy with no resonators, with one, and so on.
+  pub readonly late_error: F64,  // The residual's energy after the opening.
 }
   claim @resonators.size <= @budget
   claim has_no_repeats(@resonators)
@@ -24,6 +27,7 @@ pub type Selection {
   claim @residual.size == @signal.size
   claim identical(@residual, residual_of(@signal, @resonators, @rate))
   claim identical(@errors[@errors.size - 1], energy(@residual))
+  claim @opening <= @signal.size and identical(@late_error, energy(@residual[@opening..]))
 
 pub spec fn has_no_repeats(resonators: [Resonator]) -> Bool {
   every i in 0..resonators.size {
@@ -41,9 +45,17 @@ pub spec fn Selection.has_same_task(self, other: Selection) -> Bool {
   identical(@signal, other.signal) and @rate == other.rate and @budget == other.budget
 }
 
-pub fn Selection.new(take signal: List<F64>, rate: SampleRate, budget: Size) -> Selection {
+pub fn Selection.new(
+  take signal: List<F64>,
+  rate: SampleRate,
+  budget: Size,
+  opening: Size,
+) -> Selection {
+  require opening <= signal.size
+
   residual = residual_of(signal, [], rate)
-  Selection { signal, rate, budget, resonators: [], errors: [energy(residual)], residual }
+  (errors, late_error) = ([energy(residual)], energy(residual[opening..]))
+  Selection { signal, rate, budget, opening, resonators: [], errors, late_error, residual }
 }
 
 pub fn Selection.error(self) -> F64 { @errors[@errors.size - 1] }
@@ -54,22 +66,32 @@ pub fn Selection.offer(edit self, take proposal: List<Resonator>) -> Bool {
   require @resonators.size <= proposal.size <= @resonators.size + 1
 
   claim @has_same_task(old self)
+  claim if @resonators.size > old @resonators.size { @late_error < old @late_error }
   claim if result { identical(@resonators, old proposal) } else { identical(self, old self) }
 
   if proposal.size > @budget or repeats_a_tone(proposal) { return false }
   residual = residual_of(@signal, proposal, @rate)
-  error = energy(residual)
-  if not (error < @error()) { return false }
+  (error, late_error) = (energy(residual), energy(residual[@opening..]))
 
   if proposal.size == @resonators.size {
+    // Tones that took some of the click may give it back, so long as the last one still helps.
+    ceiling = if late_error < @late_error and proposal.size > 0 {
+      @errors[proposal.size - 1]
+    } else {
+      @error()
+    }
+
+    if not (error < ceiling) { return false }
     @errors[@errors.size - 1] = error
   } else {
-    if error > (1.0 - least_gain) * @error() { return false }
+    if not (error < @error() and late_error < @late_error) { return false }
+    if min(@error() - error, @late_error - late_error) < least_gain * @error() { return false }
     @errors.push(error)
   }
 
   @resonators = proposal
   @residual = residual
+  @late_error = late_error
   true
 }
 

@@ -4,7 +4,7 @@
 import math { pi }
 import ../sound/complex { Complex }
 import ../sound/tone { Mode, Tone }
-import ./products { correlate, correlate_mode, power_sums }
+import ./opening { Opening }
 
 // Most tones settle in three or four steps. One that hasn't by now is only chasing noise.
 const most_steps = 12
@@ -15,6 +15,7 @@ pub data Tuner {
   slowest: F64,
   ridge: F64,      // The same penalty on loudness as the refit's.
   tolerance: F64,  // A step that promises to remove less energy than this isn't taken.
+  opening: Opening = Opening {},
 }
 
 // The best weight for a tone, and the energy that it removes. A step of s in (-decay, angle) would
@@ -66,9 +67,10 @@ fn Tuner.step(self, trial: Trial, caution: F64) -> Tone {
 }
 
 fn Tuner.trial(self, residual: [F64], start: Mode, tone: Tone) -> Trial {
-  found = correlate(residual, tone) + correlate_mode(start, tone, @size)
+  found = @opening.correlate(residual, tone) + @opening.correlate_mode(start, tone, @size)
   pole = tone.pole()
-  (envelope, square) = (power_sums(pole * pole.conjugate(), @size), power_sums(pole * pole, @size))
+  envelope = @opening.power_sums(pole * pole.conjugate(), @size)
+  square = @opening.power_sums(pole * pole, @size)
 
   total = (1.0 + @ridge) * envelope.plain.re
   weight = (found.plain.conjugate() * total - square.plain.conjugate() * found.plain)

@@ -43,3 +43,13 @@ test "tuning never makes a fit worse" (seed: Int) {
   tuned = tuner.tune(signal, start, _ => false)
   expect minus(signal, tuned).sum(x => x * x) <= minus(signal, untuned).sum(x => x * x) + 1e-6
 }
+
+test "a click in an opening that is ignored doesn't pull at the tone" {
+  var signal = samples_of([truth], 400)
+  for n, sample in noise(1, 40) { signal[n] += sample }
+  deaf = Tuner { ..tuner, opening: Opening { size: 40, ignored: 1.0 } }
+  start = Mode { ..truth, tone: Tone { decay: 0.012, angle: 0.503 } }
+  found = deaf.tune(minus(signal, start), start, _ => false)
+  expect found.tone.decay.is_near(0.01, 1e-7) and found.tone.angle.is_near(0.5, 1e-7)
+  expect are_near(found.weight, truth.weight, 1e-5)
+}

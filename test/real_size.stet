@@ -14,9 +14,14 @@ fn peak_of(samples: [F32]) -> F32 { samples.map(x => x.abs()).max() else 0.0 }
 
 fn dot(a: [F32], b: [F32]) -> F64 { List.filled_by(a.size, n => F64(a[n]) * F64(b[n])).sum() }
 
-// The resonators have to take the error at least `depth` decibels down.
+// How many decibels the error fell by, leaving this much of the last one out.
+fn depth_of(errors: [F64], excused: F64) -> F64 {
+  10.0 * (errors[0] / max(errors[errors.size - 1] - excused, 0.0)).log10()
+}
+
+// The resonators have to take the error at least `depth` decibels down, apart from the click.
 pub fn try_drum(drum: Drum, rate: u32, seconds: F64, budget: Size, depth: F64) {
-  Take { samples, stick, .. } = drum.record(rate, seconds)
+  Take { samples, stick, rattle } = drum.record(rate, seconds)
   start = Clock.monotonic()
   analysis = analyze(samples, rate, budget)
   took = Clock.monotonic() - start
@@ -24,14 +29,22 @@ pub fn try_drum(drum: Drum, rate: u32, seconds: F64, budget: Size, depth: F64) {
   (hit, errors, peak) = (analysis.hit, analysis.errors, peak_of(samples))
   played = render(hit)
   worst = peak_of(List.filled_by(samples.size, n => played[n] - samples[n])) / peak
-  reached = 10.0 * (errors[0] / errors[errors.size - 1]).log10()
+  reached = depth_of(errors, 0.0)
   Console.print(
     "{drum.name}, {seconds} s at {rate} Hz: {hit.resonators.size} resonators, -{reached.to_fixed(1)} dB, "
       + "found in {took.ms()} ms, played at {speed_of(hit).to_fixed(0)} times real time"
   )
 
   check(played.size == samples.size and worst <= 1e-6, "an unedited hit is the recording")
-  check(reached >= depth, "the resonators explain the drum")
+
+  // The stick and the rattle are the same noise, so this is the energy that the stick adds to it.
+  click = dot(stick, stick) + 2.0 * dot(stick, rattle)
+  stickless = List.filled_by(samples.size, n => samples[n] - stick[n])
+  check(depth_of(errors, click) >= depth, "the resonators explain all but the click")
+  check(
+    depth_of(analyze(stickless, rate, budget).errors, 0.0) >= depth,
+    "the resonators explain a drum with no click",
+  )
   check(dot(hit.attack, stick) >= 2.0 / 3.0 * dot(stick, stick), "the attack has the stick's click")
 
   // Resonators that cancel each other in the recording would be unmasked by an edit.

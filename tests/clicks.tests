@@ -80,6 +80,7 @@ test "the shortest ring says whether a tick is a click or a tone" {
 }
 
 test "a pitch that bends is followed, and its click isn't" {
+  set_max_claim_steps(20_000_000)
   samples = sound(body.map(p => Partial { ..p, bend: 0.08 }), 1.0)
   hit = analyze(samples, rate, 32).hit
   expect hit.resonators.all(r => r.frequency <= 1000.0)

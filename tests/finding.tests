@@ -71,6 +71,12 @@ test "a ring that outlasts the recording is measured" {
   expect is_close(analyze(record([gong], rate, 1000), rate, 1).hit.resonators[0], gong, 0.02)
 }
 
+test "a recording that is over within half of the shortest ring still has its tone found" {
+  gong = Resonator { ..thud, ring: 8.0 }
+  hit = analyze(record([gong], rate, 1000), rate, 1, Options { shortest_ring: 1.0 }).hit
+  expect is_close(hit.resonators[0], gong, 0.02)
+}
+
 test "a small budget goes to the strongest partial" {
   faint = Resonator { frequency: 700.0, ring: 0.3, amplitude: 0.2 }
   expect is_close(analyze(record([faint, thud], rate, 1000), rate, 1).hit.resonators[0], thud, 0.02)
