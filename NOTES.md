@@ -1,7 +1,10 @@
 # Notes
 
 ## Open questions
-None.
+- Rules 3 and 9 clash when a click cancels the start of a much fainter tone, since subtracting the
+  true tone then raises the error. Rule 3 wins: the tone is tried at half its level, and a faint,
+  short resonator may then make room for the rest. If even half raises the error, it stays in the
+  attack. Should the error leave the click out instead?
 
 ## Rules that must always hold
 1. I never get more resonators than my budget.

@@ -152,14 +152,27 @@ fn Pursuit.add(edit self, edit chosen: Selection, listed: Tone) -> Bool {
   claim chosen.has_same_task(old chosen)
 
   tuner = @tuner(chosen)
-  tone = tuner.tune(chosen.residual, Mode { tone: listed, weight: zero }, candidate => {
+  found = tuner.tune(chosen.residual, Mode { tone: listed, weight: zero }, candidate => {
     @modes.any(mode => tuner.are_alike(mode.tone, candidate))
-  }).tone
+  })
 
-  @refit.push(tone, @refit.opening.correlate(chosen.signal, tone).plain)
-  modes = @refit.modes()
+  @refit.push(found.tone, @refit.opening.correlate(chosen.signal, found.tone).plain)
+  if @offer(edit chosen, @refit.modes()) { return true }
+
+  // If the click happens to cancel a faint tone's start, the whole tone would raise the error. Half
+  // of it may still lower it, and that's three quarters of its energy.
+  if @offer(edit chosen, @modes + [Mode { ..found, weight: found.weight / 2.0 }]) { return true }
+
+  @refit.pop()
+  false
+}
+
+// Returns whether the selection accepted these modes, which are then kept.
+fn Pursuit.offer(edit self, edit chosen: Selection, take modes: List<Mode>) -> Bool {
+  claim chosen.has_same_task(old chosen)
+
   is_accepted = chosen.offer(@resonators_of(modes, chosen.rate))
-  if is_accepted { @modes = modes } else { @refit.pop() }
+  if is_accepted { @modes = modes }
   is_accepted
 }
 
@@ -189,8 +202,7 @@ fn Pursuit.retune(edit self, edit chosen: Selection) {
     }
   }
 
-  modes = refit.modes()
-  if chosen.offer(@resonators_of(modes, chosen.rate)) { (@modes, @refit) = (modes, refit) }
+  if @offer(edit chosen, refit.modes()) { @refit = refit }
 }
 
 // A pitch that bends is fitted best by loud tones that partly cancel, and a longer ring would

@@ -72,6 +72,17 @@ test "a partial that is weaker than the click is found" {
   expect hit.resonators.size == 4 and near(hit, 620.0, 2.0).size == 1
 }
 
+test "a faint partial is found under a click that cancels its start" {
+  ringing = copy body[..] + [Partial(3000.0, 0.5, 0.015)]
+  samples = sound(ringing + [Partial(3000.0, 0.008, -0.3)], 0.0)
+  hit = analyze(samples, rate, 32).hit
+  expect near(hit, 3000.0, 2.0).any(r => 0.45 <= r.ring <= 0.55)
+  expect matches(hit, Controls { attack: 0.0 }, ringing, 0.0)
+
+  // With no resonator to spare, its true level would raise the error.
+  expect near(analyze(samples, rate, 4).hit, 3000.0, 2.0).any(r => 0.006 <= r.amplitude <= 0.009)
+}
+
 test "the shortest ring says whether a tick is a click or a tone" {
   samples = sound(copy body[..] + [Partial(3000.0, 0.008, 0.3)], 0.0)
   expect analyze(samples, rate, 32).hit.resonators.all(r => r.frequency <= 1000.0)
