@@ -69,6 +69,7 @@ fn main() {
   try_drum(:kick, 44_100, 1.0, 32, 20.0)
   try_drum(:tom, 48_000, 1.0, 32, 22.0)
   try_drum(:snare, 48_000, 0.5, 32, 15.0)
+  try_drum(:snare, 48_000, 0.5, 160, 15.0)
   try_drum(:bell, 48_000, 2.0, 12, 25.0)
   try_drum(:bell, 48_000, 1.0, 128, 25.0)
   try_drum(:cymbal, 48_000, 1.0, 64, 11.0)

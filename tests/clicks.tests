@@ -116,6 +116,8 @@ fn random_click(edit rng: random.Rng, stick: Stick, ring: F64, size: Size) -> Li
   click
 }
 
+fn dot(a: [F32], b: [F32]) -> F64 { List.filled_by(a.size, n => F64(a[n]) * F64(b[n])).sum() }
+
 fn mix(a: [F32], b: [F32]) -> List<F32> { List.filled_by(a.size, n => a[n] + b[n]) }
 
 test "a sound that dies away clearly sooner than the shortest ring gets no resonators" (
@@ -148,4 +150,13 @@ test "whatever budget is to spare, the resonators are the partials and the attac
   expect hit.resonators.size == partials.size
   expect partials.all(p => near(hit, p.frequency, 1.0).size == 1)
   expect energy_of(mix(hit.attack, click.map(x => -x))) <= energy_of(click) / 16.0
+}
+
+test "a large budget that goes on a rattle doesn't take the click with it" {
+  var rng = random.new(each(0..3))
+  click = sound([], 1.0, rate / 10)
+  rattle = List.filled_by(click.size, n => F32(0.025 * fall(n, 0.3) * rng.normal()))
+  hit = analyze(mix(sound(body, 1.0, click.size), rattle), rate, 120).hit
+  expect energy_of(hit.attack[rate / 100..]) < 0.8 * energy_of(rattle[rate / 100..])
+  expect dot(hit.attack, click) >= 0.8 * energy_of(click)
 }
