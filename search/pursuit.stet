@@ -1,14 +1,15 @@
 // Orthogonal matching pursuit: take the dictionary's best tone, tune it, refit it together with the
 // earlier ones, and update the scores from the table.
 
+import math
 import ../sound/bank { subtract_modes }
 import ../sound/complex { zero }
 import ../sound/hit { Resonator, SampleRate, decay_of, resonator_of }
 import ../sound/tone { Mode, Tone }
 import ./dictionary { Dictionary }
 import ./opening { Opening }
-import ./products { end_of, inner_product }
-import ./refit { Refit }
+import ./products { correlate, end_of, inner_product }
+import ./refit { Click, Refit }
 import ./scores { Scores }
 import ./selection { Selection, least_gain }
 import ./tuning { Tuner }
@@ -61,6 +62,12 @@ const retune_share = 0.97
 // Tones that haven't settled after this many rounds carry on once the next one is added.
 const most_retunes = 200
 
+// A tone stands out if it takes the late error below this share of what it was. Noise doesn't.
+const standout_share = 0.97
+
+// A click is wearing away once its prominence falls to this share of its highest.
+const worn_share = 0.97
+
 type Pursuit {
   options: Options,
   dictionary: Dictionary,
@@ -68,6 +75,7 @@ type Pursuit {
   refit: Refit,
   energy: F64,             // The signal's.
   retuned_at: F64,         // The misfit when retuning last began.
+  prominence: F64 = 0.0,   // The click's highest since a tone last stood out.
   modes: List<Mode> = [],  // The selection's resonators, measured in samples.
 }
 
@@ -86,7 +94,9 @@ pub fn pursue(edit chosen: Selection, options: Options) {
     tuner = pursuit.tuner(chosen)
     tone = tuner.limit(pursuit.dictionary.tones[best])
     if pursuit.modes.any(mode => tuner.are_alike(mode.tone, tone)) { continue }
+    before = chosen.late_error
     refusals = if pursuit.add(edit chosen, tone) { 0 } else { refusals + 1 }
+    if refusals == 0 and pursuit.wears_click(chosen, before) { pursuit.hold_click(edit chosen) }
     for _ in 0..most_retunes {
       if not (goal < chosen.error() and misfit_of(chosen) < retune_share * pursuit.retuned_at) {
         break
@@ -152,7 +162,7 @@ fn Pursuit.add(edit self, edit chosen: Selection, listed: Tone) -> Bool {
   claim chosen.has_same_task(old chosen)
 
   tuner = @tuner(chosen)
-  found = tuner.tune(chosen.residual, Mode { tone: listed, weight: zero }, candidate => {
+  found = tuner.tune(@unfitted(chosen), Mode { tone: listed, weight: zero }, candidate => {
     @modes.any(mode => tuner.are_alike(mode.tone, candidate))
   })
 
@@ -176,16 +186,54 @@ fn Pursuit.offer(edit self, edit chosen: Selection, take modes: List<Mode>) -> B
   is_accepted
 }
 
+// The residual, without any click that is being held.
+fn Pursuit.unfitted(self, chosen: Selection) -> List<F64> {
+  level = @refit.click_level()
+  var residual = copy chosen.residual
+  for n, sample in @refit.click.samples { residual[n] -= level * sample }
+  residual
+}
+
+fn Pursuit.holds_click(self) -> Bool { not @refit.click.samples.is_empty() }
+
+// Noise that rings, such as a rattle, takes many tones that don't stand out, and together they
+// could fit any click. Given the late error before the last tone, returns whether they've begun to.
+// Prominence is the opening's error over the late error, and it takes more than 1 to be a click.
+fn Pursuit.wears_click(edit self, chosen: Selection, before: F64) -> Bool {
+  prominence = chosen.error() / chosen.late_error - 1.0
+  stood_out = chosen.late_error < standout_share * before
+  @prominence = if stood_out { 0.0 } else { max(@prominence, prominence) }
+  not @holds_click() and @prominence > 1.0 and prominence < worn_share * @prominence
+}
+
+// Takes what's left in the opening as the click, and lets no later fit have any more of it. So
+// those fits can count the opening in full.
+fn Pursuit.hold_click(edit self, edit chosen: Selection) {
+  claim chosen.has_same_task(old chosen)
+
+  // The later a sample is in the opening, the less of it is the click.
+  size = chosen.opening
+  samples = List.filled_by(size, n => chosen.residual[n] * F64(size - n) / F64(size))
+  taken = math.dot(samples, chosen.signal[..size]) - math.dot(samples, chosen.residual[..size])
+  @refit = Refit(chosen.signal.size, @refit.ridge, Opening { size }, Click { samples, taken })
+  for mode in @modes {
+    @refit.push(mode.tone, correlate(chosen.signal, mode.tone).plain)
+  }
+
+  _ = @offer(edit chosen, @refit.modes())
+}
+
 // Each tone was tuned while its neighbors still pulled at it. This tunes them again in turn, with
 // the others subtracted, and then refits them all.
 fn Pursuit.retune(edit self, edit chosen: Selection) {
   claim chosen.has_same_task(old chosen)
 
   @retuned_at = misfit_of(chosen)
-  (ridge, opening) = (@ridge_for(chosen), opening_for(chosen))
+  ridge = @ridge_for(chosen)
+  opening = if @holds_click() { @refit.opening } else { opening_for(chosen) }
   tuner = Tuner { ..@tuner(chosen), ridge, opening }
-  var residual = copy chosen.residual, modes = copy @modes
-  var refit = Refit(residual.size, ridge, opening)
+  var residual = @unfitted(chosen), modes = copy @modes
+  var refit = Refit(residual.size, ridge, opening, @refit.click)
   for index, before in @modes {
     after = tuner.tune(residual, before, candidate => {
       any other in 0..modes.size {

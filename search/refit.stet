@@ -8,10 +8,13 @@ import math
 import ../sound/complex { Complex, one }
 import ../sound/tone { Mode, Tone }
 import ./opening { Opening }
-import ./products { end_of, geometric_sum }
+import ./products { correlate, end_of, energy, geometric_sum }
 
 // A tone, its first samples past the opening and past the end, and the signal's product with it.
 data Member { tone: Tone, pole: Complex, late: Complex, end: Complex, product: Complex }
+
+// A sound that the tones have to leave alone: their product with its samples can't go over `taken`.
+pub data Click { samples: List<F64> = [], taken: F64 = 0.0 }
 
 // Each tone has two unknowns, which are the parts of its weight. `lower` has the rows of the
 // Cholesky factor of their products, and `projected` is the signal's products divided by it. So a
@@ -20,14 +23,21 @@ pub type Refit {
   size: Size,
   pub readonly ridge: F64,
   pub readonly opening: Opening,
+  pub readonly click: Click,
   members: List<Member> = [],
   lower: List<List<F64>> = [],
   projected: List<F64> = [],
+  projected_click: List<F64> = [],
 }
 
 // Starts with no tones, for a signal of `size` samples.
-pub fn Refit.new(size: Size, ridge: F64, opening: Opening = Opening {}) -> Refit {
-  Refit { size, ridge, opening }
+pub fn Refit.new(
+  size: Size,
+  ridge: F64,
+  opening: Opening = Opening {},
+  take click: Click = Click {},
+) -> Refit {
+  Refit { size, ridge, opening, click }
 }
 
 // Adds a tone, given the signal's product with it, as `opening.correlate` returns it.
@@ -50,8 +60,9 @@ pub fn Refit.push(edit self, tone: Tone, product: Complex) {
   }
 
   _ = cosine_row.pop()  // The factor is triangular.
-  @push_row(cosine_row, product.re)
-  @push_row(sine_row, -product.im)
+  click_product = correlate(@click.samples, tone).plain
+  @push_row(cosine_row, product.re, click_product.re)
+  @push_row(sine_row, -product.im, -click_product.im)
 }
 
 // The sum of a tone's samples, by the quick formula wherever that's accurate.
@@ -63,7 +74,7 @@ fn Refit.sum(self, pole: Complex, late: Complex, end: Complex) -> Complex {
   }
 }
 
-fn Refit.push_row(edit self, take products: List<F64>, signal_product: F64) {
+fn Refit.push_row(edit self, take products: List<F64>, signal_product: F64, click_product: F64) {
   var row = products
   for at, above in @lower {
     row[at] = (row[at] - math.dot(row[..at], above[..at])) / above[at]
@@ -72,6 +83,7 @@ fn Refit.push_row(edit self, take products: List<F64>, signal_product: F64) {
   last = @lower.size
   row[last] = (row[last] - math.dot(row[..last], row[..last])).sqrt()
   @projected.push((signal_product - math.dot(row[..last], @projected)) / row[last])
+  @projected_click.push((click_product - math.dot(row[..last], @projected_click)) / row[last])
   @lower.push(row)
 }
 
@@ -86,11 +98,20 @@ pub fn Refit.pop(edit self) {
   @members.truncate(count)
   @lower.truncate(2 * count)
   @projected.truncate(2 * count)
+  @projected_click.truncate(2 * count)
+}
+
+// The best fit that leaves the click alone is the plain fit to the signal minus some multiple of
+// the click. Returns that multiple.
+pub fn Refit.click_level(self) -> F64 {
+  excess = math.dot(@projected, @projected_click) - @click.taken
+  if excess > 0.0 { excess / energy(@projected_click) } else { 0.0 }
 }
 
 // Returns the tones with the weights that fit best.
 pub simd fn Refit.modes(self) -> List<Mode> {
-  var parts = copy @projected
+  level = @click_level()
+  var parts = List.filled_by(@projected.size, at => @projected[at] - level * @projected_click[at])
   for at, row in reverse @lower {
     solved = parts[at] / row[at]
     parts[at] = solved

@@ -65,3 +65,14 @@ test "popping a tone leaves no trace of it" (seed: Int) {
   refit.pop()
   expect refit == refit_of(signal, modes[..2], 0.01)
 }
+
+test "a fit takes no more of a click than it may, and is otherwise the plain fit" (seed: Int) {
+  (signal, modes) = (noise(seed, 50), random_modes(seed, 3))
+  click = copy signal[..10]
+  taken_by_plain = math.dot(click, samples_of(refit_of(signal, modes, 0.01).modes(), 10))
+  allowed = taken_by_plain + each(-0.1, 0.1)
+  var refit = Refit(signal.size, 0.01, click: Click { samples: click, taken: allowed })
+  for mode in modes { refit.push(mode.tone, plain_product(signal, mode.tone)) }
+  expect math.dot(click, samples_of(refit.modes(), 10)).is_near(min(allowed, taken_by_plain), 1e-6)
+  expect (refit.modes() == refit_of(signal, modes, 0.01).modes()) == (allowed > taken_by_plain)
+}

@@ -153,6 +153,7 @@ test "whatever budget is to spare, the resonators are the partials and the attac
 }
 
 test "a large budget that goes on a rattle doesn't take the click with it" {
+  set_max_claim_steps(20_000_000)
   var rng = random.new(each(0..3))
   click = sound([], 1.0, rate / 10)
   rattle = List.filled_by(click.size, n => F32(0.025 * fall(n, 0.3) * rng.normal()))
