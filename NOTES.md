@@ -25,6 +25,7 @@
 - Silence, an empty recording or a budget of 0 gives no resonators, and the attack is the recording.
 - The search also stops early after eight tones in a row that each remove under 0.01% of the error,
   either in all or after the opening.
+- The error includes the click, so a `depth` below the click's level is never reached.
 - The onset is the foot of the first rise to a tenth of the peak. What comes before it is all attack.
 - Numbers that aren't finite are refused, and so are a negative frequency and a ring of 0 or less.
 - A recording near the largest 32-bit float is refused if its attack would overflow.
