@@ -3,7 +3,7 @@
 import math { tau }
 import random
 import resonators { Controls, Hit, Options, Resonator, analyze, render }
-import ./plain { energy_of }
+import ./plain { dot, energy_of, mix }
 
 const rate = 48_000
 
@@ -115,10 +115,6 @@ fn random_click(edit rng: random.Rng, stick: Stick, ring: F64, size: Size) -> Li
 
   click
 }
-
-fn dot(a: [F32], b: [F32]) -> F64 { List.filled_by(a.size, n => F64(a[n]) * F64(b[n])).sum() }
-
-fn mix(a: [F32], b: [F32]) -> List<F32> { List.filled_by(a.size, n => a[n] + b[n]) }
 
 test "a sound that dies away clearly sooner than the shortest ring gets no resonators" (
   seed: Int,

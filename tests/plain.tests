@@ -27,6 +27,10 @@ pub fn is_within(actual: [F32], expected: [F64], tolerance: F64) -> Bool {
 
 pub fn energy_of(samples: [F32]) -> F64 { samples.sum(x => F64(x) * F64(x)) }
 
+pub fn dot(a: [F32], b: [F32]) -> F64 { List.filled_by(a.size, n => F64(a[n]) * F64(b[n])).sum() }
+
+pub fn mix(a: [F32], b: [F32]) -> List<F32> { List.filled_by(a.size, n => a[n] + b[n]) }
+
 // Returns a recording of these resonators, over a burst of noise that is `click` loud at first.
 pub fn record(tones: [Resonator], rate: SampleRate, size: Size, click: F64 = 0.0) -> List<F32> {
   var rng = random.new(size)
