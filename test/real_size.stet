@@ -45,7 +45,7 @@ pub fn try_drum(drum: Drum, rate: u32, seconds: F64, budget: Size, depth: F64) {
     depth_of(analyze(stickless, rate, budget).errors, 0.0) >= depth,
     "the resonators explain a drum with no click",
   )
-  check(dot(hit.attack, stick) >= 2.0 / 3.0 * dot(stick, stick), "the attack has the stick's click")
+  check(dot(hit.attack, stick) >= 0.8 * dot(stick, stick), "the attack has the stick's click")
 
   // Resonators that cancel each other in the recording would be unmasked by an edit.
   for pitch in [-24.0, -5.0, 0.0, 7.0, 24.0] {

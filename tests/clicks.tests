@@ -157,3 +157,37 @@ test "a large budget that goes on a rattle doesn't take the click with it" {
   expect energy_of(hit.attack[rate / 100..]) < 0.8 * energy_of(rattle[rate / 100..])
   expect dot(hit.attack, click) >= 0.8 * energy_of(click)
 }
+
+// Draws a drum whose wires are from very soft to louder than its click, and ring for 40 ms to 20 s.
+// Returns the share of the click that the attack has. Loud wires have some of any click in them by
+// chance, so this turns the click over, and sees how much the attack changes.
+fn share_under_wires(seed: Int, stick: Stick, has_shell: Bool, budget: Size) -> F64 {
+  var rng = random.new(seed)
+  click = random_click(edit rng, stick, 0.002 + 0.011 * rng.float(), rate / 10)
+  level = 0.01 * F64(50).pow(rng.float())
+  ring = 0.04 * F64(500).pow(rng.float())
+  wires = List.filled_by(click.size, n => F32(level * fall(n, ring) * rng.normal()))
+  drum = if has_shell { mix(sound(body, 0.0, click.size), wires) } else { wires }
+  [F32(1), -1].sum(sign => {
+    signed = click.map(x => sign * x)
+    hit = analyze(mix(drum, signed), rate, budget, Options { onset: 0 }).hit
+    dot(hit.attack, signed) / energy_of(click) / 2.0
+  })
+}
+
+test "the attack has the click, however loud or long the wires are" (
+  seed: Int,
+  has_shell: Bool,
+  budget: u8,
+) {
+  expect share_under_wires(seed, :bright, has_shell, 16 + budget % 48).is_near(1.0, 0.2)
+}
+
+// Now and then one of these looks like a short partial, as README.md says.
+test "the attack has nearly every dull or pitched click under wires" {
+  set_time_limit(120s)
+  set_max_claim_steps(200_000_000)
+  stick = each(Stick.dull, Stick.tick)
+  shares = List.filled_by(20, seed => share_under_wires(seed, stick, seed % 2 == 0, 40))
+  expect shares.count(share => not share.is_near(1.0, 0.2)) <= 1
+}
