@@ -40,6 +40,18 @@ pub fn Dictionary.new(size: Size, fastest: F64, slowest: F64) -> Dictionary {
   Dictionary { grids, tones }
 }
 
+// Returns the positions of the tones that decay as this one does, and are near it in pitch. That's
+// within 1.5 kHz if the shortest ring is 20 ms, which is far outside any one tone's peak.
+pub fn Dictionary.neighbors(self, tone: Tone) -> List<Size> {
+  reach = 28.0 * @grids[0].decay
+  var near = List<Size>()
+  for index, other in @tones {
+    if other.decay == tone.decay and other.angle.is_near(tone.angle, reach) { near.push(index) }
+  }
+
+  near
+}
+
 // Returns the signal's product with each tone. That takes one FFT for each grid.
 pub fn Dictionary.correlate(self, signal: [F64]) -> List<Complex> {
   twiddles = Twiddles(2 * @grids[@grids.size - 1].count)

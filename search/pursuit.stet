@@ -1,14 +1,13 @@
 // Orthogonal matching pursuit: take the dictionary's best tone, tune it, refit it together with the
 // earlier ones, and update the scores from the table.
 
-import math
 import ../sound/bank { subtract_modes }
 import ../sound/complex { zero }
 import ../sound/hit { Resonator, SampleRate, decay_of, resonator_of }
 import ../sound/tone { Mode, Tone }
 import ./dictionary { Dictionary }
 import ./opening { Opening }
-import ./products { correlate, end_of, inner_product }
+import ./products { correlate, end_of, energy, inner_product }
 import ./refit { Click, Refit }
 import ./scores { Scores }
 import ./selection { Selection, least_gain }
@@ -62,11 +61,9 @@ const retune_share = 0.97
 // Tones that haven't settled after this many rounds carry on once the next one is added.
 const most_retunes = 200
 
-// A tone stands out if it takes the late error below this share of what it was. Noise doesn't.
-const standout_share = 0.97
-
-// A click is wearing away once its prominence falls to this share of its highest.
-const worn_share = 0.97
+// A tone predicts a held click if it was tuned without hearing it, and leaves less than this share
+// of its energy. Noise seldom does.
+const predicted_share = 0.9
 
 type Pursuit {
   options: Options,
@@ -75,7 +72,6 @@ type Pursuit {
   refit: Refit,
   energy: F64,             // The signal's.
   retuned_at: F64,         // The misfit when retuning last began.
-  prominence: F64 = 0.0,   // The click's highest since a tone last stood out.
   modes: List<Mode> = [],  // The selection's resonators, measured in samples.
 }
 
@@ -94,9 +90,8 @@ pub fn pursue(edit chosen: Selection, options: Options) {
     tuner = pursuit.tuner(chosen)
     tone = tuner.limit(pursuit.dictionary.tones[best])
     if pursuit.modes.any(mode => tuner.are_alike(mode.tone, tone)) { continue }
-    before = chosen.late_error
+    if pursuit.meets_noise(chosen, best) { pursuit.hold_click(chosen) }
     refusals = if pursuit.add(edit chosen, tone) { 0 } else { refusals + 1 }
-    if refusals == 0 and pursuit.wears_click(chosen, before) { pursuit.hold_click(edit chosen) }
     for _ in 0..most_retunes {
       if not (goal < chosen.error() and misfit_of(chosen) < retune_share * pursuit.retuned_at) {
         break
@@ -157,17 +152,41 @@ fn Pursuit.tuner(self, chosen: Selection) -> Tuner {
   }
 }
 
+// Tunes a new tone, or returns none if it's only the tail of the click. Noise is tuned to be quiet
+// during a held click. That would make a partial ring too long, so one that predicts some of the
+// click is tuned to all of the residual.
+fn Pursuit.tune(self, chosen: Selection, listed: Tone) -> Mode? {
+  (tuner, residual, click) = (@tuner(chosen), @unfitted(chosen), @refit.click.samples)
+  if @holds_click() {
+    deaf = Tuner { ..tuner, opening: Opening { size: click.size, ignored: 1.0 } }
+    guess = @tune_by(deaf, residual, listed)
+    var left = copy click
+    subtract_modes(edit left, [guess])
+    if energy(left) < predicted_share * energy(click) {
+      partial = @tune_by(tuner, chosen.residual, guess.tone)
+      return if partial.tone.decay < tuner.fastest { partial } else { none }
+    }
+  }
+
+  @tune_by(tuner, residual, listed)
+}
+
+fn Pursuit.tune_by(self, tuner: Tuner, residual: [F64], listed: Tone) -> Mode {
+  tuner.tune(residual, Mode { tone: listed, weight: zero }, candidate => {
+    @modes.any(mode => tuner.are_alike(mode.tone, candidate))
+  })
+}
+
 // Tunes a tone and refits it with the others. Returns whether the selection accepted it.
 fn Pursuit.add(edit self, edit chosen: Selection, listed: Tone) -> Bool {
   claim chosen.has_same_task(old chosen)
 
-  tuner = @tuner(chosen)
-  found = tuner.tune(@unfitted(chosen), Mode { tone: listed, weight: zero }, candidate => {
-    @modes.any(mode => tuner.are_alike(mode.tone, candidate))
-  })
-
+  found = @tune(chosen, listed) else return false
   @refit.push(found.tone, @refit.opening.correlate(chosen.signal, found.tone).plain)
+  click = copy @refit.click
+  @refit.narrow_click(chosen.signal)
   if @offer(edit chosen, @refit.modes()) { return true }
+  @refit.hold(click)
 
   // If the click happens to cancel a faint tone's start, the whole tone would raise the error. Half
   // of it may still lower it, and that's three quarters of its energy.
@@ -186,41 +205,31 @@ fn Pursuit.offer(edit self, edit chosen: Selection, take modes: List<Mode>) -> B
   is_accepted
 }
 
-// The residual, without any click that is being held.
+// The residual, silenced where a click is being held, so that no tone is tuned toward it.
 fn Pursuit.unfitted(self, chosen: Selection) -> List<F64> {
-  level = @refit.click_level()
   var residual = copy chosen.residual
-  for n, sample in @refit.click.samples { residual[n] -= level * sample }
+  for n in 0..@refit.click.samples.size { residual[n] = 0.0 }
   residual
 }
 
 fn Pursuit.holds_click(self) -> Bool { not @refit.click.samples.is_empty() }
 
-// Noise that rings, such as a rattle, takes many tones that don't stand out, and together they
-// could fit any click. Given the late error before the last tone, returns whether they've begun to.
-// Prominence is the opening's error over the late error, and it takes more than 1 to be a click.
-fn Pursuit.wears_click(edit self, chosen: Selection, before: F64) -> Bool {
-  prominence = chosen.error() / chosen.late_error - 1.0
-  stood_out = chosen.late_error < standout_share * before
-  @prominence = if stood_out { 0.0 } else { max(@prominence, prominence) }
-  not @holds_click() and @prominence > 1.0 and prominence < worn_share * @prominence
+// Noise that rings, such as a snare's wires, takes many tones, and together they could fit any
+// click. Returns whether the dictionary's best tone is the first of those.
+fn Pursuit.meets_noise(self, chosen: Selection, best: Size) -> Bool {
+  chosen.opening > 0
+    and not @holds_click()
+    and not @scores.stands_out(best, @dictionary.neighbors(@dictionary.tones[best]))
 }
 
-// Takes what's left in the opening as the click, and lets no later fit have any more of it. So
-// those fits can count the opening in full.
-fn Pursuit.hold_click(edit self, edit chosen: Selection) {
-  claim chosen.has_same_task(old chosen)
-
-  // The later a sample is in the opening, the less of it is the click.
-  size = chosen.opening
-  samples = List.filled_by(size, n => chosen.residual[n] * F64(size - n) / F64(size))
-  taken = math.dot(samples, chosen.signal[..size]) - math.dot(samples, chosen.residual[..size])
-  @refit = Refit(chosen.signal.size, @refit.ridge, Opening { size }, Click { samples, taken })
+// Takes what's left in the first third of the opening as the click, since even the longest click
+// has 95% of its energy there. Later fits leave it alone, so they can count the opening in full.
+fn Pursuit.hold_click(edit self, chosen: Selection) {
+  click = Click(chosen.signal, chosen.residual[..chosen.opening.ceil_div(3)])
+  @refit = Refit(chosen.signal.size, @refit.ridge, Opening { size: chosen.opening }, click)
   for mode in @modes {
     @refit.push(mode.tone, correlate(chosen.signal, mode.tone).plain)
   }
-
-  _ = @offer(edit chosen, @refit.modes())
 }
 
 // Each tone was tuned while its neighbors still pulled at it. This tunes them again in turn, with
@@ -250,6 +259,7 @@ fn Pursuit.retune(edit self, edit chosen: Selection) {
     }
   }
 
+  refit.narrow_click(chosen.signal)
   if @offer(edit chosen, refit.modes()) { @refit = refit }
 }
 

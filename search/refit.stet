@@ -5,6 +5,7 @@
 // also keeps the equations solvable at 0 Hz, where a tone has no sine part.
 
 import math
+import ../sound/bank { subtract_modes }
 import ../sound/complex { Complex, one }
 import ../sound/tone { Mode, Tone }
 import ./opening { Opening }
@@ -13,8 +14,17 @@ import ./products { correlate, end_of, energy, geometric_sum }
 // A tone, its first samples past the opening and past the end, and the signal's product with it.
 data Member { tone: Tone, pole: Complex, late: Complex, end: Complex, product: Complex }
 
-// A sound that the tones have to leave alone: their product with its samples can't go over `taken`.
+// A sound that the tones have to leave alone. `taken` is their product with its samples when they
+// do.
 pub data Click { samples: List<F64> = [], taken: F64 = 0.0 }
+
+// The click is what the tones have `left` of the signal's first samples.
+pub fn Click.new(signal: [F64], take left: List<F64>) -> Click {
+  Click { taken: math.dot(left, signal[..left.size]) - energy(left), samples: left }
+}
+
+// Each pass takes a tenth or more of a partial's start out of the click, so this leaves under 1%.
+const most_narrowings = 50
 
 // Each tone has two unknowns, which are the parts of its weight. `lower` has the rows of the
 // Cholesky factor of their products, and `projected` is the signal's products divided by it. So a
@@ -101,17 +111,46 @@ pub fn Refit.pop(edit self) {
   @projected_click.truncate(2 * count)
 }
 
-// The best fit that leaves the click alone is the plain fit to the signal minus some multiple of
-// the click. Returns that multiple.
-pub fn Refit.click_level(self) -> F64 {
-  excess = math.dot(@projected, @projected_click) - @click.taken
-  if excess > 0.0 { excess / energy(@projected_click) } else { 0.0 }
+// Leaves this click alone from now on, in place of the last one.
+pub fn Refit.hold(edit self, take click: Click) {
+  var parts = List<F64>()
+  for member in @members {
+    product = correlate(click.samples, member.tone).plain
+    parts.extend([product.re, -product.im])
+  }
+
+  for at, row in @lower {
+    parts[at] = (parts[at] - math.dot(row[..at], parts[..at])) / row[at]
+  }
+
+  @projected_click = parts
+  @click = click
 }
 
-// Returns the tones with the weights that fit best.
-pub simd fn Refit.modes(self) -> List<Mode> {
-  level = @click_level()
-  var parts = List.filled_by(@projected.size, at => @projected[at] - level * @projected_click[at])
+// The click may have in it the start of a partial that was only found later. A fit to the signal
+// minus the click can only predict that start from what follows it. So if such a fit leaves less
+// than the click, what it leaves is the better click. Tones that fit noise predict nothing.
+pub fn Refit.narrow_click(edit self, signal: [F64]) {
+  if @click.samples.is_empty() { return }
+  for _ in 0..most_narrowings {
+    var left = copy signal[..@click.samples.size]
+    subtract_modes(edit left, @modes_without(1.0))
+    if not (energy(left) < energy(@click.samples)) { return }
+    @hold(Click(signal, left))
+  }
+}
+
+// Returns the tones with the weights that fit best, and take no more of the click. That's the plain
+// fit to the signal minus some share of the click. More than all of it would spoil a partial whose
+// start is still in the click.
+pub fn Refit.modes(self) -> List<Mode> {
+  excess = math.dot(@projected, @projected_click) - @click.taken
+  @modes_without(if excess > 0.0 { min(excess / energy(@projected_click), 1.0) } else { 0.0 })
+}
+
+// The plain fit to the signal minus this share of the click.
+simd fn Refit.modes_without(self, share: F64) -> List<Mode> {
+  var parts = List.filled_by(@projected.size, at => @projected[at] - share * @projected_click[at])
   for at, row in reverse @lower {
     solved = parts[at] / row[at]
     parts[at] = solved

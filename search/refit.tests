@@ -66,13 +66,38 @@ test "popping a tone leaves no trace of it" (seed: Int) {
   expect refit == refit_of(signal, modes[..2], 0.01)
 }
 
-test "a fit takes no more of a click than it may, and is otherwise the plain fit" (seed: Int) {
-  (signal, modes) = (noise(seed, 50), random_modes(seed, 3))
-  click = copy signal[..10]
-  taken_by_plain = math.dot(click, samples_of(refit_of(signal, modes, 0.01).modes(), 10))
-  allowed = taken_by_plain + each(-0.1, 0.1)
-  var refit = Refit(signal.size, 0.01, click: Click { samples: click, taken: allowed })
+fn holding(signal: [F64], modes: [Mode], click: Click) -> Refit {
+  var refit = Refit(signal.size, 0.01, click: click)
   for mode in modes { refit.push(mode.tone, plain_product(signal, mode.tone)) }
-  expect math.dot(click, samples_of(refit.modes(), 10)).is_near(min(allowed, taken_by_plain), 1e-6)
-  expect (refit.modes() == refit_of(signal, modes, 0.01).modes()) == (allowed > taken_by_plain)
+  refit
+}
+
+test "a fit takes no more of a click than it may, or than a fit that never heard it" (seed: Int) {
+  (signal, modes) = (noise(seed, 50), random_modes(seed, 3))
+  (click, plain) = (copy signal[..10], refit_of(signal, modes, 0.01).modes())
+  deaf = refit_of(List.filled(10, 0.0) + copy signal[10..], modes, 0.01).modes()
+  taken_by_plain = math.dot(click, samples_of(plain, 10))
+  allowed = taken_by_plain + each(-100.0, -0.1, 0.1)
+  held = holding(signal, modes, Click { samples: click, taken: allowed }).modes()
+  expected = min(max(allowed, math.dot(click, samples_of(deaf, 10))), taken_by_plain)
+  expect math.dot(click, samples_of(held, 10)).is_near(expected, 1e-6)
+  expect (held == plain) == (allowed > taken_by_plain)
+}
+
+test "a click can be held after the tones were added" (seed: Int) {
+  (signal, modes) = (noise(seed, 50), random_modes(seed, 3))
+  click = Click(signal, signal[..10])
+  var refit = refit_of(signal, modes, 0.01)
+  refit.hold(click)
+  expect refit == holding(signal, modes, click)
+}
+
+test "narrowing takes a partial's start out of a click, and leaves the rest" {
+  partial = Mode { tone: Tone { decay: 0.02, angle: 0.7 }, weight: Complex { re: 3.0, im: 1.0 } }
+  stick = noise(1, 20)
+  var signal = samples_of([partial], 300)
+  for n, sample in stick { signal[n] += sample }
+  var refit = holding(signal, [partial], Click(signal, signal[..20]))
+  refit.narrow_click(signal)
+  expect every n in 0..20 { refit.click.samples[n].is_near(stick[n], 0.15) }
 }

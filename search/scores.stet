@@ -40,6 +40,9 @@ pub type Scores {
   rows: List<Row> = [],
 }
 
+// This is 15 dB. In noise, the strongest of thousands of tones has about 15 times the median power.
+const standout_power = 30.0
+
 const no_lanes = [F32(0); group_size]
 const no_products = Products { re: no_lanes, im: no_lanes }
 
@@ -106,6 +109,18 @@ pub simd fn Scores.take_best(edit self) -> Size? {
   edit winner = @normalizers[best_group[lane]]
   (winner.cosine[lane], winner.cross[lane], winner.sine[lane]) = (0.0, 0.0, 0.0)
   Int(best_group[lane]) * group_size + lane
+}
+
+// Whether a tone is a peak in what's left of the signal, far above most of its neighbors. A partial
+// is, and noise has no such peaks, however loud or long it is.
+pub fn Scores.stands_out(self, index: Size, neighbors: [Size]) -> Bool {
+  floor = @power(index) / standout_power
+  2 * neighbors.count(other => @power(other) < floor) > neighbors.size
+}
+
+fn Scores.power(self, index: Size) -> F64 {
+  (products, lane) = (@products[index / group_size], index % group_size)
+  Complex { re: products.re[lane], im: products.im[lane] }.size_squared()
 }
 
 // Scores the tones against the signal minus these modes, which are those of the last call, changed

@@ -55,3 +55,15 @@ test "tones are taken best first, and only once" (seed: Int) {
   expect taken.sorted() == List.filled_by(dictionary.tones.size, index => index)
   expect taken.map(index => -before.score(index)).is_sorted()
 }
+
+test "a partial stands out of noise, and the noise doesn't, however fast it dies away" {
+  (dictionary, decay) = (Dictionary(2000, 0.01, 0.002), each(0.0, 0.01))
+  level = each(0.0, 2.0)
+  partial =
+    samples_of([Mode { tone: Tone { decay: 0.004, angle: 1.0 }, weight: one * level }], 2000)
+  var signal = noise(each(0..4), 2000)
+  for n, edit sample in signal { sample = sample * (-decay * F64(n)).exp() + partial[n] }
+  var scores = Scores(dictionary, signal, dot(signal, signal))
+  best = scores.take_best() else panic("something scores")
+  expect scores.stands_out(best, dictionary.neighbors(dictionary.tones[best])) == (level > 0.0)
+}

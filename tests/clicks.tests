@@ -183,6 +183,10 @@ test "the attack has the click, however loud or long the wires are" (
   expect share_under_wires(seed, :bright, has_shell, 16 + budget % 48).is_near(1.0, 0.2)
 }
 
+test "a wash with no shell leaves the click" {
+  expect share_under_wires(0, :bright, false, 59).is_near(1.0, 0.2)
+}
+
 // Now and then one of these looks like a short partial, as README.md says.
 test "the attack has nearly every dull or pitched click under wires" {
   set_time_limit(120s)

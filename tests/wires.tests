@@ -74,6 +74,22 @@ test "a snare with soft wires keeps its click" {
   expect share_of(stick, hit).is_near(1.0, 0.2)
 }
 
+test "a short knock is still found under the wires, though it's mostly over with the click" {
+  set_max_claim_steps(200_000_000)
+  (stick, knock) = (click(0.5, 0.01), partial(2000.0, 0.04, 0.3))
+  hit = analyze(mix(mix(shell(), knock), mix(stick, wires(0.12, 0.5))), rate, 32).hit
+  expect share_of(stick, hit).is_near(1.0, 0.2) and share_of(knock, hit).is_near(0.0, 0.2)
+  expect hit.resonators.any(r => r.frequency.is_near(2000.0, 20.0) and 0.03 <= r.ring <= 0.05)
+}
+
+test "the longest pitched click isn't taken for a knock" {
+  set_time_limit(120s)
+  set_max_claim_steps(200_000_000)
+  tick = partial(1000.0, 0.015, 0.5)
+  hit = analyze(mix(mix(shell(), tick), wires(0.12, 1.0))[..rate / 4], rate, 128).hit
+  expect share_of(tick, hit).is_near(1.0, 0.2)
+}
+
 test "a shell alone is three resonators, and no attack" {
   hit = analyze(shell(), rate, 256).hit
   expect hit.resonators.size == 3 and energy_of(hit.attack) <= 1e-6 * energy_of(shell())
