@@ -1,10 +1,9 @@
 # Notes
 
 ## Open questions
-- Rules 3 and 9 clash when a click cancels the start of a much fainter tone, since subtracting the
-  true tone then raises the error. Rule 3 wins: the tone is tried at half its level, and a faint,
-  short resonator may then make room for the rest. If even half raises the error, it stays in the
-  attack. Should the error leave the click out instead?
+- Rules 3 and 8 limit how well very short wires (a ring under about 0.1 s) are fitted. A tone that
+  fits their tail is loud at the start, where it can't take the click and so adds error. Both rules
+  are kept, and the tail is fitted a few decibels less closely than it could be. Is that all right?
 
 ## Rules that must always hold
 1. I never get more resonators than my budget.
@@ -18,14 +17,19 @@
    leave the leftover alone.
 7. Playing a hit is safe on an audio thread: it never allocates, and the size of the host's buffers
    doesn't change the sound.
-8. A larger budget doesn't take the stick's click away from the attack control.
+8. A larger budget doesn't take the stick's click away from the attack control, on a noisy drum as
+   on a clean one.
 9. What rings in my drum follows pitch and ring.
 
 ## Other rules
 - Silence, an empty recording or a budget of 0 gives no resonators, and the attack is the recording.
 - The search also stops early after eight tones in a row that each remove under 0.01% of the error,
   either in all or after the opening.
-- The error includes the click, so a `depth` below the click's level is never reached.
+- The error includes the click and the start of any wires, so a `depth` below their level is never
+  reached.
+- If a click cancels the start of a much fainter tone, the true tone would raise the error. It's tried
+  at half its level, and a faint, short resonator may then make room for the rest. If even half
+  raises the error, it stays in the attack.
 - The onset is the foot of the first rise to a tenth of the peak. What comes before it is all attack.
 - Numbers that aren't finite are refused, and so are a negative frequency and a ring of 0 or less.
 - A recording near the largest 32-bit float is refused if its attack would overflow.
