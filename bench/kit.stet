@@ -15,7 +15,10 @@ data Partial { frequency: F64, ring: F64, level: F64, phase: F64, bend: F64 }
 
 // Every third hit is metal.
 fn kind_of(number: Size) -> Kind {
-  if number % 3 == 2 { return if number % 2 == 0 { :hi_hat } else { :cymbal } }
+  if number % 3 == 2 {
+    return if number % 2 == 0 { :hi_hat } else { :cymbal }
+  }
+
   [Kind.kick, Kind.tom, Kind.snare][(number - number / 3) % 3]
 }
 
@@ -44,7 +47,10 @@ pub fn record(number: Size) -> Recording {
 
   var peak = 0.0
   for sample in sound { peak = max(peak, sample.abs()) }
-  Recording { samples: sound.map(x => F32(0.8 * x / peak)), budget: if is_metal { 256 } else { 32 } }
+  Recording {
+    samples: sound.map(x => F32(0.8 * x / peak)),
+    budget: if is_metal { 256 } else { 32 },
+  }
 }
 
 fn drumhead(edit rng: random.Rng, kind: Kind, seconds: F64) -> List<Partial> {

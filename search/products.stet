@@ -1,7 +1,7 @@
 // Inner products of tones, with a signal and with each other.
 
 import math
-import ../sound/bank { Powers, block_size, inaudible }
+import ./modes as playing { Powers, block_size, inaudible }
 import ../sound/complex { Complex, one, polar, zero }
 import ../sound/tone { Mode, Tone }
 

@@ -1,7 +1,7 @@
 // Orthogonal matching pursuit: take the dictionary's best tone, tune it, refit it together with the
 // earlier ones, and update the scores from the table.
 
-import ../sound/bank { subtract_modes }
+import ./modes as playing { subtract_modes }
 import ../sound/complex { zero }
 import ../sound/hit { Resonator, SampleRate, decay_of, resonator_of }
 import ../sound/tone { Mode, Tone }

@@ -5,7 +5,7 @@
 // also keeps the equations solvable at 0 Hz, where a tone has no sine part.
 
 import math
-import ../sound/bank { subtract_modes }
+import ./modes as playing { subtract_modes }
 import ../sound/complex { Complex, one }
 import ../sound/tone { Mode, Tone }
 import ./opening { Opening }

@@ -1,7 +1,7 @@
 // The resonators that have been accepted so far. The search only proposes changes. This module
 // plays each proposal, measures what it leaves, and refuses it if it would break a rule.
 
-import ../sound/bank { subtract_modes }
+import ./modes as playing { subtract_modes }
 import ../sound/hit { Resonator, SampleRate, mode_of }
 import ./products { energy }
 

@@ -1,95 +1,130 @@
-// The oscillators that turn modes into samples.
+// The oscillators that turn a hit's resonators into samples, a frame at a time.
 //
-// A recurrence from one sample to the next can't be vectorized. So each oscillator keeps its tone's
-// first 32 values, and a block of output is those values times one complex number. That takes two
-// fused multiply-adds for each sample, and rounding errors only build up once in a block.
+// An oscillator only keeps its phase and how far it has fallen. So it can be moved on by any part
+// of a frame, and a new pitch or ring carries on from there.
 
-import ./complex { Complex, one, zero }
-import ./tone { Mode, Tone }
+import math { tau }
+import ./complex { polar }
+import ./hit { Controls, Resonator, SampleRate }
+import ./lanes { Lanes, halved, lane_count, rotation, zeros }
+import ./waves { Waves, add_waves, wave_size }
 
-pub const block_size = 32
+pub const frame_size = wave_size
 
-pub type Block = [F64; block_size]
+pub type Frame = [F64; frame_size]
 
-// A mode is dropped once it has fallen by 180 dB, which saves work and keeps slow subnormal numbers
-// away from the audio thread.
-pub const inaudible = 1e-9
+// Levels are measured in halvings. A resonator falls by this many in its ring time.
+const sixty_db = F64(1000).log2()
 
-// A tone's values over one block, and the factor that takes it on to the next block.
-pub data Powers { re: Block, im: Block, leap: Complex }
+// An oscillator is dropped once it has fallen by 180 dB, which saves work and keeps slow subnormal
+// numbers away from the audio thread.
+const inaudible = 3.0 * sixty_db
 
-fn Powers.silent(leap: Complex) -> Powers {
-  Powers { re: [0.0; block_size], im: [0.0; block_size], leap }
+// A tone that falls faster than this in a sample is just as silent after its first.
+const steepest = 200.0
+
+// Eight resonators. Phases are in turns, and a spare lane has no ring and no amplitude.
+data Group {
+  frequency: Lanes,
+  ring: Lanes,
+  amplitude: Lanes,
+  first_phase: Lanes,
+
+  // Where they've got to since they were struck.
+  phase: Lanes = zeros,
+  fallen: Lanes = zeros,
+
+  // What a sample adds to those two under the controls.
+  step: Lanes = zeros,
+  decay: Lanes = zeros,
+  gain: Lanes = zeros,  // The amplitude, or 0 while it's pitched out of range.
 }
 
-pub fn Powers.new(tone: Tone) -> Powers {
-  pole = tone.pole()
-  var powers = Powers.silent(one)
-  for lane in 0..block_size {
-    powers.re[lane] = powers.leap.re
-    powers.im[lane] = powers.leap.im
-    powers.leap = powers.leap * pole
+// The longest rings come first. The ring control multiplies them all, so those that are still
+// ringing are always the first ones.
+pub type Bank { rate: SampleRate, groups: List<Group>, waves: List<Waves>, ringing: Size = 0 }
+  where ringing <= groups.size and waves.size == groups.size
+
+// Returns a bank that is silent until it's struck.
+pub fn Bank.new(resonators: [Resonator], rate: SampleRate) -> Bank {
+  var audible = resonators.filter(each => each.amplitude != 0.0)
+  audible.sort_by(each => -each.ring)
+  groups = audible.chunks(lane_count).map(eight => Group(eight))
+  Bank { rate, waves: List.filled(groups.size, Waves {}), groups }
+}
+
+fn Group.new(resonators: [Resonator]) -> Group {
+  Group {
+    frequency: column(resonators, each => each.frequency),
+    ring: column(resonators, each => each.ring),
+    amplitude: column(resonators, each => each.amplitude),
+    first_phase: column(resonators, each => turns_of(each.phase)),
+  }
+}
+
+fn column(resonators: [Resonator], field: fn(Resonator) -> F64) -> Lanes {
+  Lanes.by(k => if k < resonators.size { field(resonators[k]) } else { 0.0 })
+}
+
+// Dividing a large angle by 2 pi would lose its fraction of a turn.
+fn turns_of(angle: F64) -> F64 {
+  unit = polar(1.0, angle)
+  unit.im.atan2(unit.re) / tau
+}
+
+// Starts every oscillator again. The bank has to be tuned before it's next played.
+pub simd fn Bank.strike(edit self) {
+  for edit group in @groups { (group.phase, group.fallen) = (group.first_phase, zeros) }
+  @ringing = @groups.size
+}
+
+pub fn Bank.silence(edit self) { @ringing = 0 }
+
+pub fn Bank.is_ringing(self) -> Bool { @ringing > 0 }
+
+// The samples until the longest ring is dropped, at the last tuning.
+pub fn Bank.samples_left(self) -> F64 {
+  if @ringing == 0 { return 0.0 }
+  (inaudible - @groups[0].fallen.at[0]) / @groups[0].decay.at[0]
+}
+
+// Changes the pitches and the decays, and carries on from the same levels and phases.
+pub simd fn Bank.tune(edit self, controls: Controls) {
+  (rate, ratio) = (F64(@rate), (controls.pitch / 12.0).exp2())
+  for at, edit group in @groups[..@ringing] {
+    // A huge pitch multiplies by infinity, which would make 0 Hz a NaN.
+    moved = group.frequency * ratio
+    frequency = Lanes.by(k => if group.frequency.at[k] == 0.0 { 0.0 } else { moved.at[k] })
+
+    // Above half the sample rate, a tone would fold back down to a wrong pitch. It's muted, and
+    // goes on decaying in the meantime.
+    step =
+      Lanes.by(k => if frequency.at[k] > rate / 2.0 { 0.0 } else { frequency.at[k] }) * (1.0 / rate)
+    gain = Lanes.by(k => if frequency.at[k] > rate / 2.0 { 0.0 } else { group.amplitude.at[k] })
+    decay = (Lanes.all(sixty_db) / (group.ring * controls.ring * rate)).at_most(steepest)
+    (group.step, group.decay, group.gain) = (step, decay, gain)
+    (@waves[at].turn, @waves[at].fall) = (rotation(step), halved(decay))
+  }
+}
+
+// Moves the oscillators on, and drops those that have died away.
+pub simd fn Bank.advance(edit self, samples: Size) {
+  count = Lanes.all(F64(samples))
+  for edit group in @groups[..@ringing] {
+    group.phase = group.step.mul_add(count, group.phase).fraction()
+    group.fallen = group.decay.mul_add(count, group.fallen).at_most(inaudible)
   }
 
-  powers
+  while @ringing > 0 and @groups[@ringing - 1].fallen.at[0] >= inaudible { @ringing -= 1 }
 }
 
-pub type Oscillator { powers: Powers, state: Complex, cutoff: F64 }
-
-pub fn Oscillator.new(mode: Mode) -> Oscillator {
-  var oscillator = Oscillator.silent()
-  oscillator.tune(mode.tone)
-  oscillator.strike(mode.weight)
-  oscillator
-}
-
-pub fn Oscillator.silent() -> Oscillator {
-  Oscillator { powers: Powers.silent(zero), state: zero, cutoff: 0.0 }
-}
-
-pub fn Oscillator.strike(edit self, weight: Complex) {
-  @state = weight
-  @cutoff = rough_size(weight * inaudible)
-}
-
-// Changes the pitch and the decay, and carries on from the same level and phase.
-pub fn Oscillator.tune(edit self, tone: Tone) { @powers = Powers(tone) }
-
-// Silences the oscillator until it's next tuned. It goes on decaying in the meantime.
-pub fn Oscillator.mute(edit self, decay: F64) {
-  @powers = Powers.silent(one * (-decay * block_size).exp())
-}
-
-pub fn Oscillator.is_ringing(self) -> Bool { rough_size(@state) > @cutoff }
-
-fn rough_size(z: Complex) -> F64 { z.re.abs() + z.im.abs() }
-
-// Returns the sum of the oscillators' next samples, and moves them on by a block.
-pub simd fn next_block(edit bank: [Oscillator]) -> Block {
-  var sum = [0.0; block_size]
-  for edit oscillator in bank {
-    if not oscillator.is_ringing() { continue }
-    state = oscillator.state
-    for lane in 0..block_size {
-      partial = oscillator.powers.re[lane].mul_add(state.re, sum[lane])
-      sum[lane] = oscillator.powers.im[lane].mul_add(-state.im, partial)
-    }
-
-    oscillator.state = state * oscillator.powers.leap
+// Overwrites the frame with the sum of the oscillators' next samples. It doesn't move them on.
+pub simd fn Bank.play(edit self, edit frame: Frame) {
+  for at, group in @groups[..@ringing] {
+    gain = Lanes.by(k => if group.fallen.at[k] < inaudible { group.gain.at[k] } else { 0.0 })
+    (@waves[at].level, @waves[at].phase) = (gain * halved(group.fallen), rotation(group.phase))
   }
 
-  sum
-}
-
-pub simd fn subtract_modes(edit signal: [F64], modes: [Mode]) {
-  var bank = modes.map(mode => Oscillator(mode))
-  for at in 0..signal.size by block_size {
-    if not bank.any(oscillator => oscillator.is_ringing()) { return }
-    block = next_block(edit bank)
-    if at + block_size <= signal.size {
-      for lane in 0..block_size { signal[at + lane] -= block[lane] }
-    } else {
-      for n in at..signal.size { signal[n] -= block[n - at] }
-    }
-  }
+  frame.fill(0.0)
+  add_waves(edit frame, @waves[..@ringing])
 }

@@ -1,20 +1,28 @@
 // Plays a hit a buffer at a time, as an audio callback does.
 
-import ./bank { Block, Oscillator, block_size, next_block }
-import ./complex { zero }
-import ./hit { Controls, Hit, PlayError, mode_of }
+import ./bank { Bank, Frame, frame_size }
+import ./hit { Controls, Hit, PlayError }
 
 // The seconds over which resonators fade out, when they've rung on past the hit's end.
 const fade_time = 0.02
 
-// Blocks are counted from the onset and not from the start of each buffer, so that the host's
-// buffer size can't change the sound. The last `unplayed` samples of `block` are still to come.
+// A new pitch or ring takes effect at the next multiple of this many samples after the onset.
+const block_size = 32
+
+// The resonators are played ahead, into a frame of whole blocks. Frames are counted from the onset
+// or the last change, and not from the start of each buffer, so that the host's buffer size can't
+// change the sound.
 pub type Voice {
-  hit: Hit,
+  onset: Size,
+  end: Size?,
+  attack: List<F32>,
+  fade_size: Size,
   controls: Controls,
-  oscillators: List<Oscillator>,
-  block: Block = [0.0; block_size],
-  unplayed: Size = 0,
+  bank: Bank,  // As it is at the start of the frame.
+  is_tuned: Bool = false,
+  frame: Frame = [0.0; frame_size],
+  frame_start: Size = 0,
+  frame_end: Size = 0,
   position: Size,
   fade_start: Size? = none,
 }
@@ -22,12 +30,17 @@ pub type Voice {
 // Returns a voice that is silent until it's struck. This allocates, unlike the other methods.
 export fn Voice.new(take hit: Hit, controls: Controls = Controls {}) -> Voice fails PlayError {
   hit.check()
+  if not controls.is_playable() { fail :bad_controls }
 
-  oscillators = List.filled(hit.resonators.size, Oscillator.silent())
-  position = hit.attack.size
-  var voice = Voice { hit, controls, oscillators, position }
-  voice.set_controls(controls)
-  voice
+  Voice {
+    onset: hit.onset,
+    end: hit.end,
+    fade_size: (fade_time * F64(hit.sample_rate)).round().to_int_clamped(0, 1 << 32),
+    controls,
+    bank: Bank(hit.resonators, hit.sample_rate),
+    position: hit.attack.size,
+    attack: take hit.attack,
+  }
 }
 
 // Changes the controls, even while the hit rings. Within 32 samples, each resonator carries on from
@@ -39,8 +52,20 @@ export fn Voice.set_controls(edit self, controls: Controls) fails PlayError {
   claim if fails { identical(self, old self) }
 
   if not controls.is_playable() { fail :bad_controls }
+  if controls.pitch != @controls.pitch or controls.ring != @controls.ring { @cut_frame() }
   @controls = controls
-  @tune()
+}
+
+// Drops what was played ahead of the current block, and any fade that began there.
+fn Voice.cut_frame(edit self) {
+  @is_tuned = false
+  @frame_end = @block_end()
+  if @fade_start is some(start) and start >= @frame_end { @fade_start = none }
+}
+
+fn Voice.block_end(self) -> Size {
+  if @position <= @frame_start or @position >= @frame_end { return @frame_end }
+  @frame_start + (@position - @frame_start).round_up(block_size)
 }
 
 // Whether the voice has nothing more to play until it's struck again.
@@ -48,25 +73,19 @@ export fn Voice.is_finished(self) -> Bool {
   claim never allocates
   claim never frees
 
-  @position >= @hit.attack.size
-    and @block[block_size - @unplayed..].all(sample => sample == 0.0)
-    and not @oscillators.any(oscillator => oscillator.is_ringing())
+  if @position < @attack.size { return false }
+  if not @bank.is_ringing() { return true }
+  if @position <= @frame_start { return false }
+
+  end = @block_end()
+  F64(end - @frame_start) >= @samples_left()
+    and @frame[@position - @frame_start..end - @frame_start].all(sample => sample == 0.0)
 }
 
-fn Voice.tune(edit self) {
-  rate = @hit.sample_rate
-  for index, resonator in @hit.resonators {
-    edited = resonator.under(@controls)
-    tone = mode_of(edited, rate).tone
-
-    // Above half the sample rate, a tone would fold back down to a wrong pitch.
-    edit oscillator = @oscillators[index]
-    if edited.frequency > F64(rate) / 2.0 {
-      oscillator.mute(tone.decay)
-    } else {
-      oscillator.tune(tone)
-    }
-  }
+// The samples from the start of the frame until the resonators have died away or faded out.
+fn Voice.samples_left(self) -> F64 {
+  start = @fade_start else return @bank.samples_left()
+  min(@bank.samples_left(), F64(start + @fade_steps(start) - @frame_start))
 }
 
 // Starts the hit from its first sample, and cuts off whatever the voice was playing.
@@ -74,12 +93,9 @@ export fn Voice.strike(edit self) {
   claim never allocates
   claim never frees
 
-  for index, resonator in @hit.resonators {
-    @oscillators[index].strike(mode_of(resonator, @hit.sample_rate).weight)
-  }
-
-  @position = 0
-  @unplayed = 0
+  @bank.strike()
+  @is_tuned = false
+  (@position, @frame_start, @frame_end) = (0, @onset, @onset)
   @fade_start = none
 }
 
@@ -90,55 +106,72 @@ export simd fn Voice.fill(edit self, edit out: [F32]) {
 
   var done: Size = 0
   while done < out.size {
-    if @unplayed == 0 { @start_block() }
-    count = min(@unplayed, out.size - done)
-    attack = @hit.attack[min(@position, @hit.attack.size)..].first_items(count)
-    mix(edit out[done..done + count], @block[block_size - @unplayed..], attack, @controls.attack)
+    if @position == @frame_end and @bank.is_ringing() { @start_frame() }
+    var count = out.size - done
+    attack = @attack[min(@position, @attack.size)..]
+    if @frame_start <= @position < @frame_end {
+      count = min(count, @frame_end - @position)
+      ringing = @frame[@position - @frame_start..][..count]
+      mix(edit out[done..done + count], ringing, attack.first_items(count), @controls.attack)
+    } else {
+      if @position < @frame_start { count = min(count, @frame_start - @position) }
+      scale(edit out[done..done + count], attack.first_items(count), @controls.attack)
+    }
+
     done += count
     @position += count
-    @unplayed -= count
   }
 }
 
-inline fn Voice.start_block(edit self) {
-  if @position < @hit.onset {
-    @block = [0.0; block_size]
-    @unplayed = min(block_size, @hit.onset - @position)
-  } else {
-    @block = next_block(edit @oscillators)
-    @unplayed = block_size
-    if @hit.end is some(end) { @fade_block(end) }
-  }
+fn Voice.start_frame(edit self) {
+  played = @frame_end - @frame_start
+  if played > 0 and F64(played) >= @samples_left() { @bank.silence() }
+  @bank.advance(played)
+  @frame_start = @position
+  if not @bank.is_ringing() { return }
+
+  if not @is_tuned { @bank.tune(@controls) }
+  @is_tuned = true
+  @bank.play(edit @frame)
+  size = frame_size
+  if @end is some(end) { @fade_frame(end, size) }
+  @frame_end = @position + @samples_left().ceil().to_int_clamped(1, size).round_up(block_size)
 }
 
 // Up to the hit's end, the resonators have to be whole to add up to the recording. So an unedited
 // hit stops dead there, as its recording did, and only a longer ring has room to fade.
-fn Voice.fade_block(edit self, end: Size) {
-  fade_size = (fade_time * F64(@hit.sample_rate)).round()
+fn Voice.fade_frame(edit self, end: Size, size: Size) {
   if @fade_start is none {
-    stretched = F64(@hit.onset) + F64(end - @hit.onset) * max(@controls.ring, 1.0)
-    due = max(F64(end), (stretched - fade_size).floor())
-    if due >= F64(@position + block_size) { return }
-    @fade_start = due.to_int_clamped(@position, @position + block_size)
+    stretched = F64(@onset) + F64(end - @onset) * max(@controls.ring, 1.0)
+    due = max(F64(end), (stretched - F64(@fade_size)).floor())
+    if due >= F64(@position + size) { return }
+    @fade_start = due.to_int_clamped(@position, @position + size)
   }
 
   start = @fade_start else return
-  steps = min(fade_size, F64(max(start - end, 0))) + 1.0
-  var level = 1.0
-  for lane in 0..block_size {
-    level = (1.0 - F64(@position + lane + 1 - start) / steps).clamp(0.0, 1.0)
-    @block[lane] *= level
-  }
+  fade(edit @frame[..size], F64(@position + 1 - start), F64(@fade_steps(start)))
+}
 
-  if level == 0.0 {
-    for edit oscillator in @oscillators { oscillator.strike(zero) }
-  }
+fn Voice.fade_steps(self, start: Size) -> Size {
+  (start - (@end else start)).clamp(0, @fade_size) + 1
+}
+
+// The first sample is this many of the fade's steps down.
+simd fn fade(edit samples: [F64], first: F64, steps: F64) {
+  for n, edit sample in samples { sample *= (1.0 - (first + F64(n)) / steps).clamp(0.0, 1.0) }
 }
 
 // The attack may end before the buffer does.
 inline fn mix(edit out: [F32], ringing: [F64], attack: [F32], gain: F64) {
-  require attack.size <= out.size <= ringing.size
+  require attack.size <= out.size, ringing.size == out.size
 
   for n in 0..attack.size { out[n] = F32(ringing[n] + gain * F64(attack[n])) }
   for n in attack.size..out.size { out[n] = F32(ringing[n]) }
+}
+
+inline fn scale(edit out: [F32], attack: [F32], gain: F64) {
+  require attack.size <= out.size
+
+  for n in 0..attack.size { out[n] = F32(0.0 + gain * F64(attack[n])) }
+  out[attack.size..].fill(0.0)
 }

@@ -1,0 +1,114 @@
+// Eight numbers side by side, for `simd` functions to compute with. Everything here is inlined, and
+// becomes a few vector instructions.
+
+import math { tau }
+import ./complex { Complex }
+
+pub const lane_count = 8
+
+pub data Lanes { at: [F64; lane_count] }
+
+pub Lanes is vector
+
+pub data ComplexLanes { re: Lanes, im: Lanes }
+
+pub ComplexLanes is vector
+
+pub const zeros = Lanes { at: [0.0; lane_count] }
+pub const complex_zeros = ComplexLanes { re: zeros, im: zeros }
+
+pub inline fn Lanes.by(value: fn(Size) -> F64) -> Lanes {
+  var at = [0.0; lane_count]
+  for lane in 0..lane_count { at[lane] = value(lane) }
+  Lanes { at }
+}
+
+pub inline fn Lanes.all(value: F64) -> Lanes { Lanes { at: [value; lane_count] } }
+
+pub inline fn Lanes.times(self, other: Lanes) -> Lanes { Lanes.by(k => @at[k] * other.at[k]) }
+
+pub inline fn Lanes.over(self, other: Lanes) -> Lanes { Lanes.by(k => @at[k] / other.at[k]) }
+
+pub inline fn Lanes.mul_add(self, by: Lanes, plus: Lanes) -> Lanes {
+  Lanes.by(k => @at[k].mul_add(by.at[k], plus.at[k]))
+}
+
+pub inline fn Lanes.at_most(self, limit: F64) -> Lanes {
+  Lanes.by(k => if @at[k] < limit { @at[k] } else { limit })
+}
+
+// What's left after the nearest whole number, from -0.5 to 0.5.
+pub inline fn Lanes.fraction(self) -> Lanes { Lanes.by(k => @at[k] - @at[k].round_half_even()) }
+
+// Returns the sums of eight rows, one in each lane.
+pub inline fn sums_of(rows: [Lanes]) -> Lanes {
+  require rows.size == lane_count
+
+  low = pair_sums(pair_sums(rows[0], rows[1]), pair_sums(rows[2], rows[3]))
+  high = pair_sums(pair_sums(rows[4], rows[5]), pair_sums(rows[6], rows[7]))
+  pair_sums(low, high)
+}
+
+inline fn pair_sums(a: Lanes, b: Lanes) -> Lanes {
+  even = Lanes { at: [a.at[0], a.at[2], a.at[4], a.at[6], b.at[0], b.at[2], b.at[4], b.at[6]] }
+  odd = Lanes { at: [a.at[1], a.at[3], a.at[5], a.at[7], b.at[1], b.at[3], b.at[5], b.at[7]] }
+  even + odd
+}
+
+pub inline fn ComplexLanes.times(self, other: ComplexLanes) -> ComplexLanes {
+  ComplexLanes {
+    re: @re.mul_add(other.re, -(@im * other.im)),
+    im: @re.mul_add(other.im, @im * other.re),
+  }
+}
+
+pub inline fn ComplexLanes.scaled(self, by: Lanes) -> ComplexLanes {
+  ComplexLanes { re: @re * by, im: @im * by }
+}
+
+pub inline fn ComplexLanes.conjugate(self) -> ComplexLanes { ComplexLanes { re: @re, im: -@im } }
+
+pub inline fn ComplexLanes.squared(self) -> ComplexLanes {
+  ComplexLanes { re: @re.mul_add(@re, -(@im * @im)), im: (@re + @re) * @im }
+}
+
+pub inline fn ComplexLanes.lane(self, lane: Size) -> Complex {
+  Complex { re: @re.at[lane], im: @im.at[lane] }
+}
+
+// Returns e^(2 pi i turns), to about 13 digits. It sums the series for a quarter of the angle, and
+// squares that twice, so no lane has to branch on its quadrant.
+pub inline fn rotation(turns: Lanes) -> ComplexLanes {
+  angle = turns.fraction() * (tau / 4.0)
+  square = -(angle * angle)
+  var cosine = Lanes.all(inverse_factorials[14]), sine = Lanes.all(inverse_factorials[13])
+  for term in reverse 0..7 {
+    cosine = cosine.mul_add(square, Lanes.all(inverse_factorials[2 * term]))
+  }
+
+  for term in reverse 0..6 {
+    sine = sine.mul_add(square, Lanes.all(inverse_factorials[2 * term + 1]))
+  }
+
+  ComplexLanes { re: cosine, im: sine * angle }.squared().squared()
+}
+
+// Returns 2^-halvings, to about 12 digits, for up to 1,000 halvings.
+pub inline fn halved(halvings: Lanes) -> Lanes {
+  rest = halvings.fraction() * -F64(2).ln()
+  var sum = Lanes.all(inverse_factorials[10])
+  for term in reverse 0..10 { sum = sum.mul_add(rest, Lanes.all(inverse_factorials[term])) }
+
+  // Beside 2^52 a float has no fraction, so its low bits are the exponent that the power needs.
+  sum * Lanes.by(k => {
+    F64.from_bits((4_503_599_627_371_519.0 - halvings.at[k].round_half_even()).bits() <<% 52)
+  })
+}
+
+const inverse_factorials = factorial_table()
+
+fn factorial_table() -> [F64; 15] {
+  var inverses = [1.0; 15]
+  for n in 1..15 { inverses[n] = inverses[n - 1] / F64(n) }
+  inverses
+}
