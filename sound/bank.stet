@@ -6,12 +6,20 @@
 import math { tau }
 import ./complex { polar }
 import ./hit { Controls, Resonator, SampleRate }
-import ./lanes { Lanes, halved, lane_count, rotation, zeros }
+import ./lanes { ComplexLanes, Lanes, halved, lane_count, rotation, zeros }
+import ./spectrum { Spectrum, Taps, fastest_in_spectrum, spectrum_frame_size }
 import ./waves { Waves, add_waves, wave_size }
 
-pub const frame_size = wave_size
+pub const frame_size = spectrum_frame_size
 
 pub type Frame = [F64; frame_size]
+
+// Long frames are much cheaper, but need taps that are made for one tuning. So the first samples
+// after a change are played in short ones, in case the controls are still moving.
+const settling_size = 2 * wave_size
+
+// The steepest decay that a long frame can play, in halvings.
+const steepest_tapped = fastest_in_spectrum / F64(2).ln()
 
 // Levels are measured in halvings. A resonator falls by this many in its ring time.
 const sixty_db = F64(1000).log2()
@@ -42,15 +50,24 @@ data Group {
 
 // The longest rings come first. The ring control multiplies them all, so those that are still
 // ringing are always the first ones.
-pub type Bank { rate: SampleRate, groups: List<Group>, waves: List<Waves>, ringing: Size = 0 }
-  where ringing <= groups.size and waves.size == groups.size
+pub type Bank {
+  rate: SampleRate,
+  groups: List<Group>,
+  waves: List<Waves>,              // Each group's, for short frames.
+  taps: List<[Taps; lane_count]>,  // Each group's, for long frames.
+  ringing: Size = 0,
+  tapped: Size = 0,  // How many groups have taps for this tuning.
+  steady: Size = 0,  // The samples since it was tuned.
+} where ringing <= groups.size and waves.size == groups.size and taps.size == groups.size
 
 // Returns a bank that is silent until it's struck.
 pub fn Bank.new(resonators: [Resonator], rate: SampleRate) -> Bank {
   var audible = resonators.filter(each => each.amplitude != 0.0)
   audible.sort_by(each => -each.ring)
   groups = audible.chunks(lane_count).map(eight => Group(eight))
-  Bank { rate, waves: List.filled(groups.size, Waves {}), groups }
+  (waves, taps) =
+    (List.filled(groups.size, Waves {}), List.filled(groups.size, [Taps {}; lane_count]))
+  Bank { rate, groups, waves, taps }
 }
 
 fn Group.new(resonators: [Resonator]) -> Group {
@@ -105,6 +122,8 @@ pub simd fn Bank.tune(edit self, controls: Controls) {
     (group.step, group.decay, group.gain) = (step, decay, gain)
     (@waves[at].turn, @waves[at].fall) = (rotation(step), halved(decay))
   }
+
+  (@tapped, @steady) = (0, 0)
 }
 
 // Moves the oscillators on, and drops those that have died away.
@@ -116,15 +135,75 @@ pub simd fn Bank.advance(edit self, samples: Size) {
   }
 
   while @ringing > 0 and @groups[@ringing - 1].fallen.at[0] >= inaudible { @ringing -= 1 }
+  @steady += samples
 }
 
-// Overwrites the frame with the sum of the oscillators' next samples. It doesn't move them on.
-pub simd fn Bank.play(edit self, edit frame: Frame) {
-  for at, group in @groups[..@ringing] {
-    gain = Lanes.by(k => if group.fallen.at[k] < inaudible { group.gain.at[k] } else { 0.0 })
-    (@waves[at].level, @waves[at].phase) = (gain * halved(group.fallen), rotation(group.phase))
+// Puts the sum of the oscillators' next samples at the start of the frame, and returns how many
+// there are. It doesn't move the oscillators on.
+pub fn Bank.play(edit self, edit frame: Frame) -> Size {
+  if @steady >= settling_size and @tapped < @ringing { @make_taps() }
+  tapped = min(@tapped, @ringing)
+  if tapped == 0 {
+    frame[..wave_size].fill(0.0)
+    @add_short(edit frame[..wave_size], 0, 0)
+    return wave_size
   }
 
-  frame.fill(0.0)
-  add_waves(edit frame, @waves[..@ringing])
+  @play_long(edit frame, tapped)
+  for at in 0..frame_size by wave_size {
+    if tapped == @ringing { break }
+    @add_short(edit frame[at..at + wave_size], tapped, at)
+  }
+
+  frame_size
+}
+
+// A group has to wait until any of its oscillators that decay too fast have died away.
+simd fn Bank.make_taps(edit self) {
+  while @tapped < @ringing {
+    group = @groups[@tapped]
+    gain = group.ringing_gain()
+    if any k in 0..lane_count { gain.at[k] != 0.0 and group.decay.at[k] > steepest_tapped } {
+      return
+    }
+
+    decay = group.decay.at_most(steepest_tapped) * F64(2).ln()
+    for k in 0..lane_count { @taps[@tapped][k] = Taps(group.step.at[k], decay.at[k]) }
+    @tapped += 1
+  }
+}
+
+// Adds the groups from `first` on, as they will be `ahead` samples from now.
+simd fn Bank.add_short(edit self, edit out: [F64], first: Size, ahead: Size) {
+  edit waves = @waves[first..@ringing]
+  for at, group in @groups[first..@ringing] {
+    (waves[at].level, waves[at].phase) = group.level_and_phase(ahead)
+  }
+
+  add_waves(edit out, waves)
+}
+
+// Overwrites the frame with the first `count` groups.
+simd fn Bank.play_long(edit self, edit frame: Frame, count: Size) {
+  for at, group in @groups[..count] {
+    (level, phase) = group.level_and_phase(frame_size / 2)
+    @waves[at].phase = phase.scaled(level)
+  }
+
+  var spectrum = Spectrum()
+  for at, taps in @taps[..count] {
+    for k in 0..lane_count { spectrum.add(taps[k], @waves[at].phase.lane(k)) }
+  }
+
+  spectrum.play(edit frame)
+}
+
+inline fn Group.level_and_phase(self, ahead: Size) -> (Lanes, ComplexLanes) {
+  count = Lanes.all(F64(ahead))
+  fallen = @decay.mul_add(count, @fallen).at_most(steepest)
+  (@ringing_gain() * halved(fallen), rotation(@step.mul_add(count, @phase)))
+}
+
+inline fn Group.ringing_gain(self) -> Lanes {
+  Lanes.by(k => if @fallen.at[k] < inaudible { @gain.at[k] } else { 0.0 })
 }

@@ -1,4 +1,4 @@
-import ./hit { mode_of, resonator_of }
+import ./hit { resonator_of }
 import ./plain { random_modes, samples_of }
 
 fn struck(resonators: [Resonator]) -> Bank {
@@ -8,20 +8,25 @@ fn struck(resonators: [Resonator]) -> Bank {
   bank
 }
 
-fn Bank.next_frame(edit self) -> Frame {
+fn Bank.next_frame(edit self) -> List<F64> {
   var frame = [9.0; frame_size]
-  @play(edit frame)
-  @advance(frame_size)
-  frame
+  size = @play(edit frame)
+  @advance(size)
+  copy frame[..size]
 }
 
 test "a bank plays the sum of its modes" (seed: Int, count: u8) {
   modes = random_modes(seed, count % 20)
-  expected = samples_of(modes, 2 * frame_size)
-  var bank = struck(modes.map(mode => resonator_of(mode, 1000)))
-  for at in 0..expected.size by frame_size {
-    for n, sample in bank.next_frame() { expect sample.is_near(expected[at + n], 1e-8) }
-  }
+  var bank = struck(modes.map(mode => resonator_of(mode, 1000))), heard = List<F64>()
+  for _ in 0..4 { heard.append(bank.next_frame()) }
+  for n, sample in samples_of(modes, heard.size) { expect heard[n].is_near(sample, 1e-8) }
+}
+
+test "frames are long once the tuning has held, and short again when it changes" {
+  var bank = struck([Resonator { frequency: 160.0, ring: 9.0, amplitude: 1.0 }])
+  for size in [128, 128, 768, 768] { expect bank.next_frame().size == size }
+  bank.tune(Controls { pitch: 1.0 })
+  expect bank.next_frame().size == 128
 }
 
 test "a mode that has died away gives exact silence" {

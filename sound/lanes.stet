@@ -25,6 +25,18 @@ pub inline fn Lanes.by(value: fn(Size) -> F64) -> Lanes {
 
 pub inline fn Lanes.all(value: F64) -> Lanes { Lanes { at: [value; lane_count] } }
 
+pub inline fn Lanes.of(values: [F64]) -> Lanes {
+  require values.size == lane_count
+
+  Lanes.by(k => values[k])
+}
+
+pub inline fn Lanes.store(self, edit values: [F64]) {
+  require values.size == lane_count
+
+  for k in 0..lane_count { values[k] = @at[k] }
+}
+
 pub inline fn Lanes.times(self, other: Lanes) -> Lanes { Lanes.by(k => @at[k] * other.at[k]) }
 
 pub inline fn Lanes.over(self, other: Lanes) -> Lanes { Lanes.by(k => @at[k] / other.at[k]) }
@@ -55,6 +67,21 @@ inline fn pair_sums(a: Lanes, b: Lanes) -> Lanes {
   even + odd
 }
 
+pub inline fn ComplexLanes.by(value: fn(Size) -> Complex) -> ComplexLanes {
+  var row = complex_zeros
+  for lane in 0..lane_count { row.set(lane, value(lane)) }
+  row
+}
+
+pub inline fn ComplexLanes.all(value: Complex) -> ComplexLanes {
+  ComplexLanes { re: Lanes.all(value.re), im: Lanes.all(value.im) }
+}
+
+// One lane of each of eight rows. Asking for all eight columns transposes them by shuffles.
+pub inline fn ComplexLanes.column(rows: [ComplexLanes; 8], lane: Size) -> ComplexLanes {
+  ComplexLanes { re: Lanes.by(k => rows[k].re.at[lane]), im: Lanes.by(k => rows[k].im.at[lane]) }
+}
+
 pub inline fn ComplexLanes.times(self, other: ComplexLanes) -> ComplexLanes {
   ComplexLanes {
     re: @re.mul_add(other.re, -(@im * other.im)),
@@ -66,6 +93,32 @@ pub inline fn ComplexLanes.scaled(self, by: Lanes) -> ComplexLanes {
   ComplexLanes { re: @re * by, im: @im * by }
 }
 
+pub inline fn ComplexLanes.mul_add(self, by: ComplexLanes, plus: ComplexLanes) -> ComplexLanes {
+  ComplexLanes {
+    re: @re.mul_add(by.re, @im.mul_add(-by.im, plus.re)),
+    im: @re.mul_add(by.im, @im.mul_add(by.re, plus.im)),
+  }
+}
+
+pub inline fn ComplexLanes.scale_add(self, by: Lanes, plus: ComplexLanes) -> ComplexLanes {
+  ComplexLanes { re: @re.mul_add(by, plus.re), im: @im.mul_add(by, plus.im) }
+}
+
+pub inline fn ComplexLanes.times_i(self) -> ComplexLanes { ComplexLanes { re: -@im, im: @re } }
+
+pub inline fn ComplexLanes.reversed(self) -> ComplexLanes {
+  ComplexLanes { re: Lanes.by(k => @re.at[7 - k]), im: Lanes.by(k => @im.at[7 - k]) }
+}
+
+// The real and the imaginary parts in turn, of the first four lanes and of the last four.
+pub inline fn ComplexLanes.interleaved(self) -> (Lanes, Lanes) {
+  (a, b) = (@re.at, @im.at)
+  (
+    Lanes { at: [a[0], b[0], a[1], b[1], a[2], b[2], a[3], b[3]] },
+    Lanes { at: [a[4], b[4], a[5], b[5], a[6], b[6], a[7], b[7]] },
+  )
+}
+
 pub inline fn ComplexLanes.conjugate(self) -> ComplexLanes { ComplexLanes { re: @re, im: -@im } }
 
 pub inline fn ComplexLanes.squared(self) -> ComplexLanes {
@@ -74,6 +127,10 @@ pub inline fn ComplexLanes.squared(self) -> ComplexLanes {
 
 pub inline fn ComplexLanes.lane(self, lane: Size) -> Complex {
   Complex { re: @re.at[lane], im: @im.at[lane] }
+}
+
+pub inline fn ComplexLanes.set(edit self, lane: Size, value: Complex) {
+  (@re.at[lane], @im.at[lane]) = (value.re, value.im)
 }
 
 // Returns e^(2 pi i turns), to about 13 digits. It sums the series for a quarter of the angle, and

@@ -132,8 +132,7 @@ fn Voice.start_frame(edit self) {
 
   if not @is_tuned { @bank.tune(@controls) }
   @is_tuned = true
-  @bank.play(edit @frame)
-  size = frame_size
+  size = @bank.play(edit @frame)
   if @end is some(end) { @fade_frame(end, size) }
   @frame_end = @position + @samples_left().ceil().to_int_clamped(1, size).round_up(block_size)
 }
