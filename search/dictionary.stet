@@ -5,22 +5,29 @@
 
 import math { pi }
 import ../sound/complex { Complex }
+import ../sound/fft { place_of, transform, twiddles_for }
+import ../sound/lanes { ComplexLanes, Lanes, complex_zeros, lane_count, lane_numbers, rotation }
 import ../sound/tone { Tone }
-import ./fft { Twiddles, place_of, transform }
 
 // How many tones the SIMD code handles at once. Each grid has a multiple of this many.
 pub const group_size = 16
 
 // `count` tones that decay alike, at the middles of equal steps from 0 Hz to half the sample rate.
-data Grid { decay: F64, count: Size }
+// `first` is the position of the lowest in the dictionary.
+pub data Grid { decay: F64, count: Size, first: Size }
 
 // Neighbors are at most two decays apart, so a pitch between them keeps 80% of its score.
-fn Grid.new(decay: F64) -> Grid {
+fn Grid.new(decay: F64, first: Size) -> Grid {
   doublings = (pi / (2.0 * decay * group_size)).log2().ceil().to_int_clamped(0)
-  Grid { decay, count: group_size << doublings }
+  Grid { decay, count: group_size << doublings, first }
 }
 
-pub type Dictionary { grids: List<Grid>, pub readonly tones: List<Tone> }
+// The nth samples of eight tones from `step` on, but for their decay.
+pub inline fn Grid.rotations(self, step: Size, n: Size) -> ComplexLanes {
+  rotation((lane_numbers + Lanes.all(F64(step) + 0.5)) * (F64(n) / F64(2 * @count)))
+}
+
+pub type Dictionary { pub readonly grids: List<Grid>, pub readonly size: Size }
 
 // Returns tones for a signal of `size` samples, with decays from `fastest` down to `slowest`.
 // There's always at least one grid.
@@ -31,63 +38,82 @@ pub fn Dictionary.new(size: Size, fastest: F64, slowest: F64) -> Dictionary {
   flat = 0.5 / F64(size)
   first = fastest.clamp(flat, 1.0)
   halvings = (first / max(slowest, flat)).log2().to_int_clamped(0)
-  grids = List.filled_by(halvings + 1, index => Grid(first.ldexp(-index)))
-
-  tones = grids.flat_map(grid => List.filled_by(grid.count, step => {
-    Tone { decay: grid.decay, angle: pi * (F64(step) + 0.5) / F64(grid.count) }
-  }))
-
-  Dictionary { grids, tones }
-}
-
-// Returns the positions of the tones that decay as this one does, and are near it in pitch. That's
-// within 1.5 kHz if the shortest ring is 20 ms, which is far outside any one tone's peak.
-pub fn Dictionary.neighbors(self, tone: Tone) -> List<Size> {
-  reach = 28.0 * @grids[0].decay
-  var near = List<Size>()
-  for index, other in @tones {
-    if other.decay == tone.decay and other.angle.is_near(tone.angle, reach) { near.push(index) }
+  var grids = List<Grid>(), count: Size = 0
+  for index in 0..=halvings {
+    grids.push(Grid(first.ldexp(-index), count))
+    count += grids[index].count
   }
 
-  near
+  Dictionary { grids, size: count }
 }
 
-// Returns the signal's product with each tone. That takes one FFT for each grid.
-pub fn Dictionary.correlate(self, signal: [F64]) -> List<Complex> {
-  twiddles = Twiddles(2 * @grids[@grids.size - 1].count)
-  var products = List<Complex>()
+// Returns which grid the tone at this position is in.
+pub fn Dictionary.grid_of(self, index: Size) -> Size {
+  @grids.find_last_where(grid => grid.first <= index) else panic("the first grid starts at 0")
+}
+
+pub fn Dictionary.tone(self, index: Size) -> Tone {
+  grid = @grids[@grid_of(index)]
+  Tone { decay: grid.decay, angle: pi * (F64(index - grid.first) + 0.5) / F64(grid.count) }
+}
+
+// Returns the start and the end of the positions whose tones decay as this one does, and are near
+// it in pitch. That's within 1.5 kHz if the shortest ring is 20 ms, which is far outside any one
+// tone's peak.
+pub fn Dictionary.neighbors(self, index: Size) -> (Size, Size) {
+  grid = @grids[@grid_of(index)]
+  reach = (28.0 * @grids[0].decay * F64(grid.count) / pi).to_int_clamped(0, grid.count)
+  (max(index - reach, grid.first), min(index + reach + 1, grid.first + grid.count))
+}
+
+// Calls `found` with the signal's products with each eight tones, and the position of the first.
+// That takes one FFT for each grid.
+pub fn Dictionary.correlate(self, signal: [F32], found: fn(Size, ComplexLanes)) {
+  twiddles = twiddles_for(@grids[@grids.size - 1].count / 4)
   for grid in @grids {
-    period = 2 * grid.count
-    var re = fold(signal, grid.decay, period), im = List.filled(period, 0.0), level = 1.0
-
-    // The twiddles shift the FFT's bins by half a step.
-    fall = (-grid.decay).exp()
-    for n in 0..period {
-      sample = re[n] * level
-      (re[n], im[n]) = (sample * twiddles.re[period + n], sample * twiddles.im[period + n])
-      level *= fall
-    }
-
-    transform(edit re, edit im, twiddles)
-    for step in 0..grid.count {
-      at = place_of(step, period)
-      products.push(Complex { re: re[at], im: im[at] })
+    var rows = grid.shifted(fold(signal, grid.decay, 2 * grid.count))
+    transform(edit rows, twiddles)
+    for row in 0..grid.count / lane_count {
+      found(grid.first + lane_count * row, rows[place_of(row, rows.size)])
     }
   }
-
-  products
 }
 
 // After `period` samples, each of a grid's tones repeats itself, quieter and upside down. So the
 // signal can be folded into one period.
-simd fn fold(signal: [F64], decay: F64, period: Size) -> List<F64> {
+simd fn fold(signal: [F32], decay: F64, period: Size) -> List<F64> {
   var folded = List.filled(period, 0.0), level = 1.0
   fall = -(-decay * F64(period)).exp()
   for chunk in signal.chunks(period) {
     if level.abs() < F64.epsilon() { break }
-    for n, sample in chunk { folded[n] += level * sample }
+    edit sums = folded[..chunk.size]
+    for n, sample in chunk { sums[n] = F64(sample).mul_add(level, sums[n]) }
     level *= fall
   }
 
   folded
+}
+
+// Multiplies a period by each of the grid's first eight tones, one in each lane. Every eighth tone
+// after those is then a plain bin of a period that's an eighth as long, so it's folded again.
+simd fn Grid.shifted(self, folded: [F64]) -> List<ComplexLanes> {
+  size = folded.size / 8
+  var leaps = [complex_zeros; 8]
+  for part in 0..8 {
+    leaps[part] = @rotations(0, part * size) * (-@decay * F64(part * size)).exp()
+  }
+
+  pole = @rotations(0, 1) * (-@decay).exp()
+  var rows = List.filled(size, complex_zeros), power = leaps[0]
+  for n, edit row in rows {
+    var sum = complex_zeros
+    for part in 0..8 {
+      sum = leaps[part].scale_add(Lanes.all(folded[part * size + n]), sum)
+    }
+
+    row = sum * power
+    power = power * pole
+  }
+
+  rows
 }

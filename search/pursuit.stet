@@ -83,12 +83,12 @@ pub fn pursue(edit chosen: Selection, options: Options) {
   if not wants_more(chosen, goal) { return }
 
   var pursuit = Pursuit(chosen, options), refusals = 0
-  for _ in 0..pursuit.dictionary.tones.size {
+  for _ in 0..pursuit.dictionary.size {
     if not wants_more(chosen, goal) or refusals == most_refusals { return }
     pursuit.scores.update(pursuit.late_modes(), slack * chosen.late_error)
     best = pursuit.scores.take_best() else return
     tuner = pursuit.tuner(chosen)
-    tone = tuner.limit(pursuit.dictionary.tones[best])
+    tone = tuner.limit(pursuit.dictionary.tone(best))
     if pursuit.modes.any(mode => tuner.are_alike(mode.tone, tone)) { continue }
     if pursuit.meets_noise(chosen, best) { pursuit.hold_click(chosen) }
     refusals = if pursuit.add(edit chosen, tone) { 0 } else { refusals + 1 }
@@ -123,7 +123,7 @@ fn Pursuit.new(chosen: Selection, options: Options) -> Pursuit {
   size = chosen.signal.size
   fastest = decay_of(options.shortest_ring, chosen.rate)
   slowest = decay_of(min(options.longest_ring, longest_listed_ring), chosen.rate)
-  late = chosen.signal[chosen.opening..]
+  late = chosen.signal[chosen.opening..].map(x => F32(x))
   dictionary = Dictionary(late.size, fastest, slowest)
   scores = Scores(dictionary, late, chosen.error())
   Pursuit {
@@ -216,10 +216,10 @@ fn Pursuit.holds_click(self) -> Bool { not @refit.click.samples.is_empty() }
 
 // Noise that rings, such as a snare's wires, takes many tones, and together they could fit any
 // click. Returns whether the dictionary's best tone is the first of those.
-fn Pursuit.meets_noise(self, chosen: Selection, best: Size) -> Bool {
+fn Pursuit.meets_noise(edit self, chosen: Selection, best: Size) -> Bool {
   chosen.opening > 0
     and not @holds_click()
-    and not @scores.stands_out(best, @dictionary.neighbors(@dictionary.tones[best]))
+    and not @scores.stands_out(best, @dictionary.neighbors(best))
 }
 
 // Takes what's left in the first third of the opening as the click, since even the longest click

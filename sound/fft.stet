@@ -1,6 +1,8 @@
 // Fourier transforms that run down rows, so that each lane has a transform of its own. They find
 // the sum of x[n] e^(2 pi i k n / size) for each k.
 
+import math { tau }
+import ./complex { Complex, polar }
 import ./lanes { ComplexLanes, Lanes }
 
 pub inline fn transform_4(
@@ -27,4 +29,47 @@ pub inline fn transform_8(x: [ComplexLanes; 8]) -> [ComplexLanes; 8] {
     even[2] - second,
     third.scale_add(-root, even[3]),
   ]
+}
+
+// Item k is e^(2 pi i k / size). They serve a transform of that size, or of any smaller one.
+pub fn twiddles_for(size: Size) -> List<Complex> {
+  require size.is_power_of_two(), size >= 4
+
+  var twiddles = List.filled_by(size / 4, k => polar(1.0, tau * F64(k) / F64(size)))
+  for k in 0..size - size / 4 {
+    twiddles.push(Complex { re: -twiddles[k].im, im: twiddles[k].re })
+  }
+
+  twiddles
+}
+
+// Leaves the sum for k at `place_of(k, rows.size)`.
+pub simd fn transform(edit rows: [ComplexLanes], twiddles: [Complex]) {
+  require rows.size.is_power_of_two(), rows.size <= twiddles.size
+
+  if rows.size == 2 { (rows[0], rows[1]) = (rows[0] + rows[1], rows[0] - rows[1]) }
+  if rows.size <= 2 { return }
+  if rows.size == 8 {
+    sums = transform_8([rows[0], rows[1], rows[2], rows[3], rows[4], rows[5], rows[6], rows[7]])
+    for k in 0..8 { rows[k] = sums[[0, 4, 2, 6, 1, 5, 3, 7][k]] }
+    return
+  }
+
+  (quarter, stride) = (rows.size / 4, twiddles.size / rows.size)
+  for n in 0..quarter {
+    sums = transform_4(rows[n], rows[quarter + n], rows[2 * quarter + n], rows[3 * quarter + n])
+    rows[n] = sums[0]
+    rows[quarter + n] = sums[2] * ComplexLanes.all(twiddles[2 * n * stride])
+    rows[2 * quarter + n] = sums[1] * ComplexLanes.all(twiddles[n * stride])
+    rows[3 * quarter + n] = sums[3] * ComplexLanes.all(twiddles[3 * n * stride])
+  }
+
+  if quarter == 1 { return }
+  for part in 0..4 { transform(edit rows[part * quarter..][..quarter], twiddles) }
+}
+
+pub fn place_of(k: Size, size: Size) -> Size {
+  require size >= 2
+
+  Int(u64(k).reverse_bits() >> (64 - u64(size).trailing_zeros()))
 }

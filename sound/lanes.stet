@@ -15,6 +15,8 @@ pub data ComplexLanes { re: Lanes, im: Lanes }
 pub ComplexLanes is vector
 
 pub const zeros = Lanes { at: [0.0; lane_count] }
+pub const ones = Lanes { at: [1.0; lane_count] }
+pub const lane_numbers = Lanes { at: [0.0, 1.0, 2.0, 3.0, 4.0, 5.0, 6.0, 7.0] }
 pub const complex_zeros = ComplexLanes { re: zeros, im: zeros }
 
 pub inline fn Lanes.by(value: fn(Size) -> F64) -> Lanes {
@@ -44,6 +46,8 @@ pub inline fn Lanes.over(self, other: Lanes) -> Lanes { Lanes.by(k => @at[k] / o
 pub inline fn Lanes.mul_add(self, by: Lanes, plus: Lanes) -> Lanes {
   Lanes.by(k => @at[k].mul_add(by.at[k], plus.at[k]))
 }
+
+pub inline fn Lanes.sqrt(self) -> Lanes { Lanes.by(k => @at[k].sqrt()) }
 
 pub inline fn Lanes.at_most(self, limit: F64) -> Lanes {
   Lanes.by(k => if @at[k] < limit { @at[k] } else { limit })
@@ -124,6 +128,8 @@ pub inline fn ComplexLanes.conjugate(self) -> ComplexLanes { ComplexLanes { re: 
 pub inline fn ComplexLanes.squared(self) -> ComplexLanes {
   ComplexLanes { re: @re.mul_add(@re, -(@im * @im)), im: (@re + @re) * @im }
 }
+
+pub inline fn ComplexLanes.size_squared(self) -> Lanes { @re.mul_add(@re, @im * @im) }
 
 pub inline fn ComplexLanes.lane(self, lane: Size) -> Complex {
   Complex { re: @re.at[lane], im: @im.at[lane] }

@@ -25,10 +25,13 @@ pub fn random_modes(seed: Int, count: Size) -> List<Mode> {
   modes
 }
 
+// Each sample is one that a recording can hold exactly.
 pub fn noise(seed: Int, size: Size) -> List<F64> {
   var rng = random.new(seed)
-  List.filled_by(size, _ => rng.normal())
+  List.filled_by(size, _ => F64(F32(rng.normal())))
 }
+
+pub fn as_recorded(signal: [F64]) -> List<F32> { signal.map(x => F32(x)) }
 
 // Returns the signal's products with the tone's cosine and sine.
 pub fn plain_product(signal: [F64], tone: Tone) -> Complex {

@@ -1,0 +1,52 @@
+// An analysis finds what the reference's does.
+//
+// The two round differently, so they could break a tie between two tones in different ways, and
+// then go on to different answers that are equally good. That's why the seeds are fixed.
+
+import random
+import resonators { Analysis, Options, Resonator, SampleRate, analyze }
+import ../demo/kit { Drum }
+import ./plain { is_within, record }
+import ./reference/reference
+
+fn expect_same(samples: [F32], rate: SampleRate, budget: Size, options: Options = Options {}) {
+  Analysis { hit, errors } = analyze(samples, rate, budget, options)
+  expected = reference.analyze(samples, rate, budget, options)
+  expect hit.onset == expected.hit.onset and hit.resonators.size == expected.hit.resonators.size
+  for index, truth in expected.hit.resonators {
+    found = hit.resonators[index]
+    expect found.frequency.is_near(truth.frequency, 1e-4 / truth.ring)
+    expect found.ring.is_near(truth.ring, 1e-4 * truth.ring)
+    expect found.amplitude.is_near(truth.amplitude, 1e-4 * truth.amplitude)
+  }
+
+  for index, error in expected.errors { expect errors[index].is_near(error, 1e-5 * error) }
+  expect is_within(hit.attack, expected.hit.attack.map(x => F64(x)), 1e-6)
+}
+
+test "the demo's drums get the reference's resonators" {
+  set_time_limit(120s)
+  expect_same(each(Drum.all).record(16_000, 0.6).samples, 16_000, 24)
+}
+
+test "random drums get the reference's resonators, under random options" {
+  set_time_limit(120s)
+  var rng = random.new(each(0..120))
+  tones = List.filled_by(1 + rng.below(8), _ => Resonator {
+    frequency: 2000.0 * rng.float().powi(2),
+    ring: 0.01 + 3.0 * rng.float().powi(3),
+    amplitude: rng.float(),
+    phase: 3.0 * rng.normal(),
+  })
+
+  var samples = record(tones, 4000, 50 + rng.below(5000), click: rng.float().powi(2))
+  hiss = F64(10).pow(-6.0 * rng.float())
+  for edit sample in samples { sample += F32(hiss * rng.normal()) }
+  options = Options {
+    shortest_ring: 0.005 * F64(40).pow(rng.float()),
+    longest_ring: 0.2 * F64(1000).pow(rng.float()),
+    depth: 30.0 + 70.0 * rng.float(),
+  }
+
+  expect_same(samples, 4000, rng.below(30), options)
+}
