@@ -59,13 +59,6 @@ pub inline fn Listed.denominator(self, pole: Complex) -> ComplexLanes {
   @square.scale_add(Lanes.all(pole.im * pole.im), gap.squared())
 }
 
-// Returns the reciprocals of both, for one division.
-pub inline fn inverses(a: ComplexLanes, b: ComplexLanes) -> (ComplexLanes, ComplexLanes) {
-  (a_size, b_size) = (a.size_squared(), b.size_squared())
-  both = ones / (a_size * b_size)
-  (a.conjugate().scaled(both * b_size), b.conjugate().scaled(both * a_size))
-}
-
 // A change from one mode to another. `start` and `end` are the sizes of the difference at the
 // signal's first sample and past its last, and `slip` is what retuning adds to it in a sample.
 pub data Change { from: Tone, to: Tone, start: F64, end: F64, slip: F64, outlast: F64 }

@@ -1,54 +1,100 @@
 // Inner products of tones, with a signal and with each other.
 
 import math
-import ./modes as playing { Powers, block_size, inaudible }
 import ../sound/complex { Complex, one, polar, zero }
+import ../sound/lanes {
+  ComplexLanes, Lanes, complex_zeros, lane_count, lane_numbers, sums_of, zeros,
+}
 import ../sound/tone { Mode, Tone }
 
 // A signal's products with a tone, and with n times that tone. The second says which way to tune
 // the tone for a better match.
-pub data Correlation { plain: Complex, timed: Complex }
+pub data Correlation { plain: Complex = zero, timed: Complex = zero }
 
 pub Correlation is vector
 
-// Each lane keeps its own sums, as if it were the first sample of its block. The powers of the tone
-// that set the lanes apart are only applied at the end.
-pub simd fn correlate(signal: [F64], tone: Tone) -> Correlation {
-  powers = Powers(tone)
-  var plain_re = [0.0; block_size], plain_im = [0.0; block_size]
-  var timed_re = [0.0; block_size], timed_im = [0.0; block_size]
-  var state = one, at: Size = 0
-  while at + block_size <= signal.size and state.size_squared() > inaudible * inaudible {
-    timed = state * F64(at)
-    for lane in 0..block_size {
-      sample = signal[at + lane]
-      plain_re[lane] = sample.mul_add(state.re, plain_re[lane])
-      plain_im[lane] = sample.mul_add(state.im, plain_im[lane])
-      timed_re[lane] = sample.mul_add(timed.re, timed_re[lane])
-      timed_im[lane] = sample.mul_add(timed.im, timed_im[lane])
-    }
+// A tone is lost in the rounding once it has fallen by e to this power.
+pub const negligible = 35.0
 
+// The samples of a tone that count, out of `size`.
+pub fn reach_of(decay: F64, size: Size) -> Size {
+  (negligible / decay + 1.0).to_int_clamped(0, size)
+}
+
+// Sums for 32 neighboring samples, each as if it were the first of them.
+pub data BlockSums {
+  plain: [ComplexLanes; 4] = [complex_zeros; 4],
+  timed: [ComplexLanes; 4] = [complex_zeros; 4],
+}
+
+pub const block_size = 4 * lane_count
+
+// Correlates a signal with the tone that has this pole.
+pub simd fn correlate(signal: [F64], pole: Complex) -> Correlation {
+  powers = Powers(pole)
+  var sums = BlockSums {}, state = one
+  whole = signal.size - signal.size % block_size
+  for block in 0..whole / block_size {
+    sums.add(signal[block * block_size..][..block_size], state, block * block_size)
     state = state * powers.leap
-    at += block_size
   }
 
-  // The loop below indexes its rows, so it reads copies, and the sums above can stay in registers.
-  var sums = [[0.0; block_size]; 4]
-  for lane in 0..block_size {
-    (sums[0][lane], sums[1][lane]) = (plain_re[lane], plain_im[lane])
-    (sums[2][lane], sums[3][lane]) = (timed_re[lane], timed_im[lane])
+  if whole < signal.size {
+    var last = [0.0; block_size]
+    last[..signal.size - whole].copy_from(signal[whole..])
+    sums.add(last, state, whole)
   }
 
-  var total = Correlation { plain: zero, timed: zero }
-  for lane in 0..block_size {
-    last = if at + lane < signal.size { state * signal[at + lane] } else { zero }
-    plain = Complex { re: sums[0][lane], im: sums[1][lane] } + last
-    timed = Complex { re: sums[2][lane], im: sums[3][lane] } + last * F64(at) + plain * F64(lane)
-    power = Complex { re: powers.re[lane], im: powers.im[lane] }
-    total += Correlation { plain: plain * power, timed: timed * power }
+  sums.total(powers)
+}
+
+inline fn BlockSums.add(edit self, block: [F64], state: Complex, at: Size) {
+  require block.size == block_size
+
+  (plain, timed) = (ComplexLanes.all(state), ComplexLanes.all(state * F64(at)))
+  for row in 0..4 {
+    samples = Lanes.of(block[row * lane_count..][..lane_count])
+    @plain[row] = plain.scale_add(samples, @plain[row])
+    @timed[row] = timed.scale_add(samples, @timed[row])
+  }
+}
+
+// A pole's first eight powers, its eighth and its 32nd.
+pub data Powers { first: ComplexLanes, stride: Complex, leap: Complex }
+
+pub inline fn Powers.new(pole: Complex) -> Powers {
+  second = pole * pole
+  fourth = second * second
+  stride = fourth * fourth
+  first = where_bit(1, pole) * where_bit(2, second) * where_bit(4, fourth)
+  Powers { first, stride, leap: (stride * stride) * (stride * stride) }
+}
+
+// The factor in each lane whose number has this bit, and 1 in the others.
+inline fn where_bit(bit: Int, factor: Complex) -> ComplexLanes {
+  has = Lanes.by(k => if (k & bit) == 0 { 0.0 } else { 1.0 })
+  ComplexLanes { re: has.mul_add(Lanes.all(factor.re), -has + 1.0), im: has * factor.im }
+}
+
+// Applies the powers of the tone that set the 32 sums apart, and adds them up.
+pub inline fn BlockSums.total(self, powers: Powers) -> Correlation {
+  stride = ComplexLanes.all(powers.stride)
+  var plain = @plain[3], timed = plain.scale_add(lane_numbers + 24.0, @timed[3])
+  for row in reverse 0..3 {
+    plain = plain.mul_add(stride, @plain[row])
+    place = lane_numbers + Lanes.all(F64(row * lane_count))
+    timed = timed.mul_add(stride, @plain[row].scale_add(place, @timed[row]))
   }
 
-  total
+  sum_lanes(plain * powers.first, timed * powers.first)
+}
+
+pub inline fn sum_lanes(plain: ComplexLanes, timed: ComplexLanes) -> Correlation {
+  sums = sums_of([plain.re, plain.im, timed.re, timed.im, zeros, zeros, zeros, zeros]).at
+  Correlation {
+    plain: Complex { re: sums[0], im: sums[1] },
+    timed: Complex { re: sums[2], im: sums[3] },
+  }
 }
 
 // Returns the tone's first sample past the end of a signal.
@@ -58,20 +104,32 @@ pub fn end_of(tone: Tone, size: Size) -> Complex {
   if level < F64.epsilon() { zero } else { polar(level, tone.angle * F64(size)) }
 }
 
-// The sum of a tone's samples, from its pole and its first sample past the end. This loses digits
-// as the pole nears 1.
-pub inline fn geometric_sum(pole: Complex, end: Complex) -> Complex {
-  gap = one - pole
-  (one - end) * gap.conjugate() * (1.0 / gap.size_squared())
-}
-
 // The sums of pole^n, n pole^n and n^2 pole^n, for n in 0..size.
 pub data PowerSums { plain: Complex, timed: Complex, twice_timed: Complex }
 
 pub PowerSums is vector
 
-// This doubles the number of terms for each bit of `size`. The textbook formulas divide by powers
-// of 1 - pole, and lose all their digits for a tone that barely decays.
+// The textbook formulas divide by powers of the gap, 1 - pole. They lose their digits once the gap
+// times the signal's size is below this.
+pub const least_span = 0.25
+
+pub fn is_narrow(gap: Complex, size: Size) -> Bool {
+  gap.size_squared() * F64(size) * F64(size) < least_span * least_span
+}
+
+// The textbook formulas, from the gap and the pole's first power past the end.
+pub fn geometric_sums(gap: Complex, end: Complex, size: Size) -> PowerSums {
+  (inverse, last) = (gap.conjugate() * (1.0 / gap.size_squared()), F64(size) - 1.0)
+  plain = (one - end) * inverse
+  timed = (plain - one - end * last) * inverse
+  PowerSums {
+    plain,
+    timed,
+    twice_timed: (timed * 2.0 - plain + one - end * (last * last)) * inverse,
+  }
+}
+
+// This doubles the number of terms for each bit of `size`, and is accurate for any pole.
 pub fn power_sums(pole: Complex, size: Size) -> PowerSums {
   var plain = zero, timed = zero, twice_timed = zero, power = one, terms = 0.0
   for bit in reverse 0..u64(size).bit_width() {
@@ -92,20 +150,11 @@ pub fn power_sums(pole: Complex, size: Size) -> PowerSums {
   PowerSums { plain, timed, twice_timed }
 }
 
-// Returns what `correlate` would for the mode's first `size` samples, without making them.
-pub fn correlate_mode(mode: Mode, tone: Tone, size: Size) -> Correlation {
-  (own, pole) = (mode.tone.pole(), tone.pole())
-  (direct, mirror) = (power_sums(own * pole, size), power_sums(own.conjugate() * pole, size))
-  half = mode.weight / 2.0
-  Correlation {
-    plain: half * direct.plain + half.conjugate() * mirror.plain,
-    timed: half * direct.timed + half.conjugate() * mirror.timed,
-  }
-}
-
 // The sum of two modes' samples multiplied together.
 pub fn inner_product(a: Mode, b: Mode, size: Size) -> F64 {
-  (correlate_mode(a, b.tone, size).plain * b.weight).re
+  (own, pole) = (a.tone.pole(), b.tone.pole())
+  (direct, mirror) = (power_sums(own * pole, size), power_sums(own.conjugate() * pole, size))
+  ((a.weight * direct.plain + a.weight.conjugate() * mirror.plain) * b.weight).re / 2.0
 }
 
 pub fn energy(signal: [F64]) -> F64 { math.dot(signal, signal) }

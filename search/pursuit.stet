@@ -5,13 +5,15 @@ import ./modes as playing { subtract_modes }
 import ../sound/complex { zero }
 import ../sound/hit { Resonator, SampleRate, decay_of, resonator_of }
 import ../sound/tone { Mode, Tone }
+import ./atoms { Atoms, Weights }
 import ./dictionary { Dictionary }
 import ./opening { Opening }
-import ./products { correlate, end_of, energy, inner_product }
+import ./products { Correlation, correlate, energy }
 import ./refit { Click, Refit }
 import ./scores { Scores }
 import ./selection { Selection, least_gain }
-import ./tuning { Tuner }
+import ./signal { Atom, Signal }
+import ./tuning { Tuned, Tuner }
 
 pub data Options {
   // The range of ring times to look for, in seconds. What has fallen by 40 dB within half of the
@@ -67,7 +69,9 @@ const predicted_share = 0.9
 
 type Pursuit {
   options: Options,
+  signal: Signal,
   dictionary: Dictionary,
+  atoms: Atoms,
   scores: Scores,  // Of the signal after the opening, so that a click proposes no tones.
   refit: Refit,
   energy: F64,             // The signal's.
@@ -123,11 +127,14 @@ fn Pursuit.new(chosen: Selection, options: Options) -> Pursuit {
   size = chosen.signal.size
   fastest = decay_of(options.shortest_ring, chosen.rate)
   slowest = decay_of(min(options.longest_ring, longest_listed_ring), chosen.rate)
-  late = chosen.signal[chosen.opening..].map(x => F32(x))
+  samples = chosen.signal.map(x => F32(x))
+  (late, signal) = (samples[chosen.opening..], Signal(samples, chosen.opening))
   dictionary = Dictionary(late.size, fastest, slowest)
   scores = Scores(dictionary, late, chosen.error())
   Pursuit {
     options,
+    atoms: Atoms(signal),
+    signal,
     dictionary,
     scores,
     refit: Refit(size, first_ridge, opening_for(chosen)),
@@ -138,7 +145,10 @@ fn Pursuit.new(chosen: Selection, options: Options) -> Pursuit {
 
 // The modes as they carry on after the opening.
 fn Pursuit.late_modes(self) -> List<Mode> {
-  @modes.map(mode => Mode { ..mode, weight: mode.weight * end_of(mode.tone, @refit.opening.size) })
+  List.filled_by(@modes.size, at => Mode {
+    ..@modes[at],
+    weight: @modes[at].weight * @atoms.items[at].late,
+  })
 }
 
 fn Pursuit.tuner(self, chosen: Selection) -> Tuner {
@@ -155,26 +165,37 @@ fn Pursuit.tuner(self, chosen: Selection) -> Tuner {
 // Tunes a new tone, or returns none if it's only the tail of the click. Noise is tuned to be quiet
 // during a held click. That would make a partial ring too long, so one that predicts some of the
 // click is tuned to all of the residual.
-fn Pursuit.tune(self, chosen: Selection, listed: Tone) -> Mode? {
-  (tuner, residual, click) = (@tuner(chosen), @unfitted(chosen), @refit.click.samples)
+fn Pursuit.tune(self, chosen: Selection, listed: Tone) -> Tuned? {
+  (tuner, held, click) = (@tuner(chosen), @held(chosen), @refit.click.samples)
+  start = @signal.atom(listed)
   if @holds_click() {
     deaf = Tuner { ..tuner, opening: Opening { size: click.size, ignored: 1.0 } }
-    guess = @tune_by(deaf, residual, listed)
+    guess = @tune_by(deaf, held, start)
     var left = copy click
-    subtract_modes(edit left, [guess])
+    subtract_modes(edit left, [Mode { tone: guess.atom.tone, weight: guess.weight }])
     if energy(left) < predicted_share * energy(click) {
-      partial = @tune_by(tuner, chosen.residual, guess.tone)
-      return if partial.tone.decay < tuner.fastest { partial } else { none }
+      partial = @tune_by(tuner, [], guess.atom)
+      return if partial.atom.tone.decay < tuner.fastest { partial } else { none }
     }
   }
 
-  @tune_by(tuner, residual, listed)
+  @tune_by(tuner, held, start)
 }
 
-fn Pursuit.tune_by(self, tuner: Tuner, residual: [F64], listed: Tone) -> Mode {
-  tuner.tune(residual, Mode { tone: listed, weight: zero }, candidate => {
-    @modes.any(mode => tuner.are_alike(mode.tone, candidate))
-  })
+fn Pursuit.tune_by(self, tuner: Tuner, held: [F64], start: Atom) -> Tuned {
+  weights = @weights()
+  tuner.tune(
+    @signal,
+    start,
+    atom => unfitted(@atoms, weights, @refit.opening.ignored, held, atom),
+    candidate => @modes.any(mode => tuner.are_alike(mode.tone, candidate)),
+  )
+}
+
+fn Pursuit.weights(self) -> Weights {
+  var weights = Weights {}
+  for index, mode in @modes { weights.set(index, mode.weight) }
+  weights
 }
 
 // Tunes a tone and refits it with the others. Returns whether the selection accepted it.
@@ -182,15 +203,22 @@ fn Pursuit.add(edit self, edit chosen: Selection, listed: Tone) -> Bool {
   claim chosen.has_same_task(old chosen)
 
   found = @tune(chosen, listed) else return false
-  @refit.push(found.tone, @refit.opening.correlate(chosen.signal, found.tone).plain)
+  @refit.push(found.atom.tone, found.atom.sums(@refit.opening.ignored).signal.plain)
   click = copy @refit.click
   @refit.narrow_click(chosen.signal)
-  if @offer(edit chosen, @refit.modes()) { return true }
+  if @offer(edit chosen, @refit.modes()) {
+    @atoms.push(found.atom)
+    return true
+  }
+
   @refit.hold(click)
 
   // If the click happens to cancel a faint tone's start, the whole tone would raise the error. Half
   // of it may still lower it, and that's three quarters of its energy.
-  if @offer(edit chosen, @modes + [Mode { ..found, weight: found.weight / 2.0 }]) { return true }
+  if @offer(edit chosen, @modes + [Mode { tone: found.atom.tone, weight: found.weight / 2.0 }]) {
+    @atoms.push(found.atom)
+    return true
+  }
 
   @refit.pop()
   false
@@ -205,11 +233,16 @@ fn Pursuit.offer(edit self, edit chosen: Selection, take modes: List<Mode>) -> B
   is_accepted
 }
 
-// The residual, silenced where a click is being held, so that no tone is tuned toward it.
-fn Pursuit.unfitted(self, chosen: Selection) -> List<F64> {
-  var residual = copy chosen.residual
-  for n in 0..@refit.click.samples.size { residual[n] = 0.0 }
-  residual
+// The residual where a click is being held. Tuning leaves it out, so that no tone is drawn toward
+// it.
+fn Pursuit.held(self, chosen: Selection) -> List<F64> {
+  copy chosen.residual[..@refit.click.samples.size]
+}
+
+// Correlates a tone with the signal minus the weighted tones, and minus what's held at its start.
+fn unfitted(atoms: Atoms, weights: Weights, ignored: F64, held: [F64], atom: Atom) -> Correlation {
+  left = atom.sums(ignored).signal - atoms.correlate(weights, atom, ignored)
+  if held.is_empty() { left } else { left - correlate(held, atom.pole()) }
 }
 
 fn Pursuit.holds_click(self) -> Bool { not @refit.click.samples.is_empty() }
@@ -227,9 +260,7 @@ fn Pursuit.meets_noise(edit self, chosen: Selection, best: Size) -> Bool {
 fn Pursuit.hold_click(edit self, chosen: Selection) {
   click = Click(chosen.signal, chosen.residual[..chosen.opening.ceil_div(3)])
   @refit = Refit(chosen.signal.size, @refit.ridge, Opening { size: chosen.opening }, click)
-  for mode in @modes {
-    @refit.push(mode.tone, correlate(chosen.signal, mode.tone).plain)
-  }
+  for atom in @atoms.items { @refit.push(atom.tone, atom.whole.signal.plain) }
 }
 
 // Each tone was tuned while its neighbors still pulled at it. This tunes them again in turn, with
@@ -241,26 +272,29 @@ fn Pursuit.retune(edit self, edit chosen: Selection) {
   ridge = @ridge_for(chosen)
   opening = if @holds_click() { @refit.opening } else { opening_for(chosen) }
   tuner = Tuner { ..@tuner(chosen), ridge, opening }
-  var residual = @unfitted(chosen), modes = copy @modes
-  var refit = Refit(residual.size, ridge, opening, @refit.click)
-  for index, before in @modes {
-    after = tuner.tune(residual, before, candidate => {
-      any other in 0..modes.size {
-        other != index and tuner.are_alike(modes[other].tone, candidate)
-      }
-    })
+  held = @held(chosen)
+  var atoms = copy @atoms, weights = @weights()
+  var refit = Refit(@signal.size, ridge, opening, @refit.click)
+  for index, before in @atoms.items {
+    weight = weights.get(index)
+    weights.set(index, zero)
+    after = tuner.tune(
+      @signal,
+      before,
+      atom => unfitted(atoms, weights, opening.ignored, held, atom),
+      candidate => any other in 0..atoms.items.size {
+        other != index and tuner.are_alike(atoms.items[other].tone, candidate)
+      },
+    )
 
-    if after.tone == before.tone and opening == @refit.opening {
-      refit.push(before.tone, @refit.product(index))
-    } else {
-      subtract_modes(edit residual, [after, Mode { ..before, weight: -before.weight }])
-      modes[index] = after
-      refit.push(after.tone, opening.correlate(chosen.signal, after.tone).plain)
-    }
+    is_same = after.atom.tone == before.tone and opening == @refit.opening
+    weights.set(index, if is_same { weight } else { after.weight })
+    atoms.set(index, after.atom)
+    refit.push(after.atom.tone, after.atom.sums(opening.ignored).signal.plain)
   }
 
   refit.narrow_click(chosen.signal)
-  if @offer(edit chosen, refit.modes()) { @refit = refit }
+  if @offer(edit chosen, refit.modes()) { (@refit, @atoms) = (refit, atoms) }
 }
 
 // A pitch that bends is fitted best by loud tones that partly cancel, and a longer ring would
@@ -269,7 +303,8 @@ fn Pursuit.retune(edit self, edit chosen: Selection) {
 // never shrinks, so it only counts until it's 30 times what still rings.
 fn Pursuit.ridge_for(self, chosen: Selection) -> F64 {
   unexplained = min(chosen.error(), 30.0 * chosen.late_error) / @energy
-  apart = @modes.sum(mode => inner_product(mode, mode, chosen.signal.size))
+  var apart = 0.0
+  for index, mode in @modes { apart += @atoms.items[index].whole.own.energy(mode.weight) }
   canceled = max(apart / @energy - 1.0, 0.0)
   least_ridge + first_ridge * unexplained + canceling_ridge * canceled * unexplained.sqrt()
 }

@@ -9,7 +9,7 @@ import ./modes as playing { subtract_modes }
 import ../sound/complex { Complex, one }
 import ../sound/tone { Mode, Tone }
 import ./opening { Opening }
-import ./products { correlate, end_of, energy, geometric_sum }
+import ./products { correlate, end_of, energy, geometric_sums, power_sums }
 
 // A tone, its first samples past the opening and past the end, and the signal's product with it.
 data Member { tone: Tone, pole: Complex, late: Complex, end: Complex, product: Complex }
@@ -70,7 +70,7 @@ pub fn Refit.push(edit self, tone: Tone, product: Complex) {
   }
 
   _ = cosine_row.pop()  // The factor is triangular.
-  click_product = correlate(@click.samples, tone).plain
+  click_product = correlate(@click.samples, pole).plain
   @push_row(cosine_row, product.re, click_product.re)
   @push_row(sine_row, -product.im, -click_product.im)
 }
@@ -78,9 +78,9 @@ pub fn Refit.push(edit self, tone: Tone, product: Complex) {
 // The sum of a tone's samples, by the quick formula wherever that's accurate.
 fn Refit.sum(self, pole: Complex, late: Complex, end: Complex) -> Complex {
   if (one - pole).size_squared() > 1e-6 {
-    geometric_sum(pole, end + (one - late) * @opening.ignored)
+    geometric_sums(one - pole, end + (one - late) * @opening.ignored, @size).plain
   } else {
-    @opening.power_sums(pole, @size).plain
+    power_sums(pole, @size).plain - power_sums(pole, @opening.size).plain * @opening.ignored
   }
 }
 
@@ -97,9 +97,6 @@ fn Refit.push_row(edit self, take products: List<F64>, signal_product: F64, clic
   @lower.push(row)
 }
 
-// The signal's product with one of the tones, as it was pushed.
-pub fn Refit.product(self, index: Size) -> Complex { @members[index].product }
-
 // Takes back the tone that was added last.
 pub fn Refit.pop(edit self) {
   require @members.size > 0
@@ -115,7 +112,7 @@ pub fn Refit.pop(edit self) {
 pub fn Refit.hold(edit self, take click: Click) {
   var parts = List<F64>()
   for member in @members {
-    product = correlate(click.samples, member.tone).plain
+    product = correlate(click.samples, member.pole).plain
     parts.extend([product.re, -product.im])
   }
 

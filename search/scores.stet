@@ -11,10 +11,10 @@
 
 import math { pi }
 import ../sound/complex { Complex, one, zero }
-import ../sound/lanes { ComplexLanes, Lanes, complex_zeros, lane_count, ones }
+import ../sound/lanes { ComplexLanes, Lanes, complex_zeros, inverses, lane_count, ones }
 import ../sound/tone { Mode, Tone }
 import ./dictionary { Dictionary, group_size }
-import ./overlap { Change, Listed, Shelf, Source, inverses }
+import ./overlap { Change, Listed, Shelf, Source }
 import ./products { end_of, inner_product, power_sums }
 
 type Floats = [F32; group_size]

@@ -139,6 +139,13 @@ pub inline fn ComplexLanes.set(edit self, lane: Size, value: Complex) {
   (@re.at[lane], @im.at[lane]) = (value.re, value.im)
 }
 
+// Returns the reciprocals of both, for one division.
+pub inline fn inverses(a: ComplexLanes, b: ComplexLanes) -> (ComplexLanes, ComplexLanes) {
+  (a_size, b_size) = (a.size_squared(), b.size_squared())
+  both = ones / (a_size * b_size)
+  (a.conjugate().scaled(both * b_size), b.conjugate().scaled(both * a_size))
+}
+
 // Returns e^(2 pi i turns), to about 13 digits. It sums the series for a quarter of the angle, and
 // squares that twice, so no lane has to branch on its quadrant.
 pub inline fn rotation(turns: Lanes) -> ComplexLanes {

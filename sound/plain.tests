@@ -45,6 +45,8 @@ pub fn plain_product(signal: [F64], tone: Tone) -> Complex {
   sum
 }
 
+pub fn times_n(signal: [F64]) -> List<F64> { List.filled_by(signal.size, n => signal[n] * F64(n)) }
+
 pub fn are_near(a: Complex, b: Complex, tolerance: F64) -> Bool {
   a.re.is_near(b.re, tolerance) and a.im.is_near(b.im, tolerance)
 }
