@@ -1,8 +1,11 @@
 // The chosen tones, eight to a row. Their products with another tone are geometric sums, so nothing
 // here makes a pass over the signal.
 
-import ../sound/complex { Complex, one }
-import ../sound/lanes { ComplexLanes, Lanes, complex_zeros, inverses, lane_count, ones }
+import hint
+import ../sound/complex { Complex, one, zero }
+import ../sound/lanes { ComplexLanes, Lanes, complex_zeros, inverses, lane_count, ones, zeros }
+import ../sound/waves { Waves, add_waves, wave_size }
+import ./factor { start_of }
 import ./products {
   Correlation, PowerSums, geometric_sums, is_narrow, least_span, power_sums, sum_lanes,
 }
@@ -13,6 +16,8 @@ data Group {
   pole: ComplexLanes = complex_zeros,
   late: ComplexLanes = complex_zeros,
   end: ComplexLanes = complex_zeros,
+  turn: ComplexLanes = complex_zeros,
+  fall: Lanes = zeros,
 }
 
 pub type Atoms {
@@ -45,13 +50,47 @@ pub fn Atoms.push(edit self, atom: Atom) {
 
 pub fn Atoms.set(edit self, index: Size, atom: Atom) {
   @items[index] = atom
-  @groups[index / lane_count].set(index % lane_count, atom.pole(), atom.late, atom.end)
+  @groups[index / lane_count].set(index % lane_count, atom.turn, atom.fall, atom.late, atom.end)
 }
 
-fn Group.set(edit self, lane: Size, pole: Complex, late: Complex, end: Complex) {
-  @pole.set(lane, pole)
+pub fn Atoms.pop(edit self) {
+  require @items.size > 0
+
+  index = @items.size - 1
+  @groups[index / lane_count].set(index % lane_count, zero, 0.0, zero, zero)
+  @items.truncate(index)
+  @groups.truncate(index.ceil_div(lane_count))
+}
+
+fn Group.set(edit self, lane: Size, turn: Complex, fall: F64, late: Complex, end: Complex) {
+  @pole.set(lane, turn * fall)
   @late.set(lane, late)
   @end.set(lane, end)
+  @turn.set(lane, turn)
+  @fall.at[lane] = fall
+}
+
+// Returns what the weighted tones leave of the signal's first samples.
+pub simd fn Atoms.left_of(self, samples: [F64], weights: Weights) -> List<F64> {
+  require weights.rows.size == @groups.size
+
+  var left = List.filled(samples.size.round_up(lane_count), 0.0)
+  left[..samples.size].copy_from(samples)
+  var waves = List.filled(@groups.size, Waves {})
+  for at, group in @groups {
+    waves[at] = Waves { level: -ones, phase: weights.rows[at], fall: group.fall, turn: group.turn }
+  }
+
+  for at in 0..left.size by wave_size {
+    if at > 0 {
+      for edit group in waves { group.advance() }
+    }
+
+    add_waves(edit left[at..min(at + wave_size, left.size)], waves)
+  }
+
+  left.truncate(samples.size)
+  left
 }
 
 // The gaps 1 - z p and 1 - conj(z) p, between eight tones and one. The second is the narrow one if
@@ -142,6 +181,87 @@ fn Atoms.correlate_narrow(self, weights: Weights, atom: Atom, ignored: F64) -> C
   }
 
   total
+}
+
+// Returns the atom's products with each tone's two unknowns, which are the parts of its weight.
+// They come four tones to a row. The real parts are at a weight of 1, and the imaginary ones at i.
+pub simd fn Atoms.products(self, atom: Atom, ignored: F64) -> List<ComplexLanes> {
+  var rows = List.filled(2 * @groups.size, complex_zeros)
+  for at in 0..@groups.size {
+    (rows[2 * at], rows[2 * at + 1]) = @group_products(at, atom, ignored)
+  }
+
+  rows.truncate((2 * @items.size).ceil_div(lane_count))
+  rows
+}
+
+// Returns the products of all the unknowns with each other, laid out as a Factor is.
+pub simd fn Atoms.matrix(self, ridge: F64, ignored: F64) -> List<Lanes> {
+  var columns = List.filled(start_of(2 * @groups.size), zeros)
+  for at in 0..@groups.size {
+    (low_start, high_start) = (start_of(2 * at), start_of(2 * at + 1))
+    for index, atom in @items.first_items((at + 1) * lane_count) {
+      (low, high) = @group_products(at, atom, ignored)
+      (columns[high_start + 2 * index], columns[high_start + 2 * index + 1]) = (high.re, high.im)
+      if low_start + 2 * index < high_start {
+        (columns[low_start + 2 * index], columns[low_start + 2 * index + 1]) = (low.re, low.im)
+      }
+    }
+  }
+
+  for index, atom in @items {
+    (diagonal, cross) = atom.own_products(ridge, ignored)
+    (at, lane) = (start_of(2 * index / lane_count) + 2 * index, 2 * index % lane_count)
+    (columns[at].at[lane], columns[at].at[lane + 1]) = (diagonal.re, cross)
+    columns[at + 1].at[lane + 1] = diagonal.im
+  }
+
+  columns.truncate(start_of((2 * @items.size).ceil_div(lane_count)))
+  columns
+}
+
+inline fn Atoms.group_products(
+  self,
+  at: Size,
+  atom: Atom,
+  ignored: F64,
+) -> (ComplexLanes, ComplexLanes) {
+  group = @groups[at]
+  (direct, mirror) = if @has_narrow_gap(group, atom) {
+    @narrow_halves(at, atom, ignored)
+  } else {
+    group.halves(atom, ignored)
+  }
+
+  cosine = ComplexLanes { re: direct.re + mirror.re, im: mirror.im - direct.im }.interleaved()
+  sine = ComplexLanes { re: -direct.im - mirror.im, im: mirror.re - direct.re }.interleaved()
+  (ComplexLanes { re: cosine.0, im: sine.0 }, ComplexLanes { re: cosine.1, im: sine.1 })
+}
+
+// Half the sums of (z p)^n and of (conj(z) p)^n.
+inline fn Group.halves(self, atom: Atom, ignored: F64) -> (ComplexLanes, ComplexLanes) {
+  (direct_gap, mirror_gap) = gaps(@pole, atom.pole())
+  (direct_inverse, mirror_inverse) = inverses(direct_gap, mirror_gap)
+  (kept, end) = (ComplexLanes.all(one * (0.5 - 0.5 * ignored)), ComplexLanes.all(atom.end * -0.5))
+  var direct = @end.mul_add(end, kept), mirror = @end.conjugate().mul_add(end, kept)
+  if ignored != 0.0 {
+    late = ComplexLanes.all(atom.late * (0.5 * ignored))
+    (direct, mirror) = (@late.mul_add(late, direct), @late.conjugate().mul_add(late, mirror))
+  }
+
+  (direct * direct_inverse, mirror * mirror_inverse)
+}
+
+fn Atoms.narrow_halves(self, at: Size, atom: Atom, ignored: F64) -> (ComplexLanes, ComplexLanes) {
+  hint.no_inline()
+  var directs = complex_zeros, mirrors = complex_zeros
+  for lane, other in @items[at * lane_count..].first_items(lane_count) {
+    (direct, mirror) = @slow_sums(other, atom, ignored)
+    directs.set(lane, direct.plain / 2.0)
+    mirrors.set(lane, mirror.plain / 2.0)
+  }
+
+  (directs, mirrors)
 }
 
 // The sums of (z p)^n and (conj(z) p)^n.

@@ -1,7 +1,6 @@
 // Orthogonal matching pursuit: take the dictionary's best tone, tune it, refit it together with the
 // earlier ones, and update the scores from the table.
 
-import ./modes as playing { subtract_modes }
 import ../sound/complex { zero }
 import ../sound/hit { Resonator, SampleRate, decay_of, resonator_of }
 import ../sound/tone { Mode, Tone }
@@ -71,12 +70,12 @@ type Pursuit {
   options: Options,
   signal: Signal,
   dictionary: Dictionary,
-  atoms: Atoms,
   scores: Scores,  // Of the signal after the opening, so that a click proposes no tones.
   refit: Refit,
-  energy: F64,             // The signal's.
-  retuned_at: F64,         // The misfit when retuning last began.
-  modes: List<Mode> = [],  // The selection's resonators, measured in samples.
+  energy: F64,      // The signal's.
+  retuned_at: F64,  // The misfit when retuning last began.
+  // Those of the selection's resonators, which are the refit's tones.
+  weights: Weights = Weights {},
 }
 
 // Adds resonators to an empty selection, until its budget is spent or nothing is left to find.
@@ -93,7 +92,7 @@ pub fn pursue(edit chosen: Selection, options: Options) {
     best = pursuit.scores.take_best() else return
     tuner = pursuit.tuner(chosen)
     tone = tuner.limit(pursuit.dictionary.tone(best))
-    if pursuit.modes.any(mode => tuner.are_alike(mode.tone, tone)) { continue }
+    if pursuit.refit.atoms.items.any(atom => tuner.are_alike(atom.tone, tone)) { continue }
     if pursuit.meets_noise(chosen, best) { pursuit.hold_click(chosen) }
     refusals = if pursuit.add(edit chosen, tone) { 0 } else { refusals + 1 }
     for _ in 0..most_retunes {
@@ -124,7 +123,6 @@ fn opening_for(chosen: Selection) -> Opening {
 }
 
 fn Pursuit.new(chosen: Selection, options: Options) -> Pursuit {
-  size = chosen.signal.size
   fastest = decay_of(options.shortest_ring, chosen.rate)
   slowest = decay_of(min(options.longest_ring, longest_listed_ring), chosen.rate)
   samples = chosen.signal.map(x => F32(x))
@@ -133,11 +131,10 @@ fn Pursuit.new(chosen: Selection, options: Options) -> Pursuit {
   scores = Scores(dictionary, late, chosen.error())
   Pursuit {
     options,
-    atoms: Atoms(signal),
-    signal,
     dictionary,
     scores,
-    refit: Refit(size, first_ridge, opening_for(chosen)),
+    refit: Refit(signal, first_ridge, opening_for(chosen).ignored),
+    signal,
     energy: chosen.error(),
     retuned_at: misfit_of(chosen),
   }
@@ -145,9 +142,10 @@ fn Pursuit.new(chosen: Selection, options: Options) -> Pursuit {
 
 // The modes as they carry on after the opening.
 fn Pursuit.late_modes(self) -> List<Mode> {
-  List.filled_by(@modes.size, at => Mode {
-    ..@modes[at],
-    weight: @modes[at].weight * @atoms.items[at].late,
+  atoms = @refit.atoms.items
+  List.filled_by(atoms.size, at => Mode {
+    tone: atoms[at].tone,
+    weight: @weights.get(at) * atoms[at].late,
   })
 }
 
@@ -171,9 +169,7 @@ fn Pursuit.tune(self, chosen: Selection, listed: Tone) -> Tuned? {
   if @holds_click() {
     deaf = Tuner { ..tuner, opening: Opening { size: click.size, ignored: 1.0 } }
     guess = @tune_by(deaf, held, start)
-    var left = copy click
-    subtract_modes(edit left, [Mode { tone: guess.atom.tone, weight: guess.weight }])
-    if energy(left) < predicted_share * energy(click) {
+    if energy(@left_by(guess, click)) < predicted_share * energy(click) {
       partial = @tune_by(tuner, [], guess.atom)
       return if partial.atom.tone.decay < tuner.fastest { partial } else { none }
     }
@@ -183,19 +179,21 @@ fn Pursuit.tune(self, chosen: Selection, listed: Tone) -> Tuned? {
 }
 
 fn Pursuit.tune_by(self, tuner: Tuner, held: [F64], start: Atom) -> Tuned {
-  weights = @weights()
+  atoms = @refit.atoms
   tuner.tune(
     @signal,
     start,
-    atom => unfitted(@atoms, weights, @refit.opening.ignored, held, atom),
-    candidate => @modes.any(mode => tuner.are_alike(mode.tone, candidate)),
+    atom => unfitted(atoms, @weights, @refit.opening.ignored, held, atom),
+    candidate => atoms.items.any(atom => tuner.are_alike(atom.tone, candidate)),
   )
 }
 
-fn Pursuit.weights(self) -> Weights {
-  var weights = Weights {}
-  for index, mode in @modes { weights.set(index, mode.weight) }
-  weights
+// What one tone leaves of some samples.
+fn Pursuit.left_by(self, tuned: Tuned, samples: [F64]) -> List<F64> {
+  var atoms = Atoms(@signal), weights = Weights {}
+  atoms.push(tuned.atom)
+  weights.set(0, tuned.weight)
+  atoms.left_of(samples, weights)
 }
 
 // Tunes a tone and refits it with the others. Returns whether the selection accepted it.
@@ -203,11 +201,12 @@ fn Pursuit.add(edit self, edit chosen: Selection, listed: Tone) -> Bool {
   claim chosen.has_same_task(old chosen)
 
   found = @tune(chosen, listed) else return false
-  @refit.push(found.atom.tone, found.atom.sums(@refit.opening.ignored).signal.plain)
+  @refit.push(found.atom)
   click = copy @refit.click
-  @refit.narrow_click(chosen.signal)
-  if @offer(edit chosen, @refit.modes()) {
-    @atoms.push(found.atom)
+  @refit.narrow_click(@signal.head)
+  weights = @refit.weights()
+  if chosen.offer(@resonators_of(@refit.atoms, weights, chosen.rate)) {
+    @weights = weights
     return true
   }
 
@@ -215,22 +214,15 @@ fn Pursuit.add(edit self, edit chosen: Selection, listed: Tone) -> Bool {
 
   // If the click happens to cancel a faint tone's start, the whole tone would raise the error. Half
   // of it may still lower it, and that's three quarters of its energy.
-  if @offer(edit chosen, @modes + [Mode { tone: found.atom.tone, weight: found.weight / 2.0 }]) {
-    @atoms.push(found.atom)
+  var halved = copy @weights
+  halved.set(@refit.atoms.items.size - 1, found.weight / 2.0)
+  if chosen.offer(@resonators_of(@refit.atoms, halved, chosen.rate)) {
+    @weights = halved
     return true
   }
 
   @refit.pop()
   false
-}
-
-// Returns whether the selection accepted these modes, which are then kept.
-fn Pursuit.offer(edit self, edit chosen: Selection, take modes: List<Mode>) -> Bool {
-  claim chosen.has_same_task(old chosen)
-
-  is_accepted = chosen.offer(@resonators_of(modes, chosen.rate))
-  if is_accepted { @modes = modes }
-  is_accepted
 }
 
 // The residual where a click is being held. Tuning leaves it out, so that no tone is drawn toward
@@ -241,7 +233,7 @@ fn Pursuit.held(self, chosen: Selection) -> List<F64> {
 
 // Correlates a tone with the signal minus the weighted tones, and minus what's held at its start.
 fn unfitted(atoms: Atoms, weights: Weights, ignored: F64, held: [F64], atom: Atom) -> Correlation {
-  left = atom.sums(ignored).signal - atoms.correlate(weights, atom, ignored)
+  left = atom.correlation(ignored) - atoms.correlate(weights, atom, ignored)
   if held.is_empty() { left } else { left - correlate(held, atom.pole()) }
 }
 
@@ -259,8 +251,8 @@ fn Pursuit.meets_noise(edit self, chosen: Selection, best: Size) -> Bool {
 // has 95% of its energy there. Later fits leave it alone, so they can count the opening in full.
 fn Pursuit.hold_click(edit self, chosen: Selection) {
   click = Click(chosen.signal, chosen.residual[..chosen.opening.ceil_div(3)])
-  @refit = Refit(chosen.signal.size, @refit.ridge, Opening { size: chosen.opening }, click)
-  for atom in @atoms.items { @refit.push(atom.tone, atom.whole.signal.plain) }
+  @refit = @refit.retuned(copy @refit.atoms, @refit.ridge, 0.0)
+  @refit.hold(click)
 }
 
 // Each tone was tuned while its neighbors still pulled at it. This tunes them again in turn, with
@@ -273,9 +265,8 @@ fn Pursuit.retune(edit self, edit chosen: Selection) {
   opening = if @holds_click() { @refit.opening } else { opening_for(chosen) }
   tuner = Tuner { ..@tuner(chosen), ridge, opening }
   held = @held(chosen)
-  var atoms = copy @atoms, weights = @weights()
-  var refit = Refit(@signal.size, ridge, opening, @refit.click)
-  for index, before in @atoms.items {
+  var atoms = copy @refit.atoms, weights = copy @weights
+  for index, before in @refit.atoms.items {
     weight = weights.get(index)
     weights.set(index, zero)
     after = tuner.tune(
@@ -289,12 +280,15 @@ fn Pursuit.retune(edit self, edit chosen: Selection) {
 
     is_same = after.atom.tone == before.tone and opening == @refit.opening
     weights.set(index, if is_same { weight } else { after.weight })
-    atoms.set(index, after.atom)
-    refit.push(after.atom.tone, after.atom.sums(opening.ignored).signal.plain)
+    if after.atom.tone != before.tone { atoms.set(index, after.atom) }
   }
 
-  refit.narrow_click(chosen.signal)
-  if @offer(edit chosen, refit.modes()) { (@refit, @atoms) = (refit, atoms) }
+  var refit = @refit.retuned(atoms, ridge, opening.ignored)
+  refit.narrow_click(@signal.head)
+  refitted = refit.weights()
+  if chosen.offer(@resonators_of(refit.atoms, refitted, chosen.rate)) {
+    (@refit, @weights) = (refit, refitted)
+  }
 }
 
 // A pitch that bends is fitted best by loud tones that partly cancel, and a longer ring would
@@ -304,15 +298,20 @@ fn Pursuit.retune(edit self, edit chosen: Selection) {
 fn Pursuit.ridge_for(self, chosen: Selection) -> F64 {
   unexplained = min(chosen.error(), 30.0 * chosen.late_error) / @energy
   var apart = 0.0
-  for index, mode in @modes { apart += @atoms.items[index].whole.own.energy(mode.weight) }
+  for index, atom in @refit.atoms.items { apart += atom.whole.own.energy(@weights.get(index)) }
   canceled = max(apart / @energy - 1.0, 0.0)
   least_ridge + first_ridge * unexplained + canceling_ridge * canceled * unexplained.sqrt()
 }
 
-fn Pursuit.resonators_of(self, modes: [Mode], rate: SampleRate) -> List<Resonator> {
-  modes.map(mode => {
+fn Pursuit.resonators_of(
+  self,
+  atoms: Atoms,
+  weights: Weights,
+  rate: SampleRate,
+) -> List<Resonator> {
+  List.filled_by(atoms.items.size, at => {
     // Rounding can put a ring at either end of its range just outside it.
-    resonator = resonator_of(mode, rate)
+    resonator = resonator_of(Mode { tone: atoms.items[at].tone, weight: weights.get(at) }, rate)
     Resonator {
       ..resonator,
       ring: resonator.ring.clamp(@options.shortest_ring, @options.longest_ring),

@@ -1,13 +1,25 @@
-import ../sound/plain { are_near, noise, plain_product, random_modes, samples_of }
+import ../sound/plain { are_near, as_recorded, noise, random_modes, samples_of }
+import ../sound/tone { Mode, Tone }
 
-fn refit_of(signal: [F64], modes: [Mode], ridge: F64, opening: Opening = Opening {}) -> Refit {
-  var refit = Refit(signal.size, ridge, opening)
-  for mode in modes {
-    early = plain_product(signal[..opening.size], mode.tone)
-    refit.push(mode.tone, plain_product(signal, mode.tone) - early * opening.ignored)
-  }
-
+fn refit_of(
+  samples: [F64],
+  modes: [Mode],
+  ridge: F64,
+  opening: Opening = Opening {},
+  click: Click = Click {},
+) -> Refit {
+  signal = Signal(as_recorded(samples), opening.size)
+  var refit = Refit(signal, ridge, opening.ignored, click)
+  for mode in modes { refit.push(signal.atom(mode.tone)) }
   refit
+}
+
+fn Refit.modes(self) -> List<Mode> {
+  weights = @weights()
+  List.filled_by(@atoms.items.size, at => Mode {
+    tone: @atoms.items[at].tone,
+    weight: weights.get(at),
+  })
 }
 
 // What the refit promises to make as small as it can.
@@ -28,7 +40,7 @@ fn cost(signal: [F64], modes: [Mode], ridge: F64, opening: Opening) -> F64 {
 test "no nudge to a weight gives a better fit" (seed: Int, size: u8, count: u8) {
   signal = noise(seed, 1 + size % 64)
   opening = Opening { size: signal.size / 3, ignored: each(0.0, 0.9) }
-  best = refit_of(signal, random_modes(seed, 1 + count % 4), 0.01, opening).modes()
+  best = refit_of(signal, random_modes(seed, 1 + count % 10), 0.01, opening).modes()
   for index in 0..best.size {
     for (re, im) in [(1e-4, 0.0), (-1e-4, 0.0), (0.0, 1e-4), (0.0, -1e-4)] {
       var nudged = copy best
@@ -59,17 +71,32 @@ test "a tone with no sine part gets a sensible weight" {
   expect are_near(found[0].weight, mode.weight, 1e-4)
 }
 
-test "popping a tone leaves no trace of it" (seed: Int) {
-  (signal, modes) = (noise(seed, 50), random_modes(seed, 3))
+test "a fit that is made at once is the one that is made a tone at a time" (seed: Int, count: u8) {
+  (samples, modes) = (noise(seed, 90), random_modes(seed, 2 + count % 20))
+  (opening, click) = (Opening { size: 30, ignored: each(0.0, 0.9) }, Click(samples, samples[..10]))
+  before = refit_of(samples, modes[..1] + modes[..modes.size - 1], 0.5, Opening { size: 30 }, click)
+  var expected = refit_of(samples, modes, 0.01, opening, click)
+  var found = before.retuned(expected.atoms, 0.01, opening.ignored)
+  another = Signal(as_recorded(samples), 30).atom(Tone { decay: 0.01, angle: 1.0 })
+  for _ in 0..2 {
+    for index, mode in found.modes() {
+      expect are_near(mode.weight, expected.weights().get(index), 1e-8)
+    }
+
+    found.push(another)
+    expected.push(another)
+  }
+}
+
+test "popping a tone leaves no trace of it" (seed: Int, count: u8) {
+  (signal, modes) = (noise(seed, 50), random_modes(seed, 1 + count % 10))
   var refit = refit_of(signal, modes, 0.01)
   refit.pop()
-  expect refit == refit_of(signal, modes[..2], 0.01)
+  expect refit == refit_of(signal, modes[..modes.size - 1], 0.01)
 }
 
 fn holding(signal: [F64], modes: [Mode], click: Click) -> Refit {
-  var refit = Refit(signal.size, 0.01, click: click)
-  for mode in modes { refit.push(mode.tone, plain_product(signal, mode.tone)) }
-  refit
+  refit_of(signal, modes, 0.01, click: click)
 }
 
 test "a fit takes no more of a click than it may, or than a fit that never heard it" (seed: Int) {

@@ -41,8 +41,6 @@ pub OwnSums is vector
 // The sums over the whole signal, or over its opening.
 pub data Sums { signal: Correlation, own: OwnSums }
 
-pub Sums is vector
-
 // A tone, with everything about it that doesn't depend on the other tones.
 pub data Atom {
   tone: Tone,
@@ -107,8 +105,20 @@ fn Signal.own_sums(self, pole: Complex, gap: F64, end: Complex, size: Size) -> O
 
 pub fn Atom.pole(self) -> Complex { @turn * @fall }
 
-// The sums when this share of the opening is ignored.
-pub fn Atom.sums(self, ignored: F64) -> Sums { @whole - @early * ignored }
+// The tone's products with the signal, when this share of the opening is ignored.
+pub inline fn Atom.correlation(self, ignored: F64) -> Correlation {
+  @whole.signal - @early.signal * ignored
+}
+
+pub inline fn Atom.own(self, ignored: F64) -> OwnSums { @whole.own - @early.own * ignored }
+
+// Returns the energies of the tone's cosine and its sine, each with the ridge's penalty, and then
+// their product at weights of 1 and i.
+pub fn Atom.own_products(self, ridge: F64, ignored: F64) -> (Complex, F64) {
+  own = @own(ignored)
+  (total, square) = ((1.0 + ridge) * own.envelope[0], own.square.plain)
+  (Complex { re: total + square.re, im: total - square.re } / 2.0, -square.im / 2.0)
+}
 
 // The energy of the tone's samples at this weight.
 pub fn OwnSums.energy(self, weight: Complex) -> F64 {

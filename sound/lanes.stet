@@ -66,9 +66,17 @@ pub inline fn sums_of(rows: [Lanes]) -> Lanes {
 }
 
 inline fn pair_sums(a: Lanes, b: Lanes) -> Lanes {
-  even = Lanes { at: [a.at[0], a.at[2], a.at[4], a.at[6], b.at[0], b.at[2], b.at[4], b.at[6]] }
-  odd = Lanes { at: [a.at[1], a.at[3], a.at[5], a.at[7], b.at[1], b.at[3], b.at[5], b.at[7]] }
-  even + odd
+  pairs = ComplexLanes.of_pairs(a, b)
+  pairs.re + pairs.im
+}
+
+// The inverse of `interleaved`.
+pub inline fn ComplexLanes.of_pairs(low: Lanes, high: Lanes) -> ComplexLanes {
+  (a, b) = (low.at, high.at)
+  ComplexLanes {
+    re: Lanes { at: [a[0], a[2], a[4], a[6], b[0], b[2], b[4], b[6]] },
+    im: Lanes { at: [a[1], a[3], a[5], a[7], b[1], b[3], b[5], b[7]] },
+  }
 }
 
 pub inline fn ComplexLanes.by(value: fn(Size) -> Complex) -> ComplexLanes {

@@ -18,6 +18,16 @@ pub data Waves {
   turn: ComplexLanes = complex_zeros,
 }
 
+// Moves the tones on by `wave_size` samples. One that has died away is silenced, before its level
+// can become subnormal, which is slow.
+pub inline fn Waves.advance(edit self) {
+  var turn = @turn, fall = @fall
+  for _ in 0..u64(wave_size).trailing_zeros() { (turn, fall) = (turn.squared(), fall * fall) }
+  level = @level * fall
+  @level = Lanes.by(k => if level.at[k].abs() < 1e-30 { 0.0 } else { level.at[k] })
+  @phase = @phase * turn
+}
+
 // Adds the tones' first samples to `out`.
 pub simd fn add_waves(edit out: [F64], groups: [Waves]) {
   require out.size <= wave_size, out.size % lane_count == 0
