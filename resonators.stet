@@ -3,6 +3,7 @@
 
 pub module
 
+import ./search/leftover
 import ./search/onset { find_onset }
 import ./search/pursuit
 import ./search/selection { Selection, has_no_repeats, is_falling }
@@ -62,6 +63,7 @@ export fn analyze(
   claim terminates
 
   tested claim if succeeds { reproduces(result.hit, samples) }
+  tested claim if succeeds { reports_its_error(result, samples) }
   tested claim if fails :too_loud { samples.any(x => x.abs() > 1e30) }
 
   if not options.is_valid() { fail :bad_options }
@@ -70,13 +72,16 @@ export fn analyze(
   onset = options.onset else find_onset(samples)
   if onset > samples.size { fail :late_onset }
 
-  opening = pursuit.opening_size(options, rate, samples.size - onset)
-  var chosen = Selection(samples[onset..].map(x => F64(x)), rate, budget, opening)
-  pursuit.pursue(edit chosen, options)
+  signal = samples[onset..]
+  opening = pursuit.opening_size(options, rate, signal.size)
+  var chosen = Selection(budget, leftover.measure(signal, opening, [], rate))
+  weights = pursuit.pursue(edit chosen, signal, rate, options)
+  resonators = chosen.resonators(weights)
 
-  attack = copy samples[..onset] + chosen.residual.map(x => F32(x))
+  var attack = copy samples
+  leftover.subtract(edit attack[onset..], resonators, rate)
   if not attack.all(x => x.is_finite()) { fail :too_loud }
-  hit = Hit { sample_rate: rate, onset, resonators: chosen.resonators, attack, end: samples.size }
+  hit = Hit { sample_rate: rate, onset, resonators, attack, end: samples.size }
   Analysis { hit, errors: chosen.errors }
 }
 
@@ -86,6 +91,15 @@ spec fn reproduces(hit: Hit, samples: [F32]) -> Bool {
   tolerance = 1e-6 * F64(samples.map(x => x.abs()).max() else 0.0) + 1.5e-45
   played.size == samples.size
     and every n in 0..samples.size { F64(played[n]).is_near(F64(samples[n]), tolerance) }
+}
+
+// Whether the last error is the attack's energy from the onset on. That allows for the attack's
+// rounding to F32s, however small it is.
+spec fn reports_its_error(analysis: Analysis, samples: [F32]) -> Bool {
+  left = analysis.hit.attack[analysis.hit.onset..].sum(x => F64(x) * F64(x))
+  rounding = 1.5e-45 * F64(samples.size).sqrt()
+  left.sqrt()
+    .is_near(analysis.errors[analysis.errors.size - 1].sqrt(), 1e-6 * left.sqrt() + rounding)
 }
 
 // Returns the whole hit, with as many samples as its attack has. To make room for a longer ring,

@@ -70,6 +70,13 @@ fn Group.set(edit self, lane: Size, turn: Complex, fall: F64, late: Complex, end
   @fall.at[lane] = fall
 }
 
+// The sum of the weighted tones' own energies, as if none overlapped.
+pub fn Atoms.energy_apart(self, weights: Weights) -> F64 {
+  var sum = 0.0
+  for index, atom in @items { sum += atom.whole.own.energy(weights.get(index)) }
+  sum
+}
+
 // Returns what the weighted tones leave of the signal's first samples.
 pub simd fn Atoms.left_of(self, samples: [F64], weights: Weights) -> List<F64> {
   require weights.rows.size == @groups.size

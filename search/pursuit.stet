@@ -1,16 +1,17 @@
 // Orthogonal matching pursuit: take the dictionary's best tone, tune it, refit it together with the
 // earlier ones, and update the scores from the table.
 
-import ../sound/complex { zero }
-import ../sound/hit { Resonator, SampleRate, decay_of, resonator_of }
+import ../sound/complex { Complex, zero }
+import ../sound/hit { SampleRate, decay_of, frequency_of, ring_of }
 import ../sound/tone { Mode, Tone }
 import ./atoms { Atoms, Weights }
 import ./dictionary { Dictionary }
+import ./leftover { Left, measure }
 import ./opening { Opening }
 import ./products { Correlation, correlate, energy }
 import ./refit { Click, Refit }
 import ./scores { Scores }
-import ./selection { Selection, least_gain }
+import ./selection { Selection, Voicing, least_gain }
 import ./signal { Atom, Signal }
 import ./tuning { Tuned, Tuner }
 
@@ -66,34 +67,51 @@ const most_retunes = 200
 // of its energy. Noise seldom does.
 const predicted_share = 0.9
 
+// An error that's worked out from the tones' products is good to about 1e-12 of the energies that
+// went into it. Below these shares of them, it's measured by playing the tones instead.
+const least_computed_error = 1e-5
+const least_computed_late_error = 1e-7
+
+// The residual is never kept whole. Its products with a tone are the signal's minus the chosen
+// tones', and its energy comes out of the refit.
 type Pursuit {
   options: Options,
+  samples: [F32],
+  rate: SampleRate,
+  energy: Left,  // The signal's.
   signal: Signal,
   dictionary: Dictionary,
   scores: Scores,  // Of the signal after the opening, so that a click proposes no tones.
-  refit: Refit,
-  energy: F64,      // The signal's.
+  refit: Refit,    // Its tones are the selection's.
+  fit: Fit,
   retuned_at: F64,  // The misfit when retuning last began.
-  // Those of the selection's resonators, which are the refit's tones.
-  weights: Weights = Weights {},
 }
 
-// Adds resonators to an empty selection, until its budget is spent or nothing is left to find.
-pub fn pursue(edit chosen: Selection, options: Options) {
-  claim chosen.has_same_task(old chosen)
+// Weights for some tones, and the opening of the residual that they leave.
+data Fit { weights: Weights, head: List<F64> }
+
+// Adds tones to an empty selection, until its budget is spent or nothing is left to find. Returns
+// their weights.
+pub fn pursue(
+  edit chosen: Selection,
+  samples: [F32],
+  rate: SampleRate,
+  options: Options,
+) -> List<Complex> {
+  tested claim chosen.budget == old chosen.budget
 
   goal = chosen.error() * F64(10).pow(-options.depth / 10.0)
-  if not wants_more(chosen, goal) { return }
+  if not wants_more(chosen, goal) { return [] }
 
-  var pursuit = Pursuit(chosen, options), refusals = 0
+  var pursuit = Pursuit(chosen, samples, rate, options), refusals = 0
   for _ in 0..pursuit.dictionary.size {
-    if not wants_more(chosen, goal) or refusals == most_refusals { return }
+    if not wants_more(chosen, goal) or refusals == most_refusals { break }
     pursuit.scores.update(pursuit.late_modes(), slack * chosen.late_error)
-    best = pursuit.scores.take_best() else return
+    best = pursuit.scores.take_best() else break
     tuner = pursuit.tuner(chosen)
     tone = tuner.limit(pursuit.dictionary.tone(best))
     if pursuit.refit.atoms.items.any(atom => tuner.are_alike(atom.tone, tone)) { continue }
-    if pursuit.meets_noise(chosen, best) { pursuit.hold_click(chosen) }
+    if pursuit.meets_noise(best) { pursuit.hold_click() }
     refusals = if pursuit.add(edit chosen, tone) { 0 } else { refusals + 1 }
     for _ in 0..most_retunes {
       if not (goal < chosen.error() and misfit_of(chosen) < retune_share * pursuit.retuned_at) {
@@ -103,10 +121,12 @@ pub fn pursue(edit chosen: Selection, options: Options) {
       pursuit.retune(edit chosen)
     }
   }
+
+  List.filled_by(chosen.tones.size, at => pursuit.fit.weights.get(at))
 }
 
 fn wants_more(chosen: Selection, goal: F64) -> Bool {
-  chosen.resonators.size < chosen.budget
+  chosen.tones.size < chosen.budget
     and chosen.error() > goal
     and chosen.late_error >= least_gain * chosen.error()
 }
@@ -115,27 +135,31 @@ fn wants_more(chosen: Selection, goal: F64) -> Bool {
 // right. So in a fit, the opening's error never counts for more than half of the late error.
 fn misfit_of(chosen: Selection) -> F64 { min(chosen.error(), 1.5 * chosen.late_error) }
 
-// The opening that makes a fit's error equal to the misfit.
-fn opening_for(chosen: Selection) -> Opening {
+// The share of the opening to ignore, to make a fit's error equal to the misfit.
+fn ignored_for(chosen: Selection) -> F64 {
   excess = chosen.error() - misfit_of(chosen)
-  ignored = if excess > 0.0 { excess / (chosen.error() - chosen.late_error) } else { 0.0 }
-  Opening { size: chosen.opening, ignored }
+  if excess > 0.0 { excess / (chosen.error() - chosen.late_error) } else { 0.0 }
 }
 
-fn Pursuit.new(chosen: Selection, options: Options) -> Pursuit {
-  fastest = decay_of(options.shortest_ring, chosen.rate)
-  slowest = decay_of(min(options.longest_ring, longest_listed_ring), chosen.rate)
-  samples = chosen.signal.map(x => F32(x))
-  (late, signal) = (samples[chosen.opening..], Signal(samples, chosen.opening))
-  dictionary = Dictionary(late.size, fastest, slowest)
-  scores = Scores(dictionary, late, chosen.error())
+fn Pursuit.new(chosen: Selection, samples: [F32], rate: SampleRate, options: Options) -> Pursuit {
+  from samples
+
+  fastest = decay_of(options.shortest_ring, rate)
+  slowest = decay_of(min(options.longest_ring, longest_listed_ring), rate)
+  opening = opening_size(options, rate, samples.size)
+  dictionary = Dictionary(samples.size - opening, fastest, slowest)
+  scores = Scores(dictionary, samples[opening..], chosen.error())
+  signal = Signal(samples, opening)
   Pursuit {
     options,
+    samples,
+    rate,
+    energy: Left { error: chosen.error(), late_error: chosen.late_error },
     dictionary,
     scores,
-    refit: Refit(signal, first_ridge, opening_for(chosen).ignored),
+    refit: Refit(signal, first_ridge, ignored_for(chosen)),
+    fit: Fit { weights: Weights {}, head: copy signal.head[..opening] },
     signal,
-    energy: chosen.error(),
     retuned_at: misfit_of(chosen),
   }
 }
@@ -145,15 +169,15 @@ fn Pursuit.late_modes(self) -> List<Mode> {
   atoms = @refit.atoms.items
   List.filled_by(atoms.size, at => Mode {
     tone: atoms[at].tone,
-    weight: @weights.get(at) * atoms[at].late,
+    weight: @fit.weights.get(at) * atoms[at].late,
   })
 }
 
 fn Pursuit.tuner(self, chosen: Selection) -> Tuner {
   Tuner {
-    size: chosen.signal.size,
-    fastest: decay_of(@options.shortest_ring, chosen.rate),
-    slowest: decay_of(@options.longest_ring, chosen.rate),
+    size: @signal.size,
+    fastest: decay_of(@options.shortest_ring, @rate),
+    slowest: decay_of(@options.longest_ring, @rate),
     ridge: @refit.ridge,
     tolerance: least_gain * misfit_of(chosen),
     opening: @refit.opening,
@@ -164,7 +188,7 @@ fn Pursuit.tuner(self, chosen: Selection) -> Tuner {
 // during a held click. That would make a partial ring too long, so one that predicts some of the
 // click is tuned to all of the residual.
 fn Pursuit.tune(self, chosen: Selection, listed: Tone) -> Tuned? {
-  (tuner, held, click) = (@tuner(chosen), @held(chosen), @refit.click.samples)
+  (tuner, held, click) = (@tuner(chosen), @held(), @refit.click.samples)
   start = @signal.atom(listed)
   if @holds_click() {
     deaf = Tuner { ..tuner, opening: Opening { size: click.size, ignored: 1.0 } }
@@ -183,7 +207,7 @@ fn Pursuit.tune_by(self, tuner: Tuner, held: [F64], start: Atom) -> Tuned {
   tuner.tune(
     @signal,
     start,
-    atom => unfitted(atoms, @weights, @refit.opening.ignored, held, atom),
+    atom => unfitted(atoms, @fit.weights, @refit.opening.ignored, held, atom),
     candidate => atoms.items.any(atom => tuner.are_alike(atom.tone, candidate)),
   )
 }
@@ -198,15 +222,16 @@ fn Pursuit.left_by(self, tuned: Tuned, samples: [F64]) -> List<F64> {
 
 // Tunes a tone and refits it with the others. Returns whether the selection accepted it.
 fn Pursuit.add(edit self, edit chosen: Selection, listed: Tone) -> Bool {
-  claim chosen.has_same_task(old chosen)
+  tested claim chosen.budget == old chosen.budget
 
   found = @tune(chosen, listed) else return false
   @refit.push(found.atom)
   click = copy @refit.click
   @refit.narrow_click(@signal.head)
-  weights = @refit.weights()
-  if chosen.offer(@resonators_of(@refit.atoms, weights, chosen.rate)) {
-    @weights = weights
+  tone = @voicing(found.atom.tone)
+  (fit, left) = @best_fit(@refit)
+  if chosen.offer(tone, left) {
+    @fit = fit
     return true
   }
 
@@ -214,10 +239,9 @@ fn Pursuit.add(edit self, edit chosen: Selection, listed: Tone) -> Bool {
 
   // If the click happens to cancel a faint tone's start, the whole tone would raise the error. Half
   // of it may still lower it, and that's three quarters of its energy.
-  var halved = copy @weights
-  halved.set(@refit.atoms.items.size - 1, found.weight / 2.0)
-  if chosen.offer(@resonators_of(@refit.atoms, halved, chosen.rate)) {
-    @weights = halved
+  (halved, left_by_half) = @fit_with(chosen, Tuned { ..found, weight: found.weight / 2.0 })
+  if chosen.offer(tone, left_by_half) {
+    @fit = halved
     return true
   }
 
@@ -225,11 +249,47 @@ fn Pursuit.add(edit self, edit chosen: Selection, listed: Tone) -> Bool {
   false
 }
 
+// Returns a refit's weights, and what they leave.
+fn Pursuit.best_fit(self, refit: Refit) -> (Fit, Left) {
+  weights = refit.weights()
+  head = refit.atoms.left_of(@signal.head[..@signal.opening], weights)
+  (kept, early) = (1.0 - refit.opening.ignored, energy(head))
+  whole = @energy.late_error + kept * (@energy.error - @energy.late_error)
+  late_error = whole - refit.removed(weights) - kept * early
+  left = @checked(Left { error: early + late_error, late_error }, refit.atoms, weights)
+  (Fit { weights, head }, left)
+}
+
+// Returns the current weights plus one for the refit's last tone, and what they leave.
+fn Pursuit.fit_with(self, chosen: Selection, last: Tuned) -> (Fit, Left) {
+  var weights = copy @fit.weights
+  weights.set(chosen.tones.size, zero)
+  overlap = (unfitted(@refit.atoms, weights, 0.0, [], last.atom).plain * last.weight).re
+  error = chosen.error() - 2.0 * overlap + last.atom.whole.own.energy(last.weight)
+  weights.set(chosen.tones.size, last.weight)
+  head = @left_by(last, @fit.head)
+  left = @checked(Left { error, late_error: error - energy(head) }, @refit.atoms, weights)
+  (Fit { weights, head }, left)
+}
+
+// Returns the computed errors, or measured ones if rounding could have spoiled those.
+fn Pursuit.checked(self, computed: Left, atoms: Atoms, weights: Weights) -> Left {
+  scale = @energy.error + atoms.energy_apart(weights)
+  if not (computed.error < least_computed_error * scale
+      or computed.late_error < least_computed_late_error * scale) {
+    return computed
+  }
+
+  resonators = List.filled_by(
+    atoms.items.size,
+    at => @voicing(atoms.items[at].tone).at_weight(weights.get(at)),
+  )
+  measure(@samples, @signal.opening, resonators, @rate)
+}
+
 // The residual where a click is being held. Tuning leaves it out, so that no tone is drawn toward
 // it.
-fn Pursuit.held(self, chosen: Selection) -> List<F64> {
-  copy chosen.residual[..@refit.click.samples.size]
-}
+fn Pursuit.held(self) -> [F64] { @fit.head[..@refit.click.samples.size] }
 
 // Correlates a tone with the signal minus the weighted tones, and minus what's held at its start.
 fn unfitted(atoms: Atoms, weights: Weights, ignored: F64, held: [F64], atom: Atom) -> Correlation {
@@ -241,16 +301,16 @@ fn Pursuit.holds_click(self) -> Bool { not @refit.click.samples.is_empty() }
 
 // Noise that rings, such as a snare's wires, takes many tones, and together they could fit any
 // click. Returns whether the dictionary's best tone is the first of those.
-fn Pursuit.meets_noise(edit self, chosen: Selection, best: Size) -> Bool {
-  chosen.opening > 0
+fn Pursuit.meets_noise(edit self, best: Size) -> Bool {
+  @signal.opening > 0
     and not @holds_click()
     and not @scores.stands_out(best, @dictionary.neighbors(best))
 }
 
 // Takes what's left in the first third of the opening as the click, since even the longest click
 // has 95% of its energy there. Later fits leave it alone, so they can count the opening in full.
-fn Pursuit.hold_click(edit self, chosen: Selection) {
-  click = Click(chosen.signal, chosen.residual[..chosen.opening.ceil_div(3)])
+fn Pursuit.hold_click(edit self) {
+  click = Click(@signal.head, @fit.head[..@signal.opening.ceil_div(3)])
   @refit = @refit.retuned(copy @refit.atoms, @refit.ridge, 0.0)
   @refit.hold(click)
 }
@@ -258,14 +318,18 @@ fn Pursuit.hold_click(edit self, chosen: Selection) {
 // Each tone was tuned while its neighbors still pulled at it. This tunes them again in turn, with
 // the others subtracted, and then refits them all.
 fn Pursuit.retune(edit self, edit chosen: Selection) {
-  claim chosen.has_same_task(old chosen)
+  tested claim chosen.budget == old chosen.budget
 
   @retuned_at = misfit_of(chosen)
   ridge = @ridge_for(chosen)
-  opening = if @holds_click() { @refit.opening } else { opening_for(chosen) }
+  opening = Opening {
+    ..@refit.opening,
+    ignored: if @holds_click() { 0.0 } else { ignored_for(chosen) },
+  }
+
   tuner = Tuner { ..@tuner(chosen), ridge, opening }
-  held = @held(chosen)
-  var atoms = copy @refit.atoms, weights = copy @weights
+  held = @held()
+  var atoms = copy @refit.atoms, weights = copy @fit.weights
   for index, before in @refit.atoms.items {
     weight = weights.get(index)
     weights.set(index, zero)
@@ -285,9 +349,9 @@ fn Pursuit.retune(edit self, edit chosen: Selection) {
 
   var refit = @refit.retuned(atoms, ridge, opening.ignored)
   refit.narrow_click(@signal.head)
-  refitted = refit.weights()
-  if chosen.offer(@resonators_of(refit.atoms, refitted, chosen.rate)) {
-    (@refit, @weights) = (refit, refitted)
+  (fit, left) = @best_fit(refit)
+  if chosen.offer_retuned(refit.atoms.items.map(atom => @voicing(atom.tone)), left) {
+    (@refit, @fit) = (refit, fit)
   }
 }
 
@@ -296,25 +360,13 @@ fn Pursuit.retune(edit self, edit chosen: Selection) {
 // shrinks with the error, so that a clean hit still gets its exact amplitudes. A click's error
 // never shrinks, so it only counts until it's 30 times what still rings.
 fn Pursuit.ridge_for(self, chosen: Selection) -> F64 {
-  unexplained = min(chosen.error(), 30.0 * chosen.late_error) / @energy
-  var apart = 0.0
-  for index, atom in @refit.atoms.items { apart += atom.whole.own.energy(@weights.get(index)) }
-  canceled = max(apart / @energy - 1.0, 0.0)
+  unexplained = min(chosen.error(), 30.0 * chosen.late_error) / @energy.error
+  canceled = max(@refit.atoms.energy_apart(@fit.weights) / @energy.error - 1.0, 0.0)
   least_ridge + first_ridge * unexplained + canceling_ridge * canceled * unexplained.sqrt()
 }
 
-fn Pursuit.resonators_of(
-  self,
-  atoms: Atoms,
-  weights: Weights,
-  rate: SampleRate,
-) -> List<Resonator> {
-  List.filled_by(atoms.items.size, at => {
-    // Rounding can put a ring at either end of its range just outside it.
-    resonator = resonator_of(Mode { tone: atoms.items[at].tone, weight: weights.get(at) }, rate)
-    Resonator {
-      ..resonator,
-      ring: resonator.ring.clamp(@options.shortest_ring, @options.longest_ring),
-    }
-  })
+fn Pursuit.voicing(self, tone: Tone) -> Voicing {
+  // Rounding can put a ring at either end of its range just outside it.
+  ring = ring_of(tone.decay, @rate).clamp(@options.shortest_ring, @options.longest_ring)
+  Voicing { frequency: frequency_of(tone.angle, @rate), ring }
 }

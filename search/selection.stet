@@ -1,33 +1,37 @@
-// The resonators that have been accepted so far. The search only proposes changes. This module
-// plays each proposal, measures what it leaves, and refuses it if it would break a rule.
+// The tones that have been accepted so far. The search only proposes changes, and says what each
+// would leave. This module refuses one that would break a rule.
 
-import ./modes as playing { subtract_modes }
-import ../sound/hit { Resonator, SampleRate, mode_of }
-import ./products { energy }
+import ../sound/complex { Complex }
+import ../sound/hit { Resonator }
+import ./leftover { Left }
 
 // A new tone has to remove this share of the error. Less isn't worth an oscillator, and might be
 // no more than rounding. It also has to remove that much after the opening, so a click that has
 // fallen by 40 dB by then gets no tones.
 pub const least_gain = 1e-4
 
+// What makes a resonator the tone that it is. Its amplitude and phase change at every refit, so
+// they're only filled in at the end.
+pub data Voicing { frequency: F64, ring: F64 }
+
 pub type Selection {
-  pub readonly signal: List<F64>,
-  pub readonly rate: SampleRate,
   pub readonly budget: Size,
-  pub readonly opening: Size,  // The samples that a click is over within.
-  pub readonly resonators: List<Resonator>,
-  pub readonly residual: List<F64>,  // The signal minus the resonators.
-  pub readonly errors: List<F64>,  // The residual's energy with no resonators, with one, and so on.
-  pub readonly late_error: F64,  // The residual's energy after the opening.
+  pub readonly tones: List<Voicing>,
+  pub readonly errors: List<F64>,  // The energy that is left with no tones, with one, and so on.
+  pub readonly late_error: F64,    // The energy that is left after the opening.
 }
-  claim @resonators.size <= @budget
-  claim has_no_repeats(@resonators)
-  claim @errors.size == @resonators.size + 1
+  claim @tones.size <= @budget
+  claim are_distinct(@tones)
+  claim @errors.size == @tones.size + 1
   claim is_falling(@errors)
-  claim @residual.size == @signal.size
-  claim identical(@residual, residual_of(@signal, @resonators, @rate))
-  claim identical(@errors[@errors.size - 1], energy(@residual))
-  claim @opening <= @signal.size and identical(@late_error, energy(@residual[@opening..]))
+
+spec fn are_distinct(tones: [Voicing]) -> Bool {
+  every i in 0..tones.size {
+    every j in 0..i {
+      tones[i].frequency != tones[j].frequency or tones[i].ring != tones[j].ring
+    }
+  }
+}
 
 pub spec fn has_no_repeats(resonators: [Resonator]) -> Bool {
   every i in 0..resonators.size {
@@ -41,79 +45,80 @@ pub spec fn is_falling(errors: [F64]) -> Bool {
   every i in 1..errors.size { errors[i] < errors[i - 1] }
 }
 
-pub spec fn Selection.has_same_task(self, other: Selection) -> Bool {
-  identical(@signal, other.signal) and @rate == other.rate and @budget == other.budget
-}
-
-pub fn Selection.new(
-  take signal: List<F64>,
-  rate: SampleRate,
-  budget: Size,
-  opening: Size,
-) -> Selection {
-  require opening <= signal.size
-
-  residual = residual_of(signal, [], rate)
-  (errors, late_error) = ([energy(residual)], energy(residual[opening..]))
-  Selection { signal, rate, budget, opening, resonators: [], errors, late_error, residual }
+// Starts with no tones, which leave all of the signal.
+pub fn Selection.new(budget: Size, signal: Left) -> Selection {
+  Selection { budget, tones: [], errors: [signal.error], late_error: signal.late_error }
 }
 
 pub fn Selection.error(self) -> F64 { @errors[@errors.size - 1] }
 
-// Proposes better values for the resonators, perhaps with one more, and returns whether they were
-// accepted.
-pub fn Selection.offer(edit self, take proposal: List<Resonator>) -> Bool {
-  require @resonators.size <= proposal.size <= @resonators.size + 1
-
-  claim @has_same_task(old self)
-  claim if @resonators.size > old @resonators.size { @late_error < old @late_error }
-  claim if result { identical(@resonators, old proposal) } else { identical(self, old self) }
-
-  if proposal.size > @budget or repeats_a_tone(proposal) { return false }
-  residual = residual_of(@signal, proposal, @rate)
-  (error, late_error) = (energy(residual), energy(residual[@opening..]))
-
-  if proposal.size == @resonators.size {
-    // Tones that took some of the click may give it back, so long as the last one still helps.
-    ceiling = if late_error < @late_error and proposal.size > 0 {
-      @errors[proposal.size - 1]
-    } else {
-      @error()
-    }
-
-    if not (error < ceiling) { return false }
-    @errors[@errors.size - 1] = error
-  } else {
-    if not (error < @error() and late_error < @late_error) { return false }
-    if min(@error() - error, @late_error - late_error) < least_gain * @error() { return false }
-    @errors.push(error)
+// Proposes one more tone, and returns whether it was accepted.
+pub fn Selection.offer(edit self, tone: Voicing, left: Left) -> Bool {
+  tested claim @budget == old @budget
+  tested claim if result {
+    @tones.size == old @tones.size + 1 and @late_error < old @late_error
   }
 
-  @resonators = proposal
-  @residual = residual
-  @late_error = late_error
+  tested claim if result { @error() == left.error } else { identical(self, old self) }
+
+  if @tones.size == @budget or is_among(tone, @tones) { return false }
+  if not (left.error < @error() and left.late_error < @late_error) { return false }
+  if min(@error() - left.error, @late_error - left.late_error) < least_gain * @error() {
+    return false
+  }
+
+  @tones.push(tone)
+  @errors.push(left.error)
+  @late_error = left.late_error
   true
 }
 
-fn repeats_a_tone(resonators: [Resonator]) -> Bool {
-  claim result or has_no_repeats(resonators)
+// Proposes better values for the same tones, and returns whether they were accepted.
+pub fn Selection.offer_retuned(edit self, take tones: List<Voicing>, left: Left) -> Bool {
+  require tones.size == @tones.size
 
-  for index, later in resonators {
-    if resonators[..index].any(
-      each => each.frequency == later.frequency and each.ring == later.ring
-    ) {
-      return true
-    }
+  tested claim @budget == old @budget
+  tested claim if result { identical(@tones, old tones) } else { identical(self, old self) }
+
+  // Tones that took some of the click may give it back, so long as the last one still helps.
+  ceiling = if left.late_error < @late_error and tones.size > 0 {
+    @errors[tones.size - 1]
+  } else {
+    @error()
+  }
+
+  if not (left.error < ceiling) or repeats_a_tone(tones) { return false }
+
+  @tones = tones
+  @errors[@errors.size - 1] = left.error
+  @late_error = left.late_error
+  true
+}
+
+fn is_among(tone: Voicing, tones: [Voicing]) -> Bool {
+  tones.any(each => each.frequency == tone.frequency and each.ring == tone.ring)
+}
+
+fn repeats_a_tone(tones: [Voicing]) -> Bool {
+  tested claim result or are_distinct(tones)
+
+  for index, later in tones {
+    if is_among(later, tones[..index]) { return true }
   }
 
   false
 }
 
-// This uses the oscillators that a Voice does, so it subtracts exactly what a Voice will add.
-fn residual_of(signal: [F64], resonators: [Resonator], rate: SampleRate) -> List<F64> {
-  claim result.size == signal.size
+// Returns the accepted tones with these weights.
+pub fn Selection.resonators(self, weights: [Complex]) -> List<Resonator> {
+  require weights.size == @tones.size
 
-  var residual = copy signal
-  subtract_modes(edit residual, resonators.map(resonator => mode_of(resonator, rate)))
-  residual
+  tested claim result.size == @tones.size and has_no_repeats(result)
+
+  List.filled_by(@tones.size, at => @tones[at].at_weight(weights[at]))
+}
+
+pub fn Voicing.at_weight(self, weight: Complex) -> Resonator {
+  amplitude = weight.re.hypot(weight.im)
+  Resonator { frequency: @frequency, ring: @ring, amplitude, phase: weight.im.atan2(weight.re) }
 }

@@ -1,4 +1,4 @@
-import ./hit { resonator_of }
+import ../tests/reference/modes as units { resonator_of }
 import ./plain { random_modes, samples_of }
 
 fn struck(resonators: [Resonator]) -> Bank {

@@ -1,8 +1,6 @@
 // A drum hit as a caller sees it, and the controls that reshape it.
 
 import math { tau }
-import ./complex { polar }
-import ./tone { Mode, Tone }
 
 // The natural logarithm of 1000, which is how far a tone falls in its ring time.
 const sixty_db = 6.907755278982137
@@ -69,24 +67,7 @@ pub fn Hit.check(self) fails PlayError {
 // Converts a ring time in seconds to a decay for each sample.
 pub fn decay_of(ring: F64, rate: SampleRate) -> F64 { sixty_db / (ring * F64(rate)) }
 
-pub fn mode_of(resonator: Resonator, rate: SampleRate) -> Mode {
-  angle = tau * (resonator.frequency / F64(rate))
-  tone = Tone { decay: decay_of(resonator.ring, rate), angle }
-  Mode { tone, weight: polar(resonator.amplitude, resonator.phase) }
-}
+pub fn ring_of(decay: F64, rate: SampleRate) -> F64 { sixty_db / (decay * F64(rate)) }
 
-pub fn resonator_of(mode: Mode, rate: SampleRate) -> Resonator {
-  Resonator {
-    frequency: mode.tone.angle / tau * F64(rate),
-    ring: sixty_db / (mode.tone.decay * F64(rate)),
-    amplitude: mode.weight.re.hypot(mode.weight.im),
-    phase: mode.weight.im.atan2(mode.weight.re),
-  }
-}
-
-// Returns the resonator as the controls make it sound.
-pub fn Resonator.under(self, controls: Controls) -> Resonator {
-  // A huge pitch multiplies by infinity, which would make 0 Hz a NaN.
-  frequency = if @frequency == 0.0 { 0.0 } else { @frequency * (controls.pitch / 12.0).exp2() }
-  Resonator { ..self, frequency, ring: @ring * controls.ring }
-}
+// Converts an angle for each sample, in radians, to hertz.
+pub fn frequency_of(angle: F64, rate: SampleRate) -> F64 { angle / tau * F64(rate) }

@@ -4,7 +4,8 @@
 import resonators { Options }
 import ./bank { subtract_modes }
 import ../../sound/complex { zero }
-import ../../sound/hit { Resonator, SampleRate, decay_of, resonator_of }
+import ../../sound/hit { Resonator, SampleRate, decay_of }
+import ./modes as units { resonator_of }
 import ../../sound/tone { Mode, Tone }
 import ./dictionary { Dictionary }
 import ./opening { Opening }

@@ -2,7 +2,8 @@
 // plays each proposal, measures what it leaves, and refuses it if it would break a rule.
 
 import ./bank { subtract_modes }
-import ../../sound/hit { Resonator, SampleRate, mode_of }
+import ../../sound/hit { Resonator, SampleRate }
+import ./modes { mode_of }
 import ./products { energy }
 
 // A new tone has to remove this share of the error. Less isn't worth an oscillator, and might be

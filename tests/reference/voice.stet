@@ -2,7 +2,8 @@
 
 import ./bank { Block, Oscillator, block_size, next_block }
 import ../../sound/complex { zero }
-import ../../sound/hit { Controls, Hit, PlayError, mode_of }
+import ../../sound/hit { Controls, Hit, PlayError }
+import ./modes { mode_of, under }
 
 // The seconds over which resonators fade out, when they've rung on past the hit's end.
 const fade_time = 0.02
@@ -48,7 +49,7 @@ pub fn Voice.is_finished(self) -> Bool {
 fn Voice.tune(edit self) {
   rate = @hit.sample_rate
   for index, resonator in @hit.resonators {
-    edited = resonator.under(@controls)
+    edited = under(resonator, @controls)
     tone = mode_of(edited, rate).tone
 
     // Above half the sample rate, a tone would fold back down to a wrong pitch.

@@ -1,0 +1,67 @@
+// What resonators leave of a recording, found by playing them as a Voice does. So this subtracts
+// what a Voice will add.
+
+import ../sound/bank { Bank, frame_size }
+import ../sound/hit { Controls, Resonator, SampleRate }
+import ../sound/lanes { Lanes, lane_count, zeros }
+import ./products { energy }
+
+// The energy that is left, in all and after the opening.
+pub data Left { error: F64, late_error: F64 }
+
+// Subtracts the resonators from the samples.
+pub fn subtract(edit samples: [F32], resonators: [Resonator], rate: SampleRate) {
+  _ = play(resonators, rate, samples.size, (at, played) => {
+    subtract_frame(edit samples[at..at + played.size], played)
+  })
+}
+
+simd fn subtract_frame(edit samples: [F32], played: [F64]) {
+  require samples.size == played.size
+
+  for n, edit sample in samples { sample = F32(F64(sample) - played[n]) }
+}
+
+pub fn measure(samples: [F32], opening: Size, resonators: [Resonator], rate: SampleRate) -> Left {
+  var early = 0.0, late = 0.0, left = [0.0; frame_size]
+  end = play(resonators, rate, samples.size, (at, played) => {
+    for n, sample in samples[at..at + played.size] { left[n] = F64(sample) - played[n] }
+    split = (opening - at).clamp(0, played.size)
+    early += energy(left[..split])
+    late += energy(left[split..played.size])
+  })
+
+  early += recorded_energy(samples[min(end, opening)..opening])
+  late += recorded_energy(samples[max(end, opening)..])
+  Left { error: early + late, late_error: late }
+}
+
+simd fn recorded_energy(samples: [F32]) -> F64 {
+  var sums = [zeros; 4], total = 0.0
+  for block in 0..samples.size / 32 {
+    for row in 0..4 {
+      eight = samples[32 * block + lane_count * row..][..lane_count]
+      wide = Lanes.by(k => F64(eight[k]))
+      sums[row] = wide.mul_add(wide, sums[row])
+    }
+  }
+
+  for sample in samples[samples.size - samples.size % 32..] { total += F64(sample) * F64(sample) }
+  total + ((sums[0] + sums[1]) + (sums[2] + sums[3])).at.sum()
+}
+
+// Calls `hear` with each frame and its position, up to `size` samples. Returns where it stopped,
+// which is sooner if the resonators die away.
+fn play(resonators: [Resonator], rate: SampleRate, size: Size, hear: fn(Size, [F64])) -> Size {
+  var bank = Bank(resonators, rate), frame = [0.0; frame_size], at: Size = 0
+  bank.strike()
+  bank.tune(Controls {})
+  while at < size and bank.is_ringing() {
+    count = min(bank.play(edit frame), size - at)
+    hear(at, frame[..count])
+    bank.advance(count)
+    at += count
+  }
+
+  at
+}
