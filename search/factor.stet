@@ -76,7 +76,7 @@ inline fn reduced(own: [Lanes], other: [Lanes]) -> [Lanes; 8] {
   for k in 0..8 { square[k] = own[earlier + k] }
   for column in 0..earlier {
     for k in 0..8 {
-      square[k] = own[column].mul_add(Lanes.all(-other[column].at[k]), square[k])
+      square[k] = own[column].mul_add(-Lanes.all(other[column].at[k]), square[k])
     }
   }
 
@@ -86,7 +86,7 @@ inline fn reduced(own: [Lanes], other: [Lanes]) -> [Lanes; 8] {
 inline fn eliminate(edit square: [Lanes; 8], column: Size, below: Lanes) {
   for later in 0..8 {
     if later > column {
-      square[later] = square[column].mul_add(Lanes.all(-below.at[later]), square[later])
+      square[later] = square[column].mul_add(-Lanes.all(below.at[later]), square[later])
     }
   }
 }

@@ -10,11 +10,13 @@
 // Scores only rank the candidates, so they're F32s, which halves the memory that an update reads.
 
 import math { pi }
+import cpu/simd512
 import ../sound/complex { Complex, one, zero }
 import ../sound/lanes { ComplexLanes, Lanes, complex_zeros, inverses, lane_count, ones }
 import ../sound/tone { Mode, Tone }
 import ./dictionary { Dictionary, group_size }
-import ./overlap { Change, Listed, Shelf, Source }
+import ./drift { Drifts, Term, near_groups }
+import ./overlap { Listed, Shelf, Source }
 import ./products { end_of, inner_product, power_sums }
 
 type Floats = [F32; group_size]
@@ -50,16 +52,13 @@ pub type Scores {
   normalizers: List<Normalizer>,
   first_products: List<Products>,  // The signal's.
   products: List<Products>,
-  drifts: List<F32>,  // The most that any of its products is out by.
-  gains: List<F32>,   // The most that a product's error of 1 can change the root of a score by.
-  tops: List<F32>,    // Its best score.
+  drifts: Drifts,
+  gains: List<F32>,  // The most that a product's error of 1 can change the root of a score by.
+  tops: List<F32>,   // Its best score.
 }
 
 // This is 15 dB. In noise, the strongest of thousands of tones has about 15 times the median power.
 const standout_power = 30.0
-
-// How many groups of each grid a row of the table has.
-const near_groups = 2
 
 const no_floats = [F32(0); group_size]
 const no_products = Products { re: no_floats, im: no_floats }
@@ -75,14 +74,15 @@ pub fn Scores.new(dictionary: Dictionary, signal: [F32], energy: F64) -> Scores 
     products[index / group_size].set_half(index % group_size / lane_count, found * scale)
   })
 
+  shelves = dictionary.grids.map(grid => Shelf(grid, signal.size))
   var scores = Scores {
     size: signal.size,
     scale,
-    shelves: dictionary.grids.map(grid => Shelf(grid, signal.size)),
+    drifts: Drifts(shelves),
+    shelves,
     normalizers: List.filled(groups, no_normalizer),
     first_products: products,
     products,
-    drifts: List.filled(groups, F32(0)),
     gains: List.filled(groups, F32(0)),
     tops: List.filled(groups, F32(0)),
   }
@@ -161,14 +161,14 @@ inline fn Scores.rank(edit self, group: Size) { @tops[group] = largest(@scores_o
 // Returns the index of the tone with the best score, and never returns that tone again. Returns
 // none if no tone would remove anything.
 pub fn Scores.take_best(edit self) -> Size? {
-  var best = try @tops.find_max_by(top => top)
-  @refresh(best)
-  var root = @tops[best].sqrt()
-  for group in 0..@tops.size {
-    needed = root - @gains[group] * @drifts[group]
-    if needed > 0.0 and @tops[group] < 0.9999 * needed * needed { continue }
+  var ceilings = List.filled(@tops.size, F32(0)), best: Size = 0, root = F32(0)
+  @drifts.ceilings(edit ceilings, @tops, @gains)
+  for _ in 0..ceilings.size {
+    group = first_largest(ceilings)
+    if ceilings[group] <= root { break }
+    ceilings[group] = 0.0
     @refresh(group)
-    if @tops[group] > @tops[best] { (best, root) = (group, @tops[group].sqrt()) }
+    if @tops[group] > @tops[best] or root == 0.0 { (best, root) = (group, @tops[group].sqrt()) }
   }
 
   if @tops[best] == 0.0 { return none }
@@ -179,9 +179,17 @@ pub fn Scores.take_best(edit self) -> Size? {
   best * group_size + lane
 }
 
+// The position of the largest of numbers that aren't negative.
+simd fn first_largest(numbers: [F32]) -> Size {
+  simd512.enable()
+  var most: u32 = 0
+  for number in numbers { most = max(most, number.bits()) }
+  numbers.find_where(number => number.bits() == most) else panic("the largest is one of them")
+}
+
 // Makes a group's products exact, by subtracting every mode from the signal's.
 simd fn Scores.refresh(edit self, group: Size) {
-  if @drifts[group] == 0.0 { return }
+  if @drifts.of(group) == 0.0 { return }
   index = group * group_size
   shelf = @shelves.last_where(each => each.grid.first <= index) else panic("the first starts at 0")
   (low, high) = (shelf.tones(index - shelf.grid.first), shelf.tones(index - shelf.grid.first + 8))
@@ -202,7 +210,7 @@ simd fn Scores.refresh(edit self, group: Size) {
     (products.re[k], products.im[k]) = (first.re[k] - taken.re[k], first.im[k] - taken.im[k])
   }
 
-  @drifts[group] = 0.0
+  @drifts.set(group, 0.0)
   @rank(group)
 }
 
@@ -230,7 +238,7 @@ pub fn Scores.stands_out(edit self, index: Size, neighbors: (Size, Size)) -> Boo
 
 // Counts the group's neighbors whose products are below the floor, however far they've drifted.
 simd fn Scores.count_below(self, group: Size, floor: F32, neighbors: (Size, Size)) -> Int {
-  (products, room, first) = (@products[group], floor - @drifts[group], group * group_size)
+  (products, room, first) = (@products[group], floor - @drifts.of(group), group * group_size)
   if not (room > 0.0) { return 0 }
   var count = 0
   for k in max(neighbors.0 - first, 0)..min(neighbors.1 - first, group_size) {
@@ -271,22 +279,26 @@ fn Scores.row_for(self, tone: Tone) -> Row {
   (pole, end) = (tone.pole(), end_of(tone, @size))
   var cells = List<Cell>()
   cells.reserve(near_groups * @shelves.size)
-  for shelf in @shelves { tabulate(edit cells, shelf, tone.angle, pole, end) }
+  for shelf in @shelves { tabulate(edit cells, shelf, tone, pole, end) }
   envelope = power_sums(pole * pole.conjugate(), @size).plain.re
   square = power_sums(pole * pole, @size).plain
   Row { mode: Mode { tone, weight: zero }, pole, end, envelope, square, cells }
 }
 
-// Adds the cells of a grid's groups that are nearest to a tone.
-simd fn tabulate(edit cells: List<Cell>, shelf: Shelf, angle: F64, pole: Complex, end: Complex) {
+// The first of a grid's groups that are nearest to a tone.
+fn first_near(shelf: Shelf, tone: Tone) -> Size {
+  place = tone.angle / pi * F64(shelf.groups()) - F64(near_groups - 1) / 2.0
+  place.to_int_clamped(0, max(shelf.groups() - near_groups, 0))
+}
+
+// Adds the cells of those groups to a row.
+simd fn tabulate(edit cells: List<Cell>, shelf: Shelf, tone: Tone, pole: Complex, end: Complex) {
   (real, imaginary) = (Source(one, pole, end), Source(Complex { re: 0.0, im: 1.0 }, pole, end))
-  groups = shelf.grid.count / group_size
-  count = min(near_groups, groups)
-  first = (angle / pi * F64(groups) - F64(count - 1) / 2.0).to_int_clamped(0, groups - count)
-  for near in first..first + count {
+  first = first_near(shelf, tone)
+  for near in first..first + min(near_groups, shelf.groups()) {
     (low, high) = (shelf.tones(near * group_size), shelf.tones(near * group_size + lane_count))
     (low_inverse, high_inverse) = inverses(low.denominator(pole), high.denominator(pole))
-    group = shelf.grid.first / group_size + near
+    group = shelf.first_group() + near
     var cell = Cell { group, real: no_products, imaginary: no_products }
     cell.real.set_half(0, low.numerator(real) * low_inverse)
     cell.real.set_half(1, high.numerator(real) * high_inverse)
@@ -297,46 +309,28 @@ simd fn tabulate(edit cells: List<Cell>, shelf: Shelf, angle: F64, pole: Complex
 }
 
 fn Scores.change(edit self, index: Size, mode: Mode) {
-  (before, pole, end) = (@rows[index].mode, @rows[index].pole, @rows[index].end)
+  (before, from) = (@rows[index].mode, @rows[index].term(@scale))
+  var halfway = List<Size>()
   if mode.tone != before.tone {
     @subtract(index, -before.weight)
     left = replace(edit @rows[index], @row_for(mode.tone))
-
-    // A group that's only in one of the rows has had half of the change.
-    for at, cell in left.cells {
-      entered = @rows[index].cells[at].group
-      if entered != cell.group {
-        (@drifts[cell.group], @drifts[entered]) = (F32.infinity(), F32.infinity())
-      }
+    for at, cell in @rows[index].cells {
+      if cell.group != left.cells[at].group { halfway.extend([cell.group, left.cells[at].group]) }
     }
   }
 
   @subtract(index, mode.weight - @rows[index].mode.weight)
-  edit row = @rows[index]
-  row.mode = mode
-  (from, to) = (before.weight * @scale, mode.weight * @scale)
-  @sources[index] = Source(to, row.pole, row.end)
-  change = Change {
-    from: before.tone,
-    to: mode.tone,
-    start: (to - from).size_squared().sqrt(),
-    end: (to * row.end - from * end).size_squared().sqrt(),
-    slip: (from.size_squared() * (row.pole - pole).size_squared()).sqrt(),
-    outlast: end.size_squared().sqrt(),
-  }
+  @rows[index].mode = mode
+  to = @rows[index].term(@scale)
+  @sources[index] = Source(to.weight, to.pole, to.end)
+  for shelf in @shelves { @drifts.add(shelf, first_near(shelf, mode.tone), from, to) }
 
-  // The row's own groups have had the change exactly, so they keep their drifts.
-  var cell = 0
-  for shelf in @shelves {
-    edit drifts = @drifts[shelf.grid.first / group_size..][..shelf.grid.count / group_size]
-    (near, count) =
-      (row.cells[cell].group - shelf.grid.first / group_size, min(near_groups, drifts.size))
-    var kept = [F32(0); near_groups]
-    kept[..count].copy_from(drifts[near..near + count])
-    shelf.add_drift(edit drifts, change)
-    drifts[near..near + count].copy_from(kept[..count])
-    cell += count
-  }
+  // A group that's only in one of the two rows has had half of the change.
+  for group in halfway { @drifts.set(group, F32.infinity()) }
+}
+
+fn Row.term(self, scale: F64) -> Term {
+  Term { pole: @pole, end: @end, weight: @mode.weight * scale }
 }
 
 simd fn Scores.subtract(edit self, index: Size, weight: Complex) {

@@ -54,13 +54,13 @@ test "no product is out by more than its drift, so the best tone and its standin
     scores.update(modes, 0.0)
 
     var exact = copy scores
-    exact.drifts.fill(1.0)
     for group, found in scores.products {
+      exact.drifts.set(group, 1.0)
       exact.refresh(group)
       truth = exact.products[group]
       for k in 0..group_size {
         expect (found.re[k] - truth.re[k]).hypot(found.im[k] - truth.im[k])
-          <= scores.drifts[group] + 1e-4
+          <= scores.drifts.of(group) + 1e-4
       }
     }
 

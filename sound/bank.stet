@@ -7,7 +7,7 @@ import math { tau }
 import ./complex { polar }
 import ./hit { Controls, Resonator, SampleRate }
 import ./lanes { ComplexLanes, Lanes, halved, lane_count, rotation, zeros }
-import ./spectrum { Spectrum, Taps, fastest_in_spectrum, spectrum_frame_size }
+import ./spectrum { Spectrum, Place, Taps, fastest_in_spectrum, spectrum_frame_size, place_of }
 import ./waves { Waves, add_waves, wave_size }
 
 pub const frame_size = spectrum_frame_size
@@ -55,6 +55,7 @@ pub type Bank {
   groups: List<Group>,
   waves: List<Waves>,              // Each group's, for short frames.
   taps: List<[Taps; lane_count]>,  // Each group's, for long frames.
+  places: List<[Place; lane_count]>,
   ringing: Size = 0,
   tapped: Size = 0,  // How many groups have taps for this tuning.
   steady: Size = 0,  // The samples since it was tuned.
@@ -67,7 +68,7 @@ pub fn Bank.new(resonators: [Resonator], rate: SampleRate) -> Bank {
   groups = audible.chunks(lane_count).map(eight => Group(eight))
   (waves, taps) =
     (List.filled(groups.size, Waves {}), List.filled(groups.size, [Taps {}; lane_count]))
-  Bank { rate, groups, waves, taps }
+  Bank { rate, groups, waves, taps, places: List.filled(groups.size, [Place(0); lane_count]) }
 }
 
 fn Group.new(resonators: [Resonator]) -> Group {
@@ -168,7 +169,11 @@ simd fn Bank.make_taps(edit self) {
     }
 
     decay = group.decay.at_most(steepest_tapped) * F64(2).ln()
-    for k in 0..lane_count { @taps[@tapped][k] = Taps(group.step.at[k], decay.at[k]) }
+    for k in 0..lane_count {
+      @taps[@tapped][k].set(group.step.at[k], decay.at[k])
+      @places[@tapped][k] = place_of(group.step.at[k])
+    }
+
     @tapped += 1
   }
 }
@@ -192,7 +197,9 @@ simd fn Bank.play_long(edit self, edit frame: Frame, count: Size) {
 
   var spectrum = Spectrum()
   for at, taps in @taps[..count] {
-    for k in 0..lane_count { spectrum.add(taps[k], @waves[at].phase.lane(k)) }
+    for k in 0..lane_count {
+      spectrum.add(@places[at][k], taps[k], @waves[at].phase.lane(k))
+    }
   }
 
   spectrum.play(edit frame)

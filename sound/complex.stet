@@ -17,4 +17,6 @@ pub fn Complex.times(self, other: Complex) -> Complex {
 
 pub fn Complex.conjugate(self) -> Complex { Complex { re: @re, im: -@im } }
 
+pub fn Complex.size(self) -> F64 { @size_squared().sqrt() }
+
 pub fn Complex.size_squared(self) -> F64 { @re * @re + @im * @im }

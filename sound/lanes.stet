@@ -118,10 +118,6 @@ pub inline fn ComplexLanes.scale_add(self, by: Lanes, plus: ComplexLanes) -> Com
 
 pub inline fn ComplexLanes.times_i(self) -> ComplexLanes { ComplexLanes { re: -@im, im: @re } }
 
-pub inline fn ComplexLanes.reversed(self) -> ComplexLanes {
-  ComplexLanes { re: Lanes.by(k => @re.at[7 - k]), im: Lanes.by(k => @im.at[7 - k]) }
-}
-
 // The real and the imaginary parts in turn, of the first four lanes and of the last four.
 pub inline fn ComplexLanes.interleaved(self) -> (Lanes, Lanes) {
   (a, b) = (@re.at, @im.at)

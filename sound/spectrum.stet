@@ -6,10 +6,11 @@
 
 import arrays
 import math { tau }
+import cpu/simd512
 import ./complex { Complex, one, polar }
 import ./fft { transform_8 }
 import ./kernel { Kernel, kernel_size }
-import ./lanes { ComplexLanes, Lanes, complex_zeros, lane_count }
+import ./lanes { ComplexLanes, Lanes, complex_zeros, lane_count, ones }
 
 pub const spectrum_frame_size = 768
 
@@ -18,51 +19,72 @@ pub const fastest_in_spectrum = 0.002
 
 const period = 1024
 const half = period / 2
-const margin = kernel_size / 2
+const last_row = 1 + half / lane_count  // It starts at half the sample rate.
 const bell = Kernel { sharpness: 31.4 }
 
-// A tone's share of each of its bins, which start at `first` in a Spectrum.
-pub data Taps {
-  first: Size = 0,
-  low: ComplexLanes = complex_zeros,
-  high: ComplexLanes = complex_zeros,
-} where first <= half + 1
+// A tone's share of each of its 16 bins. Those lie in three of a spectrum's rows, and whole rows
+// are much quicker to add to. `outer` has the end of the first row, and in its other lanes the
+// start of the third.
+pub data Taps { outer: ComplexLanes = complex_zeros, middle: ComplexLanes = complex_zeros }
 
-// The bins from 0 Hz to half the sample rate, with a margin at each end.
-pub type Spectrum { re: [F64; half + 3 * margin], im: [F64; half + 3 * margin] }
+// The bins from 0 Hz to half the sample rate, with a row to spare before them and two after.
+pub type Spectrum { rows: [ComplexLanes; last_row + 2] }
 
-// Takes the turns and the decay of one sample. Neither is negative, and the step is at most a half.
-pub inline fn Taps.new(step: F64, decay: F64) -> Taps {
-  bin = (step * period).to_int_clamped(0, half)
-  offset = Complex { re: step * period - F64(bin) - 0.5, im: decay * (period / tau) }
-  var taps = Taps { first: bin + 1 }, power = one
-  for (low, high) in tap_series {
-    taps.low = ComplexLanes.all(power).scale_add(low, taps.low)
-    taps.high = ComplexLanes.all(power).scale_add(high, taps.high)
-    power = power * offset
+// Where a tone's bins start in a spectrum.
+pub type Place = u16 where it <= half + 1
+
+// Takes a tone's turns for one sample, up to a half.
+pub inline fn place_of(step: F64) -> Place { u16((step * period).to_int_clamped(0, half) + 1) }
+
+// Takes a tone's turns and its decay, for one sample.
+pub simd fn Taps.set(edit self, step: F64, decay: F64) {
+  simd512.enable()
+  place = Int(place_of(step))
+  offset = Complex { re: step * period - F64(place) + 0.5, im: decay * (period / tau) }
+
+  // The even terms and the odd ones are summed apart, so that neither waits for the other.
+  square = offset * offset
+  var even = one, odd = offset, sums = [complex_zeros; 4]
+  for pair in 0..tap_terms / 2 {
+    for side in 0..2 {
+      sums[side] = ComplexLanes.all(even).scale_add(tap_series[2 * pair][side], sums[side])
+      sums[2 + side] =
+        ComplexLanes.all(odd).scale_add(tap_series[2 * pair + 1][side], sums[2 + side])
+    }
+
+    (even, odd) = (even * square, odd * square)
   }
 
-  taps
+  (low, high) = (sums[0] + sums[2], sums[1] + sums[3])
+  first = place % lane_count
+  for k in 0..lane_count {
+    lane = (first + k) % lane_count
+    @outer.set(lane, if lane >= first { low.lane(k) } else { high.lane(k) })
+    @middle.set(lane, if lane >= first { high.lane(k) } else { low.lane(k) })
+  }
 }
 
-pub inline fn Spectrum.new() -> Spectrum {
-  Spectrum { re: [0.0; half + 3 * margin], im: [0.0; half + 3 * margin] }
-}
+pub inline fn Spectrum.new() -> Spectrum { Spectrum { rows: [complex_zeros; last_row + 2] } }
 
 // Adds a tone, given its value at the middle of the frame.
-pub inline fn Spectrum.add(edit self, taps: Taps, value: Complex) {
-  weight = ComplexLanes.all(value)
-  @put(taps.first, taps.low.mul_add(weight, @row(taps.first)))
-  @put(taps.first + lane_count, taps.high.mul_add(weight, @row(taps.first + lane_count)))
+pub inline fn Spectrum.add(edit self, place: Place, taps: Taps, value: Complex) {
+  (row, weight) = (Int(place) / lane_count, ComplexLanes.all(value))
+  (outer, late) = (taps.outer * weight, lanes_before[Int(place) % lane_count])
+  @rows[row] = outer.scale_add(ones - late, @rows[row])
+  @rows[row + 1] = taps.middle.mul_add(weight, @rows[row + 1])
+  @rows[row + 2] = outer.scale_add(late, @rows[row + 2])
 }
 
-inline fn Spectrum.row(self, at: Size) -> ComplexLanes {
-  ComplexLanes { re: Lanes.of(@re[at..at + lane_count]), im: Lanes.of(@im[at..at + lane_count]) }
-}
+const lanes_before: [Lanes; lane_count] =
+  arrays.filled_by(first => Lanes.by(k => if k < first { 1.0 } else { 0.0 }))
 
-inline fn Spectrum.put(edit self, at: Size, row: ComplexLanes) {
-  row.re.store(edit @re[at..at + lane_count])
-  row.im.store(edit @im[at..at + lane_count])
+// The conjugates of the eight bins that go down from the first of this row.
+inline fn Spectrum.mirror(self, row: Size) -> ComplexLanes {
+  (above, below) = (@rows[row], @rows[row - 1])
+  ComplexLanes {
+    re: Lanes.by(k => if k == 0 { above.re.at[0] } else { below.re.at[(8 - k) % 8] }),
+    im: -Lanes.by(k => if k == 0 { above.im.at[0] } else { below.im.at[(8 - k) % 8] }),
+  }
 }
 
 // Overwrites the frame with the tones' samples, and spoils the spectrum. The even and the odd
@@ -107,15 +129,15 @@ pub simd fn Spectrum.play(edit self, edit frame: [F64; spectrum_frame_size]) {
 
 // In a real signal, a bin beyond either end is the conjugate of one inside.
 inline fn Spectrum.reflect_margins(edit self) {
-  @put(margin, @row(margin) + @row(1).reversed().conjugate())
-  @put(half, @row(half) + @row(half + margin + 1).reversed().conjugate())
-  (@re[half + margin], @im[half + margin]) = (2.0 * @re[half + margin], 0.0)
+  (low, high) = (@mirror(1), @mirror(last_row + 1))
+  @rows[1] += low
+  @rows[last_row - 1] += high
+  @rows[last_row].set(0, Complex { re: 2.0 * @rows[last_row].re.at[0], im: 0.0 })
 }
 
 // Eight bins of the half-size transform, each made from a bin and its mirror image.
 inline fn Spectrum.packed(self, row: Size) -> ComplexLanes {
-  own = @row(margin + 8 * row)
-  mirror = @row(half + 1 - 8 * row).reversed().conjugate()
+  (own, mirror) = (@rows[1 + row], @mirror(last_row - row))
   (own - mirror).mul_add(packing_twiddles[row], own + mirror)
 }
 
@@ -125,10 +147,10 @@ const tap_terms = 18
 const tap_scale = 1.0 / bell.spectrum(0.0)
 const tap_series = tap_table()
 
-fn tap_table() -> [(Lanes, Lanes); tap_terms] {
+fn tap_table() -> [[Lanes; 2]; tap_terms] {
   series = List.filled_by(kernel_size, tap => bell.series<tap_terms>(7.5 - F64(tap)))
   arrays.filled_by(term => {
-    (Lanes.by(k => series[k][term]) * tap_scale, Lanes.by(k => series[8 + k][term]) * tap_scale)
+    [Lanes.by(k => series[k][term]) * tap_scale, Lanes.by(k => series[8 + k][term]) * tap_scale]
   })
 }
 

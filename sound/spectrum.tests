@@ -8,8 +8,11 @@ test "a frame has a tone's samples, at any pitch and up to the fastest decay" (s
   tone = Tone { decay: fastest_in_spectrum * each(1.0, rng.float()), angle: tau * step }
   weight = polar(1.0, tau * rng.float())
   var spectrum = Spectrum(), frame = [9.0; spectrum_frame_size]
+  var taps = Taps {}
+  taps.set(step, tone.decay)
   spectrum.add(
-    Taps(step, tone.decay),
+    place_of(step),
+    taps,
     weight * polar((-384.0 * tone.decay).exp(), 384.0 * tone.angle),
   )
   spectrum.play(edit frame)

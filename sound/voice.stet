@@ -1,5 +1,6 @@
 // Plays a hit a buffer at a time, as an audio callback does.
 
+import cpu/simd512
 import ./bank { Bank, Frame, frame_size }
 import ./hit { Controls, Hit, PlayError }
 
@@ -104,6 +105,7 @@ export simd fn Voice.fill(edit self, edit out: [F32]) {
   claim never allocates
   claim never frees
 
+  simd512.enable()
   var done: Size = 0
   while done < out.size {
     if @position == @frame_end and @bank.is_ringing() { @start_frame() }
@@ -121,6 +123,10 @@ export simd fn Voice.fill(edit self, edit out: [F32]) {
     done += count
     @position += count
   }
+
+  // With many voices, the attack has left the cache by the time that it's played.
+  @attack.prefetch(@position + 16)
+  for line in 2..=8 { @attack.prefetch(@position + 16 * line) }
 }
 
 fn Voice.start_frame(edit self) {
