@@ -6,8 +6,9 @@
 
 import math { pi }
 import cpu/simd512
-import ../sound/complex { Complex, polar }
+import ../sound/complex { polar }
 import ./overlap { Shelf }
+import ./products { Term }
 
 // Each list has an item for each group.
 pub type Drifts {
@@ -17,9 +18,6 @@ pub type Drifts {
   shift_im: List<F32> = [],
   spread: List<F32> = [],  // The most that any of its products has moved besides.
 }
-
-// A mode's pole, its first sample past the end of the signal, and its weight.
-pub data Term { pole: Complex, end: Complex, weight: Complex }
 
 // How many groups of each grid are near a tone, and are in its row of the table.
 pub const near_groups = 3

@@ -150,11 +150,28 @@ pub fn power_sums(pole: Complex, size: Size) -> PowerSums {
   PowerSums { plain, timed, twice_timed }
 }
 
+// A mode, as its pole, its first sample past the end of the signal, and its weight.
+pub data Term { pole: Complex, end: Complex, weight: Complex }
+
+pub fn Term.new(mode: Mode, size: Size) -> Term {
+  Term { pole: mode.tone.pole(), end: end_of(mode.tone, size), weight: mode.weight }
+}
+
 // The sum of two modes' samples multiplied together.
-pub fn inner_product(a: Mode, b: Mode, size: Size) -> F64 {
-  (own, pole) = (a.tone.pole(), b.tone.pole())
-  (direct, mirror) = (power_sums(own * pole, size), power_sums(own.conjugate() * pole, size))
-  ((a.weight * direct.plain + a.weight.conjugate() * mirror.plain) * b.weight).re / 2.0
+pub fn inner_product(a: Term, b: Term, size: Size) -> F64 {
+  direct = a.weight * sum_of_powers(a.pole * b.pole, a.end * b.end, size)
+  mirror = a.weight.conjugate()
+    * sum_of_powers(a.pole.conjugate() * b.pole, a.end.conjugate() * b.end, size)
+  ((direct + mirror) * b.weight).re / 2.0
+}
+
+pub inline fn sum_of_powers(pole: Complex, end: Complex, size: Size) -> Complex {
+  gap = one - pole
+  if is_narrow(gap, size) {
+    power_sums(pole, size).plain
+  } else {
+    geometric_sums(gap, end, size).plain
+  }
 }
 
 pub fn energy(signal: [F64]) -> F64 { math.dot(signal, signal) }

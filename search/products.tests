@@ -11,7 +11,7 @@ test "two modes' product is that of their samples" (seed: Int, size: u8) {
   modes = random_modes(seed, 2)
   other = modes[each(0, 1)]
   expected = math.dot(samples_of(modes[..1], size), samples_of([other], size))
-  expect inner_product(modes[0], other, size).is_near(expected, 1e-9)
+  expect inner_product(Term(modes[0], size), Term(other, size), size).is_near(expected, 1e-9)
 }
 
 test "power sums are exact for a tone that doesn't decay" {

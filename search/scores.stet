@@ -15,9 +15,9 @@ import ../sound/complex { Complex, one, zero }
 import ../sound/lanes { ComplexLanes, Lanes, complex_zeros, inverses, lane_count, ones }
 import ../sound/tone { Mode, Tone }
 import ./dictionary { Dictionary, group_size }
-import ./drift { Drifts, Term, near_groups }
+import ./drift { Drifts, near_groups }
 import ./overlap { Listed, Shelf, Source }
-import ./products { end_of, inner_product, power_sums }
+import ./products { Term, end_of, inner_product, sum_of_powers }
 
 type Floats = [F32; group_size]
 
@@ -161,14 +161,12 @@ inline fn Scores.rank(edit self, group: Size) { @tops[group] = largest(@scores_o
 // Returns the index of the tone with the best score, and never returns that tone again. Returns
 // none if no tone would remove anything.
 pub fn Scores.take_best(edit self) -> Size? {
-  var ceilings = List.filled(@tops.size, F32(0)), best: Size = 0, root = F32(0)
-  @drifts.ceilings(edit ceilings, @tops, @gains)
-  for _ in 0..ceilings.size {
-    group = first_largest(ceilings)
-    if ceilings[group] <= root { break }
-    ceilings[group] = 0.0
+  var best = first_largest(@tops)
+  @refresh(best)
+  for (ceiling, group) in @rivals(best) {
+    if ceiling < @tops[best].sqrt() { break }
     @refresh(group)
-    if @tops[group] > @tops[best] or root == 0.0 { (best, root) = (group, @tops[group].sqrt()) }
+    if @tops[group] > @tops[best] { best = group }
   }
 
   if @tops[best] == 0.0 { return none }
@@ -177,6 +175,20 @@ pub fn Scores.take_best(edit self) -> Size? {
   (winner.cosine[lane], winner.cross[lane], winner.sine[lane]) = (0.0, 0.0, 0.0)
   @rank(best)
   best * group_size + lane
+}
+
+// Returns the groups that may beat this one, each with the most that the root of its best score can
+// be. The likeliest come first, so that they can rule out the rest.
+fn Scores.rivals(self, leader: Size) -> List<(F32, Size)> {
+  var ceilings = List.filled(@tops.size, F32(0)), rivals = List<(F32, Size)>()
+  @drifts.ceilings(edit ceilings, @tops, @gains)
+  root = @tops[leader].sqrt()
+  for group, ceiling in ceilings {
+    if ceiling > root { rivals.push((ceiling, group)) }
+  }
+
+  rivals.sort_by(((ceiling, _)) => -ceiling)
+  rivals
 }
 
 // The position of the largest of numbers that aren't negative.
@@ -267,7 +279,10 @@ pub fn Scores.update(edit self, modes: [Mode], slack: F64) {
 // The energy of the difference from another mode.
 fn Row.distance(self, mode: Mode, size: Size) -> F64 {
   if mode.tone == @mode.tone { return @energy(mode.weight - @mode.weight) }
-  @energy(@mode.weight) + inner_product(mode, mode, size) - 2.0 * inner_product(@mode, mode, size)
+  other = Term(mode, size)
+  @energy(@mode.weight)
+    + inner_product(other, other, size)
+    - 2.0 * inner_product(@term(1.0), other, size)
 }
 
 fn Row.energy(self, weight: Complex) -> F64 {
@@ -280,8 +295,8 @@ fn Scores.row_for(self, tone: Tone) -> Row {
   var cells = List<Cell>()
   cells.reserve(near_groups * @shelves.size)
   for shelf in @shelves { tabulate(edit cells, shelf, tone, pole, end) }
-  envelope = power_sums(pole * pole.conjugate(), @size).plain.re
-  square = power_sums(pole * pole, @size).plain
+  envelope = sum_of_powers(pole * pole.conjugate(), end * end.conjugate(), @size).re
+  square = sum_of_powers(pole * pole, end * end, @size)
   Row { mode: Mode { tone, weight: zero }, pole, end, envelope, square, cells }
 }
 

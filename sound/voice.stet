@@ -125,8 +125,7 @@ export simd fn Voice.fill(edit self, edit out: [F32]) {
   }
 
   // With many voices, the attack has left the cache by the time that it's played.
-  @attack.prefetch(@position + 16)
-  for line in 2..=8 { @attack.prefetch(@position + 16 * line) }
+  for line in 1..=8 { @attack.prefetch(@position + 16 * line) }
 }
 
 fn Voice.start_frame(edit self) {
@@ -170,13 +169,13 @@ simd fn fade(edit samples: [F64], first: F64, steps: F64) {
 inline fn mix(edit out: [F32], ringing: [F64], attack: [F32], gain: F64) {
   require attack.size <= out.size, ringing.size == out.size
 
-  for n in 0..attack.size { out[n] = F32(ringing[n] + gain * F64(attack[n])) }
+  for n in 0..attack.size { out[n] = F32(gain.mul_add(F64(attack[n]), ringing[n])) }
   for n in attack.size..out.size { out[n] = F32(ringing[n]) }
 }
 
 inline fn scale(edit out: [F32], attack: [F32], gain: F64) {
   require attack.size <= out.size
 
-  for n in 0..attack.size { out[n] = F32(0.0 + gain * F64(attack[n])) }
+  for n in 0..attack.size { out[n] = F32(gain.mul_add(F64(attack[n]), 0.0)) }
   out[attack.size..].fill(0.0)
 }
