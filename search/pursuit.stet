@@ -98,7 +98,7 @@ pub fn pursue(
   rate: SampleRate,
   options: Options,
 ) -> List<Complex> {
-  tested claim chosen.budget == old chosen.budget
+  claim chosen.budget == old chosen.budget
 
   goal = chosen.error() * F64(10).pow(-options.depth / 10.0)
   if not wants_more(chosen, goal) { return [] }
@@ -222,7 +222,7 @@ fn Pursuit.left_by(self, tuned: Tuned, samples: [F64]) -> List<F64> {
 
 // Tunes a tone and refits it with the others. Returns whether the selection accepted it.
 fn Pursuit.add(edit self, edit chosen: Selection, listed: Tone) -> Bool {
-  tested claim chosen.budget == old chosen.budget
+  claim chosen.budget == old chosen.budget
 
   found = @tune(chosen, listed) else return false
   @refit.push(found.atom)
@@ -318,7 +318,7 @@ fn Pursuit.hold_click(edit self) {
 // Each tone was tuned while its neighbors still pulled at it. This tunes them again in turn, with
 // the others subtracted, and then refits them all.
 fn Pursuit.retune(edit self, edit chosen: Selection) {
-  tested claim chosen.budget == old chosen.budget
+  claim chosen.budget == old chosen.budget
 
   @retuned_at = misfit_of(chosen)
   ridge = @ridge_for(chosen)

@@ -54,12 +54,12 @@ pub fn Selection.error(self) -> F64 { @errors[@errors.size - 1] }
 
 // Proposes one more tone, and returns whether it was accepted.
 pub fn Selection.offer(edit self, tone: Voicing, left: Left) -> Bool {
-  tested claim @budget == old @budget
-  tested claim if result {
+  claim @budget == old @budget
+  claim if result {
     @tones.size == old @tones.size + 1 and @late_error < old @late_error
   }
 
-  tested claim if result { @error() == left.error } else { identical(self, old self) }
+  claim if result { @error() == left.error } else { identical(self, old self) }
 
   if @tones.size == @budget or is_among(tone, @tones) { return false }
   if not (left.error < @error() and left.late_error < @late_error) { return false }
@@ -77,8 +77,8 @@ pub fn Selection.offer(edit self, tone: Voicing, left: Left) -> Bool {
 pub fn Selection.offer_retuned(edit self, take tones: List<Voicing>, left: Left) -> Bool {
   require tones.size == @tones.size
 
-  tested claim @budget == old @budget
-  tested claim if result { identical(@tones, old tones) } else { identical(self, old self) }
+  claim @budget == old @budget
+  claim if result { identical(@tones, old tones) } else { identical(self, old self) }
 
   // Tones that took some of the click may give it back, so long as the last one still helps.
   ceiling = if left.late_error < @late_error and tones.size > 0 {
@@ -100,7 +100,7 @@ fn is_among(tone: Voicing, tones: [Voicing]) -> Bool {
 }
 
 fn repeats_a_tone(tones: [Voicing]) -> Bool {
-  tested claim result or are_distinct(tones)
+  claim result or are_distinct(tones)
 
   for index, later in tones {
     if is_among(later, tones[..index]) { return true }
@@ -113,7 +113,7 @@ fn repeats_a_tone(tones: [Voicing]) -> Bool {
 pub fn Selection.resonators(self, weights: [Complex]) -> List<Resonator> {
   require weights.size == @tones.size
 
-  tested claim result.size == @tones.size and has_no_repeats(result)
+  claim result.size == @tones.size and has_no_repeats(result)
 
   List.filled_by(@tones.size, at => @tones[at].at_weight(weights[at]))
 }

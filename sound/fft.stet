@@ -47,6 +47,8 @@ pub fn twiddles_for(size: Size) -> List<Complex> {
 pub simd fn transform(edit rows: [ComplexLanes], twiddles: [Complex]) {
   require rows.size.is_power_of_two(), rows.size <= twiddles.size
 
+  claim terminates
+
   if rows.size == 2 { (rows[0], rows[1]) = (rows[0] + rows[1], rows[0] - rows[1]) }
   if rows.size <= 2 { return }
   if rows.size == 8 {
