@@ -1,7 +1,7 @@
 // The chosen tones, eight to a row. Their products with another tone are geometric sums, so nothing
 // here makes a pass over the signal.
 
-import hint
+import cpu/simd512
 import ../sound/complex { Complex, one, zero }
 import ../sound/lanes { ComplexLanes, Lanes, complex_zeros, inverses, lane_count, ones, zeros }
 import ../sound/waves { Waves, add_waves, wave_size }
@@ -193,6 +193,7 @@ fn Atoms.correlate_narrow(self, weights: Weights, atom: Atom, ignored: F64) -> C
 // Returns the atom's products with each tone's two unknowns, which are the parts of its weight.
 // They come four tones to a row. The real parts are at a weight of 1, and the imaginary ones at i.
 pub simd fn Atoms.products(self, atom: Atom, ignored: F64) -> List<ComplexLanes> {
+  simd512.enable()
   var rows = List.filled(2 * @groups.size, complex_zeros)
   for at in 0..@groups.size {
     (rows[2 * at], rows[2 * at + 1]) = @group_products(at, atom, ignored)
@@ -204,6 +205,7 @@ pub simd fn Atoms.products(self, atom: Atom, ignored: F64) -> List<ComplexLanes>
 
 // Returns the products of all the unknowns with each other, laid out as a Factor is.
 pub simd fn Atoms.matrix(self, ridge: F64, ignored: F64) -> List<Lanes> {
+  simd512.enable()
   var columns = List.filled(start_of(2 * @groups.size), zeros)
   for at in 0..@groups.size {
     (low_start, high_start) = (start_of(2 * at), start_of(2 * at + 1))
@@ -260,7 +262,6 @@ inline fn Group.halves(self, atom: Atom, ignored: F64) -> (ComplexLanes, Complex
 }
 
 fn Atoms.narrow_halves(self, at: Size, atom: Atom, ignored: F64) -> (ComplexLanes, ComplexLanes) {
-  hint.no_inline()
   var directs = complex_zeros, mirrors = complex_zeros
   for lane, other in @items[at * lane_count..].first_items(lane_count) {
     (direct, mirror) = @slow_sums(other, atom, ignored)

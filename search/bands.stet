@@ -4,12 +4,13 @@
 // the signal's product with it is a sum of the signal's products with those. They're found once, by
 // an FFT at each hop. The result is good to about 12 digits.
 
-import arrays
 import math { pi }
+import cpu/simd512
 import ../sound/complex { Complex, one, polar }
 import ../sound/fft { place_of, transform, twiddles_for }
 import ../sound/kernel { Kernel, kernel_size }
 import ../sound/lanes { ComplexLanes, Lanes, complex_zeros, lane_count, zeros }
+import ../sound/tables { table_of }
 import ../sound/tone { Tone }
 import ./products { BlockSums, Correlation, Powers, block_size, reach_of }
 
@@ -26,7 +27,7 @@ const bell = Kernel { sharpness: 36.0 }
 // Hop h has the samples from h * hop - span up to h * hop.
 pub const span = kernel_size * hop
 
-const window: [F64; span] = arrays.filled_by(n => bell.series<1>(F64(n - span / 2) / hop)[0])
+const window: [F64; span] = table_of(n => bell.series<1>(F64(n - span / 2) / hop)[0])
 const twiddles: List<Complex> = twiddles_for(period)
 
 // Two rows of hops are transformed at once, as real and imaginary parts.
@@ -64,6 +65,7 @@ simd fn widen(edit samples: [F64], signal: [F32], start: Int) {
 simd fn fold(edit bins: [ComplexLanes], samples: [F64]) {
   require bins.size == period, samples.size == span + batch * hop
 
+  simd512.enable()
   for step in 0..bins.size / lane_count {
     at = step * lane_count
     var hops = [complex_zeros; 8]

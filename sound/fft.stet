@@ -44,6 +44,7 @@ pub fn twiddles_for(size: Size) -> List<Complex> {
 }
 
 // Leaves the sum for k at `place_of(k, rows.size)`.
+// allow(deep-input): Each call takes a quarter of the rows.
 pub simd fn transform(edit rows: [ComplexLanes], twiddles: [Complex]) {
   require rows.size.is_power_of_two(), rows.size <= twiddles.size
 

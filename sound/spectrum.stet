@@ -4,13 +4,13 @@
 // point spectrum. So a tone costs 16 complex multiply-adds for the whole frame, and one transform
 // serves them all. Each tone comes out within about 2e-9 of its level at the frame's start.
 
-import arrays
 import math { tau }
 import cpu/simd512
 import ./complex { Complex, one, polar }
 import ./fft { transform_8 }
 import ./kernel { Kernel, kernel_size }
 import ./lanes { ComplexLanes, Lanes, complex_zeros, lane_count, ones }
+import ./tables { table_of }
 
 pub const spectrum_frame_size = 768
 
@@ -76,7 +76,7 @@ pub inline fn Spectrum.add(edit self, place: Place, taps: Taps, value: Complex) 
 }
 
 const lanes_before: [Lanes; lane_count] =
-  arrays.filled_by(first => Lanes.by(k => if k < first { 1.0 } else { 0.0 }))
+  table_of(first => Lanes.by(k => if k < first { 1.0 } else { 0.0 }))
 
 // The conjugates of the eight bins that go down from the first of this row.
 inline fn Spectrum.mirror(self, row: Size) -> ComplexLanes {
@@ -149,22 +149,21 @@ const tap_series = tap_table()
 
 fn tap_table() -> [[Lanes; 2]; tap_terms] {
   series = List.filled_by(kernel_size, tap => bell.series<tap_terms>(7.5 - F64(tap)))
-  arrays.filled_by(term => {
+  table_of(term => {
     [Lanes.by(k => series[k][term]) * tap_scale, Lanes.by(k => series[8 + k][term]) * tap_scale]
   })
 }
 
 // These undo the window.
-const gains: [F64; spectrum_frame_size] = arrays.filled_by(n => {
+const gains: [F64; spectrum_frame_size] = table_of(n => {
   0.5 / (tap_scale * bell.spectrum(tau * F64(n - spectrum_frame_size / 2) / period))
 })
 
-const packing_twiddles: [ComplexLanes; 64] = arrays.filled_by(
-  row => ComplexLanes.by(k => polar(1.0, tau * (F64(8 * row + k) / period + 0.25)))
-)
+const packing_twiddles: [ComplexLanes; 64] =
+  table_of(row => ComplexLanes.by(k => polar(1.0, tau * (F64(8 * row + k) / period + 0.25))))
 
-const first_twiddles: [ComplexLanes; 64] = arrays.filled_by(row => {
+const first_twiddles: [ComplexLanes; 64] = table_of(row => {
   ComplexLanes.by(k => polar(1.0, tau * F64((row % 8) * (row / 8 * 8 + k)) / half))
 })
 
-const second_twiddles: [Complex; 64] = arrays.filled_by(k => polar(1.0, tau * F64(k) / 64.0))
+const second_twiddles: [Complex; 64] = table_of(k => polar(1.0, tau * F64(k) / 64.0))
