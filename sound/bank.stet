@@ -12,6 +12,9 @@ import ./waves { Waves, add_waves, wave_size }
 
 pub const frame_size = spectrum_frame_size
 
+// A frame always has a whole number of blocks of this many samples.
+pub const block_size = 32
+
 pub type Frame = [F64; frame_size]
 
 // Long frames are much cheaper, but need taps that are made for one tuning. So the first samples
@@ -129,6 +132,7 @@ pub simd fn Bank.tune(edit self, controls: Controls) {
 
 // Moves the oscillators on, and drops those that have died away.
 pub simd fn Bank.advance(edit self, samples: Size) {
+  if samples > 0 and F64(samples) >= @samples_left() { @silence() }
   count = Lanes.all(F64(samples))
   for edit group in @groups[..@ringing] {
     group.phase = group.step.mul_add(count, group.phase).fraction()
@@ -147,7 +151,7 @@ pub fn Bank.play(edit self, edit frame: Frame) -> Size {
   if tapped == 0 {
     frame[..wave_size].fill(0.0)
     @add_short(edit frame[..wave_size], 0, 0)
-    return wave_size
+    return @audible(wave_size)
   }
 
   @play_long(edit frame, tapped)
@@ -156,7 +160,12 @@ pub fn Bank.play(edit self, edit frame: Frame) -> Size {
     @add_short(edit frame[at..at + wave_size], tapped, at)
   }
 
-  frame_size
+  @audible(frame_size)
+}
+
+// A frame ends early with the block in which the last oscillator is dropped.
+fn Bank.audible(self, size: Size) -> Size {
+  @samples_left().ceil().to_int_clamped(1, size).round_up(block_size)
 }
 
 // A group has to wait until any of its oscillators that decay too fast have died away.

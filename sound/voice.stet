@@ -1,18 +1,15 @@
 // Plays a hit a buffer at a time, as an audio callback does.
 
 import cpu/simd512
-import ./bank { Bank, Frame, frame_size }
+import ./bank { Bank, Frame, block_size, frame_size }
 import ./hit { Controls, Hit, PlayError }
 
 // The seconds over which resonators fade out, when they've rung on past the hit's end.
 const fade_time = 0.02
 
-// A new pitch or ring takes effect at the next multiple of this many samples after the onset.
-const block_size = 32
-
-// The resonators are played ahead, into a frame of whole blocks. Frames are counted from the onset
-// or the last change, and not from the start of each buffer, so that the host's buffer size can't
-// change the sound.
+// The resonators are played ahead, into a frame of whole blocks, and a new pitch or ring takes
+// effect at the next block. Frames are counted from the onset or the last change, and not from the
+// start of each buffer, so that the host's buffer size can't change the sound.
 pub type Voice {
   onset: Size,
   end: Size?,
