@@ -61,11 +61,15 @@ pub type Bank {
   places: List<[Place; lane_count]>,
   ringing: Size = 0,
   tapped: Size = 0,  // How many groups have taps for this tuning.
-  steady: Size = 0,  // The samples since it was tuned.
-} where ringing <= groups.size and waves.size == groups.size and taps.size == groups.size
+  steady: Size = 0,  // The samples since it was tuned, up to `settling_size`.
+}
+  where ringing <= groups.size,
+    waves.size == groups.size and taps.size == groups.size and places.size == groups.size
 
 // Returns a bank that is silent until it's struck.
 pub fn Bank.new(resonators: [Resonator], rate: SampleRate) -> Bank {
+  claim not result.is_ringing()
+
   var audible = resonators.filter(each => each.amplitude != 0.0)
   audible.sort_by(each => -each.ring)
   groups = audible.chunks(lane_count).map(eight => Group(eight))
@@ -99,7 +103,11 @@ pub simd fn Bank.strike(edit self) {
   @ringing = @groups.size
 }
 
-pub fn Bank.silence(edit self) { @ringing = 0 }
+pub fn Bank.silence(edit self) {
+  claim not @is_ringing()
+
+  @ringing = 0
+}
 
 pub fn Bank.is_ringing(self) -> Bool { @ringing > 0 }
 
@@ -140,12 +148,14 @@ pub simd fn Bank.advance(edit self, samples: Size) {
   }
 
   while @ringing > 0 and @groups[@ringing - 1].fallen.at[0] >= inaudible { @ringing -= 1 }
-  @steady += samples
+  @steady = min(@steady + samples, settling_size)
 }
 
 // Puts the sum of the oscillators' next samples at the start of the frame, and returns how many
 // there are. It doesn't move the oscillators on.
 pub fn Bank.play(edit self, edit frame: Frame) -> Size {
+  claim 1 <= result <= frame_size
+
   if @steady >= settling_size and @tapped < @ringing { @make_taps() }
   tapped = min(@tapped, @ringing)
   if tapped == 0 {
@@ -165,6 +175,10 @@ pub fn Bank.play(edit self, edit frame: Frame) -> Size {
 
 // A frame ends early with the block in which the last oscillator is dropped.
 fn Bank.audible(self, size: Size) -> Size {
+  require 1 <= size <= frame_size
+
+  claim 1 <= result <= frame_size
+
   @samples_left().ceil().to_int_clamped(1, size).round_up(block_size)
 }
 
@@ -189,6 +203,8 @@ simd fn Bank.make_taps(edit self) {
 
 // Adds the groups from `first` on, as they will be `ahead` samples from now.
 simd fn Bank.add_short(edit self, edit out: [F64], first: Size, ahead: Size) {
+  require out.size == wave_size, first <= @ringing
+
   edit waves = @waves[first..@ringing]
   for at, group in @groups[first..@ringing] {
     (waves[at].level, waves[at].phase) = group.level_and_phase(ahead)
@@ -199,6 +215,8 @@ simd fn Bank.add_short(edit self, edit out: [F64], first: Size, ahead: Size) {
 
 // Overwrites the frame with the first `count` groups.
 simd fn Bank.play_long(edit self, edit frame: Frame, count: Size) {
+  require count <= @ringing
+
   for at, group in @groups[..count] {
     (level, phase) = group.level_and_phase(frame_size / 2)
     @waves[at].phase = phase.scaled(level)

@@ -7,6 +7,10 @@ import ./hit { Controls, Hit, PlayError }
 // The seconds over which resonators fade out, when they've rung on past the hit's end.
 const fade_time = 0.02
 
+// A voice that has played this many samples stops, so that its position can't overflow. That takes
+// over 5,000 years at 192 kHz.
+const longest_play = 1 << 55
+
 // The resonators are played ahead, into a frame of whole blocks, and a new pitch or ring takes
 // effect at the next block. Frames are counted from the onset or the last change, and not from the
 // start of each buffer, so that the host's buffer size can't change the sound.
@@ -24,6 +28,9 @@ pub type Voice {
   position: Size,
   fade_start: Size? = none,
 }
+  where frame_start <= frame_end <= frame_start + frame_size,
+    (frame_end - frame_start) % block_size == 0,
+    position <= frame_end or not bank.is_ringing()
 
 // Returns a voice that is silent until it's struck. This allocates, unlike the other methods.
 export fn Voice.new(take hit: Hit, controls: Controls = Controls {}) -> Voice fails PlayError {
@@ -46,6 +53,8 @@ export fn Voice.new(take hit: Hit, controls: Controls = Controls {}) -> Voice fa
 export fn Voice.set_controls(edit self, controls: Controls) fails PlayError {
   claim never allocates
   claim never frees
+  claim never panics
+  claim terminates
   claim fails == not controls.is_playable()
   claim if fails { identical(self, old self) }
 
@@ -62,6 +71,9 @@ fn Voice.cut_frame(edit self) {
 }
 
 fn Voice.block_end(self) -> Size {
+  claim min(@position, @frame_end) <= result <= @frame_end
+  claim result >= @frame_start and (result - @frame_start) % block_size == 0
+
   if @position <= @frame_start or @position >= @frame_end { return @frame_end }
   @frame_start + (@position - @frame_start).round_up(block_size)
 }
@@ -70,6 +82,8 @@ fn Voice.block_end(self) -> Size {
 export fn Voice.is_finished(self) -> Bool {
   claim never allocates
   claim never frees
+  claim never panics
+  claim terminates
 
   if @position < @attack.size { return false }
   if not @bank.is_ringing() { return true }
@@ -90,6 +104,8 @@ fn Voice.samples_left(self) -> F64 {
 export fn Voice.strike(edit self) {
   claim never allocates
   claim never frees
+  claim never panics
+  claim terminates
 
   @bank.strike()
   @is_tuned = false
@@ -101,10 +117,21 @@ export fn Voice.strike(edit self) {
 export simd fn Voice.fill(edit self, edit out: [F32]) {
   claim never allocates
   claim never frees
+  claim never panics
+  claim terminates
 
   simd512.enable()
+  if @position > longest_play {
+    @bank.silence()
+    out.fill(0.0)
+    return
+  }
+
   var done: Size = 0
   while done < out.size {
+    invariant @position <= longest_play + done
+    decreases out.size - done
+
     if @position == @frame_end and @bank.is_ringing() { @start_frame() }
     var count = out.size - done
     attack = @attack[min(@position, @attack.size)..]
@@ -126,6 +153,10 @@ export simd fn Voice.fill(edit self, edit out: [F32]) {
 }
 
 fn Voice.start_frame(edit self) {
+  require @position == @frame_end, @position < 2 * longest_play - frame_size
+
+  claim @frame_start == @position and (@position < @frame_end or not @bank.is_ringing())
+
   played = @frame_end - @frame_start
   if played > 0 and F64(played) >= @samples_left() { @bank.silence() }
   @bank.advance(played)
@@ -136,12 +167,15 @@ fn Voice.start_frame(edit self) {
   @is_tuned = true
   size = @bank.play(edit @frame)
   if @end is some(end) { @fade_frame(end, size) }
-  @frame_end = @position + @samples_left().ceil().to_int_clamped(1, size).round_up(block_size)
+  blocks = @samples_left().ceil().to_int_clamped(1, size).ceil_div(block_size)
+  @frame_end = @frame_start + blocks * block_size
 }
 
 // Up to the hit's end, the resonators have to be whole to add up to the recording. So an unedited
 // hit stops dead there, as its recording did, and only a longer ring has room to fade.
 fn Voice.fade_frame(edit self, end: Size, size: Size) {
+  require size <= frame_size, @position < 2 * longest_play - frame_size
+
   if @fade_start is none {
     stretched = F64(@onset) + F64(end - @onset) * max(@controls.ring, 1.0)
     due = max(F64(end), (stretched - F64(@fade_size)).floor())
@@ -153,7 +187,9 @@ fn Voice.fade_frame(edit self, end: Size, size: Size) {
   fade(edit @frame[..size], F64(@position + 1 - start), F64(@fade_steps(start)))
 }
 
-fn Voice.fade_steps(self, start: Size) -> Size {
+fn Voice.fade_steps(self, start: Size) -> Int {
+  claim 1 <= result <= @fade_size + 1
+
   (start - (@end else start)).clamp(0, @fade_size) + 1
 }
 
