@@ -39,7 +39,7 @@ export fn Voice.new(take hit: Hit, controls: Controls = Controls {}) -> Voice fa
 
   Voice {
     onset: hit.onset,
-    end: hit.end,
+    end: hit.end.map(end => max(end, hit.onset)),  // An earlier one would leave room for a fade.
     fade_size: (fade_time * F64(hit.sample_rate)).round().to_int_clamped(0, 1 << 32),
     controls,
     bank: Bank(hit.resonators, hit.sample_rate),

@@ -167,3 +167,11 @@ test "a ring that is turned down after the hit's end fades, and turning it up do
   voice.set_controls(Controls { ring: 9.0 })
   expect voice.is_finished()
 }
+
+test "an onset and an end can be anywhere, in either order" {
+  (onset, end) = (each(0, 50, 1 << 56), each(0, 50, 1 << 56))
+  samples = render(Hit { ..steady(), onset, end }, Controls { ring: each(0.5, 1.0) }, 100)
+  for n, sample in samples {
+    expect sample == if onset <= n < end { 1.0 } else { 0.0 }
+  }
+}

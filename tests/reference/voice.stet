@@ -94,7 +94,7 @@ inline fn Voice.start_block(edit self) {
   } else {
     @block = next_block(edit @oscillators)
     @unplayed = block_size
-    if @hit.end is some(end) { @fade_block(end) }
+    if @hit.end is some(end) { @fade_block(max(end, @hit.onset)) }
   }
 }
 
