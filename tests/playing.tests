@@ -66,6 +66,44 @@ test "the size of the host's buffers doesn't change the sound" (
   expect heard == render(hit, controls, heard.size)[..heard.size]
 }
 
+// Plays 4,000 samples in buffers of up to `size`, and changes the controls after each run.
+fn play_in_buffers(hit: Hit, turns: [(u16, Controls)], size: Size) -> List<F32> {
+  var voice = Voice(hit), heard = List.filled(4000, F32(9)), at: Size = 0
+  voice.strike()
+  for (run, controls) in turns + [(4000, Controls {})] {
+    end = min(at + run, heard.size)
+    for start in at..end by size { voice.fill(edit heard[start..min(start + size, end)]) }
+    voice.set_controls(controls)
+    at = end
+  }
+
+  heard
+}
+
+test "nor does it while the controls move, whether the frames are long or short" (seed: Int) {
+  var rng = random.new(seed)
+  hit = Hit { ..random_hit(seed), end: rng.below(3000) }
+  turns = List.filled_by(rng.below(8), _ => {
+    (pitch, ring) = (F64(rng.below(3)), 0.5 + 4.0 * F64(rng.below(3)))
+    (u16(rng.below(1 << rng.below(12))), Controls { pitch, ring, attack: rng.float() })
+  })
+
+  expect play_in_buffers(hit, turns, each(1, 33, 769)) == play_in_buffers(hit, turns, 4000)
+}
+
+test "turning pitch and ring mid-hit leaves the attack alone, and the other way around" (
+  seed: Int,
+  run: u8,
+) {
+  (hit, retuned) = (random_hit(seed), Controls { pitch: 3.0, ring: 2.0 })
+  for (part, controls) in [
+    (Hit { ..hit, resonators: [] }, retuned),
+    (Hit { ..hit, attack: [] }, Controls { attack: 0.25 }),
+  ] {
+    expect play_in_buffers(part, [(run, controls)], 64) == play_in_buffers(part, [], 64)
+  }
+}
+
 test "a voice is silent until it's struck, and each strike starts again" (seed: Int, end: u8?) {
   hit = Hit { ..random_hit(seed), end: end.map(n => Size(n)) }
   var voice = Voice(hit), buffer = List.filled(hit.attack.size + 50, F32(9))
