@@ -23,6 +23,8 @@ simd fn subtract_frame(edit samples: [F32], played: [F64]) {
 }
 
 pub fn measure(samples: [F32], opening: Size, resonators: [Resonator], rate: SampleRate) -> Left {
+  require opening <= samples.size
+
   var early = 0.0, late = 0.0, left = [0.0; frame_size]
   end = play(resonators, rate, samples.size, (at, played) => {
     for n, sample in samples[at..at + played.size] { left[n] = F64(sample) - played[n] }
@@ -52,11 +54,20 @@ simd fn recorded_energy(samples: [F32]) -> F64 {
 
 // Calls `hear` with each frame and its position, up to `size` samples. Returns where it stopped,
 // which is sooner if the resonators die away.
-fn play(resonators: [Resonator], rate: SampleRate, size: Size, hear: fn(Size, [F64])) -> Size {
+inline fn play(
+  resonators: [Resonator],
+  rate: SampleRate,
+  size: Size,
+  hear: fn(Size, [F64]),
+) -> Size {
+  claim result <= size
+
   var bank = Bank(resonators, rate), frame = [0.0; frame_size], at: Size = 0
   bank.strike()
   bank.tune(Controls {})
   while at < size and bank.is_ringing() {
+    decreases size - at
+
     count = min(bank.play(edit frame), size - at)
     hear(at, frame[..count])
     bank.advance(count)

@@ -37,6 +37,8 @@ pub fn Options.is_valid(self) -> Bool {
 
 // The samples that a click is over within. A very short signal keeps half of its own for the tones.
 pub fn opening_size(options: Options, rate: SampleRate, size: Size) -> Size {
+  claim result <= size / 2
+
   (0.5 * options.shortest_ring * F64(rate)).to_int_clamped(0, size / 2)
 }
 
