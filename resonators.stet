@@ -6,6 +6,7 @@ pub module
 import ./search/leftover
 import ./search/onset { find_onset }
 import ./search/pursuit
+import ./search/recording { Recording }
 import ./search/selection { Selection, has_no_repeats, is_falling }
 import ./sound/hit as hits
 import ./sound/voice as voices
@@ -72,17 +73,28 @@ export fn analyze(
   onset = options.onset else find_onset(samples)
   if onset > samples.size { fail :late_onset }
 
-  signal = samples[onset..]
-  opening = pursuit.opening_size(options, rate, signal.size)
-  var chosen = Selection(budget, leftover.measure(signal, opening, [], rate))
-  weights = pursuit.pursue(edit chosen, signal, rate, options)
-  resonators = chosen.resonators(weights)
-
+  (resonators, errors) = find_resonators(samples[onset..], rate, budget, options)
   var attack = copy samples
   leftover.subtract(edit attack[onset..], resonators, rate)
   if not attack.all(x => x.is_finite()) { fail :too_loud }
   hit = Hit { sample_rate: rate, onset, resonators, attack, end: samples.size }
-  Analysis { hit, errors: chosen.errors }
+  Analysis { hit, errors }
+}
+
+// Returns the resonators of a signal that starts at its onset, and the error after each.
+fn find_resonators(
+  signal: [F32],
+  rate: SampleRate,
+  budget: Size,
+  options: Options,
+) -> (List<Resonator>, List<F64>) {
+  claim result.0.size <= budget and has_no_repeats(result.0)
+  claim result.1.size == result.0.size + 1 and is_falling(result.1)
+
+  recording = Recording(signal, rate, pursuit.opening_size(options, rate, signal.size))
+  var chosen = Selection(recording, budget)
+  pursuit.pursue(edit chosen, recording, options)
+  (chosen.resonators(), chosen.errors)
 }
 
 // Whether each sample comes back to within a millionth of the peak, or the smallest step of an F32.

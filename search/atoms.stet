@@ -34,6 +34,8 @@ pub fn Weights.get(self, index: Size) -> Complex {
   @rows[index / lane_count].lane(index % lane_count)
 }
 
+pub fn Weights.first(self, count: Size) -> List<Complex> { List.filled_by(count, at => @get(at)) }
+
 // The index may be that of the next tone.
 pub fn Weights.set(edit self, index: Size, weight: Complex) {
   @rows.grow_to(index / lane_count + 1, complex_zeros)

@@ -1,17 +1,17 @@
 // Orthogonal matching pursuit: take the dictionary's best tone, tune it, refit it together with the
 // earlier ones, and update the scores from the table.
 
-import ../sound/complex { Complex, zero }
+import ../sound/complex { zero }
 import ../sound/hit { SampleRate, decay_of, frequency_of, ring_of }
 import ../sound/tone { Mode, Tone }
 import ./atoms { Atoms, Weights }
 import ./dictionary { Dictionary }
-import ./leftover { Left, measure }
 import ./opening { Opening }
 import ./products { Correlation, correlate, energy }
+import ./recording { Recording, Voicing }
 import ./refit { Click, Refit }
 import ./scores { Scores }
-import ./selection { Selection, Voicing, least_gain }
+import ./selection { Selection, least_gain }
 import ./signal { Atom, Signal }
 import ./tuning { Tuned, Tuner }
 
@@ -69,19 +69,13 @@ const most_retunes = 200
 // of its energy. Noise seldom does.
 const predicted_share = 0.9
 
-// An error that's worked out from the tones' products is good to about 1e-12 of the energies that
-// went into it. Below these shares of them, it's measured by playing the tones instead.
-const least_computed_error = 1e-5
-const least_computed_late_error = 1e-7
-
 // The residual is never kept whole. Its products with a tone are the signal's minus the chosen
-// tones', and its energy comes out of the refit.
+// tones', and the selection works out its energy.
 type Pursuit {
   options: Options,
-  samples: [F32],
   rate: SampleRate,
-  energy: Left,  // The signal's.
-  signal: Signal,
+  energy: F64,  // The signal's.
+  signal: read Signal,
   dictionary: Dictionary,
   scores: Scores,  // Of the signal after the opening, so that a click proposes no tones.
   refit: Refit,    // Its tones are the selection's.
@@ -89,23 +83,17 @@ type Pursuit {
   retuned_at: F64,  // The misfit when retuning last began.
 }
 
-// Weights for some tones, and the opening of the residual that they leave.
+// Weights for some tones, and the start of the residual that they leave.
 data Fit { weights: Weights, head: List<F64> }
 
-// Adds tones to an empty selection, until its budget is spent or nothing is left to find. Returns
-// their weights.
-pub fn pursue(
-  edit chosen: Selection,
-  samples: [F32],
-  rate: SampleRate,
-  options: Options,
-) -> List<Complex> {
-  claim chosen.budget == old chosen.budget
+// Adds tones to an empty selection, until its budget is spent or nothing is left to find.
+pub fn pursue(edit chosen: Selection, recording: Recording, options: Options) {
+  claim chosen.has_same_task(old chosen)
 
   goal = chosen.error() * F64(10).pow(-options.depth / 10.0)
-  if not wants_more(chosen, goal) { return [] }
+  if not wants_more(chosen, goal) { return }
 
-  var pursuit = Pursuit(chosen, samples, rate, options), refusals = 0
+  var pursuit = Pursuit(chosen, recording, options), refusals = 0
   for _ in 0..pursuit.dictionary.size {
     if not wants_more(chosen, goal) or refusals == most_refusals { break }
     pursuit.scores.update(pursuit.late_modes(), slack * chosen.late_error)
@@ -123,8 +111,6 @@ pub fn pursue(
       pursuit.retune(edit chosen)
     }
   }
-
-  List.filled_by(chosen.tones.size, at => pursuit.fit.weights.get(at))
 }
 
 fn wants_more(chosen: Selection, goal: F64) -> Bool {
@@ -143,24 +129,22 @@ fn ignored_for(chosen: Selection) -> F64 {
   if excess > 0.0 { excess / (chosen.error() - chosen.late_error) } else { 0.0 }
 }
 
-fn Pursuit.new(chosen: Selection, samples: [F32], rate: SampleRate, options: Options) -> Pursuit {
-  from samples
+fn Pursuit.new(chosen: Selection, recording: Recording, options: Options) -> Pursuit {
+  from recording
 
+  (samples, rate, signal) = (recording.samples, recording.rate, recording.signal)
   fastest = decay_of(options.shortest_ring, rate)
   slowest = decay_of(min(options.longest_ring, longest_listed_ring), rate)
-  opening = opening_size(options, rate, samples.size)
-  dictionary = Dictionary(samples.size - opening, fastest, slowest)
-  scores = Scores(dictionary, samples[opening..], chosen.error())
-  signal = Signal(samples, opening)
+  dictionary = Dictionary(samples.size - signal.opening, fastest, slowest)
+  scores = Scores(dictionary, samples[signal.opening..], chosen.error())
   Pursuit {
     options,
-    samples,
     rate,
-    energy: Left { error: chosen.error(), late_error: chosen.late_error },
+    energy: chosen.error(),
     dictionary,
     scores,
     refit: Refit(signal, first_ridge, ignored_for(chosen)),
-    fit: Fit { weights: Weights {}, head: copy signal.head[..opening] },
+    fit: Fit { weights: Weights {}, head: copy click_span(signal) },
     signal,
     retuned_at: misfit_of(chosen),
   }
@@ -224,16 +208,17 @@ fn Pursuit.left_by(self, tuned: Tuned, samples: [F64]) -> List<F64> {
 
 // Tunes a tone and refits it with the others. Returns whether the selection accepted it.
 fn Pursuit.add(edit self, edit chosen: Selection, listed: Tone) -> Bool {
-  claim chosen.budget == old chosen.budget
+  from constants
+
+  claim chosen.has_same_task(old chosen)
 
   found = @tune(chosen, listed) else return false
   @refit.push(found.atom)
   click = copy @refit.click
   @refit.narrow_click(@signal.head)
-  tone = @voicing(found.atom.tone)
-  (fit, left) = @best_fit(@refit)
-  if chosen.offer(tone, left) {
-    @fit = fit
+  (tone, count, weights) = (@voicing(found.atom.tone), @refit.atoms.items.size, @refit.weights())
+  if chosen.offer(tone, weights.first(count)) {
+    @fit = @fit_of(@refit, weights)
     return true
   }
 
@@ -241,9 +226,10 @@ fn Pursuit.add(edit self, edit chosen: Selection, listed: Tone) -> Bool {
 
   // If the click happens to cancel a faint tone's start, the whole tone would raise the error. Half
   // of it may still lower it, and that's three quarters of its energy.
-  (halved, left_by_half) = @fit_with(chosen, Tuned { ..found, weight: found.weight / 2.0 })
-  if chosen.offer(tone, left_by_half) {
-    @fit = halved
+  var halved = copy @fit.weights
+  halved.set(count - 1, found.weight / 2.0)
+  if chosen.offer(tone, halved.first(count)) {
+    @fit = @fit_of(@refit, halved)
     return true
   }
 
@@ -251,42 +237,13 @@ fn Pursuit.add(edit self, edit chosen: Selection, listed: Tone) -> Bool {
   false
 }
 
-// Returns a refit's weights, and what they leave.
-fn Pursuit.best_fit(self, refit: Refit) -> (Fit, Left) {
-  weights = refit.weights()
-  head = refit.atoms.left_of(@signal.head[..@signal.opening], weights)
-  (kept, early) = (1.0 - refit.opening.ignored, energy(head))
-  whole = @energy.late_error + kept * (@energy.error - @energy.late_error)
-  late_error = whole - refit.removed(weights) - kept * early
-  left = @checked(Left { error: early + late_error, late_error }, refit.atoms, weights)
-  (Fit { weights, head }, left)
-}
+// The samples that a click is held within. That's the first third of the opening, since even the
+// longest click has 95% of its energy there.
+fn click_span(signal: Signal) -> [F64] { signal.head[..signal.opening.ceil_div(3)] }
 
-// Returns the current weights plus one for the refit's last tone, and what they leave.
-fn Pursuit.fit_with(self, chosen: Selection, last: Tuned) -> (Fit, Left) {
-  var weights = copy @fit.weights
-  weights.set(chosen.tones.size, zero)
-  overlap = (unfitted(@refit.atoms, weights, 0.0, [], last.atom).plain * last.weight).re
-  error = chosen.error() - 2.0 * overlap + last.atom.whole.own.energy(last.weight)
-  weights.set(chosen.tones.size, last.weight)
-  head = @left_by(last, @fit.head)
-  left = @checked(Left { error, late_error: error - energy(head) }, @refit.atoms, weights)
-  (Fit { weights, head }, left)
-}
-
-// Returns the computed errors, or measured ones if rounding could have spoiled those.
-fn Pursuit.checked(self, computed: Left, atoms: Atoms, weights: Weights) -> Left {
-  scale = @energy.error + atoms.energy_apart(weights)
-  if not (computed.error < least_computed_error * scale
-      or computed.late_error < least_computed_late_error * scale) {
-    return computed
-  }
-
-  resonators = List.filled_by(
-    atoms.items.size,
-    at => @voicing(atoms.items[at].tone).at_weight(weights.get(at)),
-  )
-  measure(@samples, @signal.opening, resonators, @rate)
+// Returns a refit's weights, and what they leave where a click may be held.
+fn Pursuit.fit_of(self, refit: Refit, take weights: Weights) -> Fit {
+  Fit { head: refit.atoms.left_of(click_span(@signal), weights), weights }
 }
 
 // The residual where a click is being held. Tuning leaves it out, so that no tone is drawn toward
@@ -309,10 +266,10 @@ fn Pursuit.meets_noise(edit self, best: Size) -> Bool {
     and not @scores.stands_out(best, @dictionary.neighbors(best))
 }
 
-// Takes what's left in the first third of the opening as the click, since even the longest click
-// has 95% of its energy there. Later fits leave it alone, so they can count the opening in full.
+// Takes what's left at the start as the click. Later fits leave it alone, so they can count the
+// opening in full.
 fn Pursuit.hold_click(edit self) {
-  click = Click(@signal.head, @fit.head[..@signal.opening.ceil_div(3)])
+  click = Click(@signal.head, @fit.head)
   @refit = @refit.retuned(copy @refit.atoms, @refit.ridge, 0.0)
   @refit.hold(click)
 }
@@ -320,7 +277,9 @@ fn Pursuit.hold_click(edit self) {
 // Each tone was tuned while its neighbors still pulled at it. This tunes them again in turn, with
 // the others subtracted, and then refits them all.
 fn Pursuit.retune(edit self, edit chosen: Selection) {
-  claim chosen.budget == old chosen.budget
+  from constants
+
+  claim chosen.has_same_task(old chosen)
 
   @retuned_at = misfit_of(chosen)
   ridge = @ridge_for(chosen)
@@ -351,9 +310,10 @@ fn Pursuit.retune(edit self, edit chosen: Selection) {
 
   var refit = @refit.retuned(atoms, ridge, opening.ignored)
   refit.narrow_click(@signal.head)
-  (fit, left) = @best_fit(refit)
-  if chosen.offer_retuned(refit.atoms.items.map(atom => @voicing(atom.tone)), left) {
-    (@refit, @fit) = (refit, fit)
+  (voicings, refitted) = (refit.atoms.items.map(atom => @voicing(atom.tone)), refit.weights())
+  if chosen.offer_retuned(voicings, refitted.first(voicings.size)) {
+    @fit = @fit_of(refit, refitted)
+    @refit = refit
   }
 }
 
@@ -362,8 +322,8 @@ fn Pursuit.retune(edit self, edit chosen: Selection) {
 // shrinks with the error, so that a clean hit still gets its exact amplitudes. A click's error
 // never shrinks, so it only counts until it's 30 times what still rings.
 fn Pursuit.ridge_for(self, chosen: Selection) -> F64 {
-  unexplained = min(chosen.error(), 30.0 * chosen.late_error) / @energy.error
-  canceled = max(@refit.atoms.energy_apart(@fit.weights) / @energy.error - 1.0, 0.0)
+  unexplained = min(chosen.error(), 30.0 * chosen.late_error) / @energy
+  canceled = max(@refit.atoms.energy_apart(@fit.weights) / @energy - 1.0, 0.0)
   least_ridge + first_ridge * unexplained + canceling_ridge * canceled * unexplained.sqrt()
 }
 

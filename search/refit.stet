@@ -134,18 +134,6 @@ pub fn Refit.narrow_click(edit self, signal: [F64]) {
 // still in the click.
 pub fn Refit.weights(self) -> Weights { @weights_without(@click_share()) }
 
-// The energy that `weights` takes out of the signal, with the opening counted as in the fit. The
-// equations that they solve give it, so it needs no pass over the tones' products.
-pub fn Refit.removed(self, weights: Weights) -> F64 {
-  (squares, share) = (inner_products(@projected).0, @click_share())
-  var loudness = 0.0
-  for index, atom in @atoms.items {
-    loudness += atom.own(@opening.ignored).envelope[0] * weights.get(index).size_squared() / 2.0
-  }
-
-  squares.re - share * share * squares.im + @ridge * loudness
-}
-
 fn Refit.click_share(self) -> F64 {
   (squares, mixed) = inner_products(@projected)
   excess = mixed - @click.taken

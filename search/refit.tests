@@ -128,11 +128,3 @@ test "narrowing takes a partial's start out of a click, and leaves the rest" {
   refit.narrow_click(signal)
   expect every n in 0..20 { refit.click.samples[n].is_near(stick[n], 0.15) }
 }
-
-test "a fit knows how much it removes" (seed: Int, count: u8) {
-  (signal, modes) = (noise(seed, 60), random_modes(seed, 1 + count % 10))
-  opening = Opening { size: 20, ignored: each(0.0, 0.9) }
-  refit = refit_of(signal, modes, 0.01, opening, Click(signal, signal[..each(0, 7)]))
-  removed = cost(signal, [], 0.0, opening) - cost(signal, refit.modes(), 0.0, opening)
-  expect refit.removed(refit.weights()).is_near(removed, 1e-8)
-}

@@ -1,4 +1,4 @@
-import ../sound/complex { one }
+import ../sound/complex { polar }
 import ../tests/reference/modes { mode_of }
 import ../sound/plain { as_recorded, samples_of }
 import ./leftover { measure }
@@ -6,91 +6,109 @@ import ./leftover { measure }
 const low = Resonator { frequency: 200.0, ring: 0.05, amplitude: 1.0 }
 const high = Resonator { frequency: 900.0, ring: 0.05, amplitude: 0.5, phase: 1.0 }
 
-// A selection, and the signal that its proposals are measured on.
-data Trial { signal: List<F32>, selection: Selection }
+fn recording_of(signal: [F32]) -> Recording {
+  from signal
 
-fn Trial.new(signal: [F64], budget: Size) -> Trial {
-  recorded = as_recorded(signal)
-  Trial { selection: Selection(budget, measure(recorded, 20, [], 8000)), signal: recorded }
+  Recording(signal, 8000, 20)
 }
 
-fn Trial.offer(edit self, resonators: [Resonator]) -> Bool {
-  left = measure(@signal, 20, resonators, 8000)
+fn Selection.offer_all(edit self, resonators: [Resonator]) -> Bool {
   tones = resonators.map(each => Voicing { frequency: each.frequency, ring: each.ring })
-  if tones.size == @selection.tones.size { return @selection.offer_retuned(tones, left) }
-  @selection.offer(tones[tones.size - 1], left)
+  weights = resonators.map(each => polar(each.amplitude, each.phase))
+  if tones.size == @tones.size { return @offer_retuned(tones, weights) }
+  @offer(tones[tones.size - 1], weights)
 }
 
-// Starts on a signal that is made of both resonators, and accepts the low one.
-fn halfway(budget: Size) -> Trial {
-  var trial = Trial(samples_of([mode_of(low, 8000), mode_of(high, 8000)], 100), budget)
-  expect trial.offer([low])
-  trial
+const both = as_recorded(samples_of([mode_of(low, 8000), mode_of(high, 8000)], 100))
+
+// Accepts the low resonator.
+fn halfway(recording: Recording, budget: Size) -> Selection {
+  from recording
+
+  var chosen = Selection(recording, budget)
+  expect chosen.offer_all([low])
+  chosen
 }
 
 test "a tone that lowers the error is accepted" {
-  var trial = halfway(2)
-  expect trial.selection.error()
-    .is_near(samples_of([mode_of(high, 8000)], 100).sum(x => x * x), 1e-6)
-  expect trial.selection.resonators([one]) == [low]
-  expect trial.offer([low, high]) and trial.selection.error() < 1e-12
+  recording = recording_of(both)
+  var chosen = halfway(recording, 2)
+  expect chosen.error().is_near(samples_of([mode_of(high, 8000)], 100).sum(x => x * x), 1e-6)
+  expect chosen.resonators() == [low]
+  expect chosen.offer_all([low, high]) and chosen.error() < 1e-12
+}
+
+test "a good tone is refused if the earlier ones' new weights would raise the error" {
+  recording = recording_of(both)
+  var chosen = halfway(recording, 2)
+  expect not chosen.offer_all([Resonator { ..low, amplitude: 2.0 }, high])
 }
 
 test "a good tone is refused once the budget is spent" {
-  var trial = halfway(1)
-  expect not trial.offer([low, high])
+  recording = recording_of(both)
+  var chosen = halfway(recording, 1)
+  expect not chosen.offer_all([low, high])
 }
 
 test "a tone is refused a second time, even if the error would fall" {
-  var trial = halfway(3)
+  recording = recording_of(both)
+  var chosen = halfway(recording, 3)
   half = Resonator { ..high, amplitude: 0.25 }
-  expect trial.offer([low, half])
-  expect not trial.offer([low, half, half])
+  expect chosen.offer_all([low, half])
+  expect not chosen.offer_all([low, half, half])
 }
 
 test "retuning can't make two tones the same" {
-  var trial = Trial(samples_of([mode_of(low, 8000)], 100), 2)
+  samples = as_recorded(samples_of([mode_of(low, 8000)], 100))
+  recording = recording_of(samples)
+  var chosen = Selection(recording, 2)
   (half, sharp) =
     (Resonator { ..low, amplitude: 0.5 }, Resonator { ..low, amplitude: 0.5, frequency: 201.0 })
-  expect trial.offer([half]) and trial.offer([half, sharp])
-  expect not trial.offer([half, half])
+  expect chosen.offer_all([half]) and chosen.offer_all([half, sharp])
+  expect not chosen.offer_all([half, half])
 }
 
 test "a tone that doesn't help enough is refused" {
-  var trial = halfway(2)
+  recording = recording_of(both)
+  var chosen = halfway(recording, 2)
   amplitude = each(-0.5, 0.0, 1e-6, F64.nan(), F64.infinity())
-  expect not trial.offer([low, Resonator { ..high, amplitude }])
+  expect not chosen.offer_all([low, Resonator { ..high, amplitude }])
 }
 
 test "better values for the same resonators replace the last error, and worse ones are refused" {
-  var trial = halfway(2)
-  expect trial.offer([low, Resonator { ..high, amplitude: 0.25 }])
-  expect not trial.offer([low, Resonator { ..high, amplitude: 0.2 }])
-  expect trial.offer([low, high])
-  expect trial.selection.errors.size == 3 and trial.selection.error() < 1e-12
+  recording = recording_of(both)
+  var chosen = halfway(recording, 2)
+  expect chosen.offer_all([low, Resonator { ..high, amplitude: 0.25 }])
+  expect not chosen.offer_all([low, Resonator { ..high, amplitude: 0.2 }])
+  expect chosen.offer_all([low, high])
+  expect chosen.errors.size == 3 and chosen.error() < 1e-12
 }
 
-// Starts on the low resonator, plus a click that is the high one's first 20 samples.
-fn clicked() -> Trial {
+// The low resonator, plus a click that is the high one's first 20 samples.
+fn clicked() -> List<F32> {
   var signal = samples_of([mode_of(low, 8000)], 100)
   for n, sample in samples_of([mode_of(high, 8000)], 20) { signal[n] += sample }
-  Trial(signal, 2)
+  as_recorded(signal)
 }
 
 test "a tone that only helps in the opening is refused" {
-  var trial = clicked()
+  samples = clicked()
+  recording = recording_of(samples)
+  var chosen = Selection(recording, 2)
   short = Resonator { ..high, ring: 0.005 }
-  expect trial.offer([low])
-  expect measure(trial.signal, 20, [low, short], 8000).error < 0.7 * trial.selection.error()
-  expect not trial.offer([low, short])
+  expect chosen.offer_all([low])
+  expect measure(samples, 20, [low, short], 8000).error < 0.7 * chosen.error()
+  expect not chosen.offer_all([low, short])
 }
 
 test "a tone may give the click back, though that raises the last error" {
-  var trial = Trial(List.filled_by(100, n => if n < 20 { 3.0 } else { 1.0 }), 1)
+  samples = as_recorded(List.filled_by(100, n => if n < 20 { 3.0 } else { 1.0 }))
+  recording = recording_of(samples)
+  var chosen = Selection(recording, 1)
   level = Resonator { frequency: 0.0, ring: 1e9, amplitude: 1.4 }
-  expect trial.offer([level])
-  least = trial.selection.error()
-  expect trial.offer([Resonator { ..level, amplitude: 1.0 }])
-  expect least < trial.selection.error() < trial.selection.errors[0]
-  expect trial.selection.late_error < 1e-9
+  expect chosen.offer_all([level])
+  least = chosen.error()
+  expect chosen.offer_all([Resonator { ..level, amplitude: 1.0 }])
+  expect least < chosen.error() < chosen.errors[0]
+  expect chosen.late_error < 1e-9
 }
