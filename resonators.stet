@@ -3,6 +3,7 @@
 
 pub module
 
+import ./search/checks { gives_back, reproduces }
 import ./search/leftover
 import ./search/onset { find_onset }
 import ./search/pursuit
@@ -27,8 +28,9 @@ pub data Analysis {
   errors: List<F64>,
 }
 
-// Why a recording can't be analyzed. A bad sample comes with its position.
-pub type AnalysisError = bad_sample(Size) | bad_options | late_onset | too_loud
+// Why a recording can't be analyzed. A bad sample comes with its position. `failed_check` means
+// that the analysis broke one of its own rules, which no recording is known to cause.
+pub type AnalysisError = bad_sample(Size) | bad_options | late_onset | too_loud | failed_check
 
 AnalysisError is Shown {
   fn text(self) -> Text {
@@ -38,6 +40,7 @@ AnalysisError is Shown {
         "the options need 0 < shortest_ring <= longest_ring, and a depth above 0, all finite"
       :late_onset => "the onset is past the end of the recording"
       :too_loud => "the recording is so loud that its attack doesn't fit in 32-bit floats"
+      :failed_check => "the analysis didn't add up to the recording, which is a bug"
     }
   }
 }
@@ -58,12 +61,14 @@ export fn analyze(
     result.hit.attack.size == samples.size and result.hit.sample_rate == rate
   }
 
+  claim if succeeds { reproduces(render(result.hit), samples) }
+
   claim (fails :bad_options) == not options.is_valid()
   claim if fails :bad_sample(at) { at < samples.size and not samples[at].is_finite() }
   claim if fails :late_onset { options.onset is some(given) and given > samples.size }
   claim terminates
 
-  tested claim if succeeds { reproduces(result.hit, samples) }
+  tested claim never fails :failed_check
   tested claim if succeeds { reports_its_error(result, samples) }
   tested claim if fails :too_loud { samples.any(x => x.abs() > 1e30) }
 
@@ -78,6 +83,8 @@ export fn analyze(
   leftover.subtract(edit attack[onset..], resonators, rate)
   if not attack.all(x => x.is_finite()) { fail :too_loud }
   hit = Hit { sample_rate: rate, onset, resonators, attack, end: samples.size }
+  played = render(hit) catch _ { fail :failed_check }
+  if not gives_back(played, samples) { fail :failed_check }
   Analysis { hit, errors }
 }
 
@@ -95,14 +102,6 @@ fn find_resonators(
   var chosen = Selection(recording, budget)
   pursuit.pursue(edit chosen, recording, options)
   (chosen.resonators(), chosen.errors)
-}
-
-// Whether each sample comes back to within a millionth of the peak, or the smallest step of an F32.
-spec fn reproduces(hit: Hit, samples: [F32]) -> Bool {
-  played = render(hit) catch _ { return false }
-  tolerance = 1e-6 * F64(samples.map(x => x.abs()).max() else 0.0) + 1.5e-45
-  played.size == samples.size
-    and every n in 0..samples.size { F64(played[n]).is_near(F64(samples[n]), tolerance) }
 }
 
 // Whether the last error is the attack's energy from the onset on. That allows for the attack's

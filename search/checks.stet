@@ -1,0 +1,34 @@
+// The checks that a finished analysis has to pass. Rounding in a voice or in the search is too hard
+// to bound by a proof, so its effect is measured instead.
+
+// Whether each sample comes back to within a millionth of the recording's peak, plus the smallest
+// step of an F32.
+pub spec fn reproduces(played: [F32], samples: [F32]) -> Bool {
+  played.size == samples.size and every n in 0..samples.size {
+    any peak in samples {
+      F64(played[n]).is_near(F64(samples[n]), 1e-6 * F64(peak.abs()) + 1.5e-45)
+    }
+  }
+}
+
+pub simd fn gives_back(played: [F32], samples: [F32]) -> Bool {
+  claim if result { reproduces(played, samples) }
+
+  if played.size != samples.size { return false }
+  tolerance = 1e-6 * F64(loudest(samples).abs()) + 1.5e-45
+  var misses: Size = 0
+  for at, sample in samples {
+    invariant misses <= at
+    invariant misses > 0 or every n in 0..at { F64(played[n]).is_near(F64(samples[n]), tolerance) }
+
+    misses += Int(not F64(played[at]).is_near(F64(sample), tolerance))
+  }
+
+  misses == 0
+}
+
+inline fn loudest(samples: [F32]) -> F32 {
+  claim samples.is_empty() or any sample in samples { identical(sample, result) }
+
+  samples.max_by(sample => sample.abs()) else 0.0
+}
