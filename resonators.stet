@@ -3,7 +3,7 @@
 
 pub module
 
-import ./search/checks { gives_back, reproduces }
+import ./search/checks { gives_back, has_energy, reproduces }
 import ./search/leftover
 import ./search/onset { find_onset }
 import ./search/pursuit
@@ -61,9 +61,18 @@ export fn analyze(
     result.hit.attack.size == samples.size and result.hit.sample_rate == rate
   }
 
+  claim if succeeds {
+    result.hit.onset <= samples.size and result.hit.end == samples.size
+  }
+
+  claim if succeeds {
+    has_energy(result.hit.attack[result.hit.onset..], result.errors[result.errors.size - 1])
+  }
+
   claim if succeeds { reproduces(render(result.hit), samples) }
 
   claim (fails :bad_options) == not options.is_valid()
+  claim if succeeds { samples.all(x => x.is_finite()) }
   claim if fails :bad_sample(at) { at < samples.size and not samples[at].is_finite() }
   claim if fails :late_onset { options.onset is some(given) and given > samples.size }
   claim terminates
@@ -82,6 +91,7 @@ export fn analyze(
   var attack = copy samples
   leftover.subtract(edit attack[onset..], resonators, rate)
   if not attack.all(x => x.is_finite()) { fail :too_loud }
+  if not has_energy(attack[onset..], errors[errors.size - 1]) { fail :failed_check }
   hit = Hit { sample_rate: rate, onset, resonators, attack, end: samples.size }
   played = render(hit) catch _ { fail :failed_check }
   if not gives_back(played, samples) { fail :failed_check }
@@ -104,8 +114,9 @@ fn find_resonators(
   (chosen.resonators(), chosen.errors)
 }
 
-// Whether the last error is the attack's energy from the onset on. That allows for the attack's
-// rounding to F32s, however small it is.
+// Whether the last error is the attack's energy from the onset on. This adds up the samples
+// plainly, and allows less than `has_energy` does, so that tests fail before a caller would be
+// refused.
 spec fn reports_its_error(analysis: Analysis, samples: [F32]) -> Bool {
   left = analysis.hit.attack[analysis.hit.onset..].sum(x => F64(x) * F64(x))
   rounding = 1.5e-45 * F64(samples.size).sqrt()

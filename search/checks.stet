@@ -1,6 +1,8 @@
 // The checks that a finished analysis has to pass. Rounding in a voice or in the search is too hard
 // to bound by a proof, so its effect is measured instead.
 
+import ./leftover { recorded_energy }
+
 // Whether each sample comes back to within a millionth of the recording's peak, plus the smallest
 // step of an F32.
 pub spec fn reproduces(played: [F32], samples: [F32]) -> Bool {
@@ -31,4 +33,11 @@ inline fn loudest(samples: [F32]) -> F32 {
   claim samples.is_empty() or any sample in samples { identical(sample, result) }
 
   samples.max_by(sample => sample.abs()) else 0.0
+}
+
+// Whether the attack's energy is this error, to a tenth of the least that a tone has to remove. The
+// attack's samples were each rounded to an F32, which matters once they're that type's smallest.
+pub fn has_energy(attack: [F32], error: F64) -> Bool {
+  (root, rounding) = (recorded_energy(attack).sqrt(), 1.5e-45 * F64(attack.size).sqrt())
+  root.is_near(error.sqrt(), 5e-6 * root + rounding)
 }

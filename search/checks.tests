@@ -9,3 +9,15 @@ test gives_back {
   [1.4e-45], [0.0]                       => true
   [2.8e-45], [0.0]                       => false
 }
+
+test has_energy {
+  [], 0.0               => true
+  [3.0, -4.0], 25.0002  => true
+  [3.0, -4.0], 25.0003  => false
+  [3.0, -4.0], 24.9997  => false
+  [0.0], -1.0           => false
+  [0.0], F64.nan()      => false
+  [0.0], F64.infinity() => false
+  [0.0], 1e-91          => true
+  [0.0], 1e-89          => false
+}

@@ -38,7 +38,7 @@ pub fn measure(samples: [F32], opening: Size, resonators: [Resonator], rate: Sam
   Left { error: early + late, late_error: late }
 }
 
-simd fn recorded_energy(samples: [F32]) -> F64 {
+pub simd fn recorded_energy(samples: [F32]) -> F64 {
   var sums = [zeros; 4], total = 0.0
   for block in 0..samples.size / 32 {
     for row in 0..4 {
