@@ -1,7 +1,9 @@
 // The rules of NOTES.md, measured from outside, on ordinary recordings and on odd ones.
 
+import math { pi, tau }
 import random
 import resonators { Controls, Options, Resonator, SampleRate, analyze, render }
+import ../demo/kit { Drum }
 import ./plain { energy_of, is_within, plain_render, record }
 
 fn random_drum(seed: Int) -> List<F32> {
@@ -82,6 +84,42 @@ test "the rules hold for sounds that aren't drums, however short, quiet or loud"
   expect_rules(shaped(each(Shape.all), each(0, 1, 2, 3, 70), each(1e-44, 1.0, 1e37)), 2000, 8)
 }
 
+// Adds a sound that may start late, never die away, or lie at either end of the spectrum.
+fn add_odd_sound(edit sound: [F64], edit rng: random.Rng) {
+  angle = [0.0, pi, 0.01 * rng.float(), pi * rng.float(), pi * rng.float()][rng.below(5)]
+  decay = if rng.below(3) == 0 { 0.0 } else { (-14.0 * rng.float()).exp() }
+  (kind, level, phase) = (rng.below(8), (-6.0 * rng.float().powi(2)).exp(), tau * rng.float())
+  start = if rng.below(3) == 0 { rng.below(sound.size) } else { 0 }
+  size = F64(sound.size)
+  for n, edit sample in sound[start..] {
+    (wave, progress) = ((angle * F64(n) + phase).cos(), F64(n) / size)
+    sample += level * (-decay * F64(n)).exp() * match kind {
+      0 => 0.1 * rng.normal()
+      1 => if wave > 0.0 { 1.0 } else { -1.0 }
+      2 => wave * progress
+      3 => (angle * F64(n) * progress).cos()
+      else => wave
+    }
+  }
+}
+
+test "the rules hold for mixes of odd sounds, clipped or not, under any options" (seed: Int) {
+  var rng = random.new(seed)
+  var sound = List.filled(1 + rng.below(1 << (2 + rng.below(11))), 0.0)
+  for _ in 0..1 + rng.below(6) { add_odd_sound(edit sound, edit rng) }
+  clip = if rng.below(4) == 0 { (-6.0 * rng.float()).exp() } else { 9.0 }
+  shortest_ring = (12.0 * rng.float() - 9.0).exp()
+  options = Options {
+    shortest_ring,
+    longest_ring: shortest_ring * [1.0, 1e3, 1e9][rng.below(3)],
+    depth: [60.0, 300.0][rng.below(2)],
+    onset: if rng.below(2) == 0 { 0 } else { none },
+  }
+
+  samples = sound.map(x => F32(x.clamp(-clip, clip)))
+  expect_rules(samples, [u32(100), 8000, 192_000][rng.below(3)], rng.below(20), options)
+}
+
 test "the rules hold for extreme options" {
   shortest_ring = each(5e-324, 0.001, 1e308)
   options = Options {
@@ -93,18 +131,27 @@ test "the rules hold for extreme options" {
   expect_rules(random_drum(3), each(1, 2000, 0xffff_ffff), 6, options)
 }
 
-test "each further resonator leaves less in the attack, by the amount that is reported" (
-  seed: Int,
-) {
-  samples = random_drum(seed)
-  errors = analyze(samples, 2000, 5).errors
+// A smaller budget stops the same search sooner, so its attack shows what each step really left.
+fn expect_each_step_helps(samples: [F32], rate: SampleRate, most: Size) {
+  errors = analyze(samples, rate, most).errors
   var before = F64.infinity()
   for budget, error in errors {
-    hit = analyze(samples, 2000, budget).hit
+    hit = analyze(samples, rate, budget).hit
     left = energy_of(hit.attack[hit.onset..])
     expect hit.resonators.size == budget and left < before and left.is_near(error, 1e-6 * error)
     before = left
   }
+}
+
+test "each further resonator leaves less in the attack, by the amount that is reported" (
+  seed: Int,
+) {
+  expect_each_step_helps(random_drum(seed), 2000, 5)
+}
+
+test "so does each of many, on a drum with a bend or with wires" {
+  set_time_limit(120s)
+  expect_each_step_helps(each(Drum.all).record(8000, 0.3).samples, 8000, 20)
 }
 
 test "a bad recording or bad options are refused" {
