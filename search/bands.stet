@@ -35,6 +35,7 @@ const batch = 2 * lane_count
 
 // Each band has `length` rows of eight hops.
 pub type Bands { length: Size, rows: List<ComplexLanes> }
+  where rows.size == band_count * length, length % 4 == 0
 
 pub fn Bands.new(signal: [F32]) -> Bands {
   hops = (signal.size + span).ceil_div(hop).round_up(block_size)
@@ -54,6 +55,8 @@ pub fn Bands.new(signal: [F32]) -> Bands {
 
 // Copies the signal from `start` on, with silence on either side of it.
 simd fn widen(edit samples: [F64], signal: [F32], start: Int) {
+  require -samples.size <= start <= signal.size
+
   (before, inside) = (max(-start, 0), signal[max(start, 0)..min(start + samples.size, signal.size)])
   samples[..before].fill(0.0)
   edit copied = samples[before..before + inside.size]
@@ -84,6 +87,8 @@ simd fn fold(edit bins: [ComplexLanes], samples: [F64]) {
 
 // Tells the two real signals' spectra apart, by their symmetry.
 simd fn Bands.store(edit self, row: Size, bins: [ComplexLanes]) {
+  require bins.size == period, row + 1 < @length
+
   for band in 0..band_count {
     own = bins[place_of(band, period)]
     mirror = bins[place_of((period - band) % period, period)].conjugate()
@@ -95,8 +100,8 @@ simd fn Bands.store(edit self, row: Size, bins: [ComplexLanes]) {
 // The tone's angle is from 0 to pi, and its decay is at most `fastest_in_bands`.
 pub fn Bands.correlate(self, tone: Tone) -> Correlation {
   band = (tone.angle / pi * hop + 0.5).to_int_clamped(0, hop)
-  hops = min(reach_of(tone.decay * hop, lane_count * @length) + kernel_size, lane_count * @length)
-  rows = @rows[band * @length..][..hops.round_up(block_size) / lane_count]
+  hops = reach_of(tone.decay * hop, lane_count * @length) + kernel_size
+  rows = @rows[band * @length..][..min(hops.round_up(block_size) / lane_count, @length)]
   pole = polar((-tone.decay * hop).exp(), tone.angle * hop)
   sums = correlate_hops(rows, pole)
 

@@ -15,11 +15,35 @@ pub const group_size = 16
 // `count` tones that decay alike, at the middles of equal steps from 0 Hz to half the sample rate.
 // `first` is the position of the lowest in the dictionary.
 pub data Grid { decay: F64, count: Size, first: Size }
+  where (count / 4).is_power_of_two(),
+    group_size <= count <= largest_grid,
+    count % group_size == 0,
+    first % group_size == 0,
+    first <= most_grids * largest_grid
+
+// No memory could hold a dictionary that came near to these.
+const most_doublings = 45
+const largest_grid = group_size << most_doublings
+const most_grids = 64
 
 // Neighbors are at most two decays apart, so a pitch between them keeps 80% of its score.
 fn Grid.new(decay: F64, first: Size) -> Grid {
-  doublings = (pi / (2.0 * decay * group_size)).log2().ceil().to_int_clamped(0)
-  Grid { decay, count: group_size << doublings, first }
+  require first % group_size == 0, first <= most_grids * largest_grid
+
+  claim result.first == first
+
+  doublings = (pi / (2.0 * decay * group_size)).log2().ceil().to_int_clamped(0, most_doublings)
+  Grid { decay, count: count_for(doublings), first }
+}
+
+// A grid's FFT has a row for every four tones.
+fn count_for(doublings: Size) -> Size {
+  require doublings <= most_doublings
+
+  claim (result / 4).is_power_of_two()
+  claim result % group_size == 0 and group_size <= result <= largest_grid
+
+  group_size << doublings
 }
 
 // The nth samples of eight tones from `step` on, but for their decay.
@@ -28,6 +52,10 @@ pub inline fn Grid.rotations(self, step: Size, n: Size) -> ComplexLanes {
 }
 
 pub type Dictionary { pub readonly grids: List<Grid>, pub readonly size: Size }
+  where grids.size > 0 and grids[0].first == 0,
+    size > 0,
+    size % group_size == 0,
+    grids.all(grid => grid.first + grid.count <= size)
 
 // Returns tones for a signal of `size` samples, with decays from `fastest` down to `slowest`.
 // There's always at least one grid.
@@ -37,11 +65,18 @@ pub fn Dictionary.new(size: Size, fastest: F64, slowest: F64) -> Dictionary {
   // The signal can't tell apart tones that outlast it, or tones that are gone in a sample.
   flat = 0.5 / F64(size)
   first = fastest.clamp(flat, 1.0)
-  halvings = (first / max(slowest, flat)).log2().to_int_clamped(0)
+  halvings = (first / max(slowest, flat)).log2().to_int_clamped(0, most_grids - 1)
   var grids = List<Grid>(), count: Size = 0
-  for index in 0..=halvings {
-    grids.push(Grid(first.ldexp(-index), count))
-    count += grids[index].count
+  for index in 0..halvings + 1 {
+    invariant grids.size == index
+      and count % group_size == 0
+      and index <= count <= index * largest_grid
+    invariant index == 0 or grids[0].first == 0
+    invariant grids.all(grid => grid.first + grid.count <= count)
+
+    grid = Grid(first.ldexp(-index), count)
+    grids.push(grid)
+    count += grid.count
   }
 
   Dictionary { grids, size: count }
@@ -49,7 +84,9 @@ pub fn Dictionary.new(size: Size, fastest: F64, slowest: F64) -> Dictionary {
 
 // Returns which grid the tone at this position is in.
 pub fn Dictionary.grid_of(self, index: Size) -> Size {
-  @grids.find_last_where(grid => grid.first <= index) else panic("the first grid starts at 0")
+  claim result < @grids.size
+
+  @grids.find_last_where(grid => grid.first <= index) else never
 }
 
 pub fn Dictionary.tone(self, index: Size) -> Tone {
@@ -61,6 +98,8 @@ pub fn Dictionary.tone(self, index: Size) -> Tone {
 // it in pitch. That's within 1.5 kHz if the shortest ring is 20 ms, which is far outside any one
 // tone's peak.
 pub fn Dictionary.neighbors(self, index: Size) -> (Size, Size) {
+  claim result.1 <= @size
+
   grid = @grids[@grid_of(index)]
   reach = (28.0 * @grids[0].decay * F64(grid.count) / pi).to_int_clamped(0, grid.count)
   (max(index - reach, grid.first), min(index + reach + 1, grid.first + grid.count))
@@ -68,8 +107,8 @@ pub fn Dictionary.neighbors(self, index: Size) -> (Size, Size) {
 
 // Calls `found` with the signal's products with each eight tones, and the position of the first.
 // That takes one FFT for each grid.
-pub fn Dictionary.correlate(self, signal: [F32], found: fn(Size, ComplexLanes)) {
-  twiddles = twiddles_for(@grids[@grids.size - 1].count / 4)
+pub inline fn Dictionary.correlate(self, signal: [F32], found: fn(Size, ComplexLanes)) {
+  twiddles = twiddles_for(@largest_transform())
   for grid in @grids {
     var rows = grid.shifted(fold(signal, grid.decay, 2 * grid.count))
     transform(edit rows, twiddles)
@@ -79,9 +118,28 @@ pub fn Dictionary.correlate(self, signal: [F32], found: fn(Size, ComplexLanes)) 
   }
 }
 
+fn Dictionary.largest_transform(self) -> Size {
+  claim result.is_power_of_two() and result >= 4
+  claim @grids.all(grid => grid.count / 4 <= result)
+
+  var most: Size = 4
+  for at, grid in @grids {
+    invariant most.is_power_of_two() and most >= 4
+    invariant every earlier in 0..at { @grids[earlier].count / 4 <= most }
+
+    if grid.count / 4 > most { most = grid.count / 4 }
+  }
+
+  most
+}
+
 // After `period` samples, each of a grid's tones repeats itself, quieter and upside down. So the
 // signal can be folded into one period.
 simd fn fold(signal: [F32], decay: F64, period: Size) -> List<F64> {
+  require period > 0
+
+  claim result.size == period
+
   var folded = List.filled(period, 0.0), level = 1.0
   fall = -(-decay * F64(period)).exp()
   for chunk in signal.chunks(period) {
@@ -97,7 +155,11 @@ simd fn fold(signal: [F32], decay: F64, period: Size) -> List<F64> {
 // Multiplies a period by each of the grid's first eight tones, one in each lane. Every eighth tone
 // after those is then a plain bin of a period that's an eighth as long, so it's folded again.
 simd fn Grid.shifted(self, folded: [F64]) -> List<ComplexLanes> {
-  size = folded.size / 8
+  require folded.size == 2 * @count
+
+  claim result.size == @count / 4 and result.size.is_power_of_two()
+
+  size = @count / 4
   var leaps = [complex_zeros; 8]
   for part in 0..8 {
     leaps[part] = @rotations(0, part * size) * (-@decay * F64(part * size)).exp()

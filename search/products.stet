@@ -18,6 +18,8 @@ pub const negligible = 35.0
 
 // The samples of a tone that count, out of `size`.
 pub fn reach_of(decay: F64, size: Size) -> Size {
+  claim result <= size
+
   (negligible / decay + 1.0).to_int_clamped(0, size)
 }
 

@@ -18,10 +18,12 @@ pub type Signal {
   pub readonly head: List<F64>,
 
   bands: Bands?,  // A very short signal has none.
-}
+} where opening <= head.size
 
 pub fn Signal.new(samples: [F32], opening: Size) -> Signal {
   require opening <= samples.size
+
+  claim result.opening == opening
 
   head = samples[..max(opening, reach_of(fastest_in_bands, samples.size))].map(x => F64(x))
   Signal {
@@ -59,7 +61,7 @@ pub fn Signal.atom(self, tone: Tone) -> Atom {
   whole = if @bands is some(bands) and tone.decay <= fastest_in_bands {
     bands.correlate(tone)
   } else {
-    correlate(@head[..reach], pole)
+    correlate(@head.first_items(reach), pole)
   }
 
   early = correlate(@head[..min(reach, @opening)], pole)

@@ -35,8 +35,12 @@ pub inline fn transform_8(x: [ComplexLanes; 8]) -> [ComplexLanes; 8] {
 pub fn twiddles_for(size: Size) -> List<Complex> {
   require size.is_power_of_two(), size >= 4
 
+  claim result.size == size
+
   var twiddles = List.filled_by(size / 4, k => polar(1.0, tau * F64(k) / F64(size)))
   for k in 0..size - size / 4 {
+    invariant twiddles.size == size / 4 + k
+
     twiddles.push(Complex { re: -twiddles[k].im, im: twiddles[k].re })
   }
 
@@ -44,11 +48,11 @@ pub fn twiddles_for(size: Size) -> List<Complex> {
 }
 
 // Leaves the sum for k at `place_of(k, rows.size)`.
-// allow(deep-input): Each call takes a quarter of the rows.
 pub simd fn transform(edit rows: [ComplexLanes], twiddles: [Complex]) {
   require rows.size.is_power_of_two(), rows.size <= twiddles.size
 
   claim terminates
+  decreases rows.size.trailing_zeros()
 
   if rows.size == 2 { (rows[0], rows[1]) = (rows[0] + rows[1], rows[0] - rows[1]) }
   if rows.size <= 2 { return }
@@ -72,7 +76,9 @@ pub simd fn transform(edit rows: [ComplexLanes], twiddles: [Complex]) {
 }
 
 pub fn place_of(k: Size, size: Size) -> Size {
-  require size >= 2
+  require size.is_power_of_two(), size >= 2
 
-  Int(u64(k).reverse_bits() >> (64 - u64(size).trailing_zeros()))
+  claim result < size
+
+  Int(u64(k).reverse_bits().rotate_left(u64(size).trailing_zeros()) & u64(size - 1))
 }

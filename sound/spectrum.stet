@@ -148,7 +148,7 @@ const tap_scale = 1.0 / bell.spectrum(0.0)
 const tap_series = tap_table()
 
 fn tap_table() -> [[Lanes; 2]; tap_terms] {
-  series = List.filled_by(kernel_size, tap => bell.series<tap_terms>(7.5 - F64(tap)))
+  series: [[F64; tap_terms]; kernel_size] = table_of(tap => bell.series<tap_terms>(7.5 - F64(tap)))
   table_of(term => {
     [Lanes.by(k => series[k][term]) * tap_scale, Lanes.by(k => series[8 + k][term]) * tap_scale]
   })
