@@ -12,12 +12,15 @@ import ./products { Term }
 
 // Each list has an item for each group.
 pub type Drifts {
-  middle_re: List<F32> = [],  // The pole at its middle.
-  middle_im: List<F32> = [],
-  shift_re: List<F32> = [],  // How far the product with that has moved.
-  shift_im: List<F32> = [],
-  spread: List<F32> = [],  // The most that any of its products has moved besides.
+  pub readonly size: Size,
+  middle_re: List<F32>,  // The pole at its middle.
+  middle_im: List<F32>,
+  shift_re: List<F32>,  // How far the product with that has moved.
+  shift_im: List<F32>,
+  spread: List<F32>,  // The most that any of its products has moved besides.
 }
+  where middle_re.size == size and middle_im.size == size,
+    shift_re.size == size and shift_im.size == size and spread.size == size
 
 // How many groups of each grid are near a tone, and are in its row of the table.
 pub const near_groups = 3
@@ -25,25 +28,29 @@ pub const near_groups = 3
 // A far group's tones are at most this many times closer to a tone than its middle is.
 const closer = 1.6
 
-pub fn Drifts.new(shelves: [Shelf]) -> Drifts {
-  var drifts = Drifts {}
+pub fn Drifts.new(shelves: [Shelf], size: Size) -> Drifts {
+  require shelves.all(shelf => shelf.fits(size))
+
+  claim result.size == size
+
+  still = List.filled(size, F32(0))
+  var middle_re = copy still, middle_im = copy still
   for shelf in shelves {
     turn = polar(1.0, pi / F64(shelf.groups()))
     var middle = polar(shelf.fall, pi / F64(2 * shelf.groups()))
-    for _ in 0..shelf.groups() {
-      drifts.middle_re.push(F32(middle.re))
-      drifts.middle_im.push(F32(middle.im))
+    for group in shelf.first_group()..shelf.first_group() + shelf.groups() {
+      (middle_re[group], middle_im[group]) = (F32(middle.re), F32(middle.im))
       middle = middle * turn
     }
   }
 
-  still = List.filled(drifts.middle_re.size, F32(0))
-  (drifts.shift_re, drifts.shift_im, drifts.spread) = (still, still, still)
-  drifts
+  Drifts { size, middle_re, middle_im, shift_re: still, shift_im: still, spread: still }
 }
 
 // The most that any of a group's products is out by.
 pub inline fn Drifts.of(self, group: Size) -> F32 {
+  require group < @size
+
   drift(@shift_re[group], @shift_im[group], @spread[group])
 }
 
@@ -54,23 +61,27 @@ inline fn drift(shift_re: F32, shift_im: F32, spread: F32) -> F32 {
 }
 
 pub fn Drifts.set(edit self, group: Size, drift: F32) {
+  require group < @size
+
   (@shift_re[group], @shift_im[group], @spread[group]) = (0.0, 0.0, drift)
 }
 
 // Overwrites `ceilings` with the most that the root of each group's best score can be.
 pub simd fn Drifts.ceilings(self, edit ceilings: [F32], tops: [F32], gains: [F32]) {
+  require ceilings.size == @size, tops.size == @size, gains.size == @size
+
   simd512.enable()
-  size = ceilings.size
-  (re, im, spread) = (@shift_re[..size], @shift_im[..size], @spread[..size])
-  (scores, scales) = (tops[..size], gains[..size])
+  (re, im, spread) = (@shift_re[..], @shift_im[..], @spread[..])
   for at, edit ceiling in ceilings {
-    ceiling = scales[at].mul_add(drift(re[at], im[at], spread[at]), 1.0001 * scores[at].sqrt())
+    ceiling = gains[at].mul_add(drift(re[at], im[at], spread[at]), 1.0001 * tops[at].sqrt())
   }
 }
 
 // Counts a mode's change in all of a grid's groups but the near ones, which start at `near`. The
 // caller has to deal with any others that were near it before.
 pub simd fn Drifts.add(edit self, shelf: Shelf, near: Size, from: Term, to: Term) {
+  require shelf.fits(@size), near <= max(shelf.groups() - near_groups, 0)
+
   simd512.enable()
   (first, count) = (shelf.first_group(), shelf.groups())
   if count <= near_groups { return }

@@ -6,20 +6,32 @@
 import ../sound/complex { Complex }
 import ../sound/lanes { ComplexLanes, Lanes, ones }
 import ../sound/tone { Tone }
-import ./dictionary { Grid, group_size }
+import ./dictionary { Dictionary, Grid, group_size }
 import ./products { end_of }
 
 // A grid, with the sizes of its tones' second samples and of their first past the signal's end.
 pub data Shelf { grid: Grid, size: Size, fall: F64, end: F64 }
 
 pub fn Shelf.new(grid: Grid, size: Size) -> Shelf {
+  claim result.grid.first == grid.first and result.grid.count == grid.count
+
   end = end_of(Tone { decay: grid.decay, angle: 0.0 }, size).re
   Shelf { grid, size, fall: (-grid.decay).exp(), end }
+}
+
+pub fn shelves_of(dictionary: Dictionary, size: Size) -> List<Shelf> {
+  claim result.size > 0 and result[0].grid.first == 0
+  claim result.all(shelf => shelf.fits(dictionary.size / group_size))
+
+  dictionary.grids.map(grid => Shelf(grid, size))
 }
 
 pub fn Shelf.first_group(self) -> Size { @grid.first / group_size }
 
 pub fn Shelf.groups(self) -> Size { @grid.count / group_size }
+
+// Whether all of its groups are among the first `count`.
+pub fn Shelf.fits(self, count: Size) -> Bool { @grid.first + @grid.count <= count * group_size }
 
 // Eight tones of the dictionary, as their samples 1 and 2, and their first two past the end.
 pub data Listed { pole: ComplexLanes, square: ComplexLanes, end: ComplexLanes, after: ComplexLanes }

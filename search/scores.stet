@@ -16,7 +16,7 @@ import ../sound/lanes { ComplexLanes, Lanes, complex_zeros, inverses, lane_count
 import ../sound/tone { Mode, Tone }
 import ./dictionary { Dictionary, group_size }
 import ./drift { Drifts, near_groups }
-import ./overlap { Listed, Shelf, Source }
+import ./overlap { Listed, Shelf, Source, shelves_of }
 import ./products { Term, end_of, inner_product, sum_of_powers }
 
 type Floats = [F32; group_size]
@@ -32,20 +32,21 @@ data Cell { group: Size, real: Products, imaginary: Products }
 
 // A row of the table, and the mode that has been subtracted from the scores so far. The mode's
 // energy is (envelope |w|^2 + Re(square w^2)) / 2 for a weight of w.
-data Row {
+pub type Row {
   mode: Mode,
   pole: Complex,
   end: Complex,
   envelope: F64,
   square: Complex,
+  groups: Size,  // In the whole dictionary.
   cells: List<Cell>,
-}
+} where cells.all(cell => cell.group < groups)
 
 pub type Scores {
   size: Size,
   scale: F64,  // Brings a signal of any loudness into the range of an F32.
   shelves: List<Shelf>,
-  rows: List<Row> = [],
+  pub readonly rows: List<Row> = [],
   sources: List<Source> = [],  // Each row's mode.
 
   // The rest have an item for each group.
@@ -56,6 +57,15 @@ pub type Scores {
   gains: List<F32>,  // The most that a product's error of 1 can change the root of a score by.
   tops: List<F32>,   // Its best score.
 }
+  where sources.size == rows.size,
+    normalizers.size == drifts.size and gains.size == drifts.size and tops.size == drifts.size,
+    first_products.size == drifts.size and products.size == drifts.size,
+    drifts.size > 0 and shelves.size > 0 and shelves[0].grid.first == 0,
+    shelves.all(shelf => shelf.fits(drifts.size)),
+    rows.all(row => row.groups == drifts.size)
+
+// The tones that have a score.
+pub fn Scores.count(self) -> Int { @drifts.size * group_size }
 
 // This is 15 dB. In noise, the strongest of thousands of tones has about 15 times the median power.
 const standout_power = 30.0
@@ -68,17 +78,19 @@ const no_normalizer = Normalizer { cosine: no_floats, cross: no_floats, sine: no
 pub fn Scores.new(dictionary: Dictionary, signal: [F32], energy: F64) -> Scores {
   require energy > 0.0
 
+  claim result.count() == dictionary.size and result.rows.size == 0
+
   (scale, groups) = (1.0 / energy.sqrt(), dictionary.size / group_size)
   var products = List.filled(groups, no_products)
   dictionary.correlate(signal, (index, found) => {
     products[index / group_size].set_half(index % group_size / lane_count, found * scale)
   })
 
-  shelves = dictionary.grids.map(grid => Shelf(grid, signal.size))
+  shelves = shelves_of(dictionary, signal.size)
   var scores = Scores {
     size: signal.size,
     scale,
-    drifts: Drifts(shelves),
+    drifts: Drifts(shelves, groups),
     shelves,
     normalizers: List.filled(groups, no_normalizer),
     first_products: products,
@@ -161,49 +173,72 @@ inline fn Scores.rank(edit self, group: Size) { @tops[group] = largest(@scores_o
 // Returns the index of the tone with the best score, and never returns that tone again. Returns
 // none if no tone would remove anything.
 pub fn Scores.take_best(edit self) -> Size? {
+  claim if result is some(index) { index < @count() }
+
   var best = first_largest(@tops)
   @refresh(best)
-  for (ceiling, group) in @rivals(best) {
-    if ceiling < @tops[best].sqrt() { break }
-    @refresh(group)
-    if @tops[group] > @tops[best] { best = group }
+  for rival in @rivals(best) {
+    if rival.ceiling < @tops[best].sqrt() { break }
+    @refresh(rival.group)
+    if @tops[rival.group] > @tops[best] { best = rival.group }
   }
 
   if @tops[best] == 0.0 { return none }
-  lane = @scores_of(best).find(@tops[best]) else panic("a group's top is one of its scores")
+  scores = @scores_of(best)
+  var lane: Size = 0
+  for k in 1..group_size {
+    if scores[k] > scores[lane] or scores[lane].is_nan() { lane = k }
+  }
+
   edit winner = @normalizers[best]
   (winner.cosine[lane], winner.cross[lane], winner.sine[lane]) = (0.0, 0.0, 0.0)
   @rank(best)
   best * group_size + lane
 }
 
-// Returns the groups that may beat this one, each with the most that the root of its best score can
-// be. The likeliest come first, so that they can rule out the rest.
-fn Scores.rivals(self, leader: Size) -> List<(F32, Size)> {
-  var ceilings = List.filled(@tops.size, F32(0)), rivals = List<(F32, Size)>()
+// A group, and the most that the root of its best score can be.
+data Rival { ceiling: F32, group: Size }
+
+// Returns the groups that may beat this one. The likeliest come first, so that they can rule out
+// the rest.
+fn Scores.rivals(self, leader: Size) -> List<Rival> {
+  require leader < @tops.size
+
+  claim result.all(rival => rival.group < @drifts.size)
+
+  var ceilings = List.filled(@tops.size, F32(0)), rivals = List<Rival>()
   @drifts.ceilings(edit ceilings, @tops, @gains)
   root = @tops[leader].sqrt()
   for group, ceiling in ceilings {
-    if ceiling > root { rivals.push((ceiling, group)) }
+    if ceiling > root { rivals.push(Rival { ceiling, group }) }
   }
 
-  rivals.sort_by(((ceiling, _)) => -ceiling)
+  rivals.sort_by(rival => -rival.ceiling)
   rivals
 }
 
 // The position of the largest of numbers that aren't negative.
 simd fn first_largest(numbers: [F32]) -> Size {
+  require numbers.size > 0
+
+  claim result < numbers.size
+
   simd512.enable()
   var most: u32 = 0
   for number in numbers { most = max(most, number.bits()) }
-  numbers.find_where(number => number.bits() == most) else panic("the largest is one of them")
+
+  // If it's none of the others, it's the last.
+  last = numbers.size - 1
+  numbers[..last].find_where(number => number.bits() == most) else last
 }
 
 // Makes a group's products exact, by subtracting every mode from the signal's.
 simd fn Scores.refresh(edit self, group: Size) {
+  require group < @tops.size
+
   if @drifts.of(group) == 0.0 { return }
   index = group * group_size
-  shelf = @shelves.last_where(each => each.grid.first <= index) else panic("the first starts at 0")
+  shelf = @shelves.last_where(each => each.grid.first <= index) else never
   (low, high) = (shelf.tones(index - shelf.grid.first), shelf.tones(index - shelf.grid.first + 8))
   var low_sum = complex_zeros, high_sum = complex_zeros
   for source in @sources {
@@ -229,6 +264,8 @@ simd fn Scores.refresh(edit self, group: Size) {
 // Whether a tone is a peak in what's left of the signal, far above most of its neighbors. A partial
 // is, and noise has no such peaks, however loud or long it is.
 pub fn Scores.stands_out(edit self, index: Size, neighbors: (Size, Size)) -> Bool {
+  require index < @count(), neighbors.1 <= @count()
+
   (start, end) = neighbors
   @refresh(index / group_size)
   (own, lane) = (@products[index / group_size], index % group_size)
@@ -250,6 +287,10 @@ pub fn Scores.stands_out(edit self, index: Size, neighbors: (Size, Size)) -> Boo
 
 // Counts the group's neighbors whose products are below the floor, however far they've drifted.
 simd fn Scores.count_below(self, group: Size, floor: F32, neighbors: (Size, Size)) -> Int {
+  require group < @tops.size
+
+  claim 0 <= result <= group_size
+
   (products, room, first) = (@products[group], floor - @drifts.of(group), group * group_size)
   if not (room > 0.0) { return 0 }
   var count = 0
@@ -266,10 +307,15 @@ simd fn Scores.count_below(self, group: Size, floor: F32, neighbors: (Size, Size
 pub fn Scores.update(edit self, modes: [Mode], slack: F64) {
   require modes.size >= @rows.size
 
+  claim @rows.size == modes.size
+
   for index, mode in modes {
+    invariant index <= @rows.size <= modes.size
+
     if index == @rows.size {
-      @rows.push(@row_for(mode.tone))
-      @sources.push(Source(zero, @rows[index].pole, zero))
+      row = @row_for(mode.tone)
+      @sources.push(Source(zero, row.pole, zero))
+      @rows.push(row)
     }
 
     if @rows[index].distance(mode, @size) > slack { @change(index, mode) }
@@ -291,23 +337,46 @@ fn Row.energy(self, weight: Complex) -> F64 {
 
 // Returns a tone's row of the table, with nothing subtracted yet.
 fn Scores.row_for(self, tone: Tone) -> Row {
+  claim result.groups == @drifts.size
+
   (pole, end) = (tone.pole(), end_of(tone, @size))
   var cells = List<Cell>()
   cells.reserve(near_groups * @shelves.size)
-  for shelf in @shelves { tabulate(edit cells, shelf, tone, pole, end) }
+  for shelf in @shelves { tabulate(edit cells, shelf, @drifts.size, tone, pole, end) }
   envelope = sum_of_powers(pole * pole.conjugate(), end * end.conjugate(), @size).re
   square = sum_of_powers(pole * pole, end * end, @size)
-  Row { mode: Mode { tone, weight: zero }, pole, end, envelope, square, cells }
+  Row {
+    mode: Mode { tone, weight: zero },
+    pole,
+    end,
+    envelope,
+    square,
+    groups: @drifts.size,
+    cells,
+  }
 }
 
 // The first of a grid's groups that are nearest to a tone.
 fn first_near(shelf: Shelf, tone: Tone) -> Size {
+  claim result <= max(shelf.groups() - near_groups, 0)
+
   place = tone.angle / pi * F64(shelf.groups()) - F64(near_groups - 1) / 2.0
   place.to_int_clamped(0, max(shelf.groups() - near_groups, 0))
 }
 
 // Adds the cells of those groups to a row.
-simd fn tabulate(edit cells: List<Cell>, shelf: Shelf, tone: Tone, pole: Complex, end: Complex) {
+simd fn tabulate(
+  edit cells: List<Cell>,
+  shelf: Shelf,
+  groups: Size,
+  tone: Tone,
+  pole: Complex,
+  end: Complex,
+) {
+  require shelf.fits(groups), cells.all(cell => cell.group < groups)
+
+  claim cells.all(cell => cell.group < groups)
+
   (real, imaginary) = (Source(one, pole, end), Source(Complex { re: 0.0, im: 1.0 }, pole, end))
   first = first_near(shelf, tone)
   for near in first..first + min(near_groups, shelf.groups()) {
@@ -324,24 +393,31 @@ simd fn tabulate(edit cells: List<Cell>, shelf: Shelf, tone: Tone, pole: Complex
 }
 
 fn Scores.change(edit self, index: Size, mode: Mode) {
+  require index < @rows.size
+
+  claim @rows.size == old @rows.size
+
   (before, from) = (@rows[index].mode, @rows[index].term(@scale))
-  var halfway = List<Size>()
   if mode.tone != before.tone {
     @subtract(index, -before.weight)
-    left = replace(edit @rows[index], @row_for(mode.tone))
-    for at, cell in @rows[index].cells {
-      if cell.group != left.cells[at].group { halfway.extend([cell.group, left.cells[at].group]) }
-    }
+    @rows[index] = @row_for(mode.tone)
   }
 
   @subtract(index, mode.weight - @rows[index].mode.weight)
   @rows[index].mode = mode
   to = @rows[index].term(@scale)
   @sources[index] = Source(to.weight, to.pole, to.end)
-  for shelf in @shelves { @drifts.add(shelf, first_near(shelf, mode.tone), from, to) }
+  for shelf in @shelves {
+    (near, was_near) = (first_near(shelf, mode.tone), first_near(shelf, before.tone))
+    @drifts.add(shelf, near, from, to)
+    if near == was_near { continue }
 
-  // A group that's only in one of the two rows has had half of the change.
-  for group in halfway { @drifts.set(group, F32.infinity()) }
+    // A group that's only in one of the two rows has had half of the change.
+    for k in 0..min(near_groups, shelf.groups()) {
+      @drifts.set(shelf.first_group() + near + k, F32.infinity())
+      @drifts.set(shelf.first_group() + was_near + k, F32.infinity())
+    }
+  }
 }
 
 fn Row.term(self, scale: F64) -> Term {
@@ -349,6 +425,8 @@ fn Row.term(self, scale: F64) -> Term {
 }
 
 simd fn Scores.subtract(edit self, index: Size, weight: Complex) {
+  require index < @rows.size
+
   (real, imaginary) = (F32(weight.re * @scale), F32(weight.im * @scale))
   for cell in @rows[index].cells {
     edit products = @products[cell.group]
