@@ -3,6 +3,9 @@
 
 pub module
 
+// A panic would stop the host.
+must not panic
+
 import ./search/checks { gives_back, has_energy, reproduces }
 import ./search/leftover
 import ./search/onset { find_onset }

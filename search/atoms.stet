@@ -5,7 +5,7 @@ import cpu/simd512
 import ../sound/complex { Complex, one, zero }
 import ../sound/lanes { ComplexLanes, Lanes, complex_zeros, inverses, lane_count, ones, zeros }
 import ../sound/waves { Waves, add_waves, wave_size }
-import ./factor { start_of }
+import ./factor { most_rows, start_of }
 import ./products {
   Correlation, PowerSums, geometric_sums, is_narrow, least_span, power_sums, sum_lanes,
 }
@@ -20,43 +20,71 @@ data Group {
   fall: Lanes = zeros,
 }
 
+// Each tone has two rows in a Factor.
+pub const most_tones = most_rows / 2
+
 pub type Atoms {
   pub readonly size: Size,  // The signal's, and its opening's.
   opening: Size,
   pub readonly items: List<Atom> = [],
   groups: List<Group> = [],
-}
+} where items.size <= most_tones, groups.size == items.size.ceil_div(lane_count)
 
 // A weight for each tone, in the same lanes.
 pub data Weights { rows: List<ComplexLanes> = [] }
 
+// Whether it has just the rows that this many tones take.
+pub fn Weights.is_for(self, count: Size) -> Bool { @rows.size == count.ceil_div(lane_count) }
+
 pub fn Weights.get(self, index: Size) -> Complex {
+  require index / lane_count < @rows.size
+
   @rows[index / lane_count].lane(index % lane_count)
 }
 
-pub fn Weights.first(self, count: Size) -> List<Complex> { List.filled_by(count, at => @get(at)) }
+pub fn Weights.first(self, count: Size) -> List<Complex> {
+  require @is_for(count)
+
+  claim result.size == count
+
+  List.filled_by(count, at => @get(at))
+}
 
 // The index may be that of the next tone.
 pub fn Weights.set(edit self, index: Size, weight: Complex) {
+  claim @rows.size == max(old @rows.size, index / lane_count + 1)
+
   @rows.grow_to(index / lane_count + 1, complex_zeros)
   @rows[index / lane_count].set(index % lane_count, weight)
 }
 
-pub fn Atoms.new(signal: Signal) -> Atoms { Atoms { size: signal.size, opening: signal.opening } }
+pub fn Atoms.new(signal: Signal) -> Atoms {
+  claim result.items.size == 0
+
+  Atoms { size: signal.size, opening: signal.opening }
+}
 
 pub fn Atoms.push(edit self, atom: Atom) {
+  require @items.size < most_tones
+
+  claim @items.size == old @items.size + 1
+
   if @items.size % lane_count == 0 { @groups.push(Group {}) }
   @items.push(atom)
   @set(@items.size - 1, atom)
 }
 
 pub fn Atoms.set(edit self, index: Size, atom: Atom) {
+  require index < @items.size
+
   @items[index] = atom
   @groups[index / lane_count].set(index % lane_count, atom.turn, atom.fall, atom.late, atom.end)
 }
 
 pub fn Atoms.pop(edit self) {
   require @items.size > 0
+
+  claim @items.size == old @items.size - 1
 
   index = @items.size - 1
   @groups[index / lane_count].set(index % lane_count, zero, 0.0, zero, zero)
@@ -65,6 +93,8 @@ pub fn Atoms.pop(edit self) {
 }
 
 fn Group.set(edit self, lane: Size, turn: Complex, fall: F64, late: Complex, end: Complex) {
+  require lane < lane_count
+
   @pole.set(lane, turn * fall)
   @late.set(lane, late)
   @end.set(lane, end)
@@ -74,6 +104,8 @@ fn Group.set(edit self, lane: Size, turn: Complex, fall: F64, late: Complex, end
 
 // The sum of the weighted tones' own energies, as if none overlapped.
 pub fn Atoms.energy_apart(self, weights: Weights) -> F64 {
+  require weights.is_for(@items.size)
+
   var sum = 0.0
   for index, atom in @items { sum += atom.whole.own.energy(weights.get(index)) }
   sum
@@ -81,7 +113,9 @@ pub fn Atoms.energy_apart(self, weights: Weights) -> F64 {
 
 // Returns what the weighted tones leave of the signal's first samples.
 pub simd fn Atoms.left_of(self, samples: [F64], weights: Weights) -> List<F64> {
-  require weights.rows.size == @groups.size
+  require weights.is_for(@items.size)
+
+  claim result.size == samples.size
 
   var left = List.filled(samples.size.round_up(lane_count), 0.0)
   left[..samples.size].copy_from(samples)
@@ -139,7 +173,7 @@ inline fn Tail.from(self, start: Size, factor: Complex) -> (ComplexLanes, Comple
 // Returns what correlating the weighted tones' samples with the atom would, with a share of the
 // opening ignored.
 pub simd fn Atoms.correlate(self, weights: Weights, atom: Atom, ignored: F64) -> Correlation {
-  require weights.rows.size == @groups.size
+  require weights.is_for(@items.size)
 
   pole = atom.pole()
   var start = Tail {}, late = Tail {}, end = Tail {}, has_skipped = false
@@ -178,6 +212,8 @@ pub simd fn Atoms.correlate(self, weights: Weights, atom: Atom, ignored: F64) ->
 
 // The groups that `correlate` skips, a tone at a time.
 fn Atoms.correlate_narrow(self, weights: Weights, atom: Atom, ignored: F64) -> Correlation {
+  require weights.is_for(@items.size)
+
   var total = Correlation {}
   for at, group in @groups {
     if not @has_narrow_gap(group, atom) { continue }
@@ -195,6 +231,8 @@ fn Atoms.correlate_narrow(self, weights: Weights, atom: Atom, ignored: F64) -> C
 // Returns the atom's products with each tone's two unknowns, which are the parts of its weight.
 // They come four tones to a row. The real parts are at a weight of 1, and the imaginary ones at i.
 pub simd fn Atoms.products(self, atom: Atom, ignored: F64) -> List<ComplexLanes> {
+  claim result.size == (2 * @items.size).ceil_div(lane_count)
+
   simd512.enable()
   var rows = List.filled(2 * @groups.size, complex_zeros)
   for at in 0..@groups.size {
@@ -207,6 +245,8 @@ pub simd fn Atoms.products(self, atom: Atom, ignored: F64) -> List<ComplexLanes>
 
 // Returns the products of all the unknowns with each other, laid out as a Factor is.
 pub simd fn Atoms.matrix(self, ridge: F64, ignored: F64) -> List<Lanes> {
+  claim result.size == start_of((2 * @items.size).ceil_div(lane_count))
+
   simd512.enable()
   var columns = List.filled(start_of(2 * @groups.size), zeros)
   for at in 0..@groups.size {
@@ -264,6 +304,8 @@ inline fn Group.halves(self, atom: Atom, ignored: F64) -> (ComplexLanes, Complex
 }
 
 fn Atoms.narrow_halves(self, at: Size, atom: Atom, ignored: F64) -> (ComplexLanes, ComplexLanes) {
+  require at < @groups.size
+
   var directs = complex_zeros, mirrors = complex_zeros
   for lane, other in @items[at * lane_count..].first_items(lane_count) {
     (direct, mirror) = @slow_sums(other, atom, ignored)

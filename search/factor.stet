@@ -9,33 +9,50 @@
 import ../sound/complex { Complex }
 import ../sound/lanes { ComplexLanes, Lanes, complex_zeros, lane_count, sums_of, zeros }
 
+// A factor with more rows would take petabytes.
+pub const most_rows = 1 << 25
+
 pub type Factor {
   pub readonly size: Size = 0,
   columns: List<Lanes> = [],
   inverses: List<Lanes> = [],  // The reciprocals of the diagonal, and 0 for a row that isn't there.
 }
+  where size <= most_rows,
+    size % 2 == 0,
+    size <= lane_count * inverses.size < size + lane_count,
+    columns.size == start_of(inverses.size)
 
 pub fn Factor.new() -> Factor { Factor {} }
 
 // Where a panel's columns start.
-pub inline fn start_of(panel: Size) -> Size { 4 * panel * (panel + 1) }
+pub inline fn start_of(panel: Size) -> Size {
+  require panel <= most_rows
+
+  4 * panel * (panel + 1)
+}
 
 // Factors a matrix that has this layout, in place. Whatever is above its diagonal or past its last
 // row is ignored, and only has to be finite.
-pub fn Factor.of(take columns: List<Lanes>, size: Size) -> Factor {
-  var factor = Factor { size, columns, inverses: List.filled(size.ceil_div(lane_count), zeros) }
-  for panel in 0..factor.inverses.size {
+pub fn Factor.of(take matrix: List<Lanes>, size: Size) -> Factor {
+  require size <= most_rows, size % 2 == 0, matrix.size == start_of(size.ceil_div(lane_count))
+
+  claim result.size == size
+
+  var columns = matrix, inverses = List.filled(size.ceil_div(lane_count), zeros)
+  for panel in 0..inverses.size {
     (start, end) = (start_of(panel), start_of(panel + 1))
-    solve_panel(edit factor.columns[start..end], factor.columns[..start], factor.inverses[..panel])
-    factor.inverses[panel] =
-      finish_panel(edit factor.columns[start..end], size - lane_count * panel)
+    solve_panel(edit columns[start..end], columns[..start], inverses[..panel])
+    inverses[panel] = finish_panel(edit columns[start..end], size - lane_count * panel)
   }
 
-  factor
+  Factor { size, columns, inverses }
 }
 
 // Works out a panel's columns before its diagonal, from the panels above it.
 simd fn solve_panel(edit panel: [Lanes], columns: [Lanes], inverses: [Lanes]) {
+  require inverses.size <= most_rows, columns.size == start_of(inverses.size)
+  require panel.size >= lane_count * inverses.size
+
   for above, scales in inverses {
     edit own = panel[..lane_count * (above + 1)]
     other = columns[start_of(above)..][..own.size]
@@ -53,6 +70,8 @@ simd fn solve_panel(edit panel: [Lanes], columns: [Lanes], inverses: [Lanes]) {
 
 // Factors a panel's square on the diagonal, and returns the diagonal's reciprocals.
 simd fn finish_panel(edit panel: [Lanes], rows: Int) -> Lanes {
+  require panel.size >= 8
+
   var square = reduced(panel, panel), inverses = zeros
   for column in 0..8 {
     inverse = if column < rows { 1.0 / square[column].at[column].sqrt() } else { 0.0 }
@@ -94,7 +113,9 @@ inline fn eliminate(edit square: [Lanes; 8], column: Size, below: Lanes) {
 // Adds two rows to the matrix. `products` has their entries in the columns that it already has. Of
 // their own two columns, `diagonal` has the entries on the diagonal and `cross` the one off it.
 pub fn Factor.push(edit self, take products: List<ComplexLanes>, diagonal: Complex, cross: F64) {
-  require products.size == @inverses.size, @size % 2 == 0
+  require products.size == @size.ceil_div(lane_count), @size < most_rows
+
+  claim @size == old @size + 2
 
   var rows = products
   @divide(edit rows, 0)
@@ -104,9 +125,8 @@ pub fn Factor.push(edit self, take products: List<ComplexLanes>, diagonal: Compl
   second = (diagonal.im - squares.im - below * below).sqrt()
 
   (panel, lane) = (@size / lane_count, @size % lane_count)
-  @columns.grow_to(start_of(panel + 1), zeros)
-  @inverses.grow_to(panel + 1, zeros)
-  edit own = @columns[start_of(panel)..]
+  open_panel(edit @columns, edit @inverses, panel)
+  edit own = @columns[start_of(panel)..][..lane_count * (panel + 1)]
   for column in 0..@size {
     entries = rows[column / lane_count].lane(column % lane_count)
     (own[column].at[lane], own[column].at[lane + 1]) = (entries.re, entries.im)
@@ -117,21 +137,40 @@ pub fn Factor.push(edit self, take products: List<ComplexLanes>, diagonal: Compl
   @size += 2
 }
 
+// Makes this panel the last one, if it isn't already.
+fn open_panel(edit columns: List<Lanes>, edit inverses: List<Lanes>, panel: Size) {
+  require panel <= inverses.size <= panel + 1, panel < most_rows
+  require columns.size == start_of(inverses.size)
+
+  claim inverses.size == panel + 1 and columns.size == start_of(inverses.size)
+  claim columns.size == start_of(panel) + lane_count * (panel + 1)
+
+  if panel < inverses.size { return }
+  inverses.push(zeros)
+  columns.grow_by(lane_count * inverses.size, zeros)
+}
+
 // Takes back the two rows that were added last.
 pub fn Factor.pop(edit self) {
   require @size >= 2
 
+  claim @size == old @size - 2
+
   @size -= 2
-  (panel, lane) = (@size / lane_count, @size % lane_count)
+  (panel, lane) = (@inverses.size - 1, @size % lane_count)
+  if lane == 0 {
+    @inverses.truncate(panel)
+    @columns.truncate(start_of(panel))
+    return
+  }
+
   for edit column in @columns[start_of(panel)..] { column.at[lane..].fill(0.0) }
   @inverses[panel].at[lane..].fill(0.0)
-  @inverses.truncate(@size.ceil_div(lane_count))
-  @columns.truncate(start_of(@inverses.size))
 }
 
 // Divides two vectors by the factor. Their rows before `first` have been divided already.
 pub simd fn Factor.divide(self, edit rows: [ComplexLanes], first: Size) {
-  require rows.size == @inverses.size
+  require rows.size == @size.ceil_div(lane_count)
 
   for panel in first..rows.size {
     own = @columns[start_of(panel)..][..lane_count * (panel + 1)]
@@ -155,7 +194,7 @@ pub simd fn Factor.divide(self, edit rows: [ComplexLanes], first: Size) {
 
 // Divides two vectors by the factor's transpose.
 pub simd fn Factor.divide_back(self, edit rows: [ComplexLanes]) {
-  require rows.size == @inverses.size
+  require rows.size == @size.ceil_div(lane_count)
 
   for panel in reverse 0..rows.size {
     var re = [zeros; 8], im = [zeros; 8]

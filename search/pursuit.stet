@@ -4,7 +4,7 @@
 import ../sound/complex { zero }
 import ../sound/hit { SampleRate, decay_of, frequency_of, ring_of }
 import ../sound/tone { Mode, Tone }
-import ./atoms { Atoms, Weights }
+import ./atoms { Atoms, Weights, most_tones }
 import ./dictionary { Dictionary }
 import ./opening { Opening }
 import ./products { Correlation, correlate, energy }
@@ -82,19 +82,27 @@ type Pursuit {
   fit: Fit,
   retuned_at: F64,  // The misfit when retuning last began.
 }
+  where refit.click.samples.size <= fit.head.size,
+    fit.head.size == signal.opening.ceil_div(3),
+    scores.count() == dictionary.size
 
 // Weights for some tones, and the start of the residual that they leave.
 data Fit { weights: Weights, head: List<F64> }
 
 // Adds tones to an empty selection, until its budget is spent or nothing is left to find.
 pub fn pursue(edit chosen: Selection, recording: Recording, options: Options) {
+  require chosen.tones.size == 0
+
   claim chosen.has_same_task(old chosen)
 
   goal = chosen.error() * F64(10).pow(-options.depth / 10.0)
-  if not wants_more(chosen, goal) { return }
+  if not (wants_more(chosen, goal) and chosen.error() > 0.0) { return }
+  if recording.signal.opening == recording.samples.size { return }
 
   var pursuit = Pursuit(chosen, recording, options), refusals = 0
   for _ in 0..pursuit.dictionary.size {
+    invariant pursuit.is_level_with(chosen) and 0 <= refusals <= most_refusals
+
     if not wants_more(chosen, goal) or refusals == most_refusals { break }
     pursuit.scores.update(pursuit.late_modes(), slack * chosen.late_error)
     best = pursuit.scores.take_best() else break
@@ -104,6 +112,8 @@ pub fn pursue(edit chosen: Selection, recording: Recording, options: Options) {
     if pursuit.meets_noise(best) { pursuit.hold_click() }
     refusals = if pursuit.add(edit chosen, tone) { 0 } else { refusals + 1 }
     for _ in 0..most_retunes {
+      invariant pursuit.is_level_with(chosen)
+
       if not (goal < chosen.error() and misfit_of(chosen) < retune_share * pursuit.retuned_at) {
         break
       }
@@ -114,7 +124,9 @@ pub fn pursue(edit chosen: Selection, recording: Recording, options: Options) {
 }
 
 fn wants_more(chosen: Selection, goal: F64) -> Bool {
-  chosen.tones.size < chosen.budget
+  claim if result { chosen.tones.size < most_tones }
+
+  chosen.tones.size < min(chosen.budget, most_tones)
     and chosen.error() > goal
     and chosen.late_error >= least_gain * chosen.error()
 }
@@ -131,6 +143,11 @@ fn ignored_for(chosen: Selection) -> F64 {
 
 fn Pursuit.new(chosen: Selection, recording: Recording, options: Options) -> Pursuit {
   from recording
+  require recording.signal.opening < recording.samples.size
+  proved require chosen.error() > 0.0
+
+  claim result.refit.atoms.items.size == 0 and result.scores.rows.size == 0
+  claim result.fit.weights.rows.size == 0
 
   (samples, rate, signal) = (recording.samples, recording.rate, recording.signal)
   fastest = decay_of(options.shortest_ring, rate)
@@ -150,8 +167,19 @@ fn Pursuit.new(chosen: Selection, recording: Recording, options: Options) -> Pur
   }
 }
 
+// Whether the fit is for the refit's tones, and those are as many as the selection's.
+fn Pursuit.is_level_with(self, chosen: Selection) -> Bool {
+  @refit.atoms.items.size == chosen.tones.size
+    and @fit.weights.is_for(chosen.tones.size)
+    and @scores.rows.size <= chosen.tones.size
+}
+
 // The modes as they carry on after the opening.
 fn Pursuit.late_modes(self) -> List<Mode> {
+  require @fit.weights.is_for(@refit.atoms.items.size)
+
+  claim result.size == @refit.atoms.items.size
+
   atoms = @refit.atoms.items
   List.filled_by(atoms.size, at => Mode {
     tone: atoms[at].tone,
@@ -174,6 +202,8 @@ fn Pursuit.tuner(self, chosen: Selection) -> Tuner {
 // during a held click. That would make a partial ring too long, so one that predicts some of the
 // click is tuned to all of the residual.
 fn Pursuit.tune(self, chosen: Selection, listed: Tone) -> Tuned? {
+  require @is_level_with(chosen)
+
   (tuner, held, click) = (@tuner(chosen), @held(), @refit.click.samples)
   start = @signal.atom(listed)
   if @holds_click() {
@@ -189,6 +219,8 @@ fn Pursuit.tune(self, chosen: Selection, listed: Tone) -> Tuned? {
 }
 
 fn Pursuit.tune_by(self, tuner: Tuner, held: [F64], start: Atom) -> Tuned {
+  require @fit.weights.is_for(@refit.atoms.items.size)
+
   atoms = @refit.atoms
   tuner.tune(
     @signal,
@@ -209,7 +241,9 @@ fn Pursuit.left_by(self, tuned: Tuned, samples: [F64]) -> List<F64> {
 // Tunes a tone and refits it with the others. Returns whether the selection accepted it.
 fn Pursuit.add(edit self, edit chosen: Selection, listed: Tone) -> Bool {
   from constants
+  require @is_level_with(chosen), chosen.tones.size < most_tones
 
+  claim @is_level_with(chosen)
   claim chosen.has_same_task(old chosen)
 
   found = @tune(chosen, listed) else return false
@@ -243,6 +277,10 @@ fn click_span(signal: Signal) -> [F64] { signal.head[..signal.opening.ceil_div(3
 
 // Returns a refit's weights, and what they leave where a click may be held.
 fn Pursuit.fit_of(self, refit: Refit, take weights: Weights) -> Fit {
+  require weights.is_for(refit.atoms.items.size)
+
+  claim result.weights.is_for(refit.atoms.items.size) and result.head.size == @fit.head.size
+
   Fit { head: refit.atoms.left_of(click_span(@signal), weights), weights }
 }
 
@@ -252,6 +290,8 @@ fn Pursuit.held(self) -> [F64] { @fit.head[..@refit.click.samples.size] }
 
 // Correlates a tone with the signal minus the weighted tones, and minus what's held at its start.
 fn unfitted(atoms: Atoms, weights: Weights, ignored: F64, held: [F64], atom: Atom) -> Correlation {
+  require weights.is_for(atoms.items.size)
+
   left = atom.correlation(ignored) - atoms.correlate(weights, atom, ignored)
   if held.is_empty() { left } else { left - correlate(held, atom.pole()) }
 }
@@ -261,6 +301,8 @@ fn Pursuit.holds_click(self) -> Bool { not @refit.click.samples.is_empty() }
 // Noise that rings, such as a snare's wires, takes many tones, and together they could fit any
 // click. Returns whether the dictionary's best tone is the first of those.
 fn Pursuit.meets_noise(edit self, best: Size) -> Bool {
+  require best < @scores.count()
+
   @signal.opening > 0
     and not @holds_click()
     and not @scores.stands_out(best, @dictionary.neighbors(best))
@@ -269,6 +311,8 @@ fn Pursuit.meets_noise(edit self, best: Size) -> Bool {
 // Takes what's left at the start as the click. Later fits leave it alone, so they can count the
 // opening in full.
 fn Pursuit.hold_click(edit self) {
+  claim @refit.atoms.items.size == old @refit.atoms.items.size
+
   click = Click(@signal.head, @fit.head)
   @refit = @refit.retuned(copy @refit.atoms, @refit.ridge, 0.0)
   @refit.hold(click)
@@ -278,7 +322,9 @@ fn Pursuit.hold_click(edit self) {
 // the others subtracted, and then refits them all.
 fn Pursuit.retune(edit self, edit chosen: Selection) {
   from constants
+  require @is_level_with(chosen)
 
+  claim @is_level_with(chosen)
   claim chosen.has_same_task(old chosen)
 
   @retuned_at = misfit_of(chosen)
@@ -292,6 +338,8 @@ fn Pursuit.retune(edit self, edit chosen: Selection) {
   held = @held()
   var atoms = copy @refit.atoms, weights = copy @fit.weights
   for index, before in @refit.atoms.items {
+    invariant atoms.items.size == chosen.tones.size and weights.is_for(chosen.tones.size)
+
     weight = weights.get(index)
     weights.set(index, zero)
     after = tuner.tune(
@@ -322,6 +370,8 @@ fn Pursuit.retune(edit self, edit chosen: Selection) {
 // shrinks with the error, so that a clean hit still gets its exact amplitudes. A click's error
 // never shrinks, so it only counts until it's 30 times what still rings.
 fn Pursuit.ridge_for(self, chosen: Selection) -> F64 {
+  require @is_level_with(chosen)
+
   unexplained = min(chosen.error(), 30.0 * chosen.late_error) / @energy
   canceled = max(@refit.atoms.energy_apart(@fit.weights) / @energy - 1.0, 0.0)
   least_ridge + first_ridge * unexplained + canceling_ridge * canceled * unexplained.sqrt()

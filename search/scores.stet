@@ -76,7 +76,7 @@ const no_normalizer = Normalizer { cosine: no_floats, cross: no_floats, sine: no
 
 // Scores each tone against a signal, whose energy is given.
 pub fn Scores.new(dictionary: Dictionary, signal: [F32], energy: F64) -> Scores {
-  require energy > 0.0
+  proved require energy > 0.0
 
   claim result.count() == dictionary.size and result.rows.size == 0
 

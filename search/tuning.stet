@@ -29,7 +29,7 @@ data Trial { tone: Tone, weight: Complex, gain: F64, slope: Complex, curvature: 
 // Returns a tone near `start` that best fits a residual, and its weight. `correlate` gives the
 // residual's products with a tone, with the opening ignored as the tuner's is. It never moves onto
 // a tone that is taken.
-pub fn Tuner.tune(
+pub inline fn Tuner.tune(
   self,
   signal: Signal,
   start: Atom,

@@ -91,6 +91,8 @@ pub inline fn ComplexLanes.all(value: Complex) -> ComplexLanes {
 
 // One lane of each of eight rows. Asking for all eight columns transposes them by shuffles.
 pub inline fn ComplexLanes.column(rows: [ComplexLanes; 8], lane: Size) -> ComplexLanes {
+  require lane < lane_count
+
   ComplexLanes { re: Lanes.by(k => rows[k].re.at[lane]), im: Lanes.by(k => rows[k].im.at[lane]) }
 }
 
@@ -136,10 +138,14 @@ pub inline fn ComplexLanes.squared(self) -> ComplexLanes {
 pub inline fn ComplexLanes.size_squared(self) -> Lanes { @re.mul_add(@re, @im * @im) }
 
 pub inline fn ComplexLanes.lane(self, lane: Size) -> Complex {
+  require lane < lane_count
+
   Complex { re: @re.at[lane], im: @im.at[lane] }
 }
 
 pub inline fn ComplexLanes.set(edit self, lane: Size, value: Complex) {
+  require lane < lane_count
+
   (@re.at[lane], @im.at[lane]) = (value.re, value.im)
 }
 
