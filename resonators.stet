@@ -109,7 +109,8 @@ fn find_resonators(
   options: Options,
 ) -> (List<Resonator>, List<F64>) {
   claim result.0.size <= budget and has_no_repeats(result.0)
-  claim result.1.size == result.0.size + 1 and is_falling(result.1)
+  claim result.1.size == result.0.size + 1
+  claim is_falling(result.1)
 
   recording = Recording(signal, rate, pursuit.opening_size(options, rate, signal.size))
   var chosen = Selection(recording, budget)

@@ -168,7 +168,8 @@ fn repeats_a_tone(tones: [Probe]) -> Bool {
 
 // Returns the accepted tones, at the weights that they were accepted with.
 pub fn Selection.resonators(self) -> List<Resonator> {
-  claim result.size == @tones.size and has_no_repeats(result)
+  claim result.size == @tones.size
+  claim has_no_repeats(result)
   claim every at, tone in @tones { identical(result[at], tone.voicing.at_weight(@weights[at])) }
 
   resonators_of(@tones, @weights)
