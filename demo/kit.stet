@@ -16,9 +16,10 @@ pub table Drum | pitch: F64 | partials: Size | spread: F64 | ring: F64 | bend: F
 // A recording, and the parts of it that are the stick's click and the rattle.
 pub data Take { samples: List<F32>, stick: List<F32>, rattle: List<F32> }
 
-// Returns a hit with a peak of 0.8, after 5 ms of hiss.
-pub fn Drum.record(self, rate: u32, seconds: F64) -> Take {
-  var rng = random.new(Int(self))
+// Returns a hit with a peak of 0.8, after 5 ms of hiss. Each take has its own noise, and its own
+// levels and phases for the partials.
+pub fn Drum.record(self, rate: u32, seconds: F64, number: u32 = 0) -> Take {
+  var rng = random.new(Int(self) + Drum.all.size * Int(number))
   times = List.filled_by((seconds * F64(rate)).to_int_clamped(0), n => F64(n) / F64(rate) - 0.005)
   noise = times.map(_ => rng.normal())
   stick = List.filled_by(times.size, n => noise[n] * 0.5 * fall(times[n], 0.012))

@@ -1,0 +1,45 @@
+// Holds the README's figures for how much louder an edit can be than the recording. Resonators that
+// cancel each other in the recording are unmasked by an edit, and how much they do varies by take.
+
+import resonators { Controls, Hit, analyze, render }
+import ../demo/kit { Drum }
+
+// In decibels over the recording's peak.
+const usual_limit = 11.0
+const extreme_limit = 13.0
+
+data Blasts { drum: Text, number: u32, budget: Size, pitch: F64, ring: F64, decibels: F64 }
+
+fn peak_of(samples: [F32]) -> F64 { F64(samples.map(x => x.abs()).max() else 0.0) }
+
+fn is_usual(controls: Controls) -> Bool { controls.pitch.abs() <= 24.0 and controls.ring <= 8.0 }
+
+// Takes come at two rates and two lengths.
+pub fn try_take(drum: Drum, number: u32, budget: Size, limit: F64 = usual_limit) {
+  (rate, seconds) =
+    (if number % 2 == 0 { u32(44_100) } else { 48_000 }, if number % 4 < 2 { 0.5 } else { 1.0 })
+  samples = drum.record(rate, seconds, number).samples
+  (hit, peak) = (analyze(samples, rate, budget).hit, peak_of(samples))
+  for pitch in [-48.0, -24.0, -12.0, -5.0, 0.0, 7.0, 12.0, 24.0, 48.0] {
+    for ring in [0.01, 0.1, 0.5, 1.0, 2.0, 8.0, 100.0] {
+      controls = Controls { pitch, ring }
+      decibels = 20.0 * (peak_of(render(hit, controls, samples.size)) / peak).log10()
+      if not (decibels <= if is_usual(controls) { limit } else { extreme_limit }) {
+        fail Blasts { drum: drum.name, number, budget, pitch, ring, decibels }
+      }
+    }
+  }
+}
+
+fn main() {
+  for drum in Drum.all {
+    for number in 1..=4 { try_take(drum, u32(number), [4, 12, 32, 128][number - 1]) }
+  }
+
+  // These are the loudest that slow/many_takes.stet meets.
+  try_take(:tom, 358, 128)
+  try_take(:kick, 135, 32)
+
+  // The README also gives this one, which was the loudest of 2,000 kicks and 2,000 toms.
+  try_take(:tom, 1327, 32, limit: 11.8)
+}
