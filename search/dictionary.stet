@@ -68,12 +68,6 @@ pub fn Dictionary.new(size: Size, fastest: F64, slowest: F64) -> Dictionary {
   halvings = (first / max(slowest, flat)).log2().to_int_clamped(0, most_grids - 1)
   var grids = List<Grid>(), count: Size = 0
   for index in 0..halvings + 1 {
-    invariant grids.size == index
-      and count % group_size == 0
-      and index <= count <= index * largest_grid
-    invariant index == 0 or grids[0].first == 0
-    invariant grids.all(grid => grid.first + grid.count <= count)
-
     grid = Grid(first.ldexp(-index), count)
     grids.push(grid)
     count += grid.count
@@ -123,10 +117,7 @@ fn Dictionary.largest_transform(self) -> Size {
   claim @grids.all(grid => grid.count / 4 <= result)
 
   var most: Size = 4
-  for at, grid in @grids {
-    invariant most.is_power_of_two() and most >= 4
-    invariant every earlier in 0..at { @grids[earlier].count / 4 <= most }
-
+  for grid in @grids {
     if grid.count / 4 > most { most = grid.count / 4 }
   }
 

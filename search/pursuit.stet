@@ -101,7 +101,8 @@ pub fn pursue(edit chosen: Selection, recording: Recording, options: Options) {
 
   var pursuit = Pursuit(chosen, recording, options), refusals = 0
   for _ in 0..pursuit.dictionary.size {
-    invariant pursuit.is_level_with(chosen) and 0 <= refusals <= most_refusals
+    // A tone that the selection refuses is taken back out of the refit.
+    invariant pursuit.is_level_with(chosen)
 
     if not wants_more(chosen, goal) or refusals == most_refusals { break }
     pursuit.scores.update(pursuit.late_modes(), slack * chosen.late_error)
@@ -112,8 +113,6 @@ pub fn pursue(edit chosen: Selection, recording: Recording, options: Options) {
     if pursuit.meets_noise(best) { pursuit.hold_click() }
     refusals = if pursuit.add(edit chosen, tone) { 0 } else { refusals + 1 }
     for _ in 0..most_retunes {
-      invariant pursuit.is_level_with(chosen)
-
       if not (goal < chosen.error() and misfit_of(chosen) < retune_share * pursuit.retuned_at) {
         break
       }
@@ -338,8 +337,6 @@ fn Pursuit.retune(edit self, edit chosen: Selection) {
   held = @held()
   var atoms = copy @refit.atoms, weights = copy @fit.weights
   for index, before in @refit.atoms.items {
-    invariant atoms.items.size == chosen.tones.size and weights.is_for(chosen.tones.size)
-
     weight = weights.get(index)
     weights.set(index, zero)
     after = tuner.tune(

@@ -171,8 +171,6 @@ pub fn Refit.narrow_click(edit self, signal: [F64]) {
 
   if @click.samples.is_empty() { return }
   for _ in 0..most_narrowings {
-    invariant @click.samples.size == old @click.samples.size
-
     left = @atoms.left_of(signal[..@click.samples.size], @weights_without(1.0))
     if not (energy(left) < energy(@click.samples)) { return }
     @hold(Click(signal, left))

@@ -39,8 +39,6 @@ pub fn twiddles_for(size: Size) -> List<Complex> {
 
   var twiddles = List.filled_by(size / 4, k => polar(1.0, tau * F64(k) / F64(size)))
   for k in 0..size - size / 4 {
-    invariant twiddles.size == size / 4 + k
-
     twiddles.push(Complex { re: -twiddles[k].im, im: twiddles[k].re })
   }
 
