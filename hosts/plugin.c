@@ -3,6 +3,14 @@
 #include <assert.h>
 #include <math.h>
 
+// The header defines these for calls that always return, with no panic and no use of the heap.
+#if !defined(resonators_stet_finishes_Voice_strike) ||       \
+    !defined(resonators_stet_finishes_Voice_set_controls) || \
+    !defined(resonators_stet_finishes_Voice_fill) ||         \
+    !defined(resonators_stet_finishes_Voice_is_finished)
+#error "a voice isn't safe on an audio thread"
+#endif
+
 enum { RATE = 48000, SIZE = 24000, BUFFER = 120 };
 
 static float thud(double frequency, int n) {
