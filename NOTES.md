@@ -4,6 +4,9 @@
 - Rules 3 and 8 limit how well very short wires (a ring under about 0.1 s) are fitted. A tone that
   fits their tail is loud at the start, where it can't take the click and so adds error. Both rules
   are kept, and the tail is fitted a few decibels less closely than it could be. Is that all right?
+- Rule 3 is judged on a closed form for each proposal's error, and the result is played once to
+  confirm it. Playing every proposal would make an analysis about five times as slow. Is the closed
+  form firm enough?
 
 ## Rules that must always hold
 1. I never get more resonators than my budget.
@@ -15,8 +18,8 @@
    Nothing drones on after it.
 6. Pitch, ring and attack are separate: turning one leaves the other two alone. Pitch and ring
    leave the leftover alone.
-7. Playing a hit is safe on an audio thread: it never allocates, and the size of the host's buffers
-   doesn't change the sound.
+7. Playing a hit is safe on an audio thread: it never allocates or panics, and the size of the
+   host's buffers doesn't change the sound.
 8. A larger budget doesn't take the stick's click away from the attack control, on a noisy drum as
    on a clean one.
 9. What rings in my drum follows pitch and ring.
@@ -25,6 +28,7 @@
 - Silence, an empty recording or a budget of 0 gives no resonators, and the attack is the recording.
 - The search also stops early after eight tones in a row that each remove under 0.01% of the error,
   either in all or after the opening.
+- A budget above 2^24 counts as 2^24, which is more tones than any memory could refit.
 - The error includes the click and the start of any wires, so a `depth` below their level is never
   reached.
 - If a click cancels the start of a much fainter tone, the true tone would raise the error. It's tried
