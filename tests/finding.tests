@@ -93,3 +93,17 @@ test "a recording's level only changes the amplitudes" {
   scaled = Resonator { ..thud, amplitude: level }
   expect is_close(analyze(record([scaled], rate, 1000), rate, 1).hit.resonators[0], scaled, 0.02)
 }
+
+test "a wood block's short partials are found" {
+  partials: List<Resonator> = [
+    Resonator { frequency: 318.0, ring: 0.036, amplitude: 0.36, phase: 0.5 },
+    Resonator { frequency: 796.0, ring: 0.032, amplitude: 0.99, phase: 0.6 },
+    Resonator { frequency: 1150.0, ring: 0.027, amplitude: 0.91, phase: -0.75 },
+  ]
+
+  hit = analyze(record(partials, 48_000, 9600), 48_000, 32).hit
+  expect hit.resonators.size == 3
+  for index, found in hit.resonators.sorted_by(r => r.frequency) {
+    expect is_close(found, partials[index], 0.02)
+  }
+}
