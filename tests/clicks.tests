@@ -3,7 +3,7 @@
 import math { tau }
 import random
 import resonators { Controls, Hit, Options, Resonator, analyze, render }
-import ./plain { dot, energy_of, mix }
+import ./plain { dot, energy_of, mix, record }
 
 const rate = 48_000
 
@@ -146,6 +146,24 @@ test "whatever budget is to spare, the resonators are the partials and the attac
   expect hit.resonators.size == partials.size
   expect partials.all(p => near(hit, p.frequency, 1.0).size == 1)
   expect energy_of(mix(hit.attack, click.map(x => -x))) <= energy_of(click) / 16.0
+}
+
+test "several partials that ring only a little longer than a click all leave the attack" (
+  seed: Int,
+  has_click: Bool,
+) {
+  var rng = random.new(seed)
+  partials = List.filled_by(2 + rng.below(5), band => Resonator {
+    frequency: 200.0 + 400.0 * F64(band) + 200.0 * rng.float(),
+    ring: 0.025 + 0.035 * rng.float().powi(2),
+    amplitude: 0.2 + 0.8 * rng.float(),
+    phase: tau * rng.float(),
+  })
+
+  ringing = record(partials, rate, rate / 10)
+  click = sound([], if has_click { 1.0 } else { 0.0 }, ringing.size)
+  hit = analyze(mix(ringing, click), rate, partials.size + 4, Options { onset: 0 }).hit
+  expect energy_of(mix(hit.attack, click.map(x => -x))) <= energy_of(ringing) / 100.0
 }
 
 test "a large budget that goes on a rattle doesn't take the click with it" {
