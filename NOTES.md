@@ -4,6 +4,9 @@
 - Rules 3 and 8 limit how well very short wires (a ring under about 0.1 s) are fitted. A tone that
   fits their tail is loud at the start, where it can't take the click and so adds error. Both rules
   are kept, and the tail is fitted a few decibels less closely than it could be. Is that all right?
+- Rules 8 and 9 meet in a short, dull thud, which may be a few partials or may be noise. It counts as
+  partials while one tone has a fifth of what rings. So a wood block is found, but a dull click under
+  short, dull noise is more often partly taken. Is that the right way round?
 - Rule 3 is judged on a closed form for each proposal's error, and the result is played once to
   confirm it. Playing every proposal would make an analysis about five times as slow. Is the closed
   form firm enough?

@@ -69,6 +69,10 @@ const most_retunes = 200
 // of its energy. Noise seldom does.
 const predicted_share = 0.9
 
+// A tone that has this share of what's left after the opening is a partial. In wide noise, even
+// a short burst of it, the best tone has much less.
+const dominant_share = 0.2
+
 // The residual is never kept whole. Its products with a tone are the signal's minus the chosen
 // tones', and the selection works out its energy.
 type Pursuit {
@@ -110,7 +114,7 @@ pub fn pursue(edit chosen: Selection, recording: Recording, options: Options) {
     tuner = pursuit.tuner(chosen)
     tone = tuner.limit(pursuit.dictionary.tone(best))
     if pursuit.refit.atoms.items.any(atom => tuner.are_alike(atom.tone, tone)) { continue }
-    if pursuit.meets_noise(best) { pursuit.hold_click() }
+    if pursuit.meets_noise(chosen, best, tone) { pursuit.hold_click() }
     refusals = if pursuit.add(edit chosen, tone) { 0 } else { refusals + 1 }
     for _ in 0..most_retunes {
       if not (goal < chosen.error() and misfit_of(chosen) < retune_share * pursuit.retuned_at) {
@@ -299,12 +303,29 @@ fn Pursuit.holds_click(self) -> Bool { not @refit.click.samples.is_empty() }
 
 // Noise that rings, such as a snare's wires, takes many tones, and together they could fit any
 // click. Returns whether the dictionary's best tone is the first of those.
-fn Pursuit.meets_noise(edit self, best: Size) -> Bool {
-  require best < @scores.count()
+fn Pursuit.meets_noise(edit self, chosen: Selection, best: Size, tone: Tone) -> Bool {
+  require @is_level_with(chosen), best < @scores.count()
 
   @signal.opening > 0
     and not @holds_click()
     and not @scores.stands_out(best, @dictionary.neighbors(best))
+    and not @dominates(chosen, tone)
+}
+
+// Short partials have such wide peaks that a few of them fill the spectrum, and none stands out.
+// But unlike noise, the best of them is much of what rings after the opening.
+fn Pursuit.dominates(self, chosen: Selection, listed: Tone) -> Bool {
+  require @is_level_with(chosen)
+
+  deaf = Tuner { ..@tuner(chosen), opening: Opening { size: @signal.opening, ignored: 1.0 } }
+  found = deaf.tune(
+    @signal,
+    @signal.atom(listed),
+    atom => unfitted(@refit.atoms, @fit.weights, 1.0, [], atom),
+    _ => false,
+  )
+
+  found.atom.own(1.0).energy(found.weight) > dominant_share * chosen.late_error
 }
 
 // Takes what's left at the start as the click. Later fits leave it alone, so they can count the

@@ -47,6 +47,9 @@ const most_retunes = 200
 // of its energy. Noise seldom does.
 const predicted_share = 0.9
 
+// A tone that has this share of what's left after the opening is a partial.
+const dominant_share = 0.2
+
 type Pursuit {
   options: Options,
   dictionary: Dictionary,
@@ -70,7 +73,7 @@ pub fn pursue(edit chosen: Selection, options: Options) {
     tuner = pursuit.tuner(chosen)
     tone = tuner.limit(pursuit.dictionary.tones[best])
     if pursuit.modes.any(mode => tuner.are_alike(mode.tone, tone)) { continue }
-    if pursuit.meets_noise(chosen, best) { pursuit.hold_click(chosen) }
+    if pursuit.meets_noise(chosen, best, tone) { pursuit.hold_click(chosen) }
     refusals = if pursuit.add(edit chosen, tone) { 0 } else { refusals + 1 }
     for _ in 0..most_retunes {
       if not (goal < chosen.error() and misfit_of(chosen) < retune_share * pursuit.retuned_at) {
@@ -192,10 +195,20 @@ fn Pursuit.holds_click(self) -> Bool { not @refit.click.samples.is_empty() }
 
 // Noise that rings, such as a snare's wires, takes many tones, and together they could fit any
 // click. Returns whether the dictionary's best tone is the first of those.
-fn Pursuit.meets_noise(self, chosen: Selection, best: Size) -> Bool {
+fn Pursuit.meets_noise(self, chosen: Selection, best: Size, tone: Tone) -> Bool {
   chosen.opening > 0
     and not @holds_click()
     and not @scores.stands_out(best, @dictionary.neighbors(@dictionary.tones[best]))
+    and not @dominates(chosen, tone)
+}
+
+// Short partials fill the spectrum, but the best of them is much of what rings after the opening.
+fn Pursuit.dominates(self, chosen: Selection, listed: Tone) -> Bool {
+  deaf = Tuner { ..@tuner(chosen), opening: Opening { size: chosen.opening, ignored: 1.0 } }
+  found = deaf.tune(chosen.residual, Mode { tone: listed, weight: zero }, _ => false)
+  var played = List.filled(chosen.signal.size, 0.0)
+  subtract_modes(edit played, [found])
+  energy(played[chosen.opening..]) > dominant_share * chosen.late_error
 }
 
 // Takes what's left in the first third of the opening as the click, since even the longest click
