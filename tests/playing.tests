@@ -206,6 +206,16 @@ test "a ring that is turned down after the hit's end fades, and turning it up do
   expect voice.is_finished()
 }
 
+test "a ring that is turned down just before the hit's end fades too" {
+  var voice = Voice(steady(), Controls { ring: 9.0 }), before = [F32(0); 420], after = [F32(0); 300]
+  voice.strike()
+  voice.fill(edit before)
+  voice.set_controls(Controls {})
+  voice.fill(edit after)
+  expect after[0] > 0.99 and every n in 1..300 { 0.0 <= after[n - 1] - after[n] < 0.01 }
+  expect voice.is_finished()
+}
+
 test "an onset and an end can be anywhere, in either order" {
   (onset, end) = (each(0, 50, 1 << 56), each(0, 50, 1 << 56))
   samples = render(Hit { ..steady(), onset, end }, Controls { ring: each(0.5, 1.0) }, 100)
