@@ -216,6 +216,25 @@ test "a ring that is turned down just before the hit's end fades too" {
   expect voice.is_finished()
 }
 
+// This level has fallen by 60 dB when its recording stops. At half its ring it falls by up to 0.004
+// in a sample, and a whole fade takes off 0.007 more.
+test "however the ring is turned, a hit that was recorded until it died away ends with no click" (
+  seed: Int,
+) {
+  var rng = random.new(seed), heard = List<F32>()
+  var voice = Voice(Hit { ..one_tone(0.0, 0.5), end: 4000 })
+  voice.strike()
+  while not voice.is_finished() {
+    voice.set_controls(Controls { ring: [0.5, 1.0, 1.02, 1.05, 2.0, 8.0][rng.below(6)] })
+    var buffer = List.filled(rng.below(3000), F32(9))
+    voice.fill(edit buffer)
+    heard.extend(buffer)
+  }
+
+  heard.push(0.0)
+  expect every n in 1..heard.size { (heard[n] - heard[n - 1]).abs() < 0.011 }
+}
+
 test "an onset and an end can be anywhere, in either order" {
   (onset, end) = (each(0, 50, 1 << 56), each(0, 50, 1 << 56))
   samples = render(Hit { ..steady(), onset, end }, Controls { ring: each(0.5, 1.0) }, 100)
