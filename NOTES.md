@@ -44,6 +44,7 @@
 - A new voice is silent until it's struck, and striking it again cuts off what it was playing.
 - New pitch and ring settings take effect within 32 samples. The attack's level changes at once.
 - When a longer ring moves a hit's end later, the resonators fade over up to 20 ms before they stop.
+- If a ring above 1 is turned down during a hit, the fade takes all 20 ms, even past the hit's end.
 - A hit whose `end` is at or before its onset plays only its attack.
 - A voice that has played for 2^55 samples (over 5,000 years) stops until it's struck again.
 - A resonator is dropped once it has fallen by 180 dB, or up to 768 samples later.

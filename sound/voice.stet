@@ -27,6 +27,7 @@ pub type Voice {
   frame_end: Size = 0,
   position: Size,
   fade_start: Size? = none,
+  is_damped: Bool = false,  // Whether a long ring has been turned down since the onset.
 }
   where frame_start <= frame_end <= frame_start + frame_size,
     (frame_end - frame_start) % block_size == 0,
@@ -60,6 +61,12 @@ export fn Voice.set_controls(edit self, controls: Controls) fails PlayError {
 
   if not controls.is_playable() { fail :bad_controls }
   if controls.pitch != @controls.pitch or controls.ring != @controls.ring { @cut_frame() }
+
+  // A fade that is under way keeps its slope, or the level would jump.
+  if @controls.ring > max(controls.ring, 1.0) and @position > @onset and @fade_start is none {
+    @is_damped = true
+  }
+
   @controls = controls
 }
 
@@ -110,7 +117,7 @@ export fn Voice.strike(edit self) {
   @bank.strike()
   @is_tuned = false
   (@position, @frame_start, @frame_end) = (0, @onset, @onset)
-  @fade_start = none
+  (@fade_start, @is_damped) = (none, false)
 }
 
 // Overwrites `out` with the voice's next samples.
@@ -187,9 +194,12 @@ fn Voice.fade_frame(edit self, end: Size, size: Size) {
   fade(edit @frame[..size], F64(@position + 1 - start), F64(@fade_steps(start)))
 }
 
+// A long ring that was turned down has kept the resonators louder than the recording was at its
+// end, so they get the whole fade.
 fn Voice.fade_steps(self, start: Size) -> Int {
   claim 1 <= result <= @fade_size + 1
 
+  if @is_damped { return @fade_size + 1 }
   (start - (@end else start)).clamp(0, @fade_size) + 1
 }
 

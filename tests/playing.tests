@@ -216,6 +216,18 @@ test "a ring that is turned down just before the hit's end fades too" {
   expect voice.is_finished()
 }
 
+test "a ring that was turned down before the onset, or in an earlier strike, adds no fade" {
+  var voice = Voice(steady(), Controls { ring: 9.0 }), buffer = [F32(0); 700]
+  voice.strike()
+  voice.fill(edit buffer[..420])
+  voice.set_controls(Controls { ring: 2.0 })
+  voice.strike()
+  voice.fill(edit buffer[..100])
+  voice.set_controls(Controls {})
+  voice.fill(edit buffer[100..])
+  expect buffer[..] == render(steady(), tail: 700)
+}
+
 // This level has fallen by 60 dB when its recording stops. At half its ring it falls by up to 0.004
 // in a sample, and a whole fade takes off 0.007 more.
 test "however the ring is turned, a hit that was recorded until it died away ends with no click" (

@@ -18,6 +18,7 @@ pub type Voice {
   unplayed: Size = 0,
   position: Size,
   fade_start: Size? = none,
+  is_damped: Bool = false,  // Whether a long ring has been turned down since the onset.
 }
 
 // Returns a voice that is silent until it's struck. This allocates, unlike the other methods.
@@ -35,6 +36,10 @@ pub fn Voice.new(take hit: Hit, controls: Controls = Controls {}) -> Voice fails
 // its level and phase with the new pitch and ring, so there's no click.
 pub fn Voice.set_controls(edit self, controls: Controls) fails PlayError {
   if not controls.is_playable() { fail :bad_controls }
+  if @controls.ring > max(controls.ring, 1.0) and @position > @hit.onset and @fade_start is none {
+    @is_damped = true
+  }
+
   @controls = controls
   @tune()
 }
@@ -71,6 +76,7 @@ pub fn Voice.strike(edit self) {
   @position = 0
   @unplayed = 0
   @fade_start = none
+  @is_damped = false
 }
 
 // Overwrites `out` with the voice's next samples.
@@ -110,7 +116,7 @@ fn Voice.fade_block(edit self, end: Size) {
   }
 
   start = @fade_start else return
-  steps = min(fade_size, F64(max(start - end, 0))) + 1.0
+  steps = 1.0 + if @is_damped { fade_size } else { min(fade_size, F64(max(start - end, 0))) }
   var level = 1.0
   for lane in 0..block_size {
     level = (1.0 - F64(@position + lane + 1 - start) / steps).clamp(0.0, 1.0)
