@@ -2,7 +2,7 @@
 
 import math { pi, tau }
 import random
-import resonators { Controls, Options, Resonator, SampleRate, analyze, render }
+import resonators { Controls, Hit, Options, Resonator, SampleRate, analyze, render }
 import ../demo/kit { Drum }
 import ./plain { energy_of, is_within, plain_render, record }
 
@@ -174,4 +174,25 @@ test "an attack that would overflow is refused" {
   var samples = List.filled(100, F32.max_value())
   samples[50] = -F32.max_value()
   expect analyze(samples, 2000, 1) fails :too_loud
+}
+
+// Partials that all start at their crest, clipped so hard that the first sample is like any other.
+// Their resonators put that crest back, and so the attack has to cancel it.
+fn clipped_cymbal() -> List<F32> {
+  var rng = random.new(3)
+  tones = List.filled_by(300, _ => Resonator {
+    frequency: 300.0 + 20_000.0 * rng.float(),
+    ring: 4.0,
+    amplitude: 3.0 * (2.0 / 300.0).sqrt(),
+  })
+
+  hit = Hit { sample_rate: 48_000, onset: 0, resonators: tones, attack: [] }
+  render(hit, tail: 24_000).map(x => 0.85 * x.clamp(-1.0, 1.0))
+}
+
+test "a cymbal that was clipped hard is analyzed" {
+  set_time_limit(300s)
+  samples = clipped_cymbal()
+  hit = analyze(samples, 48_000, 300).hit
+  expect is_within(render(hit), samples.map(x => F64(x)), 0.85e-6)
 }
