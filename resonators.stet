@@ -6,7 +6,7 @@ pub module
 // A panic would stop the host.
 must not panic
 
-import ./search/checks { gives_back, has_energy, reproduces }
+import ./search/checks { gives_back, has_energy, is_in_proportion, reproduces }
 import ./search/leftover
 import ./search/onset { find_onset }
 import ./search/pursuit
@@ -73,6 +73,7 @@ export fn analyze(
   }
 
   claim if succeeds { reproduces(render(result.hit), samples) }
+  claim if succeeds { is_in_proportion(result.hit.attack, samples) }
 
   claim (fails :bad_options) == not options.is_valid()
   claim if succeeds { samples.all(x => x.is_finite()) }

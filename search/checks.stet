@@ -29,6 +29,14 @@ pub simd fn gives_back(played: [F32], samples: [F32]) -> Bool {
   misses == 0
 }
 
+// Whether the attack is at most 15 times as loud as the recording. Rounding to an F32 moves a
+// sample by up to 6e-8 of itself, so a louder one could be out by more than `reproduces` allows.
+pub spec fn is_in_proportion(attack: [F32], samples: [F32]) -> Bool {
+  every left in attack {
+    any peak in samples { F64(left.abs()) <= 15.0 * F64(peak.abs()) }
+  }
+}
+
 inline fn loudest(samples: [F32]) -> F32 {
   claim samples.is_empty() or any sample in samples { identical(sample, result) }
 
