@@ -6,7 +6,7 @@ pub module
 // A panic would stop the host.
 must not panic
 
-import ./search/checks { gives_back, has_energy, is_in_proportion, reproduces }
+import ./search/checks { gives_back, has_energy, is_in_proportion, keeps_proportion, reproduces }
 import ./search/leftover
 import ./search/onset { find_onset }
 import ./search/pursuit
@@ -91,15 +91,29 @@ export fn analyze(
   onset = options.onset else find_onset(samples)
   if onset > samples.size { fail :late_onset }
 
-  (resonators, errors) = find_resonators(samples[onset..], rate, budget, options)
-  var attack = copy samples
-  leftover.subtract(edit attack[onset..], resonators, rate)
-  if not attack.all(x => x.is_finite()) { fail :too_loud }
-  if not has_energy(attack[onset..], errors[errors.size - 1]) { fail :failed_check }
-  hit = Hit { sample_rate: rate, onset, resonators, attack, end: samples.size }
-  played = render(hit) catch _ { fail :failed_check }
-  if not gives_back(played, samples) { fail :failed_check }
-  Analysis { hit, errors }
+  // Hundreds of resonators can peak together where a recording was clipped, and the attack has to
+  // cancel them. Fewer have a lower peak, and with none the attack is the recording.
+  var most = budget
+  loop {
+    invariant most <= budget
+    decreases most
+
+    (resonators, errors) = find_resonators(samples[onset..], rate, most, options)
+    var attack = copy samples
+    leftover.subtract(edit attack[onset..], resonators, rate)
+    if not attack.all(x => x.is_finite()) { fail :too_loud }
+    if not keeps_proportion(attack, samples) {
+      if resonators.is_empty() { fail :failed_check }
+      most = resonators.size * 3 / 4
+      continue
+    }
+
+    if not has_energy(attack[onset..], errors[errors.size - 1]) { fail :failed_check }
+    hit = Hit { sample_rate: rate, onset, resonators, attack, end: samples.size }
+    played = render(hit) catch _ { fail :failed_check }
+    if not gives_back(played, samples) { fail :failed_check }
+    return Analysis { hit, errors }
+  }
 }
 
 // Returns the resonators of a signal that starts at its onset, and the error after each.

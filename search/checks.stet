@@ -37,6 +37,14 @@ pub spec fn is_in_proportion(attack: [F32], samples: [F32]) -> Bool {
   }
 }
 
+pub simd fn keeps_proportion(attack: [F32], samples: [F32]) -> Bool {
+  claim if result { is_in_proportion(attack, samples) }
+
+  if samples.is_empty() { return attack.is_empty() }
+  limit = 15.0 * F64(loudest(samples).abs())
+  attack.all(left => F64(left.abs()) <= limit)
+}
+
 inline fn loudest(samples: [F32]) -> F32 {
   claim samples.is_empty() or any sample in samples { identical(sample, result) }
 

@@ -10,6 +10,15 @@ test gives_back {
   [2.8e-45], [0.0]                       => false
 }
 
+test keeps_proportion {
+  [], []                    => true
+  [0.0], []                 => false
+  [0.0], [0.0]              => true
+  [-30.0, 0.0], [1.0, -2.0] => true
+  [0.0, -30.1], [1.0, -2.0] => false
+  [F32.nan()], [1.0]        => false
+}
+
 test has_energy {
   [], 0.0               => true
   [3.0, -4.0], 25.0002  => true

@@ -195,4 +195,5 @@ test "a cymbal that was clipped hard is analyzed" {
   samples = clipped_cymbal()
   hit = analyze(samples, 48_000, 300).hit
   expect is_within(render(hit), samples.map(x => F64(x)), 0.85e-6)
+  expect hit.resonators.size >= 150
 }
