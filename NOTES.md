@@ -4,9 +4,14 @@
 - Rules 3 and 8 limit how well very short wires (a ring under about 0.1 s) are fitted. A tone that
   fits their tail is loud at the start, where it can't take the click and so adds error. Both rules
   are kept, and the tail is fitted a few decibels less closely than it could be. Is that all right?
-- Rules 8 and 9 meet in a short, dull thud, which may be a few partials or may be noise. It counts as
-  partials while one tone has a fifth of what rings. So a wood block is found, but a dull click under
-  short, dull noise is more often partly taken. Is that the right way round?
+- Rules 8 and 9 meet in a short, dull thud, which may be a few partials or may be noise. It counts
+  as partials while one tone has a fifth of what rings. So a wood block is found, but a dull click
+  under short, dull noise is more often partly taken. Is that the right way round?
+- Rule 9 is missed for short partials that overlap in pitch. Their start looks like a click, so
+  about 1 damped drum in 30 leaves over a tenth of its energy in the attack. Is that all right?
+- A recording that was faded out while it still rang can end with a click once it's edited, and one
+  that was gated rings faintly through its silence. Should the fade be kept, and applied to an edit?
+- An edit of a distorted recording can be 18 to 24 dB louder than it. Should a voice limit that?
 - Rule 3 is judged on a closed form for each proposal's error, and the result is played once to
   confirm it. Playing every proposal would make an analysis about five times as slow. Is the closed
   form firm enough?
