@@ -254,3 +254,46 @@ test "an onset and an end can be anywhere, in either order" {
     expect sample == if onset <= n < end { 1.0 } else { 0.0 }
   }
 }
+
+// Plays a hit until it has finished. Its pitch or ring is first moved at some point before its end,
+// and then they're turned at random, which may put them back.
+fn play_edited(hit: Hit, edit rng: random.Rng) -> List<F32> {
+  var voice = Voice(hit), heard = List.filled(1 + rng.below((hit.end else 0) - 1), F32(9))
+  voice.strike()
+  voice.fill(edit heard)
+  voice.set_controls(
+    if rng.below(2) == 0 { Controls { pitch: -5.0 } } else { Controls { ring: 0.9 } }
+  )
+  while not voice.is_finished() {
+    var buffer = List.filled(rng.below(1 << rng.below(11)), F32(9))
+    voice.fill(edit buffer)
+    heard.extend(buffer)
+    ring = [0.25, 1.0, 1.0, 1.02, 1.3, 4.0][rng.below(6)]
+    voice.set_controls(Controls { pitch: F64(rng.below(2)), ring })
+  }
+
+  heard + [F32(0)]
+}
+
+// The hit is a steady level, so all that's heard is how it's stopped.
+test "once pitch or ring has been moved, resonators fade out and never come back" (seed: Int) {
+  var rng = random.new(seed)
+  size = 20 + rng.below(1 << rng.below(12))
+  heard = play_edited(Hit { ..one_tone(0.0, 1e300), end: size }, edit rng)
+  steepest = F32(1.5 / F64(min(160, size / 2)))
+  expect heard[0] == 1.0 and heard.size > size / 2
+  for n in 1..heard.size { expect 0.0 <= heard[n - 1] - heard[n] <= steepest }
+}
+
+test "with steady controls, an edit fades for 20 ms or half of the hit, and is over by its end" (
+  size: u8,
+) {
+  controls = each(Controls { pitch: 1.0 }, Controls { ring: 0.5 }, Controls { ring: 1.25 })
+  hit = Hit { ..steady(), end: 100 + 4 * Size(size) }
+  length = Size(size) * if controls.ring > 1.0 { 5 } else { 4 }
+  (samples, fading) = (render(hit, controls, 1500)[100..], min(160, length / 2))
+  expect samples[..length - fading].all(x => x == 1.0) and samples[length..].all(x => x == 0.0)
+  for step, sample in samples[length - fading..length] {
+    expect F64(sample).is_near(F64(fading - step) / F64(fading + 1), 1e-6)
+  }
+}
