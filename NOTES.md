@@ -20,6 +20,7 @@
    on a clean one.
 9. What rings in my drum follows pitch and ring. Short partials that overlap in pitch are an accepted
    limit: their start looks like a click, and may stay in the attack.
+10. However I turn pitch and ring, the resonators never stop with a click.
 
 ## Other rules
 - Silence, an empty recording or a budget of 0 gives no resonators, and the attack is the recording.
@@ -43,8 +44,10 @@
   part upside down.
 - A new voice is silent until it's struck, and striking it again cuts off what it was playing.
 - New pitch and ring settings take effect within 32 samples. The attack's level changes at once.
-- When a longer ring moves a hit's end later, the resonators fade over up to 20 ms before they stop.
-- If a ring above 1 is turned down during a hit, the fade takes all 20 ms, even past the hit's end.
+- If a ring above 1 is turned down during a hit, the fade takes all 20 ms, even in a short hit.
+- A turn never makes a fade jump or rise. If it moves the end later, the level holds until the fade
+  comes down to it. If it leaves too little room, the fade runs past the hit's end.
+- A hit whose pitch or ring was moved as it rang still fades if they're put back.
 - A hit whose `end` is at or before its onset plays only its attack.
 - A voice that has played for 2^55 samples (over 5,000 years) stops until it's struck again.
 - A resonator is dropped once it has fallen by 180 dB, or up to 768 samples later.

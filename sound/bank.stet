@@ -154,7 +154,7 @@ pub simd fn Bank.advance(edit self, samples: Size) {
 // Puts the sum of the oscillators' next samples at the start of the frame, and returns how many
 // there are. It doesn't move the oscillators on.
 pub fn Bank.play(edit self, edit frame: Frame) -> Size {
-  claim 1 <= result <= frame_size
+  claim 1 <= result <= frame_size and result % block_size == 0
 
   if @steady >= settling_size and @tapped < @ringing { @make_taps() }
   tapped = min(@tapped, @ringing)
@@ -177,7 +177,7 @@ pub fn Bank.play(edit self, edit frame: Frame) -> Size {
 fn Bank.audible(self, size: Size) -> Size {
   require 1 <= size <= frame_size
 
-  claim 1 <= result <= frame_size
+  claim 1 <= result <= frame_size and result % block_size == 0
 
   @samples_left().ceil().to_int_clamped(1, size).round_up(block_size)
 }

@@ -64,6 +64,13 @@ pub fn Hit.check(self) fails PlayError {
   if @attack.find_where(x => not x.is_finite()) is some(at) { fail :bad_attack_sample(at) }
 }
 
+// Converts seconds to the nearest number of samples.
+pub fn samples_in(seconds: F64, rate: SampleRate) -> Size {
+  claim result <= 1 << 32
+
+  (seconds * F64(rate)).round().to_int_clamped(0, 1 << 32)
+}
+
 // Converts a ring time in seconds to a decay for each sample.
 pub fn decay_of(ring: F64, rate: SampleRate) -> F64 { sixty_db / (ring * F64(rate)) }
 

@@ -2,9 +2,10 @@
 
 import cpu/simd512
 import ./bank { Bank, Frame, block_size, frame_size }
-import ./hit { Controls, Hit, PlayError }
+import ./fade { Fade }
+import ./hit { Controls, Hit, PlayError, samples_in }
 
-// The seconds over which resonators fade out, when they've rung on past the hit's end.
+// The seconds over which resonators fade out, once their pitch or ring has been moved.
 const fade_time = 0.02
 
 // A voice that has played this many samples stops, so that its position can't overflow. That takes
@@ -26,7 +27,7 @@ pub type Voice {
   frame_start: Size = 0,
   frame_end: Size = 0,
   position: Size,
-  fade_start: Size? = none,
+  fade: Fade? = none,       // It's applied as the frame is heard, so a change to it needn't wait.
   is_damped: Bool = false,  // Whether a long ring has been turned down since the onset.
 }
   where frame_start <= frame_end <= frame_start + frame_size,
@@ -40,8 +41,8 @@ export fn Voice.new(take hit: Hit, controls: Controls = Controls {}) -> Voice fa
 
   Voice {
     onset: hit.onset,
-    end: hit.end.map(end => max(end, hit.onset)),  // An earlier one would leave room for a fade.
-    fade_size: (fade_time * F64(hit.sample_rate)).round().to_int_clamped(0, 1 << 32),
+    end: hit.end.map(end => max(end, hit.onset)),
+    fade_size: samples_in(fade_time, hit.sample_rate),
     controls,
     bank: Bank(hit.resonators, hit.sample_rate),
     position: hit.attack.size,
@@ -60,21 +61,19 @@ export fn Voice.set_controls(edit self, controls: Controls) fails PlayError {
   claim if fails { identical(self, old self) }
 
   if not controls.is_playable() { fail :bad_controls }
-  if controls.pitch != @controls.pitch or controls.ring != @controls.ring { @cut_frame() }
-
-  // A fade that is under way keeps its slope, or the level would jump.
-  if @controls.ring > max(controls.ring, 1.0) and @position > @onset and @fade_start is none {
-    @is_damped = true
-  }
-
+  is_moved = controls.pitch != @controls.pitch or controls.ring != @controls.ring
+  if @controls.ring > max(controls.ring, 1.0) and @position > @onset { @is_damped = true }
   @controls = controls
+  if is_moved {
+    @cut_frame()
+    @aim_fade()
+  }
 }
 
-// Drops what was played ahead of the current block, and any fade that began there.
+// Drops what was played ahead of the current block.
 fn Voice.cut_frame(edit self) {
   @is_tuned = false
   @frame_end = @block_end()
-  if @fade_start is some(start) and start >= @frame_end { @fade_start = none }
 }
 
 fn Voice.block_end(self) -> Size {
@@ -93,19 +92,15 @@ export fn Voice.is_finished(self) -> Bool {
   claim terminates
 
   if @position < @attack.size { return false }
-  if not @bank.is_ringing() { return true }
+  if not @bank.is_ringing() or @has_faded() { return true }
   if @position <= @frame_start { return false }
 
   end = @block_end()
-  F64(end - @frame_start) >= @samples_left()
+  F64(end - @frame_start) >= @bank.samples_left()
     and @frame[@position - @frame_start..end - @frame_start].all(sample => sample == 0.0)
 }
 
-// The samples from the start of the frame until the resonators have died away or faded out.
-fn Voice.samples_left(self) -> F64 {
-  start = @fade_start else return @bank.samples_left()
-  min(@bank.samples_left(), F64(start + @fade_steps(start) - @frame_start))
-}
+fn Voice.has_faded(self) -> Bool { @fade is some(fade) and @position >= fade.end }
 
 // Starts the hit from its first sample, and cuts off whatever the voice was playing.
 export fn Voice.strike(edit self) {
@@ -117,7 +112,8 @@ export fn Voice.strike(edit self) {
   @bank.strike()
   @is_tuned = false
   (@position, @frame_start, @frame_end) = (0, @onset, @onset)
-  (@fade_start, @is_damped) = (none, false)
+  @is_damped = false
+  @aim_fade()
 }
 
 // Overwrites `out` with the voice's next samples.
@@ -144,7 +140,8 @@ export simd fn Voice.fill(edit self, edit out: [F32]) {
     attack = @attack[min(@position, @attack.size)..]
     if @frame_start <= @position < @frame_end {
       count = min(count, @frame_end - @position)
-      ringing = @frame[@position - @frame_start..][..count]
+      edit ringing = @frame[@position - @frame_start..][..count]
+      if @fade is some(fade) { fade.apply(edit ringing, @position) }
       mix(edit out[done..done + count], ringing, attack.first_items(count), @controls.attack)
     } else {
       if @position < @frame_start { count = min(count, @frame_start - @position) }
@@ -164,48 +161,42 @@ fn Voice.start_frame(edit self) {
 
   claim @frame_start == @position and (@position < @frame_end or not @bank.is_ringing())
 
-  played = @frame_end - @frame_start
-  if played > 0 and F64(played) >= @samples_left() { @bank.silence() }
-  @bank.advance(played)
+  if @has_faded() { @bank.silence() }
+  @bank.advance(@frame_end - @frame_start)
   @frame_start = @position
   if not @bank.is_ringing() { return }
 
   if not @is_tuned { @bank.tune(@controls) }
   @is_tuned = true
-  size = @bank.play(edit @frame)
-  if @end is some(end) { @fade_frame(end, size) }
-  blocks = @samples_left().ceil().to_int_clamped(1, size).ceil_div(block_size)
-  @frame_end = @frame_start + blocks * block_size
+  @frame_end = @frame_start + @bank.play(edit @frame)
 }
 
-// Up to the hit's end, the resonators have to be whole to add up to the recording. So an unedited
-// hit stops dead there, as its recording did, and only a longer ring has room to fade.
-fn Voice.fade_frame(edit self, end: Size, size: Size) {
-  require size <= frame_size, @position < 2 * longest_play - frame_size
+// Sets the fade for a strike, or for a new pitch or ring. Resonators that were moved as they rang
+// stay edited, since putting the controls back doesn't put back their levels and phases.
+fn Voice.aim_fade(edit self) {
+  end = @end else return
+  if @position <= @onset {
+    @fade = @steady_fade(end, is_edited: @controls.pitch != 0.0 or @controls.ring != 1.0)
+  } else if @fade is some(fade) and not @has_faded() {
+    @fade = fade.redirected(@position - 1, @steady_fade(end, is_edited: true))
+  }
+}
 
-  if @fade_start is none {
-    stretched = F64(@onset) + F64(end - @onset) * max(@controls.ring, 1.0)
-    due = max(F64(end), (stretched - F64(@fade_size)).floor())
-    if due >= F64(@position + size) { return }
-    @fade_start = due.to_int_clamped(@position, @position + size)
+// The fade for the controls as they are. An unedited hit has to add up to its recording, so it
+// stops as that did. A long ring that was turned down has left the resonators louder than the
+// recording was, so they get the whole fade time.
+fn Voice.steady_fade(self, end: Size, is_edited: Bool) -> Fade {
+  stretched = F64(@onset) + F64(end - @onset) * max(@controls.ring, 1.0)
+  last = stretched.floor().to_int_clamped(end, Size.largest())
+  added = if @is_damped {
+    @fade_size
+  } else if is_edited {
+    (last - @onset).clamp(0, 2 * @fade_size) / 2
+  } else {
+    0
   }
 
-  start = @fade_start else return
-  fade(edit @frame[..size], F64(@position + 1 - start), F64(@fade_steps(start)))
-}
-
-// A long ring that was turned down has kept the resonators louder than the recording was at its
-// end, so they get the whole fade.
-fn Voice.fade_steps(self, start: Size) -> Int {
-  claim 1 <= result <= @fade_size + 1
-
-  if @is_damped { return @fade_size + 1 }
-  (start - (@end else start)).clamp(0, @fade_size) + 1
-}
-
-// The first sample is this many of the fade's steps down.
-simd fn fade(edit samples: [F64], first: F64, steps: F64) {
-  for n, edit sample in samples { sample *= (1.0 - (first + F64(n)) / steps).clamp(0.0, 1.0) }
+  Fade { end: last, length: added + 1 }
 }
 
 // The attack may end before the buffer does.

@@ -184,8 +184,8 @@ test "a voice that says it has finished stays silent" (seed: Int) {
 // A level that never falls, from sample 100 to sample 500.
 fn steady() -> Hit { Hit { ..one_tone(0.0, 1e300), onset: 100, end: 500 } }
 
-test "resonators stop at the hit's end" {
-  samples = render(steady(), Controls { ring: each(0.5, 1.0) }, 1000)
+test "resonators stop dead at the hit's end, unless pitch or ring has been moved" {
+  samples = render(steady(), Controls { attack: each(0.5, 1.0) }, 1000)
   expect samples[100..500].all(x => x == 1.0) and samples[500..].all(x => x == 0.0)
 }
 
@@ -214,6 +214,16 @@ test "a ring that is turned down just before the hit's end fades too" {
   voice.fill(edit after)
   expect after[0] > 0.99 and every n in 1..300 { 0.0 <= after[n - 1] - after[n] < 0.01 }
   expect voice.is_finished()
+}
+
+test "a ring that is turned up during the fade holds the level until the new end" {
+  var voice = Voice(steady(), Controls { ring: 0.5 }), buffer = [F32(0); 1400]
+  voice.strike()
+  voice.fill(edit buffer[..420])
+  voice.set_controls(Controls { ring: 3.0 })
+  voice.fill(edit buffer[420..])
+  expect buffer[419..1220].all(x => x == F32(81.0 / 161.0))
+  expect buffer[1220..] == render(steady(), Controls { ring: 3.0 }, 1400)[1220..]
 }
 
 test "a ring that was turned down before the onset, or in an earlier strike, adds no fade" {
@@ -249,9 +259,10 @@ test "however the ring is turned, a hit that was recorded until it died away end
 
 test "an onset and an end can be anywhere, in either order" {
   (onset, end) = (each(0, 50, 1 << 56), each(0, 50, 1 << 56))
-  samples = render(Hit { ..steady(), onset, end }, Controls { ring: each(0.5, 1.0) }, 100)
-  for n, sample in samples {
-    expect sample == if onset <= n < end { 1.0 } else { 0.0 }
+  ring = each(0.5, 1.0)
+  for n, sample in render(Hit { ..steady(), onset, end }, Controls { ring }, 100) {
+    level = if ring == 0.5 { min(F64(end - n) / 26.0, 1.0) } else { 1.0 }
+    expect sample == if onset <= n < end { F32(level) } else { 0.0 }
   }
 }
 

@@ -1,11 +1,10 @@
 // Plays a hit a buffer at a time, as an audio callback does.
 
 import ./bank { Block, Oscillator, block_size, next_block }
-import ../../sound/complex { zero }
 import ../../sound/hit { Controls, Hit, PlayError }
 import ./modes { mode_of, under }
 
-// The seconds over which resonators fade out, when they've rung on past the hit's end.
+// The seconds over which resonators fade out, once their pitch or ring has been moved.
 const fade_time = 0.02
 
 // Blocks are counted from the onset and not from the start of each buffer, so that the host's
@@ -17,8 +16,10 @@ pub type Voice {
   block: Block = [0.0; block_size],
   unplayed: Size = 0,
   position: Size,
-  fade_start: Size? = none,
-  is_damped: Bool = false,  // Whether a long ring has been turned down since the onset.
+  level: F64 = 1.0,         // How far the resonators had faded at the last sample.
+  fade_left: F64 = 0.0,     // The samples from that one until they're gone.
+  is_moved: Bool = false,   // Whether pitch or ring has been moved since the onset.
+  is_damped: Bool = false,  // Whether a long ring has been turned down since then.
 }
 
 // Returns a voice that is silent until it's struck. This allocates, unlike the other methods.
@@ -36,19 +37,32 @@ pub fn Voice.new(take hit: Hit, controls: Controls = Controls {}) -> Voice fails
 // its level and phase with the new pitch and ring, so there's no click.
 pub fn Voice.set_controls(edit self, controls: Controls) fails PlayError {
   if not controls.is_playable() { fail :bad_controls }
-  if @controls.ring > max(controls.ring, 1.0) and @position > @hit.onset and @fade_start is none {
-    @is_damped = true
-  }
-
+  is_turned = @position > @hit.onset
+    and (controls.pitch != @controls.pitch or controls.ring != @controls.ring)
+  is_over = @has_faded()
+  if is_turned and @controls.ring > max(controls.ring, 1.0) { @is_damped = true }
+  if is_turned { @is_moved = true }
   @controls = controls
   @tune()
+
+  // A fade that has to change its slope still ends on a whole sample.
+  if is_turned and not is_over and @fade_line() is some((end, length)) {
+    @fade_left = max((@level * length).round(), end - F64(@position - 1))
+  }
 }
 
 // Whether the voice has nothing more to play until it's struck again.
 pub fn Voice.is_finished(self) -> Bool {
   @position >= @hit.attack.size
-    and @block[block_size - @unplayed..].all(sample => sample == 0.0)
-    and not @oscillators.any(oscillator => oscillator.is_ringing())
+    and (@has_faded()
+      or (@block[block_size - @unplayed..].all(sample => sample == 0.0)
+        and not @oscillators.any(oscillator => oscillator.is_ringing())))
+}
+
+// Whether the next sample is past the fade.
+fn Voice.has_faded(self) -> Bool {
+  (end, _) = @fade_line() else return false
+  if @position > @hit.onset { @fade_left <= 1.0 } else { F64(@position) >= end }
 }
 
 fn Voice.tune(edit self) {
@@ -75,8 +89,7 @@ pub fn Voice.strike(edit self) {
 
   @position = 0
   @unplayed = 0
-  @fade_start = none
-  @is_damped = false
+  (@level, @fade_left, @is_moved, @is_damped) = (1.0, 0.0, false, false)
 }
 
 // Overwrites `out` with the voice's next samples.
@@ -85,6 +98,11 @@ pub simd fn Voice.fill(edit self, edit out: [F32]) {
   while done < out.size {
     if @unplayed == 0 { @start_block() }
     count = min(@unplayed, out.size - done)
+    for n in 0..count {
+      if @position >= @hit.onset { @fade_sample(@position + n) }
+      @block[block_size - @unplayed + n] *= @level
+    }
+
     attack = @hit.attack[min(@position, @hit.attack.size)..].first_items(count)
     mix(edit out[done..done + count], @block[block_size - @unplayed..], attack, @controls.attack)
     done += count
@@ -100,32 +118,27 @@ inline fn Voice.start_block(edit self) {
   } else {
     @block = next_block(edit @oscillators)
     @unplayed = block_size
-    if @hit.end is some(end) { @fade_block(max(end, @hit.onset)) }
   }
 }
 
-// Up to the hit's end, the resonators have to be whole to add up to the recording. So an unedited
-// hit stops dead there, as its recording did, and only a longer ring has room to fade.
-fn Voice.fade_block(edit self, end: Size) {
-  fade_size = (fade_time * F64(@hit.sample_rate)).round()
-  if @fade_start is none {
-    stretched = F64(@hit.onset) + F64(end - @hit.onset) * max(@controls.ring, 1.0)
-    due = max(F64(end), (stretched - fade_size).floor())
-    if due >= F64(@position + block_size) { return }
-    @fade_start = due.to_int_clamped(@position, @position + block_size)
+// Returns where the controls put the hit's end, and the length of the straight line down to it.
+fn Voice.fade_line(self) -> (F64, F64)? {
+  size = (F64(max((try @hit.end) - @hit.onset, 0)) * max(@controls.ring, 1.0)).floor()
+  whole = (fade_time * F64(@hit.sample_rate)).round()
+  var length = 1.0
+  if @is_moved or @controls.pitch != 0.0 or @controls.ring != 1.0 {
+    length = 1.0 + min(whole, (size / 2.0).floor())
   }
 
-  start = @fade_start else return
-  steps = 1.0 + if @is_damped { fade_size } else { min(fade_size, F64(max(start - end, 0))) }
-  var level = 1.0
-  for lane in 0..block_size {
-    level = (1.0 - F64(@position + lane + 1 - start) / steps).clamp(0.0, 1.0)
-    @block[lane] *= level
-  }
+  if @is_damped { length = 1.0 + whole }
+  (F64(@hit.onset) + size, length)
+}
 
-  if level == 0.0 {
-    for edit oscillator in @oscillators { oscillator.strike(zero) }
-  }
+// The level follows the line, but never rises, and never falls faster than the line does.
+fn Voice.fade_sample(edit self, position: Size) {
+  (end, length) = @fade_line() else return
+  @fade_left = if position == @hit.onset { end - F64(position) } else { @fade_left - 1.0 }
+  @level = (@fade_left / length).clamp(0.0, @level)
 }
 
 // The attack may end before the buffer does.
