@@ -44,7 +44,9 @@
   part upside down.
 - A new voice is silent until it's struck, and striking it again cuts off what it was playing.
 - New pitch and ring settings take effect within 32 samples. The attack's level changes at once.
-- If a ring above 1 is turned down during a hit, the fade takes all 20 ms, even in a short hit.
+- A ring above 1 moves a hit's fade later and keeps its length.
+- A hit's own fade of under 1 ms would click, so once it's edited it fades as if it had none.
+- If a ring above 1 is turned down during a hit, the fade takes at least 20 ms, even in a short hit.
 - A turn never makes a fade jump or rise. If it moves the end later, the level holds until the fade
   comes down to it. If it leaves too little room, the fade runs past the hit's end.
 - A hit whose pitch or ring was moved as it rang still fades if they're put back.

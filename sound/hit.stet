@@ -26,6 +26,10 @@ pub data Hit {
   // The sample at which the resonators are stopped, unless a longer ring moves it later. Without
   // one, they ring until they die away, which may be long after a recording that was faded out.
   end: Size? = none,
+
+  // The samples over which the resonators fade, in a straight line down to nothing at the end. A
+  // longer ring moves it along with the end, and it does nothing without one.
+  fade: Size? = none,
 }
 
 // The defaults leave a hit as it was recorded.

@@ -8,6 +8,10 @@ import ./hit { Controls, Hit, PlayError, samples_in }
 // The seconds over which resonators fade out, once their pitch or ring has been moved.
 const fade_time = 0.02
 
+// A hit's own fade takes the place of that one, unless it's under this many seconds and would
+// click.
+const click_time = 0.001
+
 // A voice that has played this many samples stops, so that its position can't overflow. That takes
 // over 5,000 years at 192 kHz.
 const longest_play = 1 << 55
@@ -19,6 +23,8 @@ pub type Voice {
   onset: Size,
   end: Size?,
   attack: List<F32>,
+  own_fade: Size,
+  is_abrupt: Bool,  // Whether that is none, or too short to end an edit with.
   fade_size: Size,
   controls: Controls,
   bank: Bank,  // As it is at the start of the frame.
@@ -39,9 +45,12 @@ export fn Voice.new(take hit: Hit, controls: Controls = Controls {}) -> Voice fa
   hit.check()
   if not controls.is_playable() { fail :bad_controls }
 
+  own_fade = hit.fade else 0
   Voice {
     onset: hit.onset,
     end: hit.end.map(end => max(end, hit.onset)),
+    own_fade,
+    is_abrupt: own_fade < max(samples_in(click_time, hit.sample_rate), 2),
     fade_size: samples_in(fade_time, hit.sample_rate),
     controls,
     bank: Bank(hit.resonators, hit.sample_rate),
@@ -190,13 +199,13 @@ fn Voice.steady_fade(self, end: Size, is_edited: Bool) -> Fade {
   last = stretched.floor().to_int_clamped(end, Size.largest())
   added = if @is_damped {
     @fade_size
-  } else if is_edited {
+  } else if is_edited and @is_abrupt {
     (last - @onset).clamp(0, 2 * @fade_size) / 2
   } else {
     0
   }
 
-  Fade { end: last, length: added + 1 }
+  Fade { end: last, length: max(@own_fade, added + 1) }
 }
 
 // The attack may end before the buffer does.

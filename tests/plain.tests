@@ -4,20 +4,27 @@ import math { tau }
 import random
 import resonators { Controls, Hit, Resonator, SampleRate }
 
+// It plays a hit's own fade where it is, and knows nothing of what an edit does to the end.
 pub fn plain_render(hit: Hit, controls: Controls, size: Size) -> List<F64> {
   rate = F64(hit.sample_rate)
   List.filled_by(size, n => {
     var sample = if n < hit.attack.size { controls.attack * F64(hit.attack[n]) } else { 0.0 }
     seconds = F64(n - hit.onset) / rate
+    faded = if hit.end is some(end) { fade_at(n, max(hit.fade else 1, 1), end) } else { 1.0 }
     for resonator in hit.resonators {
       frequency = resonator.frequency * F64(2).pow(controls.pitch / 12.0)
       if seconds < 0.0 or frequency > rate / 2.0 { continue }
       level = resonator.amplitude * F64(1000).pow(-seconds / (resonator.ring * controls.ring))
-      sample += level * (tau * frequency * seconds + resonator.phase).cos()
+      sample += faded * level * (tau * frequency * seconds + resonator.phase).cos()
     }
 
     sample
   })
+}
+
+// The level at sample n of a straight fade of this length, down to nothing at the end.
+pub fn fade_at(n: Int, length: Int, end: Int) -> F64 {
+  (F64(end - n) / F64(length)).clamp(0.0, 1.0)
 }
 
 pub fn is_within(actual: [F32], expected: [F64], tolerance: F64) -> Bool {

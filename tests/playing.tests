@@ -1,7 +1,7 @@
 import math { tau }
 import random
 import resonators { Controls, Hit, Resonator, Voice, render }
-import ./plain { is_within, plain_render }
+import ./plain { fade_at, is_within, plain_render }
 
 fn random_hit(seed: Int) -> Hit {
   var rng = random.new(seed)
@@ -82,7 +82,8 @@ fn play_in_buffers(hit: Hit, turns: [(u16, Controls)], size: Size) -> List<F32> 
 
 test "nor does it while the controls move, whether the frames are long or short" (seed: Int) {
   var rng = random.new(seed)
-  hit = Hit { ..random_hit(seed), end: rng.below(3000) }
+  fade: Size? = if rng.below(2) == 0 { rng.below(2000) } else { none }
+  hit = Hit { ..random_hit(seed), end: rng.below(3000), fade }
   turns = List.filled_by(rng.below(8), _ => {
     (pitch, ring) = (F64(rng.below(3)), 0.5 + 4.0 * F64(rng.below(3)))
     (u16(rng.below(1 << rng.below(12))), Controls { pitch, ring, attack: rng.float() })
@@ -290,8 +291,10 @@ fn play_edited(hit: Hit, edit rng: random.Rng) -> List<F32> {
 test "once pitch or ring has been moved, resonators fade out and never come back" (seed: Int) {
   var rng = random.new(seed)
   size = 20 + rng.below(1 << rng.below(12))
-  heard = play_edited(Hit { ..one_tone(0.0, 1e300), end: size }, edit rng)
-  steepest = F32(1.5 / F64(min(160, size / 2)))
+  fade: Size? = if rng.below(2) == 0 { rng.below(size / 2) } else { none }
+  heard = play_edited(Hit { ..one_tone(0.0, 1e300), end: size, fade }, edit rng)
+  shortest = if fade is some(own) and own >= 8 { min(own, 160) } else { min(160, size / 2) }
+  steepest = F32(1.5 / F64(shortest))
   expect heard[0] == 1.0 and heard.size > size / 2
   for n in 1..heard.size { expect 0.0 <= heard[n - 1] - heard[n] <= steepest }
 }
@@ -307,4 +310,25 @@ test "with steady controls, an edit fades for 20 ms or half of the hit, and is o
   for step, sample in samples[length - fading..length] {
     expect F64(sample).is_near(F64(fading - step) / F64(fading + 1), 1e-6)
   }
+}
+
+test "a hit's own fade is moved by a ring above 1, and by nothing else" (fade: u16, ring: u8) {
+  controls = Controls { pitch: each(0.0, 3.0), ring: F64(1 + ring % 16) / 4.0, attack: 0.5 }
+  (length, end) = (8 + Size(fade % 600), 100 + 100 * max(1 + Size(ring % 16), 4))
+  samples = render(Hit { ..steady(), fade: length }, controls, 1800)
+  for n in 100..1800 {
+    expect F64(samples[n]).is_near(fade_at(n, length, end), 1e-6)
+  }
+}
+
+test "a fade leaves the attack alone, and does nothing without an end" (seed: Int, fade: Size) {
+  hit = random_hit(seed)
+  expect render(Hit { ..hit, fade }, tail: 99) == render(hit, tail: 99)
+  expect render(Hit { ..hit, resonators: [], end: 150, fade }) == hit.attack
+}
+
+test "a fade of under 1 ms is played as it is, but an edit gets 20 ms" {
+  hit = Hit { ..steady(), fade: each(0, 1, 7) }
+  expect is_within(render(hit, tail: 600), plain_render(hit, Controls {}, 600), 1e-6)
+  expect render(hit, Controls { pitch: 1.0 }, 600) == render(steady(), Controls { pitch: 1.0 }, 600)
 }

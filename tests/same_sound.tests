@@ -15,7 +15,8 @@ fn random_hit(edit rng: random.Rng) -> Hit {
 
   attack = List.filled_by(rng.below(1500), _ => F32(rng.float() - 0.5))
   end: Size? = if rng.below(2) == 0 { rng.below(3000) } else { none }
-  Hit { sample_rate: 8000, onset: rng.below(100), resonators: tones, attack, end }
+  fade: Size? = if rng.below(2) == 0 { rng.below(1 << rng.below(13)) } else { none }
+  Hit { sample_rate: 8000, onset: rng.below(100), resonators: tones, attack, end, fade }
 }
 
 // Each of the two rounds its own sum to an F32, and drops a resonator at about 180 dB down.

@@ -125,12 +125,13 @@ inline fn Voice.start_block(edit self) {
 fn Voice.fade_line(self) -> (F64, F64)? {
   size = (F64(max((try @hit.end) - @hit.onset, 0)) * max(@controls.ring, 1.0)).floor()
   whole = (fade_time * F64(@hit.sample_rate)).round()
-  var length = 1.0
-  if @is_moved or @controls.pitch != 0.0 or @controls.ring != 1.0 {
-    length = 1.0 + min(whole, (size / 2.0).floor())
+  var length = max(F64(@hit.fade else 0), 1.0)
+  is_abrupt = length == 1.0 or length < (0.001 * F64(@hit.sample_rate)).round()
+  if is_abrupt and (@is_moved or @controls.pitch != 0.0 or @controls.ring != 1.0) {
+    length = max(length, 1.0 + min(whole, (size / 2.0).floor()))
   }
 
-  if @is_damped { length = 1.0 + whole }
+  if @is_damped { length = max(length, 1.0 + whole) }
   (F64(@hit.onset) + size, length)
 }
 
