@@ -1,8 +1,9 @@
 // An edit leaves the end of a faded, gated or trimmed recording as clean as it was.
 
 import math { tau }
-import resonators { Controls, Hit, analyze, render }
-import ./plain { fade_at, is_within }
+import random
+import resonators { Controls, Hit, Resonator, analyze, render }
+import ./plain { fade_at, is_within, plain_render }
 
 const rate = 48_000
 
@@ -68,4 +69,44 @@ test "a gated tom is silent after its gate, with or without dither" {
   for controls in [Controls { pitch: -5.0 }, Controls { ring: 0.25 }, Controls { attack: 0.0 }] {
     expect render(hit, controls)[14_880..].all(x => x.abs() <= 0.001)
   }
+}
+
+// The rest are drawn, at a rate that keeps them quick.
+const low_rate = 4000
+
+// Up to three partials that ring for a while, anywhere in their own bands.
+fn random_drum(edit rng: random.Rng) -> Hit {
+  resonators = List.filled_by(1 + rng.below(3), band => Resonator {
+    frequency: 40.0 + 150.0 * F64(band) + 100.0 * rng.float(),
+    ring: 1.0 + 2.0 * rng.float(),
+    amplitude: 0.1 + 0.2 * rng.float(),
+    phase: 2.0 * rng.float() - 1.0,
+  })
+
+  Hit { sample_rate: low_rate, onset: 0, resonators, attack: [] }
+}
+
+type Format = float | rounded | dithered
+
+// Returns a sound as a library might store it: in floats, or in 16 bits.
+fn stored(sound: [F64], edit rng: random.Rng) -> List<F32> {
+  format = Format.all[rng.below(Format.all.size)]
+  sound.map(x => F32(match format {
+    :float => x
+    :rounded => (x * 32768.0).round() / 32768.0
+    :dithered => (x * 32768.0 + rng.float() - rng.float()).round() / 32768.0
+  }))
+}
+
+test "whatever a gate shuts on, an edit adds nothing to the silence after it" (seed: Int) {
+  var rng = random.new(seed)
+  (drum, shut) = (random_drum(edit rng), 100 + rng.below(1000))
+  sound = plain_render(drum, Controls {}, shut + 40 + rng.below(400))
+  samples = stored(faded(sound, 1 + rng.below(1 << rng.below(7)), shut), edit rng)
+  hit = analyze(samples, low_rate, rng.below(5)).hit
+  controls = Controls { pitch: 24.0 * rng.float() - 12.0, ring: 1.0 - 0.9 * rng.float() }
+  expect render(hit, controls, 100)[shut..] == samples[shut..] + [F32(0); 100]
+
+  // Nor does the hit end before its sound does.
+  expect samples[hit.end else 0..].all(x => x.abs() < 0.001)
 }
