@@ -21,6 +21,8 @@
 9. What rings in my drum follows pitch and ring. Short partials that overlap in pitch are an accepted
    limit: their start looks like a click, and may stay in the attack.
 10. However I turn pitch and ring, the resonators never stop with a click.
+11. With steady controls and a ring of 1 or less, only my recording's own silence follows the hit's
+    `end`.
 
 ## Other rules
 - Silence, an empty recording or a budget of 0 gives no resonators, and the attack is the recording.
@@ -38,6 +40,9 @@
 - Rule 3 may be judged on a closed form for each proposal's error, so long as the last error is
   measured on every call and the form is tested against playing.
 - The onset is the foot of the first rise to a tenth of the peak. What comes before it is all attack.
+- Silence is zeros, or a dither that holds its level for 5 ms and is 60 dB below the peak.
+- A sound that has fallen by 60 dB has died away, so a gate or a fade after that is ignored.
+- Under 1 ms of zeros at the very end is a zero crossing and not a gate, unless the sound jumps to it.
 - Numbers that aren't finite are refused, and so are a negative frequency and a ring of 0 or less.
 - A recording near the largest 32-bit float is refused if its attack would overflow.
 - A voice never limits, clips or normalizes its output. A negative amplitude or attack turns that

@@ -6,7 +6,10 @@ pub module
 // A panic would stop the host.
 must not panic
 
-import ./search/checks { gives_back, has_energy, is_in_proportion, keeps_proportion, reproduces }
+import ./search/checks {
+  gives_back, has_energy, is_faint, is_in_proportion, keeps_proportion, reproduces,
+}
+import ./search/ending { Ending, find_ending }
 import ./search/leftover
 import ./search/onset { find_onset }
 import ./search/pursuit
@@ -65,7 +68,10 @@ export fn analyze(
   }
 
   claim if succeeds {
-    result.hit.onset <= samples.size and result.hit.end == samples.size
+    result.hit.end is some(end)
+      and result.hit.onset <= end <= samples.size
+      and is_faint(samples, end)
+      and identical(result.hit.attack[end..], samples[end..])
   }
 
   claim if succeeds {
@@ -91,6 +97,26 @@ export fn analyze(
   onset = options.onset else find_onset(samples)
   if onset > samples.size { fail :late_onset }
 
+  plain = split(samples, rate, budget, options, onset, none)
+  ending = find_ending(samples[onset..], plain.hit.attack[onset..], rate) else return plain
+  split(samples, rate, budget, options, onset, ending)
+}
+
+// Analyzes a recording whose resonators have this ending, or else ring until it's over.
+fn split(
+  samples: [F32],
+  rate: SampleRate,
+  budget: Size,
+  options: Options,
+  onset: Size,
+  ending: Ending?,
+) -> Analysis fails AnalysisError {
+  require onset <= samples.size
+  require if ending is some(given) { given.fade.end <= samples.size - onset }
+
+  fade = ending?.fade
+  end = onset + (fade?.end else samples.size - onset)
+
   // Hundreds of resonators can peak together where a recording was clipped, and the attack has to
   // cancel them. Fewer have a lower peak, and with none the attack is the recording.
   var most = budget
@@ -98,9 +124,9 @@ export fn analyze(
     invariant most <= budget
     decreases most
 
-    (resonators, errors) = find_resonators(samples[onset..], rate, most, options)
+    (resonators, errors) = find_resonators(samples[onset..], rate, most, options, ending)
     var attack = copy samples
-    leftover.subtract(edit attack[onset..], resonators, rate)
+    leftover.subtract(edit attack[onset..end], resonators, rate, fade)
     if not attack.all(x => x.is_finite()) { fail :too_loud }
     if not keeps_proportion(attack, samples) {
       if resonators.is_empty() { fail :failed_check }
@@ -109,7 +135,7 @@ export fn analyze(
     }
 
     if not has_energy(attack[onset..], errors[errors.size - 1]) { fail :failed_check }
-    hit = Hit { sample_rate: rate, onset, resonators, attack, end: samples.size }
+    hit = Hit { sample_rate: rate, onset, resonators, attack, end }
     played = render(hit) catch _ { fail :failed_check }
     if not gives_back(played, samples) { fail :failed_check }
     return Analysis { hit, errors }
@@ -122,12 +148,18 @@ fn find_resonators(
   rate: SampleRate,
   budget: Size,
   options: Options,
+  ending: Ending?,
 ) -> (List<Resonator>, List<F64>) {
+  require if ending is some(given) { given.fade.end <= signal.size }
+
   claim result.0.size <= budget and has_no_repeats(result.0)
   claim result.1.size == result.0.size + 1
   claim is_falling(result.1)
 
-  recording = Recording(signal, rate, pursuit.opening_size(options, rate, signal.size))
+  restored = ending.map(given => given.restored(signal))
+  fitted: [F32] = if restored is some(samples) { samples[..] } else { signal }
+  opening = pursuit.opening_size(options, rate, fitted.size)
+  recording = Recording.under(ending?.fade, signal, fitted, rate, opening)
   var chosen = Selection(recording, budget)
   pursuit.pursue(edit chosen, recording, options)
   (chosen.resonators(), chosen.errors)

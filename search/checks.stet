@@ -45,7 +45,17 @@ pub simd fn keeps_proportion(attack: [F32], samples: [F32]) -> Bool {
   attack.all(left => F64(left.abs()) <= limit)
 }
 
-inline fn loudest(samples: [F32]) -> F32 {
+// A sound that has fallen to this share of its peak, by 60 dB, has died away.
+pub const faint_share = 1e-3
+
+// Whether nothing from `start` on is above a thousandth of the recording's peak.
+pub spec fn is_faint(samples: [F32], start: Size) -> Bool {
+  every n in start..samples.size {
+    any peak in samples { not (F64(samples[n].abs()) > 1e-3 * F64(peak.abs())) }
+  }
+}
+
+pub inline fn loudest(samples: [F32]) -> F32 {
   claim samples.is_empty() or any sample in samples { identical(sample, result) }
 
   samples.max_by(sample => sample.abs()) else 0.0

@@ -2,6 +2,7 @@
 // what a Voice will add.
 
 import ../sound/bank { Bank, frame_size }
+import ../sound/fade { Fade }
 import ../sound/hit { Controls, Resonator, SampleRate }
 import ../sound/lanes { Lanes, lane_count, zeros }
 import ./products { energy }
@@ -10,8 +11,13 @@ import ./products { energy }
 pub data Left { error: F64, late_error: F64 }
 
 // Subtracts the resonators from the samples.
-pub fn subtract(edit samples: [F32], resonators: [Resonator], rate: SampleRate) {
-  _ = play(resonators, rate, samples.size, (at, played) => {
+pub fn subtract(
+  edit samples: [F32],
+  resonators: [Resonator],
+  rate: SampleRate,
+  fade: Fade? = none,
+) {
+  _ = play(resonators, rate, fade, samples.size, (at, played) => {
     subtract_frame(edit samples[at..at + played.size], played)
   })
 }
@@ -22,11 +28,17 @@ simd fn subtract_frame(edit samples: [F32], played: [F64]) {
   for n, edit sample in samples { sample = F32(F64(sample) - played[n]) }
 }
 
-pub fn measure(samples: [F32], opening: Size, resonators: [Resonator], rate: SampleRate) -> Left {
+pub fn measure(
+  samples: [F32],
+  opening: Size,
+  resonators: [Resonator],
+  rate: SampleRate,
+  fade: Fade? = none,
+) -> Left {
   require opening <= samples.size
 
   var early = 0.0, late = 0.0, left = [0.0; frame_size]
-  end = play(resonators, rate, samples.size, (at, played) => {
+  end = play(resonators, rate, fade, samples.size, (at, played) => {
     for n, sample in samples[at..at + played.size] { left[n] = F64(sample) - played[n] }
     split = (opening - at).clamp(0, played.size)
     early += energy(left[..split])
@@ -52,11 +64,19 @@ pub simd fn recorded_energy(samples: [F32]) -> F64 {
   total + ((sums[0] + sums[1]) + (sums[2] + sums[3])).at.sum()
 }
 
+// Finite floats with no sign are in the same order as their bits, which compare much faster.
+pub simd fn peak_of(samples: [F32]) -> F64 {
+  var bits = u32(0)
+  for sample in samples { bits = max(bits, sample.abs().bits()) }
+  F64(F32.from_bits(bits))
+}
+
 // Calls `hear` with each frame and its position, up to `size` samples. Returns where it stopped,
-// which is sooner if the resonators die away.
+// which is sooner if the resonators die away or fade out.
 inline fn play(
   resonators: [Resonator],
   rate: SampleRate,
+  fade: Fade?,
   size: Size,
   hear: fn(Size, [F64]),
 ) -> Size {
@@ -65,10 +85,11 @@ inline fn play(
   var bank = Bank(resonators, rate), frame = [0.0; frame_size], at: Size = 0
   bank.strike()
   bank.tune(Controls {})
-  while at < size and bank.is_ringing() {
+  while at < min(size, fade?.end else size) and bank.is_ringing() {
     decreases size - at
 
     count = min(bank.play(edit frame), size - at)
+    if fade is some(line) { line.apply(edit frame[..count], at) }
     hear(at, frame[..count])
     bank.advance(count)
     at += count

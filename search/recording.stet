@@ -7,6 +7,7 @@
 import math { tau }
 import cpu/simd512
 import ../sound/complex { Complex }
+import ../sound/fade { Fade }
 import ../sound/hit { Resonator, SampleRate, decay_of }
 import ../sound/lanes { ComplexLanes, Lanes, complex_zeros, inverses, lane_count, ones }
 import ../sound/tone { Tone }
@@ -24,20 +25,36 @@ const energy_rounding = 5e-12
 // up to this, times (amplitude / decay)^2. The worst are at 0 Hz and half the sample rate.
 const pole_rounding = 1e-16
 
-// The samples from the onset on.
+// The samples from the onset on. If they were faded, the search is given them with the fade taken
+// off, but every error is still that of the original.
 pub type Recording {
   pub readonly samples: [F32],
   pub readonly rate: SampleRate,
   pub readonly signal: Signal,
   pub readonly energy: Left,
-} where signal.opening <= samples.size
+  original: [F32],
+  fade: Fade?,
+} where signal.opening <= samples.size <= original.size
 
 pub fn Recording.new(samples: [F32], rate: SampleRate, opening: Size) -> Recording {
   from samples
   require opening <= samples.size
 
-  energy = measure(samples, opening, [], rate)
-  Recording { samples, rate, signal: Signal(samples, opening), energy }
+  Recording.under(none, samples, samples, rate, opening)
+}
+
+pub fn Recording.under(
+  fade: Fade?,
+  original: [F32],
+  samples: [F32],
+  rate: SampleRate,
+  opening: Size,
+) -> Recording {
+  from original, samples
+  require opening <= samples.size <= original.size
+
+  energy = measure(original, opening, [], rate)
+  Recording { samples, rate, signal: Signal(samples, opening), energy, original, fade }
 }
 
 // What makes a resonator the tone that it is. Its amplitude and phase change at every refit.
@@ -97,14 +114,16 @@ pub fn Recording.left_by(self, tones: [Probe], weights: [Complex]) -> Left {
 fn Recording.played(self, tones: [Probe], weights: [Complex]) -> Left {
   require weights.size == tones.size
 
-  measure(@samples, @signal.opening, resonators_of(tones, weights), @rate)
+  measure(@original, @signal.opening, resonators_of(tones, weights), @rate, @fade)
 }
 
-// Returns none if rounding could have spoiled the answer.
+// Returns none if rounding could have spoiled the answer, or if there's a fade, which the closed
+// form knows nothing of.
 fn Recording.computed(self, tones: [Probe], weights: [Complex]) -> Left? {
   require weights.size == tones.size
 
   if tones.is_empty() { return @energy }
+  if @fade is not none { return none }
   var product = 0.0, late_product = 0.0, rounding = energy_rounding * @energy.error
   for at, tone in tones {
     product += (weights[at] * tone.product).re

@@ -110,3 +110,25 @@ test "whatever a gate shuts on, an edit adds nothing to the silence after it" (s
   // Nor does the hit end before its sound does.
   expect samples[hit.end else 0..].all(x => x.abs() < 0.001)
 }
+
+test "a sound that died away ends with its recording, whatever silence follows" (seed: Int) {
+  var rng = random.new(seed)
+  controls = Controls { ring: 0.02 + 0.1 * rng.float() }
+  samples = stored(plain_render(random_drum(edit rng), controls, 1600 + rng.below(1000)), edit rng)
+  hit = analyze(samples, low_rate, 8).hit
+  expect hit.end == samples.size and hit.fade is none
+}
+
+test "a last sample of zero is a gate only if the sound jumps to it" {
+  expect hit_of(kick(4800) + [0.0]).end == 4801
+  expect hit_of(kick(5000) + [0.0]).end == 5000
+}
+
+test "a tom that dies away keeps its three resonators and its end, and gets no fade" {
+  set_time_limit(120s)
+  hit = hit_of(tom(192_000))
+  expect hit.end == 192_000 and hit.fade is none and hit.resonators.size == 3
+  for index, found in hit.resonators.sorted_by(r => r.frequency) {
+    expect found.frequency.is_near([110.0, 175.0, 235.0][index], 0.01)
+  }
+}

@@ -29,6 +29,8 @@ fn expect_rules(samples: [F32], rate: SampleRate, budget: Size, options: Options
   expect errors.size == hit.resonators.size + 1
   expect every i in 1..errors.size { errors[i] < errors[i - 1] }
   expect hit.attack.size == samples.size
+  expect render(hit, Controls { pitch: 1.0, ring: 0.9 })[hit.end else 0..]
+    == samples[hit.end else 0..]
   expect render(hit, tail: 100)[samples.size..].all(x => x == 0.0)
 
   // The second term is the gap between the smallest F32s.

@@ -6,13 +6,14 @@
 import random
 import resonators { Analysis, Options, Resonator, SampleRate, analyze }
 import ../demo/kit { Drum }
-import ./plain { is_within, record }
+import ./plain { fade_at, is_within, record }
 import ./reference/reference
 
 fn expect_same(samples: [F32], rate: SampleRate, budget: Size, options: Options = Options {}) {
   Analysis { hit, errors } = analyze(samples, rate, budget, options)
   expected = reference.analyze(samples, rate, budget, options)
   expect hit.onset == expected.hit.onset and hit.resonators.size == expected.hit.resonators.size
+  expect hit.end == expected.hit.end and hit.fade == expected.hit.fade
   for index, truth in expected.hit.resonators {
     found = hit.resonators[index]
     expect found.frequency.is_near(truth.frequency, 1e-4 / truth.ring)
@@ -27,6 +28,12 @@ fn expect_same(samples: [F32], rate: SampleRate, budget: Size, options: Options 
 test "the demo's drums get the reference's resonators" {
   set_time_limit(120s)
   expect_same(each(Drum.all).record(16_000, 0.6).samples, 16_000, 24)
+}
+
+test "so do they when they're gated" {
+  set_time_limit(120s)
+  (samples, length) = (each(Drum.all).record(8000, 0.3).samples, 1)
+  expect_same(List.filled_by(2400, n => samples[n] * F32(fade_at(n, length, 1500))), 8000, 16)
 }
 
 test "random drums get the reference's resonators, under random options" {

@@ -1,11 +1,12 @@
 // The package as it was before it was tuned, for tests to compare with. It plays every proposal to
 // measure its error, and keeps every product in its table. Don't speed it up, or share the search's
-// or the voice's code with it.
+// or the voice's code with it. It only borrows where the hit starts and how it ends.
 
 import resonators { Analysis, Controls, Hit, Options, SampleRate }
+import ../../search/ending { find_ending }
 import ../../search/onset { find_onset }
 import ./pursuit
-import ./selection { Selection }
+import ./selection { Faded, Selection }
 import ./voice { Voice }
 
 // The samples and the options have to be ones that the package accepts.
@@ -16,12 +17,34 @@ pub fn analyze(
   options: Options = Options {},
 ) -> Analysis {
   onset = options.onset else find_onset(samples)
-  opening = pursuit.opening_size(options, rate, samples.size - onset)
-  var chosen = Selection(samples[onset..].map(x => F64(x)), rate, budget, opening)
+  signal = samples[onset..].map(x => F64(x))
+  plain = fit(samples[..onset], signal, none, rate, budget, options)
+  ending = find_ending(samples[onset..], plain.hit.attack[onset..], rate) else return plain
+
+  (end, length) = (ending.fade.end, ending.fade.length)
+  levels = List.filled_by(signal.size, n => (F64(end - n) / F64(length)).clamp(0.0, 1.0))
+  restored = List.filled_by(ending.fitted, n => F64(F32(signal[n] / levels[n])))
+  var found =
+    fit(samples[..onset], restored, Faded { samples: signal, levels }, rate, budget, options)
+  found.hit.end = onset + end
+  found
+}
+
+fn fit(
+  before: [F32],
+  signal: [F64],
+  take faded: Faded?,
+  rate: SampleRate,
+  budget: Size,
+  options: Options,
+) -> Analysis {
+  opening = pursuit.opening_size(options, rate, signal.size)
+  var chosen = Selection(copy signal, rate, budget, opening, faded)
   pursuit.pursue(edit chosen, options)
 
-  attack = copy samples[..onset] + chosen.residual.map(x => F32(x))
-  hit = Hit { sample_rate: rate, onset, resonators: chosen.resonators, attack, end: samples.size }
+  attack = copy before + chosen.left.map(x => F32(x))
+  (onset, end) = (before.size, attack.size)
+  hit = Hit { sample_rate: rate, onset, resonators: chosen.resonators, attack, end }
   Analysis { hit, errors: chosen.errors }
 }
 

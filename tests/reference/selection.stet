@@ -11,15 +11,21 @@ import ./products { energy }
 // fallen by 40 dB by then gets no tones.
 pub const least_gain = 1e-4
 
+// A recording, and the level that its fade gives the resonators at each sample.
+pub data Faded { samples: List<F64>, levels: List<F64> }
+
 pub type Selection {
-  pub readonly signal: List<F64>,
+  pub readonly signal: List<F64>,  // What the resonators are fitted to.
+  faded: Faded?,                   // What they're judged on, if that differs.
   pub readonly rate: SampleRate,
   pub readonly budget: Size,
   pub readonly opening: Size,  // The samples that a click is over within.
   pub readonly resonators: List<Resonator>,
   pub readonly residual: List<F64>,  // The signal minus the resonators.
-  pub readonly errors: List<F64>,  // The residual's energy with no resonators, with one, and so on.
-  pub readonly late_error: F64,  // The residual's energy after the opening.
+  pub readonly left: List<F64>,      // The same for the recording, under any fade.
+  // The energy that is left with no resonators, with one, and so on.
+  pub readonly errors: List<F64>,
+  pub readonly late_error: F64,  // The energy that is left after the opening.
 }
 
 pub fn Selection.new(
@@ -27,12 +33,25 @@ pub fn Selection.new(
   rate: SampleRate,
   budget: Size,
   opening: Size,
+  take faded: Faded? = none,
 ) -> Selection {
   require opening <= signal.size
 
   residual = residual_of(signal, [], rate)
-  (errors, late_error) = ([energy(residual)], energy(residual[opening..]))
-  Selection { signal, rate, budget, opening, resonators: [], errors, late_error, residual }
+  left = left_by([], residual, faded, rate)
+  (errors, late_error) = ([energy(left)], energy(left[opening..]))
+  Selection {
+    signal,
+    faded,
+    rate,
+    budget,
+    opening,
+    resonators: [],
+    errors,
+    late_error,
+    residual,
+    left,
+  }
 }
 
 pub fn Selection.error(self) -> F64 { @errors[@errors.size - 1] }
@@ -44,7 +63,8 @@ pub fn Selection.offer(edit self, take proposal: List<Resonator>) -> Bool {
 
   if proposal.size > @budget or repeats_a_tone(proposal) { return false }
   residual = residual_of(@signal, proposal, @rate)
-  (error, late_error) = (energy(residual), energy(residual[@opening..]))
+  left = left_by(proposal, residual, @faded, @rate)
+  (error, late_error) = (energy(left), energy(left[@opening..]))
 
   if proposal.size == @resonators.size {
     // Tones that took some of the click may give it back, so long as the last one still helps.
@@ -64,6 +84,7 @@ pub fn Selection.offer(edit self, take proposal: List<Resonator>) -> Bool {
 
   @resonators = proposal
   @residual = residual
+  @left = left
   @late_error = late_error
   true
 }
@@ -78,6 +99,12 @@ fn repeats_a_tone(resonators: [Resonator]) -> Bool {
   }
 
   false
+}
+
+fn left_by(resonators: [Resonator], residual: [F64], faded: Faded?, rate: SampleRate) -> List<F64> {
+  Faded { samples, levels } = faded else return copy residual
+  inverted = residual_of(List.filled(samples.size, 0.0), resonators, rate)
+  List.filled_by(samples.size, n => samples[n] + levels[n] * inverted[n])
 }
 
 // This uses the oscillators that a Voice does, so it subtracts exactly what a Voice will add.
