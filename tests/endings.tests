@@ -1,8 +1,8 @@
 // An edit leaves the end of a faded, gated or trimmed recording as clean as it was.
 
-import math { tau }
+import math { pi, tau }
 import random
-import resonators { Controls, Hit, Resonator, analyze, render }
+import resonators { Controls, Hit, Resonator, Voice, analyze, render }
 import ./plain { fade_at, is_within, plain_render }
 
 const rate = 48_000
@@ -54,7 +54,7 @@ fn jump_in(samples: [F32]) -> F32 {
 
 test "a kick that was cut at a zero crossing ends with no click" {
   hit = hit_of(kick(24_000))
-  expect hit.resonators.size == 1 and hit.end == 24_000
+  expect hit.resonators.size == 1 and hit.end == 24_000 and hit.fade is none
 
   (lower, damped) = (Controls { pitch: -5.0 }, Controls { ring: 0.25 })
   expect jump_in(render(hit, lower)) <= 0.01
@@ -68,6 +68,69 @@ test "a gated tom is silent after its gate, with or without dither" {
   hit = hit_of(List.filled_by(48_000, n => gated[n] + dither * F64(n * n * n).cos_full_range()))
   for controls in [Controls { pitch: -5.0 }, Controls { ring: 0.25 }, Controls { attack: 0.0 }] {
     expect render(hit, controls)[14_880..].all(x => x.abs() <= 0.001)
+  }
+}
+
+test "a kick with a short fade ends with no click" {
+  set_time_limit(120s)
+  hit = hit_of(faded(kick(24_000), 480, 24_000))
+  for controls in [Controls { pitch: 1.0 }, Controls { pitch: -5.0 }, Controls { attack: 0.0 }] {
+    expect jump_in(render(hit, controls)) <= 0.01
+  }
+}
+
+fn faded_kick() -> Hit { hit_of(faded(kick(24_000), 4800, 24_000)) }
+
+test "a faded kick that is damped or pitched is the kick built that way, with the same fade" {
+  set_time_limit(120s)
+  hit = faded_kick()
+  for controls in [Controls { ring: 0.25 }, Controls { pitch: -5.0 }] {
+    expect is_within(render(hit, controls), faded(kick(24_000, controls), 4800, 24_000), 0.02)
+  }
+}
+
+test "a longer ring moves a kick's fade later" {
+  set_time_limit(120s)
+  longer = Controls { ring: 2.0 }
+  samples = render(faded_kick(), longer, 30_000)
+  expect is_within(samples[..38_400], kick(38_400, longer), 0.02)
+  expect jump_in(samples) <= 0.01 and samples[48_000..].all(x => x == 0.0)
+}
+
+test "a tom with a curved fade ends with no click, and the curve gets no resonators" {
+  set_time_limit(120s)
+  sound = tom(24_000)
+  hit = hit_of(List.filled_by(24_000, n => {
+    sound[n] * (1.0 - (pi * fade_at(n, 9600, 24_000)).cos()) / 2.0
+  }))
+
+  expect jump_in(render(hit, Controls { pitch: -5.0 })) <= 0.01
+  expect hit.resonators.size == 3 and hit.fade is not none
+}
+
+// Plays for 3 s, and turns the controls at sample 21,600.
+fn play_turned(hit: Hit, before: Controls, after: Controls, size: Size) -> List<F32> {
+  var voice = Voice(hit, before), heard = List.filled(3 * rate, F32(9))
+  voice.strike()
+  for at in 0..heard.size by size {
+    if at == 21_600 { voice.set_controls(after) }
+    voice.fill(edit heard[at..at + size])
+  }
+
+  expect voice.is_finished()
+  heard
+}
+
+test "controls that are turned in the middle of a kick's fade make no click" {
+  set_time_limit(120s)
+  hit = faded_kick()
+  for (before, after) in [
+    (Controls {}, Controls { ring: 4.0 }),
+    (Controls { ring: 4.0 }, Controls { ring: 0.25 }),
+    (Controls {}, Controls { pitch: -5.0 }),
+  ] {
+    heard = play_turned(hit, before, after, 120)
+    expect jump_in(heard) <= 0.01 and heard == play_turned(hit, before, after, 1)
   }
 }
 
