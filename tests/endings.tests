@@ -2,7 +2,7 @@
 
 import math { pi, tau }
 import random
-import resonators { Controls, Hit, Resonator, Voice, analyze, render }
+import resonators { Controls, Hit, Options, Resonator, Voice, analyze, render }
 import ./plain { fade_at, is_within, plain_render }
 
 const rate = 48_000
@@ -172,6 +172,28 @@ test "whatever a gate shuts on, an edit adds nothing to the silence after it" (s
 
   // Nor does the hit end before its sound does.
   expect samples[hit.end else 0..].all(x => x.abs() < 0.001)
+}
+
+test "however a drum was faded, an edit is the drum built that way with the same fade" (seed: Int) {
+  var rng = random.new(seed)
+  (drum, end) = (random_drum(edit rng), 1000 + rng.below(1000))
+  length = min(20 + rng.below(1 << (3 + rng.below(8))), end / 2)
+  sound = plain_render(drum, Controls {}, end + 400 * rng.below(2))
+  hit = analyze(stored(faded(sound, length, end), edit rng), low_rate, 8, Options { onset: 0 }).hit
+  controls = Controls { pitch: 24.0 * rng.float() - 12.0, ring: 1.0 - 0.9 * rng.float() }
+  expected = faded(plain_render(drum, controls, sound.size), length, end)
+  expect is_within(render(hit, controls), expected, 0.02)
+}
+
+test "a drum that was cut off gets no fade, even at a zero crossing" (seed: Int) {
+  var rng = random.new(seed), size = 600 + rng.below(1000)
+  sound = plain_render(random_drum(edit rng), Controls {}, 2000)
+  if each(false, true) {
+    while sound[size - 1] * sound[size] > 0.0 { size += 1 }
+  }
+
+  hit = analyze(stored(sound[..size], edit rng), low_rate, 8).hit
+  expect hit.end == size and hit.fade is none
 }
 
 test "a sound that died away ends with its recording, whatever silence follows" (seed: Int) {
