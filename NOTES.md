@@ -1,8 +1,7 @@
 # Notes
 
 ## Open questions
-- A recording that was faded out while it still rang can end with a click once it's edited, and one
-  that was gated rings faintly through its silence. Should the fade be kept, and applied to an edit?
+None.
 
 ## Rules that must always hold
 1. I never get more resonators than my budget.

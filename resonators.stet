@@ -135,7 +135,7 @@ fn split(
     }
 
     if not has_energy(attack[onset..], errors[errors.size - 1]) { fail :failed_check }
-    hit = Hit { sample_rate: rate, onset, resonators, attack, end }
+    hit = Hit { sample_rate: rate, onset, resonators, attack, end, fade: ending?.hit_fade() }
     played = render(hit) catch _ { fail :failed_check }
     if not gives_back(played, samples) { fail :failed_check }
     return Analysis { hit, errors }

@@ -1,10 +1,19 @@
-// Finds whether a recording was gated. Tones can't stop by themselves, so they're fitted to the
-// sound before the gate, and then stopped with it.
+// Finds whether a recording was faded or gated. Tones can't do either by themselves, so they're
+// fitted to the sound as it was before, and then played under the same fade.
 
 import ../sound/fade { Fade }
-import ../sound/hit { SampleRate }
+import ../sound/hit { SampleRate, samples_in }
 import ./checks { is_faint }
+import ./envelope { estimate_fade }
+import ./forecast { Forecast, close_fit, judged_time, loose_fit }
+import ./leftover { peak_of }
 import ./silence { Silence }
+
+// A sound's level can't be followed over fewer seconds than this.
+const shortest_estimate = 0.005
+
+// Resonators that follow a sound's last samples to within this share of their peak need no fade.
+const followed_share = 0.005
 
 pub data Ending {
   fade: Fade,
@@ -20,9 +29,62 @@ pub fn find_ending(signal: [F32], attack: [F32], rate: SampleRate) -> Ending? {
     ending.fade.end <= signal.size and is_faint(signal, ending.fade.end)
   }
 
+  // A fade has to begin well before the sound is faint, or the sound had died away by then.
   silence = Silence(signal, rate)
+  if find_fade(signal[..silence.start], attack, rate, 2 * silence.descent) is some(ending) {
+    return ending
+  }
+
+  // A gate's release never quite ends, so its fade ends where it's faint.
+  if not silence.is_sudden(rate) {
+    if find_fade(signal[..silence.hush], attack, rate, 0) is some(ending) { return ending }
+  }
+
   if not silence.is_gate(signal, attack, rate) { return none }
   Ending { fade: Fade { end: silence.start }, fitted: silence.start }
+}
+
+// Looks for a fade that ends with the sound. Its level suggests one that's longer than `shortest`,
+// and its tones have the last word where they can be forecast.
+fn find_fade(sound: [F32], attack: [F32], rate: SampleRate, shortest: Size) -> Ending? {
+  require sound.size <= attack.size
+
+  claim if result is some(ending) { ending.fade.end == sound.size }
+
+  (end, judged) = (sound.size, samples_in(judged_time, rate))
+  (last, peak) = (try sound.last(), peak_of(sound.last_items(judged)))
+  estimate = estimate_fade(sound, max(shortest, samples_in(shortest_estimate, rate)))
+
+  // A fade that is too short for its level to show still ends near zero.
+  if estimate is none and (shortest > judged or F64(last.abs()) > 0.1 * peak) { return none }
+
+  // So does a sound that was trimmed at a zero crossing, but it gets there fast. Resonators can
+  // follow that, and not a fade that is as fast, so then there's no need to spend time on it.
+  is_slow = estimate is not none or peak_of(sound.last_items(judged / 8)) < peak / 3.0
+  if not is_slow and peak_of(attack[max(end - judged, 0)..]) < followed_share * peak { return none }
+
+  // A forecast has to start before the fade does. Clean tones can be forecast from the first fifth
+  // of the sound, and others only from near by.
+  (likely, longest) = (estimate else 0, end * 4 / 5)
+  near = max(likely * 7 / 4, judged)
+  plans = [(longest, close_fit), (near, loose_fit), (3 * near, loose_fit)]
+  for (size, share) in plans[if is_slow { 0 } else { 1 }..] {
+    if size > longest { break }
+    match Forecast(sound, rate, size).verdict(share, likely) {
+      :faded(length) => return Ending { fade: Fade { end, length }, fitted: end - length }
+      :unfaded => return none
+      :unclear => {}
+    }
+  }
+
+  // Tones that can't be forecast have to be fitted to most of the fade as well.
+  length = try estimate
+  Ending { fade: Fade { end, length }, fitted: end - length / 4 }
+}
+
+// Returns the fade as a hit has it. A gate that shuts at once has none.
+pub fn Ending.hit_fade(self) -> Size? {
+  if @fade.length > 1 { @fade.length } else { none }
 }
 
 // Returns the samples to fit the tones to, as they were before they were faded.

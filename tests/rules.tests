@@ -4,7 +4,7 @@ import math { pi, tau }
 import random
 import resonators { Controls, Hit, Options, Resonator, SampleRate, analyze, render }
 import ../demo/kit { Drum }
-import ./plain { energy_of, is_within, plain_render, record }
+import ./plain { energy_of, fade_at, is_within, plain_render, record }
 
 fn random_drum(seed: Int) -> List<F32> {
   var rng = random.new(seed)
@@ -41,6 +41,13 @@ fn expect_rules(samples: [F32], rate: SampleRate, budget: Size, options: Options
 
 test "the rules hold for drums" (seed: Int, budget: u8) {
   expect_rules(random_drum(seed), 2000, budget % 12)
+}
+
+test "the rules hold for drums that were faded or gated, along any curve" (seed: Int, budget: u8) {
+  var rng = random.new(seed), samples = random_drum(seed)
+  (end, length, power) = (rng.below(320), 1 + rng.below(1 << rng.below(10)), 3.0 * rng.float())
+  for n, edit sample in samples { sample *= F32(fade_at(n, length, end).pow(power)) }
+  expect_rules(samples, 2000, budget % 12)
 }
 
 test "the rules hold for any samples, at any rate" (
@@ -154,6 +161,15 @@ test "each further resonator leaves less in the attack, by the amount that is re
 test "so does each of many, on a drum with a bend or with wires" {
   set_time_limit(120s)
   expect_each_step_helps(each(Drum.all).record(8000, 0.3).samples, 8000, 20)
+}
+
+test "so does each on a drum that was faded, although its tones are fitted with the fade off" {
+  set_time_limit(120s)
+  samples = each(Drum.all).record(8000, 0.3).samples
+  length = each(80, 700)
+  faded = List.filled_by(2400, n => samples[n] * F32(fade_at(n, length, 1500)))
+  expect analyze(faded, 8000, 8).hit.fade is not none
+  expect_each_step_helps(faded, 8000, 8)
 }
 
 test "a bad recording or bad options are refused" {

@@ -30,9 +30,9 @@ test "the demo's drums get the reference's resonators" {
   expect_same(each(Drum.all).record(16_000, 0.6).samples, 16_000, 24)
 }
 
-test "so do they when they're gated" {
+test "so do they when they're gated or faded" {
   set_time_limit(120s)
-  (samples, length) = (each(Drum.all).record(8000, 0.3).samples, 1)
+  (samples, length) = (each(Drum.all).record(8000, 0.3).samples, each(1, 80, 700))
   expect_same(List.filled_by(2400, n => samples[n] * F32(fade_at(n, length, 1500))), 8000, 16)
 }
 

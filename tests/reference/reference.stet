@@ -27,6 +27,7 @@ pub fn analyze(
   var found =
     fit(samples[..onset], restored, Faded { samples: signal, levels }, rate, budget, options)
   found.hit.end = onset + end
+  if length > 1 { found.hit.fade = length }
   found
 }
 
