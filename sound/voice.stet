@@ -38,7 +38,8 @@ pub type Voice {
 }
   where frame_start <= frame_end <= frame_start + frame_size,
     (frame_end - frame_start) % block_size == 0,
-    position <= frame_end or not bank.is_ringing()
+    position <= frame_end or not bank.is_ringing(),
+    fade_size <= 1 << 32
 
 // Returns a voice that is silent until it's struck. This allocates, unlike the other methods.
 export fn Voice.new(take hit: Hit, controls: Controls = Controls {}) -> Voice fails PlayError {
