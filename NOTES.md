@@ -39,7 +39,8 @@ None.
 - Rule 3 may be judged on a closed form for each proposal's error, so long as the last error is
   measured on every call and the form is tested against playing.
 - The onset is the foot of the first rise to a tenth of the peak. What comes before it is all attack.
-- Silence is zeros, or a dither that holds its level for 5 ms and is 60 dB below the peak.
+- Silence is zeros, or a dither that is 60 dB below the peak and holds its level for 5 ms, or for up
+  to 20 ms if zeros follow it.
 - A sound that has fallen by 60 dB has died away, so a gate or a fade after that is ignored.
 - Under 1 ms of zeros at the very end is a zero crossing and not a gate, unless the sound jumps to it.
 - Numbers that aren't finite are refused, and so are a negative frequency and a ring of 0 or less.

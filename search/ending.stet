@@ -40,7 +40,7 @@ pub fn find_ending(signal: [F32], attack: [F32], rate: SampleRate) -> Ending? {
     if find_fade(signal[..silence.hush], attack, rate, 0) is some(ending) { return ending }
   }
 
-  if not silence.is_gate(signal, attack, rate) { return none }
+  if not silence.is_gate(signal, rate) { return none }
   Ending { fade: Fade { end: silence.start }, fitted: silence.start }
 }
 

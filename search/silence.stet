@@ -2,24 +2,23 @@
 
 import ../sound/hit { SampleRate, samples_in }
 import ./checks { faint_share, is_faint, loudest }
-import ./leftover { peak_of, recorded_energy }
+import ./leftover { peak_of }
 
 // Dither has to hold its level for this many seconds, or it could be the end of a fade.
 const least_dither_time = 0.005
 
+// If zeros follow, it has to last as long as they do, up to this many seconds. A tone that was
+// rounded to 16 bits holds its smallest step for a moment before it's gone.
+const padded_dither_time = 0.02
+
 // A gate shuts within this many seconds. No tone that the search looks for falls so fast.
 const gate_time = 0.001
 
-// A slower gate, or one that shuts on a quiet, low tone, shuts within this many.
-const slow_gate_time = 0.02
-
 pub data Silence {
-  faint: F64,   // The level that is 60 dB below the peak.
-  hush: Size,   // The sample from which nothing is above that level.
-  start: Size,  // The sample from which there's only dither, or nothing.
-
-  // The samples that the sound takes to get to the start, from well above the dither.
-  descent: Size,
+  hush: Size,     // The sample from which nothing is within 60 dB of the peak.
+  start: Size,    // The sample from which there's only dither, or nothing.
+  clear: F64,     // A level that is neither faint nor near the dither's.
+  descent: Size,  // The samples that the sound takes from that level to the start.
 } where hush <= start
 
 pub fn Silence.new(signal: [F32], rate: SampleRate) -> Silence {
@@ -29,23 +28,23 @@ pub fn Silence.new(signal: [F32], rate: SampleRate) -> Silence {
   faint = faint_share * F64(loudest(signal).abs())
   hush = end_above(signal, faint)
   tail = signal[hush..][..end_above(signal[hush..], 0.0)]
-  (settled, dither) = find_dither(tail, rate) else (tail.size, 0.0)
-  start = hush + settled
-  Silence { faint, hush, start, descent: start - end_above(signal[..hush], 8.0 * dither) }
+  padding = min(signal.size - hush - tail.size, samples_in(padded_dither_time, rate))
+  (settled, dither) =
+    find_dither(tail, max(padding, samples_in(least_dither_time, rate))) else (tail.size, 0.0)
+  (start, clear) = (hush + settled, max(faint, 8.0 * dither))
+  Silence { hush, start, clear, descent: start - end_above(signal[..hush], clear) }
 }
 
 // Returns where a faint tail settles to a steady level, and its peak from there on.
-fn find_dither(tail: [F32], rate: SampleRate) -> (Size, F64)? {
+fn find_dither(tail: [F32], shortest: Size) -> (Size, F64)? {
   claim if result is some((start, _)) { start <= tail.size }
 
   peak = peak_of(tail[tail.size / 2..])
   start = end_above(tail, 2.0 * peak)
-  size = tail.size - start
-  if size < samples_in(least_dither_time, rate) { return none }
+  if tail.size - start < shortest { return none }
 
-  // The last eighth has an eighth of the energy, give or take. In a fade it has far less.
-  last = recorded_energy(tail.last_items(size / 8))
-  if 24.0 * last > recorded_energy(tail[start..]) { (start, peak) } else { none }
+  // The last eighth of a fade has only a quarter of that peak.
+  if 2.0 * peak_of(tail.last_items(tail.size / 8)) >= peak { (start, peak) } else { none }
 }
 
 // Returns the position after the last sample that is above a level.
@@ -60,21 +59,17 @@ fn end_above(samples: [F32], level: F64) -> Size {
 // Whether the sound goes from a clear level to silence at once.
 pub fn Silence.is_sudden(self, rate: SampleRate) -> Bool { @descent <= samples_in(gate_time, rate) }
 
-// Whether the sound was shut off, and didn't die away. `attack` is what resonators that are never
-// stopped leave of the signal, so in the silence it's what they would play there.
-pub fn Silence.is_gate(self, signal: [F32], attack: [F32], rate: SampleRate) -> Bool {
-  require @start <= signal.size, attack.size == signal.size
-
+// Whether the sound was shut off, and didn't die away or go on to the signal's end.
+pub fn Silence.is_gate(self, signal: [F32], rate: SampleRate) -> Bool {
   if not 0 < @start < signal.size { return false }
+
+  // A sound may linger near zero as the gate shuts, but then it was much louder just before.
   moment = samples_in(gate_time, rate)
+  was_loud = peak_of(signal[..@start].last_items(5 * moment)) > 10.0 * @clear
+  if not (@is_sudden(rate) or was_loud) { return false }
+  if signal.size - @start >= moment { return true }
 
   // A sound that was trimmed at a zero crossing may end with a few zeros, but doesn't jump to them.
-  if signal.size - @start < moment {
-    (last, jump) = (signal[..@start].last_items(moment + 1), signal[@start - 1].abs())
-    return @is_sudden(rate)
-      and every n in 1..last.size { 2.0 * (last[n] - last[n - 1]).abs() < jump }
-  }
-
-  @is_sudden(rate)
-    or (@descent <= samples_in(slow_gate_time, rate) and peak_of(attack[@start..]) > @faint)
+  (last, jump) = (signal[..@start].last_items(moment + 1), signal[@start - 1].abs())
+  every n in 1..last.size { 2.0 * (last[n] - last[n - 1]).abs() < jump }
 }

@@ -161,7 +161,7 @@ fn stored(sound: [F64], edit rng: random.Rng) -> List<F32> {
   }))
 }
 
-test "whatever a gate shuts on, an edit adds nothing to the silence after it" (seed: Int) {
+fn expect_silence_after_gate(seed: Int) {
   var rng = random.new(seed)
   (drum, shut) = (random_drum(edit rng), 100 + rng.below(1000))
   sound = plain_render(drum, Controls {}, shut + 40 + rng.below(400))
@@ -172,6 +172,14 @@ test "whatever a gate shuts on, an edit adds nothing to the silence after it" (s
 
   // Nor does the hit end before its sound does.
   expect samples[hit.end else 0..].all(x => x.abs() < 0.001)
+}
+
+test "whatever a gate shuts on, an edit adds nothing to the silence after it" (seed: Int) {
+  expect_silence_after_gate(seed)
+}
+
+test "that holds for a short, sparse dither too" {
+  expect_silence_after_gate(each(545, 4243, 14_765))
 }
 
 test "however a drum was faded, an edit is the drum built that way with the same fade" (seed: Int) {
@@ -196,12 +204,25 @@ test "a drum that was cut off gets no fade, even at a zero crossing" (seed: Int)
   expect hit.end == size and hit.fade is none
 }
 
-test "a sound that died away ends with its recording, whatever silence follows" (seed: Int) {
+fn expect_died_away(seed: Int) {
   var rng = random.new(seed)
   controls = Controls { ring: 0.02 + 0.1 * rng.float() }
   samples = stored(plain_render(random_drum(edit rng), controls, 1600 + rng.below(1000)), edit rng)
   hit = analyze(samples, low_rate, 8).hit
   expect hit.end == samples.size and hit.fade is none
+}
+
+test "a sound that died away ends with its recording, whatever silence follows" (seed: Int) {
+  expect_died_away(seed)
+}
+
+test "the last steps of a sound that was rounded to 16 bits aren't dither" {
+  expect_died_away(each(30_176, 54_187, 69_556))
+}
+
+test "a gate is found even if the sound lingers near zero as it shuts" {
+  sound = List.filled_by(6000, n => 0.3 * (F64(4800 - n) / 200.0).sin().powi(5))
+  expect hit_of(faded(sound, 1, 4800)).end == 4800
 }
 
 test "a last sample of zero is a gate only if the sound jumps to it" {

@@ -158,6 +158,10 @@ test "each further resonator leaves less in the attack, by the amount that is re
   expect_each_step_helps(random_drum(seed), 2000, 5)
 }
 
+test "so does each on a drum that dies away so fast that it could be taken for a gate" {
+  expect_each_step_helps(random_drum(each(1893, 2432, 2586, 9937)), 2000, 5)
+}
+
 test "so does each of many, on a drum with a bend or with wires" {
   set_time_limit(120s)
   expect_each_step_helps(each(Drum.all).record(8000, 0.3).samples, 8000, 20)
