@@ -5,7 +5,7 @@ import ../sound/fade { Fade }
 import ../sound/hit { SampleRate, samples_in }
 import ./checks { is_faint }
 import ./envelope { estimate_fade }
-import ./forecast { Forecast, close_fit, judged_time, loose_fit }
+import ./forecast { Forecast, Verdict, close_fit, judged_time, loose_fit }
 import ./leftover { peak_of }
 import ./silence { Silence }
 
@@ -63,23 +63,30 @@ fn find_fade(sound: [F32], attack: [F32], rate: SampleRate, shortest: Size) -> E
   is_slow = estimate is not none or peak_of(sound.last_items(judged / 8)) < peak / 3.0
   if not is_slow and peak_of(attack[max(end - judged, 0)..]) < followed_share * peak { return none }
 
-  // A forecast has to start before the fade does. Clean tones can be forecast from the first fifth
-  // of the sound, and others only from near by.
-  (likely, longest) = (estimate else 0, end * 4 / 5)
-  near = max(likely * 7 / 4, judged)
-  plans = [(longest, close_fit), (near, loose_fit), (3 * near, loose_fit)]
-  for (size, share) in plans[if is_slow { 0 } else { 1 }..] {
-    if size > longest { break }
-    match Forecast(sound, rate, size).verdict(share, likely) {
-      :faded(length) => return Ending { fade: Fade { end, length }, fitted: end - length }
-      :unfaded => return none
-      :unclear => {}
-    }
+  match ask_tones(sound, rate, estimate else 0, is_slow) {
+    :faded(length) => Ending { fade: Fade { end, length }, fitted: end - length }
+    :unfaded => none
+
+    // Tones that can't be forecast have to be fitted to most of the fade as well.
+    :unclear =>
+      estimate.map(length => Ending { fade: Fade { end, length }, fitted: end - length / 4 })
+  }
+}
+
+// A forecast has to start before the fade does. If that may be a long way back, clean tones are
+// forecast from the first fifth of the sound. Others can only be forecast from near by.
+fn ask_tones(sound: [F32], rate: SampleRate, likely: Size, is_slow: Bool) -> Verdict {
+  claim if result is :faded(length) { 1 <= length <= sound.size }
+
+  (near, far) = (max(likely * 7 / 4, samples_in(judged_time, rate)), sound.size * 4 / 5)
+  plans = [(far, close_fit), (near, loose_fit), (3 * near, loose_fit)]
+  for (size, allowed) in plans[if is_slow { 0 } else { 1 }..] {
+    if size > far { break }
+    verdict = Forecast(sound, rate, size).verdict(allowed, likely)
+    if verdict is not :unclear { return verdict }
   }
 
-  // Tones that can't be forecast have to be fitted to most of the fade as well.
-  length = try estimate
-  Ending { fade: Fade { end, length }, fitted: end - length / 4 }
+  :unclear
 }
 
 // Returns the fade as a hit has it. A gate that shuts at once has none.

@@ -29,14 +29,19 @@ pub const close_fit = 1e-3
 const shortest_fade = 8
 
 // The last samples of a sound, and what the tones before them would have played there.
-pub type Forecast { heard: [F32], expected: List<F32>, judged: Size }
-  where expected.size == heard.size
+pub type Forecast {
+  heard: [F32],
+  expected: List<F32>,
+  judged: Size,
+  is_hasty: Bool,  // Whether there was too little to fit the tones to.
+} where expected.size == heard.size
 
 pub fn Forecast.new(sound: [F32], rate: SampleRate, size: Size) -> Forecast {
   from sound
   require size <= sound.size
 
-  before = sound[..sound.size - size].last_items(max(size, samples_in(fitted_time, rate)))
+  enough = samples_in(fitted_time, rate)
+  before = sound[..sound.size - size].last_items(max(size, enough))
   recording = Recording(before, rate, opening_size(options, rate, before.size))
   var chosen = Selection(recording, tone_count), inverted = List.filled(before.size + size, F32(0))
   pursue(edit chosen, recording, options)
@@ -45,16 +50,19 @@ pub fn Forecast.new(sound: [F32], rate: SampleRate, size: Size) -> Forecast {
     heard: sound[sound.size - size..],
     expected: inverted[before.size..].map(x => -x),
     judged: samples_in(judged_time, rate),
+    is_hasty: before.size < enough,
   }
 }
 
 pub type Verdict = faded(Size) | unfaded | unclear
 
-// Says whether the sound fades, and for how many samples, if the tones leave less than this share
-// of its energy. To rule a fade out, they have to fit the second half of one of the `likely`
-// length.
-pub fn Forecast.verdict(self, share: F64, likely: Size) -> Verdict {
+// Says whether the sound fades, and for how many samples, if the tones leave less than the allowed
+// share of its energy. To rule a fade out, they have to fit half of one of the `likely` length.
+pub fn Forecast.verdict(self, allowed: F64, likely: Size) -> Verdict {
   claim if result is :faded(length) { 1 <= length <= @heard.size }
+
+  // A hasty forecast drifts, which could pass for a fade.
+  share = if @is_hasty { close_fit } else { allowed }
 
   // Tones that were fitted inside a longer fade give one that starts as soon as it can.
   length = @best_fade()

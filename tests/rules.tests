@@ -158,8 +158,8 @@ test "each further resonator leaves less in the attack, by the amount that is re
   expect_each_step_helps(random_drum(seed), 2000, 5)
 }
 
-test "so does each on a drum that dies away so fast that it could be taken for a gate" {
-  expect_each_step_helps(random_drum(each(1893, 2432, 2586, 9937)), 2000, 5)
+test "so does each on a drum that dies away so fast that it could pass for a gate or a fade" {
+  expect_each_step_helps(random_drum(each(1893, 2432, 2586, 9937, 25_518, 29_286)), 2000, 5)
 }
 
 test "so does each of many, on a drum with a bend or with wires" {
