@@ -5,9 +5,9 @@ import ../sound/fade { Fade }
 import ../sound/hit { SampleRate, samples_in }
 import ./checks { is_faint }
 import ./envelope { estimate_fade }
-import ./forecast { Forecast, Verdict, close_fit, judged_time, loose_fit }
+import ./forecast { Forecast, Verdict, close_fit, loose_fit }
 import ./leftover { peak_of }
-import ./silence { Silence }
+import ./silence { Silence, crest_time }
 
 // A sound's level can't be followed over fewer seconds than this.
 const shortest_estimate = 0.005
@@ -51,17 +51,17 @@ fn find_fade(sound: [F32], attack: [F32], rate: SampleRate, shortest: Size) -> E
 
   claim if result is some(ending) { ending.fade.end == sound.size }
 
-  (end, judged) = (sound.size, samples_in(judged_time, rate))
-  (last, peak) = (try sound.last(), peak_of(sound.last_items(judged)))
+  (end, crest) = (sound.size, samples_in(crest_time, rate))
+  (last, peak) = (try sound.last(), peak_of(sound.last_items(crest)))
   estimate = estimate_fade(sound, max(shortest, samples_in(shortest_estimate, rate)))
 
   // A fade that is too short for its level to show still ends near zero.
-  if estimate is none and (shortest > judged or F64(last.abs()) > 0.1 * peak) { return none }
+  if estimate is none and (shortest > crest or F64(last.abs()) > 0.1 * peak) { return none }
 
   // So does a sound that was trimmed at a zero crossing, but it gets there fast. Resonators can
   // follow that, and not a fade that is as fast, so then there's no need to spend time on it.
-  is_slow = estimate is not none or peak_of(sound.last_items(judged / 8)) < peak / 3.0
-  if not is_slow and peak_of(attack[max(end - judged, 0)..]) < followed_share * peak { return none }
+  is_slow = estimate is not none or peak_of(sound.last_items(crest / 8)) < peak / 3.0
+  if not is_slow and peak_of(attack[max(end - crest, 0)..]) < followed_share * peak { return none }
 
   match ask_tones(sound, rate, estimate else 0, is_slow) {
     :faded(length) => Ending { fade: Fade { end, length }, fitted: end - length }
@@ -78,7 +78,7 @@ fn find_fade(sound: [F32], attack: [F32], rate: SampleRate, shortest: Size) -> E
 fn ask_tones(sound: [F32], rate: SampleRate, likely: Size, is_slow: Bool) -> Verdict {
   claim if result is :faded(length) { 1 <= length <= sound.size }
 
-  (near, far) = (max(likely * 7 / 4, samples_in(judged_time, rate)), sound.size * 4 / 5)
+  (near, far) = (max(likely * 7 / 4, samples_in(crest_time, rate)), sound.size * 4 / 5)
   plans = [(far, close_fit), (near, loose_fit), (3 * near, loose_fit)]
   for (size, allowed) in plans[if is_slow { 0 } else { 1 }..] {
     if size > far { break }

@@ -7,6 +7,7 @@ import ./leftover { recorded_energy, subtract }
 import ./pursuit { Options, opening_size, pursue }
 import ./recording { Recording }
 import ./selection { Selection }
+import ./silence { crest_time }
 
 // The tones are fitted to at least this many seconds, which tells low partials apart.
 const fitted_time = 0.08
@@ -15,9 +16,6 @@ const fitted_time = 0.08
 // there.
 const tone_count = 16
 const options = Options { shortest_ring: 0.01, depth: 80.0 }
-
-// A forecast is judged over at least this many seconds, which has a crest of any tone.
-pub const judged_time = 0.015
 
 // A forecast that leaves this share of the energy is too far out to say anything.
 pub const loose_fit = 0.2
@@ -32,7 +30,7 @@ const shortest_fade = 8
 pub type Forecast {
   heard: [F32],
   expected: List<F32>,
-  judged: Size,
+  judged: Size,    // The fewest samples that it's judged over.
   is_hasty: Bool,  // Whether there was too little to fit the tones to.
 } where expected.size == heard.size
 
@@ -49,7 +47,7 @@ pub fn Forecast.new(sound: [F32], rate: SampleRate, size: Size) -> Forecast {
   Forecast {
     heard: sound[sound.size - size..],
     expected: inverted[before.size..].map(x => -x),
-    judged: samples_in(judged_time, rate),
+    judged: samples_in(crest_time, rate),
     is_hasty: before.size < enough,
   }
 }

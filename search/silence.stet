@@ -14,6 +14,9 @@ const padded_dither_time = 0.02
 // A gate shuts within this many seconds. No tone that the search looks for falls so fast.
 const gate_time = 0.001
 
+// Even a low tone has a crest within this many seconds, so their peak is the sound's level.
+pub const crest_time = 0.015
+
 pub data Silence {
   hush: Size,     // The sample from which nothing is within 60 dB of the peak.
   start: Size,    // The sample from which there's only dither, or nothing.
@@ -63,13 +66,15 @@ pub fn Silence.is_sudden(self, rate: SampleRate) -> Bool { @descent <= samples_i
 pub fn Silence.is_gate(self, signal: [F32], rate: SampleRate) -> Bool {
   if not 0 < @start < signal.size { return false }
 
-  // A sound may linger near zero as the gate shuts, but then it was much louder just before.
+  // A sound may linger near zero as the gate shuts. But at the rate that it was falling, it would
+  // still have been clear afterward.
+  (sound, span) = (signal[..@start], min(samples_in(crest_time, rate), @start.ceil_div(3)))
+  (later, earlier) = (peak_of(sound.last_items(span)), peak_of(sound.last_items(2 * span)))
+  if not (@is_sudden(rate) or later * later > 2.0 * @clear * earlier) { return false }
   moment = samples_in(gate_time, rate)
-  was_loud = peak_of(signal[..@start].last_items(5 * moment)) > 10.0 * @clear
-  if not (@is_sudden(rate) or was_loud) { return false }
   if signal.size - @start >= moment { return true }
 
   // A sound that was trimmed at a zero crossing may end with a few zeros, but doesn't jump to them.
-  (last, jump) = (signal[..@start].last_items(moment + 1), signal[@start - 1].abs())
+  (last, jump) = (sound.last_items(moment + 1), signal[@start - 1].abs())
   every n in 1..last.size { 2.0 * (last[n] - last[n - 1]).abs() < jump }
 }

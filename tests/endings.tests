@@ -3,6 +3,7 @@
 import math { pi, tau }
 import random
 import resonators { Controls, Hit, Options, Resonator, Voice, analyze, render }
+import ../demo/kit { Drum }
 import ./plain { fade_at, is_within, plain_render }
 
 const rate = 48_000
@@ -223,6 +224,18 @@ test "the last steps of a sound that was rounded to 16 bits aren't dither" {
 test "a gate is found even if the sound lingers near zero as it shuts" {
   sound = List.filled_by(6000, n => 0.3 * (F64(4800 - n) / 200.0).sin().powi(5))
   expect hit_of(faded(sound, 1, 4800)).end == 4800
+}
+
+// Its pitch bends too much to forecast, and it has too few cycles for its level to show a fade.
+fn bent_kick(take_number: u32, length: Size, end: Size) -> List<F64> {
+  faded(Drum.kick.record(rate, 0.25, take_number).samples.map(x => F64(x)), length, end)
+}
+
+test "a short kick that bends is silent after a slow gate" {
+  set_time_limit(120s)
+  end = each(5000, 5400, 5800, 6200)
+  samples = render(hit_of(bent_kick(0, 4800, end)), Controls { pitch: -5.0 })
+  expect samples[end..].all(x => x.abs() <= 0.001)
 }
 
 test "a last sample of zero is a gate only if the sound jumps to it" {
