@@ -42,6 +42,8 @@ None.
 - Silence is zeros, or a dither that is 60 dB below the peak and holds its level for 5 ms, or for up
   to 20 ms if zeros follow it.
 - A sound that has fallen by 60 dB has died away, so a gate or a fade after that is ignored.
+- A sound of over 90 ms that ends too slowly for a zero crossing gets a fade of 15 ms if its own
+  can't be measured or ruled out.
 - Under 1 ms of zeros at the very end is a zero crossing and not a gate, unless the sound jumps to it.
 - Numbers that aren't finite are refused, and so are a negative frequency and a ring of 0 or less.
 - A recording near the largest 32-bit float is refused if its attack would overflow.

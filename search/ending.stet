@@ -31,13 +31,16 @@ pub fn find_ending(signal: [F32], attack: [F32], rate: SampleRate) -> Ending? {
 
   // A fade has to begin well before the sound is faint, or the sound had died away by then.
   silence = Silence(signal, rate)
-  if find_fade(signal[..silence.start], attack, rate, 2 * silence.descent) is some(ending) {
+  sound = signal[..silence.start]
+  if find_fade(sound, attack, rate, 2 * silence.descent, may_guess: true) is some(ending) {
     return ending
   }
 
-  // A gate's release never quite ends, so its fade ends where it's faint.
-  if not silence.is_sudden(rate) {
-    if find_fade(signal[..silence.hush], attack, rate, 0) is some(ending) { return ending }
+  // A gate's release never quite ends, so its fade ends where it's faint. Any short tone falls
+  // quickly there, so that takes more than a guess.
+  if not silence.is_sudden(rate)
+      and find_fade(sound[..silence.hush], attack, rate, 0, may_guess: false) is some(ending) {
+    return ending
   }
 
   if not silence.is_gate(signal, rate) { return none }
@@ -46,7 +49,13 @@ pub fn find_ending(signal: [F32], attack: [F32], rate: SampleRate) -> Ending? {
 
 // Looks for a fade that ends with the sound. Its level suggests one that's longer than `shortest`,
 // and its tones have the last word where they can be forecast.
-fn find_fade(sound: [F32], attack: [F32], rate: SampleRate, shortest: Size) -> Ending? {
+fn find_fade(
+  sound: [F32],
+  attack: [F32],
+  rate: SampleRate,
+  shortest: Size,
+  may_guess: Bool,
+) -> Ending? {
   require sound.size <= attack.size
 
   claim if result is some(ending) { ending.fade.end == sound.size }
@@ -66,10 +75,15 @@ fn find_fade(sound: [F32], attack: [F32], rate: SampleRate, shortest: Size) -> E
   match ask_tones(sound, rate, estimate else 0, is_slow) {
     :faded(length) => Ending { fade: Fade { end, length }, fitted: end - length }
     :unfaded => none
+    :unclear => {
+      // A slow end that nothing can measure is taken for a short fade, since missing one would
+      // leave a click. A very short sound may just be dying away, though.
+      is_guessed = may_guess and is_slow and 0 < 6 * crest < end
+      length = estimate else if is_guessed { crest } else { return none }
 
-    // Tones that can't be forecast have to be fitted to most of the fade as well.
-    :unclear =>
-      estimate.map(length => Ending { fade: Fade { end, length }, fitted: end - length / 4 })
+      // Tones that can't be forecast have to be fitted to most of the fade as well.
+      Ending { fade: Fade { end, length }, fitted: end - length / 4 }
+    }
   }
 }
 

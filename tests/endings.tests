@@ -227,15 +227,21 @@ test "a gate is found even if the sound lingers near zero as it shuts" {
 }
 
 // Its pitch bends too much to forecast, and it has too few cycles for its level to show a fade.
-fn bent_kick(take_number: u32, length: Size, end: Size) -> List<F64> {
-  faded(Drum.kick.record(rate, 0.25, take_number).samples.map(x => F64(x)), length, end)
+fn bent_kick(length: Size, end: Size) -> List<F64> {
+  faded(Drum.kick.record(rate, 0.25).samples.map(x => F64(x)), length, end)
 }
 
 test "a short kick that bends is silent after a slow gate" {
   set_time_limit(120s)
   end = each(5000, 5400, 5800, 6200)
-  samples = render(hit_of(bent_kick(0, 4800, end)), Controls { pitch: -5.0 })
+  samples = render(hit_of(bent_kick(4800, end)), Controls { pitch: -5.0 })
   expect samples[end..].all(x => x.abs() <= 0.001)
+}
+
+test "and it ends with no click after a short fade" {
+  set_time_limit(120s)
+  end = each(5100, 6100, 7100, 8100)
+  expect render(hit_of(bent_kick(480, end)), Controls { pitch: -5.0 })[end - 1].abs() <= 0.01
 }
 
 test "a last sample of zero is a gate only if the sound jumps to it" {
