@@ -56,6 +56,22 @@ pub fn try_drum(drum: Drum, rate: u32, seconds: F64, budget: Size, depth: F64) {
   }
 }
 
+// Fades a drum for 20 ms while it still rings, and leaves the rest of the recording silent.
+pub fn try_gated(drum: Drum, rate: u32, seconds: F64, budget: Size) {
+  var samples = drum.record(rate, seconds).samples
+  (end, length) = ((0.4 * drum.ring * F64(rate)).to_int_clamped(0, samples.size), Int(rate) / 50)
+  for n, edit sample in samples { sample *= F32((F64(end - n) / F64(length)).clamp(0.0, 1.0)) }
+  start = Clock.monotonic()
+  hit = analyze(samples, rate, budget).hit
+  took = Clock.monotonic() - start
+  Console.print("{drum.name}, gated: {hit.resonators.size} resonators, found in {took.ms()} ms")
+
+  check(hit.end == end, "a gated hit ends where its sound does")
+  check(hit.fade is some(found) and length / 2 < found < 2 * length, "its fade is found")
+  edited = render(hit, Controls { pitch: -5.0, ring: 0.9 })
+  check(peak_of(edited[max(end - 1, 0)..]) <= 0.001, "an edit fades to silence with it")
+}
+
 // Plays a second in small buffers, with a ring so long that no resonator stops early.
 fn speed_of(hit: Hit) -> F64 {
   var voice = Voice(hit, Controls { ring: 100.0 }), buffer = [F32(0); 128]
@@ -73,4 +89,6 @@ fn main() {
   try_drum(:bell, 48_000, 2.0, 12, 25.0)
   try_drum(:bell, 48_000, 1.0, 128, 25.0)
   try_drum(:cymbal, 48_000, 1.0, 64, 11.0)
+  try_gated(:tom, 48_000, 1.0, 32)
+  try_gated(:snare, 44_100, 0.5, 32)
 }
