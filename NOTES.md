@@ -1,18 +1,23 @@
 # Notes
 
 ## Open questions
-None.
+- Rule 10 is kept for how a hit ends. A resonator that's turned past half the sample rate as it rings
+  is still muted at once, and a tiny ring still damps it at once, as the formula says. Either can
+  click. Should those fade too?
+- A drum that bends and was trimmed at a zero crossing can't always be told from one with a short
+  fade. A doubtful one gets a fade, since a missed one clicks, so 1 in 9 of the demo's trimmed kicks
+  gets one. Is that the right way round?
 
 ## Rules that must always hold
 1. I never get more resonators than my budget.
 2. No tone is selected twice. The same tone means the same frequency and ring.
 3. Each accepted tone lowers the remaining error, which includes the click.
-4. If I edit nothing, I hear my recording again, within tolerance. That's a millionth of its peak
-   (-120 dB) at every sample, plus the smallest step of a 32-bit float.
+4. If I edit nothing, I hear my recording again, fade and silence included, within tolerance. That's
+   a millionth of its peak (-120 dB) at every sample, plus the smallest step of a 32-bit float.
 5. The leftover attack, and an unedited rendering, have exactly as many samples as my recording.
    Nothing drones on after it.
 6. Pitch, ring and attack are separate: turning one leaves the other two alone. Pitch and ring
-   leave the leftover alone.
+   leave the leftover alone. Moving either may still fade the resonators out at the hit's end.
 7. Playing a hit is safe on an audio thread: it never allocates or panics, and the size of the
    host's buffers doesn't change the sound.
 8. A larger budget doesn't take the stick's click away from the attack control, on a noisy drum as
@@ -44,14 +49,14 @@ None.
 - A sound that has fallen by 60 dB has died away, so a gate or a fade after that is ignored.
 - A sound of over 90 ms that ends too slowly for a zero crossing gets a fade of 15 ms if its own
   can't be measured or ruled out.
-- Under 1 ms of zeros at the very end is a zero crossing and not a gate, unless the sound jumps to it.
+- Under 1 ms of zeros at the very end is a zero crossing, unless the sound jumps to it.
 - Numbers that aren't finite are refused, and so are a negative frequency and a ring of 0 or less.
 - A recording near the largest 32-bit float is refused if its attack would overflow.
 - A voice never limits, clips or normalizes its output. A negative amplitude or attack turns that
   part upside down.
 - A new voice is silent until it's struck, and striking it again cuts off what it was playing.
 - New pitch and ring settings take effect within 32 samples. The attack's level changes at once.
-- A ring above 1 moves a hit's fade later and keeps its length.
+- A ring above 1 moves a hit's fade later and keeps its length. With no `end`, a fade does nothing.
 - A hit's own fade of under 1 ms would click, so once it's edited it fades as if it had none.
 - If a ring above 1 is turned down during a hit, the fade takes at least 20 ms, even in a short hit.
 - A turn never makes a fade jump or rise. If it moves the end later, the level holds until the fade

@@ -24,7 +24,7 @@ pub data Hit {
   attack: List<F32>,  // Whatever the resonators leave out, from the recording's first sample.
 
   // The sample at which the resonators are stopped, unless a longer ring moves it later. Without
-  // one, they ring until they die away, which may be long after a recording that was faded out.
+  // one, they ring until they die away, which may be long after the recording.
   end: Size? = none,
 
   // The samples over which the resonators fade, in a straight line down to nothing at the end. A
