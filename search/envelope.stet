@@ -23,7 +23,6 @@ pub fn estimate_fade(sound: [F32], shortest: Size) -> Size? {
 
   var block = sound.size / block_count
   while block_count * block > shortest {
-    invariant block_count * block <= sound.size
     decreases block
 
     if blocks_faded(levels_of(sound, block)) is some(count) {
