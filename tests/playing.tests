@@ -267,10 +267,10 @@ test "an onset and an end can be anywhere, in either order" {
   }
 }
 
-// Plays a hit until it has finished. Its pitch or ring is first moved at some point before its end,
-// and then they're turned at random, which may put them back.
-fn play_edited(hit: Hit, edit rng: random.Rng) -> List<F32> {
-  var voice = Voice(hit), heard = List.filled(1 + rng.below((hit.end else 0) - 1), F32(9))
+// Plays a hit until it has finished. Its pitch or ring is moved after the first run of samples, and
+// then they're turned at random, which may put them back.
+fn play_edited(hit: Hit, run: Size, edit rng: random.Rng) -> List<F32> {
+  var voice = Voice(hit), heard = List.filled(run, F32(9))
   voice.strike()
   voice.fill(edit heard)
   voice.set_controls(
@@ -288,15 +288,25 @@ fn play_edited(hit: Hit, edit rng: random.Rng) -> List<F32> {
 }
 
 // The hit is a steady level, so all that's heard is how it's stopped.
-test "once pitch or ring has been moved, resonators fade out and never come back" (seed: Int) {
+fn expect_smooth_end(seed: Int) {
   var rng = random.new(seed)
   size = 20 + rng.below(1 << rng.below(12))
   fade: Size? = if rng.below(2) == 0 { rng.below(size / 2) } else { none }
-  heard = play_edited(Hit { ..one_tone(0.0, 1e300), end: size, fade }, edit rng)
+  (hit, run) = (Hit { ..one_tone(0.0, 1e300), end: size, fade }, 1 + rng.below(size - 1))
+  heard = play_edited(hit, run, edit rng)
   shortest = if fade is some(own) and own >= 8 { min(own, 160) } else { min(160, size / 2) }
   steepest = F32(1.5 / F64(shortest))
   expect heard[0] == 1.0 and heard.size > size / 2
-  for n in 1..heard.size { expect 0.0 <= heard[n - 1] - heard[n] <= steepest }
+  expect is_within(heard[..run], plain_render(hit, Controls {}, run), 1e-6)
+  for n in run..heard.size { expect 0.0 <= heard[n - 1] - heard[n] <= steepest }
+}
+
+test "once pitch or ring has been moved, resonators fade out and never come back" (seed: Int) {
+  expect_smooth_end(seed)
+}
+
+test "that holds if they're moved during a fade of under 1 ms" {
+  expect_smooth_end(191_994_265_820)
 }
 
 test "with steady controls, an edit fades for 20 ms or half of the hit, and is over by its end" (
