@@ -298,15 +298,21 @@ fn expect_smooth_end(seed: Int) {
   steepest = F32(1.5 / F64(shortest))
   expect heard[0] == 1.0 and heard.size > size / 2
   expect is_within(heard[..run], plain_render(hit, Controls {}, run), 1e-6)
-  for n in run..heard.size { expect 0.0 <= heard[n - 1] - heard[n] <= steepest }
+
+  // An oscillator is only right to about 170 dB, so a level that is held may round either way.
+  var lowest = heard[run - 1]
+  for n in run..heard.size {
+    expect heard[n] <= lowest * (1.0 + F32.epsilon()) and heard[n - 1] - heard[n] <= steepest
+    lowest = min(lowest, heard[n])
+  }
 }
 
 test "once pitch or ring has been moved, resonators fade out and never come back" (seed: Int) {
   expect_smooth_end(seed)
 }
 
-test "that holds if they're moved during a fade of under 1 ms" {
-  expect_smooth_end(191_994_265_820)
+test "that holds during a fade of under 1 ms, and for a level that's held between two floats" {
+  expect_smooth_end(each(191_994_265_820, -4_035_250_805_981))
 }
 
 test "with steady controls, an edit fades for 20 ms or half of the hit, and is over by its end" (
