@@ -22,6 +22,9 @@ pub simd fn Fade.apply(self, edit samples: [F64], position: Size) {
 // it falls at the same slope, and so ends late.
 pub fn Fade.redirected(self, position: Size, goal: Fade) -> Fade {
   ceiling = @level_at(position)
-  soonest = F64(position) + (ceiling * F64(goal.length)).round()
+
+  // Rounding down would lower the level a little with every turn. The margin is for a product that
+  // should be whole.
+  soonest = F64(position) + (ceiling * F64(goal.length) - 1e-6).ceil()
   Fade { end: soonest.to_int_clamped(goal.end, Size.largest()), length: goal.length, ceiling }
 }

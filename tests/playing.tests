@@ -227,6 +227,15 @@ test "a ring that is turned up during the fade holds the level until the new end
   expect buffer[1220..] == render(steady(), Controls { ring: 3.0 }, 1400)[1220..]
 }
 
+test "a turn that changes the fade's slope doesn't make the level drop" {
+  var voice = Voice(Hit { ..steady(), end: 300 }, Controls { pitch: 1.0 }), buffer = [F32(0); 251]
+  voice.strike()
+  voice.fill(edit buffer[..250])
+  for ring in [1.01, 1.0, 1.02] { voice.set_controls(Controls { ring }) }
+  voice.fill(edit buffer[250..])
+  expect 0.0 <= buffer[249] - buffer[250] <= 1.0 / 161.0
+}
+
 test "a ring that was turned down before the onset, or in an earlier strike, adds no fade" {
   var voice = Voice(steady(), Controls { ring: 9.0 }), buffer = [F32(0); 700]
   voice.strike()
@@ -295,7 +304,7 @@ fn expect_smooth_end(seed: Int) {
   (hit, run) = (Hit { ..one_tone(0.0, 1e300), end: size, fade }, 1 + rng.below(size - 1))
   heard = play_edited(hit, run, edit rng)
   shortest = if fade is some(own) and own >= 8 { min(own, 160) } else { min(160, size / 2) }
-  steepest = F32(1.5 / F64(shortest))
+  steepest = F32(1.001 / F64(shortest))
   expect heard[0] == 1.0 and heard.size > size / 2
   expect is_within(heard[..run], plain_render(hit, Controls {}, run), 1e-6)
 

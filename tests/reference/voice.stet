@@ -47,7 +47,7 @@ pub fn Voice.set_controls(edit self, controls: Controls) fails PlayError {
 
   // A fade that has to change its slope still ends on a whole sample.
   if is_turned and not is_over and @fade_line() is some((end, length)) {
-    @fade_left = max((@level * length).round(), end - F64(@position - 1))
+    @fade_left = max((@level * length - 1e-6).ceil(), end - F64(@position - 1))
   }
 }
 
