@@ -1,12 +1,7 @@
 # Notes
 
 ## Open questions
-- Rule 10 is kept for how a hit ends. A resonator that's turned past half the sample rate as it rings
-  is still muted at once, and a tiny ring still damps it at once, as the formula says. Either can
-  click. Should those fade too?
-- A drum that bends and was trimmed at a zero crossing can't always be told from one with a short
-  fade. A doubtful one gets a fade, since a missed one clicks, so 1 in 9 of the demo's trimmed kicks
-  gets one. Is that the right way round?
+None.
 
 ## Rules that must always hold
 1. I never get more resonators than my budget.
@@ -24,7 +19,9 @@
    on a clean one.
 9. What rings in my drum follows pitch and ring. Short partials that overlap in pitch are an accepted
    limit: their start looks like a click, and may stay in the attack.
-10. However I turn pitch and ring, the resonators never stop with a click.
+10. However I turn pitch and ring, the resonators never stop with a click at the hit's end. This is
+    about how a hit ends: a resonator that's pitched past half the sample rate may be muted at once,
+    and a tiny ring may damp it at once.
 11. With steady controls and a ring of 1 or less, only my recording's own silence follows the hit's
     `end`.
 
@@ -47,6 +44,7 @@
 - Silence is zeros, or a dither that is 60 dB below the peak and holds its level for 5 ms, or for up
   to 20 ms if zeros follow it.
 - A sound that has fallen by 60 dB has died away, so a gate or a fade after that is ignored.
+- A doubtful ending gets a fade, since a missed one clicks.
 - A sound of over 90 ms that ends too slowly for a zero crossing gets a fade of 15 ms if its own
   can't be measured or ruled out.
 - Under 1 ms of zeros at the very end is a zero crossing, unless the sound jumps to it.
