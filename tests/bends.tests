@@ -1,7 +1,8 @@
 // An edit of a drum whose pitch falls is the same drum, damped or retuned.
 
 import math { tau }
-import resonators { Controls, Hit, Voice, analyze, render }
+import random
+import resonators { Controls, Hit, Options, Resonator, Voice, analyze, render }
 import ./plain { dot, energy_of, fade_at, is_within }
 
 const rate = 48_000
@@ -124,4 +125,97 @@ test "a tom whose pitch is steady keeps its three resonators" {
     expect found.frequency.is_near([110.0, 175.0, 235.0][index], 0.01)
     expect found.ring.is_near([1.0, 0.7, 0.5][index], 0.01)
   }
+}
+
+// The rest are drawn, at a rate that keeps them quick.
+const low_rate = 4000
+
+// Its partials start at `start` times their pitch, and fall in hertz or in semitones. It fades for
+// `fade` samples up to `end`.
+data Drawn {
+  partials: List<Resonator>,
+  start: F64,
+  time: F64,
+  is_in_semitones: Bool,
+  fade: Size,
+  end: Size,
+  size: Size,
+}
+
+// It may be steady, and it dies away, or is faded, gated or cut off.
+fn Drawn.new(edit rng: random.Rng) -> Drawn {
+  (pitch, ring) = (45.0 + 75.0 * rng.float(), 0.4 + 0.8 * rng.float())
+  partials = List.filled_by(1 + rng.below(3), order => Resonator {
+    frequency: pitch * (1.0 + F64(order) * (0.55 + 0.1 * rng.float())),
+    ring: ring / (1.0 + F64(order) * rng.float()),
+    amplitude: (0.3 + 0.2 * rng.float()) / F64(1 + order),
+    phase: tau * rng.float(),
+  })
+
+  end = if rng.below(4) == 0 { 5000 } else { 800 + rng.below(800) }
+  Drawn {
+    partials,
+    start: if rng.below(8) == 0 { 1.0 } else { F64(4).pow(rng.float()) },
+    time: 0.015 + 0.035 * rng.float(),
+    is_in_semitones: rng.below(2) == 0,
+    fade: if rng.below(2) == 0 { 1 } else { 40 + rng.below(300) },
+    end,
+    size: end + 200 * rng.below(2),
+  }
+}
+
+fn Drawn.built(self, controls: Controls = Controls {}) -> List<F64> {
+  var sound = List<F64>(), w = 0.0
+  for n in 0..@size {
+    t = F64(n) / low_rate
+    sound.push(@partials.sum(tone => {
+      level = tone.amplitude * F64(1000).pow(-t / (tone.ring * controls.ring))
+      level * (tau * tone.frequency * (controls.pitch / 12.0).exp2() * w + tone.phase).cos()
+    }))
+
+    left = (-(t + 0.5 / low_rate) / @time).exp()
+    w += (if @is_in_semitones { @start.pow(left) } else { 1.0 + (@start - 1.0) * left }) / low_rate
+  }
+
+  faded(sound, @fade, @end)
+}
+
+fn Drawn.hit(self) -> Hit {
+  analyze(@built().map(x => F32(x)), low_rate, 32, Options { onset: 0 }).hit
+}
+
+fn expect_built_that_way(seed: Int) {
+  var rng = random.new(seed)
+  drum = Drawn(edit rng)
+  controls = Controls { pitch: 14.0 * rng.float() - 7.0, ring: F64(4).pow(2.0 * rng.float() - 1.0) }
+
+  // An edit fades a hit that had no fade for its last 20 ms, and a longer ring moves its end.
+  size = drum.end - if controls.ring > 1.0 { max(drum.fade, 80) } else { 80 }
+  expect matches(render(drum.hit(), controls)[..size], drum.built(controls)[..size])
+}
+
+test "however a drum's pitch falls and it ends, an edit is the drum built that way" (seed: Int) {
+  expect_built_that_way(seed)
+}
+
+fn expect_no_swell(seed: Int) {
+  var rng = random.new(seed)
+  drum = Drawn(edit rng)
+  (ring, turn) = (0.05 + 0.5 * rng.float(), rng.below(400))
+  var voice = Voice(drum.hit()), heard = List.filled(drum.size, F32(9))
+  voice.strike()
+  voice.fill(edit heard[..turn])
+  voice.set_controls(Controls { pitch: 24.0 * rng.float() - 12.0, ring })
+  voice.fill(edit heard[turn..])
+
+  // A turn takes effect within 32 samples.
+  for n, sample in heard {
+    aged = (F64(n) + F64(max(n - turn - 32, 0)) * (1.0 / ring - 1.0)) / low_rate
+    level = drum.partials.sum(tone => tone.amplitude * F64(1000).pow(-aged / tone.ring))
+    expect F64(sample.abs()) <= 1.05 * level + 0.02
+  }
+}
+
+test "whenever a drum is damped, it's no louder than its partials should be by then" (seed: Int) {
+  expect_no_swell(seed)
 }
