@@ -20,6 +20,7 @@ import ./sound/voice as voices
 
 pub type SampleRate = hits.SampleRate
 pub type Resonator = hits.Resonator
+pub type Bend = hits.Bend
 pub type Hit = hits.Hit
 pub type Controls = hits.Controls
 pub type PlayError = hits.PlayError
@@ -183,7 +184,8 @@ export fn render(hit: Hit, controls: Controls = Controls {}, tail: Size = 0) -> 
   claim succeeds
     == (controls.is_playable()
       and hit.resonators.all(each => each.is_playable())
-      and hit.attack.all(x => x.is_finite()))
+      and hit.attack.all(x => x.is_finite())
+      and (if hit.bend is some(bend) { bend.is_playable() } else { true }))
 
   var voice = Voice.new(hit, controls), samples = List.filled(hit.attack.size + tail, F32(0))
   voice.strike()

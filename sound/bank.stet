@@ -4,10 +4,12 @@
 // of a frame, and a new pitch or ring carries on from there.
 
 import math { tau }
+import cpu/simd512
 import ./complex { polar }
-import ./hit { Controls, Resonator, SampleRate }
-import ./lanes { ComplexLanes, Lanes, halved, lane_count, rotation, zeros }
+import ./hit { Bend, Controls, Resonator, SampleRate }
+import ./lanes { ComplexLanes, Lanes, cosines, halved, lane_count, lane_numbers, rotation, zeros }
 import ./spectrum { Spectrum, Place, Taps, fastest_in_spectrum, spectrum_frame_size, place_of }
+import ./warp { Warp }
 import ./waves { Waves, add_waves, wave_size }
 
 pub const frame_size = spectrum_frame_size
@@ -20,6 +22,8 @@ pub type Frame = [F64; frame_size]
 // Long frames are much cheaper, but need taps that are made for one tuning. So the first samples
 // after a change are played in short ones, in case the controls are still moving.
 const settling_size = 2 * wave_size
+
+const bent_rows = wave_size / lane_count
 
 // The steepest decay that a long frame can play, in halvings.
 const steepest_tapped = fastest_in_spectrum / F64(2).ln()
@@ -55,6 +59,7 @@ data Group {
 // ringing are always the first ones.
 pub type Bank {
   rate: SampleRate,
+  warp: Warp,
   groups: List<Group>,
   waves: List<Waves>,              // Each group's, for short frames.
   taps: List<[Taps; lane_count]>,  // Each group's, for long frames.
@@ -62,12 +67,13 @@ pub type Bank {
   ringing: Size = 0,
   tapped: Size = 0,  // How many groups have taps for this tuning.
   steady: Size = 0,  // The samples since it was tuned, up to `settling_size`.
+  age: F64 = 0.0,    // The samples since it was struck.
 }
   where ringing <= groups.size,
     waves.size == groups.size and taps.size == groups.size and places.size == groups.size
 
 // Returns a bank that is silent until it's struck.
-pub fn Bank.new(resonators: [Resonator], rate: SampleRate) -> Bank {
+pub fn Bank.new(resonators: [Resonator], rate: SampleRate, bend: Bend? = none) -> Bank {
   claim not result.is_ringing()
 
   var audible = resonators.filter(each => each.amplitude != 0.0)
@@ -75,7 +81,8 @@ pub fn Bank.new(resonators: [Resonator], rate: SampleRate) -> Bank {
   groups = audible.chunks(lane_count).map(eight => Group(eight))
   (waves, taps) =
     (List.filled(groups.size, Waves {}), List.filled(groups.size, [Taps {}; lane_count]))
-  Bank { rate, groups, waves, taps, places: List.filled(groups.size, [Place(0); lane_count]) }
+  places = List.filled(groups.size, [Place(0); lane_count])
+  Bank { rate, warp: Warp.of(bend, rate), groups, waves, taps, places }
 }
 
 fn Group.new(resonators: [Resonator]) -> Group {
@@ -100,7 +107,7 @@ fn turns_of(angle: F64) -> F64 {
 // Starts every oscillator again. The bank has to be tuned before it's next played.
 pub simd fn Bank.strike(edit self) {
   for edit group in @groups { (group.phase, group.fallen) = (group.first_phase, zeros) }
-  @ringing = @groups.size
+  (@ringing, @age) = (@groups.size, 0.0)
 }
 
 pub fn Bank.silence(edit self) {
@@ -110,6 +117,8 @@ pub fn Bank.silence(edit self) {
 }
 
 pub fn Bank.is_ringing(self) -> Bool { @ringing > 0 }
+
+fn Bank.is_bending(self) -> Bool { @age < @warp.length }
 
 // The samples until the longest ring is dropped, at the last tuning.
 pub fn Bank.samples_left(self) -> F64 {
@@ -142,8 +151,14 @@ pub simd fn Bank.tune(edit self, controls: Controls) {
 pub simd fn Bank.advance(edit self, samples: Size) {
   if samples > 0 and F64(samples) >= @samples_left() { @silence() }
   count = Lanes.all(F64(samples))
+  var steps = count
+  if @is_bending() {
+    steps += Lanes.all(@warp.lead_at(@age + F64(samples)) - @warp.lead_at(@age))
+  }
+
+  @age += F64(samples)
   for edit group in @groups[..@ringing] {
-    group.phase = group.step.mul_add(count, group.phase).fraction()
+    group.phase = group.step.mul_add(steps, group.phase).fraction()
     group.fallen = group.decay.mul_add(count, group.fallen).at_most(inaudible)
   }
 
@@ -155,6 +170,11 @@ pub simd fn Bank.advance(edit self, samples: Size) {
 // there are. It doesn't move the oscillators on.
 pub fn Bank.play(edit self, edit frame: Frame) -> Size {
   claim 1 <= result <= frame_size and result % block_size == 0
+
+  if @is_bending() {
+    @play_bent(edit frame[..wave_size])
+    return @audible(wave_size)
+  }
 
   if @steady >= settling_size and @tapped < @ringing { @make_taps() }
   tapped = min(@tapped, @ringing)
@@ -230,6 +250,39 @@ simd fn Bank.play_long(edit self, edit frame: Frame, count: Size) {
   }
 
   spectrum.play(edit frame)
+}
+
+// While the pitch falls, no sample follows from the last ones, so each has its own cosine.
+simd fn Bank.play_bent(self, edit out: [F64]) {
+  require out.size == wave_size
+
+  simd512.enable()
+  first_lead = @warp.lead_at(@age)
+  var speeds = [zeros; bent_rows], steps = [zeros; bent_rows], sums = [zeros; bent_rows]
+  for row in 0..bent_rows {
+    ahead = lane_numbers + Lanes.all(F64(row * lane_count))
+    (speed, lead) = @warp.at(ahead + Lanes.all(@age))
+    (speeds[row], steps[row]) = (speed, ahead + (lead - Lanes.all(first_lead)))
+  }
+
+  for group in @groups[..@ringing] {
+    (gains, drops) = (group.ringing_gain(), halved((group.decay * lane_count).at_most(steepest)))
+    for k in 0..lane_count {
+      if gains.at[k] == 0.0 { continue }
+      (step, phase) = (Lanes.all(group.step.at[k]), Lanes.all(group.phase.at[k]))
+      fallen = lane_numbers * group.decay.at[k] + Lanes.all(group.fallen.at[k])
+      var level = halved(fallen.at_most(steepest)) * gains.at[k]
+      for row in 0..bent_rows {
+        // It's muted for as long as the bend holds it above half the sample rate.
+        turns = speeds[row] * step
+        heard = Lanes.by(n => if turns.at[n].abs() > 0.5 { 0.0 } else { level.at[n] })
+        sums[row] = cosines(steps[row].mul_add(step, phase)).mul_add(heard, sums[row])
+        level = level * drops.at[k]
+      }
+    }
+  }
+
+  for row in 0..bent_rows { sums[row].store(edit out[row * lane_count..][..lane_count]) }
 }
 
 inline fn Group.level_and_phase(self, ahead: Size) -> (Lanes, ComplexLanes) {

@@ -9,12 +9,24 @@ const sixty_db = 6.907755278982137
 pub type SampleRate = u32 where it > 0
 
 // One decaying tone. At t seconds after the hit's onset, its value is
-// amplitude * 1000^(-t / ring) * cos(2 pi * frequency * t + phase).
+// amplitude * 1000^(-t / ring) * cos(2 pi * frequency * w + phase), where w is t unless the hit has
+// a bend. Then w is the integral of the bend's multiplier, from 0 to t.
 pub data Resonator {
   frequency: F64,  // In hertz, and not negative.
   ring: F64,       // The seconds that it takes to fall by 60 dB, which is more than 0.
   amplitude: F64,
   phase: F64 = 0.0,  // In radians.
+}
+
+// A fall in pitch. At t seconds after the onset, each frequency is multiplied by
+// 1 + depths[0] * u + depths[1] * u^2 + ..., where u = e^(-t / time). The fall stops once each of
+// those terms is down to a millionth.
+pub data Bend {
+  time: F64,  // In seconds, and more than 0.
+
+  // They add up to how sharp it starts, as a share of the frequency. One is enough for a plain
+  // fall in hertz, and more give it another curve.
+  depths: List<F64>,
 }
 
 pub data Hit {
@@ -30,6 +42,9 @@ pub data Hit {
   // The samples over which the resonators fade, in a straight line down to nothing at the end. A
   // longer ring moves it along with the end, and it does nothing without one.
   fade: Size? = none,
+
+  // The fall that takes every resonator down to its own frequency. No control changes it.
+  bend: Bend? = none,
 }
 
 // The defaults leave a hit as it was recorded.
@@ -40,7 +55,7 @@ pub data Controls {
 }
 
 // Why a hit can't be played. A bad resonator comes with its position in the list.
-pub type PlayError = bad_resonator(Size) | bad_attack_sample(Size) | bad_controls
+pub type PlayError = bad_resonator(Size) | bad_attack_sample(Size) | bad_controls | bad_bend
 
 PlayError is Shown {
   fn text(self) -> Text {
@@ -49,6 +64,7 @@ PlayError is Shown {
         "resonator {at} needs finite numbers, a frequency of 0 or more, and a ring above 0"
       :bad_attack_sample(at) => "sample {at} of the attack isn't finite"
       :bad_controls => "the controls need finite numbers, and a ring above 0"
+      :bad_bend => "the bend needs finite numbers, and a time above 0"
     }
   }
 }
@@ -59,6 +75,10 @@ pub fn Resonator.is_playable(self) -> Bool {
     and @ring > 0.0
 }
 
+pub fn Bend.is_playable(self) -> Bool {
+  @time.is_finite() and @time > 0.0 and @depths.all(depth => depth.is_finite())
+}
+
 pub fn Controls.is_playable(self) -> Bool {
   [@pitch, @ring, @attack].all(x => x.is_finite()) and @ring > 0.0
 }
@@ -66,6 +86,7 @@ pub fn Controls.is_playable(self) -> Bool {
 pub fn Hit.check(self) fails PlayError {
   if @resonators.find_where(each => not each.is_playable()) is some(at) { fail :bad_resonator(at) }
   if @attack.find_where(x => not x.is_finite()) is some(at) { fail :bad_attack_sample(at) }
+  if @bend is some(bend) and not bend.is_playable() { fail :bad_bend }
 }
 
 // Converts seconds to the nearest number of samples.

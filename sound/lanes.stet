@@ -173,6 +173,19 @@ pub inline fn rotation(turns: Lanes) -> ComplexLanes {
   ComplexLanes { re: cosine, im: sine * angle }.squared().squared()
 }
 
+// Returns cos(2 pi turns) alone, to about 11 digits, for half the work of a rotation.
+pub inline fn cosines(turns: Lanes) -> Lanes {
+  fraction = turns.fraction()
+  angle = Lanes.by(k => fraction.at[k].abs().mul_add(-tau, tau / 4.0))
+  square = -(angle * angle)
+  var sine = Lanes.all(inverse_factorials[15])
+  for term in reverse 0..7 {
+    sine = sine.mul_add(square, Lanes.all(inverse_factorials[2 * term + 1]))
+  }
+
+  sine * angle
+}
+
 // Returns 2^-halvings, to about 12 digits, for up to 1,000 halvings.
 pub inline fn halved(halvings: Lanes) -> Lanes {
   rest = halvings.fraction() * -F64(2).ln()
@@ -187,8 +200,8 @@ pub inline fn halved(halvings: Lanes) -> Lanes {
 
 const inverse_factorials = factorial_table()
 
-fn factorial_table() -> [F64; 15] {
-  var inverses = [1.0; 15]
-  for n in 1..15 { inverses[n] = inverses[n - 1] / F64(n) }
+fn factorial_table() -> [F64; 16] {
+  var inverses = [1.0; 16]
+  for n in 1..16 { inverses[n] = inverses[n - 1] / F64(n) }
   inverses
 }

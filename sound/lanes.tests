@@ -7,6 +7,7 @@ test "a rotation is the cosine and the sine" (seed: Int) {
   turns = Lanes.by(k => if k < 4 { F64(k) / 4.0 } else { 3.0 * rng.normal() })
   for k in 0..lane_count {
     expect are_near(rotation(turns).lane(k), polar(1.0, tau * turns.at[k]), 2e-13)
+    expect cosines(turns).at[k].is_near((tau * turns.at[k]).cos(), 1e-11)
   }
 }
 

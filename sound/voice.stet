@@ -54,7 +54,7 @@ export fn Voice.new(take hit: Hit, controls: Controls = Controls {}) -> Voice fa
     is_abrupt: own_fade < max(samples_in(click_time, hit.sample_rate), 2),
     fade_size: samples_in(fade_time, hit.sample_rate),
     controls,
-    bank: Bank(hit.resonators, hit.sample_rate),
+    bank: Bank(hit.resonators, hit.sample_rate, hit.bend),
     position: hit.attack.size,
     attack: take hit.attack,
   }

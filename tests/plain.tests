@@ -2,7 +2,8 @@
 
 import math { tau }
 import random
-import resonators { Controls, Hit, Resonator, SampleRate }
+import resonators { Bend, Controls, Hit, Resonator, SampleRate }
+import ./reference/modes { bent_at }
 
 // It plays a hit's own fade where it is, and knows nothing of what an edit does to the end.
 pub fn plain_render(hit: Hit, controls: Controls, size: Size) -> List<F64> {
@@ -11,15 +12,23 @@ pub fn plain_render(hit: Hit, controls: Controls, size: Size) -> List<F64> {
     var sample = if n < hit.attack.size { controls.attack * F64(hit.attack[n]) } else { 0.0 }
     seconds = F64(n - hit.onset) / rate
     faded = if hit.end is some(end) { fade_at(n, max(hit.fade else 1, 1), end) } else { 1.0 }
+    (multiplier, w) = bent_at(seconds, hit.bend)
     for resonator in hit.resonators {
       frequency = resonator.frequency * F64(2).pow(controls.pitch / 12.0)
-      if seconds < 0.0 or frequency > rate / 2.0 { continue }
+      if seconds < 0.0 or frequency * multiplier.abs() > rate / 2.0 { continue }
       level = resonator.amplitude * F64(1000).pow(-seconds / (resonator.ring * controls.ring))
-      sample += faded * level * (tau * frequency * seconds + resonator.phase).cos()
+      sample += faded * level * (tau * frequency * w + resonator.phase).cos()
     }
 
     sample
   })
+}
+
+// Half of them are none. The rest are over in a few samples, or outlast a hit.
+pub fn random_bend(edit rng: random.Rng) -> Bend? {
+  if rng.below(2) == 0 { return none }
+  depths = List.filled_by(rng.below(5), _ => (rng.normal() + 1.0) * rng.float().powi(3))
+  Bend { time: (-9.0 * rng.float()).exp(), depths }
 }
 
 // The level at sample n of a straight fade of this length, down to nothing at the end.

@@ -1,7 +1,8 @@
 import math { tau }
 import random
-import resonators { Controls, Hit, Resonator, Voice, render }
-import ./plain { fade_at, is_within, plain_render }
+import resonators { Bend, Controls, Hit, Resonator, Voice, render }
+import ./plain { fade_at, is_within, plain_render, random_bend }
+import ./reference/modes { bent_at }
 
 fn random_hit(seed: Int) -> Hit {
   var rng = random.new(seed)
@@ -13,7 +14,8 @@ fn random_hit(seed: Int) -> Hit {
   })
 
   attack = List.filled_by(rng.below(200), _ => F32(rng.float() - 0.5))
-  Hit { sample_rate: 8000, onset: rng.below(100), resonators: tones, attack }
+  (onset, bend) = (rng.below(100), random_bend(edit rng))
+  Hit { sample_rate: 8000, onset, resonators: tones, attack, bend }
 }
 
 fn one_tone(frequency: F64, ring: F64) -> Hit {
@@ -156,6 +158,55 @@ test "a control that is turned mid-ring carries on from the same level and phase
   rest = Resonator { frequency: 200.0, ring: 0.5, amplitude, phase: tau * 100.0 * seconds }
   expected = plain_render(Hit { ..one_tone(0.0, 1.0), resonators: [rest] }, Controls {}, 400)
   expect is_within(after, expected, 1e-6)
+}
+
+test "a bend's w is the integral of what it multiplies the frequency by" {
+  bend = Bend { time: 0.03, depths: [2.0, -1.0, 1.5] }
+  integral = List.filled_by(10_000, n => bent_at((F64(n) + 0.5) * 1e-5, bend).0 * 1e-5).sum()
+  expect bent_at(0.0, bend) == (3.5, 0.0) and bent_at(0.1, bend).1.is_near(integral, 1e-7)
+}
+
+test "a turn in the middle of a fall carries on from the same level and phase, and goes on falling" {
+  bend = Bend { time: 0.03, depths: [2.0, 0.5] }
+  hit = Hit { ..one_tone(100.0, 1.0), bend }
+  heard = play_in_buffers(hit, [(96, Controls { pitch: 12.0, ring: 0.5 })], 50)
+
+  // From there, it's the tone an octave up that would have had that level and phase.
+  (amplitude, phase) = (F64(1000).pow(0.012), -tau * 100.0 * bent_at(0.012, bend).1)
+  rest = Hit { ..hit, resonators: [Resonator { frequency: 200.0, ring: 0.5, amplitude, phase }] }
+  expect is_within(heard[96..], plain_render(rest, Controls {}, 4000)[96..], 1e-6)
+}
+
+test "a tone is silent for as long as a bend holds it past half the sample rate" {
+  samples =
+    render(Hit { ..one_tone(2000.0, 1.0), bend: Bend { time: 0.01, depths: [2.0] } }, tail: 99)
+  expect samples[..56].all(x => x == 0.0) and samples[56..].all(x => x != 0.0)
+}
+
+test "a bend with no depth is none, and one that never falls is a change of pitch" (seed: Int) {
+  hit = Hit { ..random_hit(seed), bend: none }
+  expect render(Hit { ..hit, bend: Bend { time: 1.0, depths: [0.0] } }) == render(hit)
+  held = render(Hit { ..hit, bend: Bend { time: 1e300, depths: [1.0] } })
+  expect is_within(held, plain_render(hit, Controls { pitch: 12.0 }, held.size), 1e-6)
+}
+
+test "extreme bends give finite samples" {
+  (huge, tiny) = (F64.max_value(), 5e-324)
+  depths: List<F64> = [each(-huge, tiny, 2e-6, huge), each(-huge, 0.0, huge)]
+  bend = Bend { time: each(tiny, 1e-3, huge), depths }
+  hit = Hit { ..one_tone(each(0.0, 440.0, 1e308), each(5e-324, 1e308)), bend }
+  expect render(hit, tail: 300).all(x => x.abs() <= 1.0)
+}
+
+test "a bend that can't be played is refused" {
+  bad = each(F64.nan(), F64.infinity())
+  bend = each(
+    Bend { time: 0.1, depths: [1.0, bad] },
+    Bend { time: bad, depths: [1.0] },
+    Bend { time: 0.0, depths: [1.0] },
+  )
+
+  expect render(Hit { ..one_tone(100.0, 1.0), bend }) fails :bad_bend
 }
 
 test "a tone goes on decaying while it's pitched out of range" {

@@ -2,6 +2,7 @@
 
 import random
 import resonators { Controls, Hit, Resonator, Voice }
+import ./plain { random_bend }
 import ./reference/voice as reference
 
 // Some resonators are gone in a few samples, and some are at 0 Hz or half the sample rate.
@@ -16,7 +17,8 @@ fn random_hit(edit rng: random.Rng) -> Hit {
   attack = List.filled_by(rng.below(1500), _ => F32(rng.float() - 0.5))
   end: Size? = if rng.below(2) == 0 { rng.below(3000) } else { none }
   fade: Size? = if rng.below(2) == 0 { rng.below(1 << rng.below(13)) } else { none }
-  Hit { sample_rate: 8000, onset: rng.below(100), resonators: tones, attack, end, fade }
+  (onset, bend) = (rng.below(100), random_bend(edit rng))
+  Hit { sample_rate: 8000, onset, resonators: tones, attack, end, fade, bend }
 }
 
 // Each of the two rounds its own sum to an F32, and drops a resonator at about 180 dB down.

@@ -4,8 +4,11 @@
 // first 32 values, and a block of output is those values times one complex number. That takes two
 // fused multiply-adds for each sample, and rounding errors only build up once in a block.
 
-import ../../sound/complex { Complex, one, zero }
+import math { pi }
+import ../../sound/complex { Complex, one, polar, zero }
+import ../../sound/hit { Bend, SampleRate }
 import ../../sound/tone { Mode, Tone }
+import ./modes { bent_at }
 
 pub const block_size = 32
 
@@ -34,7 +37,7 @@ pub fn Powers.new(tone: Tone) -> Powers {
   powers
 }
 
-pub type Oscillator { powers: Powers, state: Complex, cutoff: F64 }
+pub type Oscillator { powers: Powers, state: Complex, cutoff: F64, tone: Tone? = none }
 
 pub fn Oscillator.new(mode: Mode) -> Oscillator {
   var oscillator = Oscillator.silent()
@@ -53,11 +56,12 @@ pub fn Oscillator.strike(edit self, weight: Complex) {
 }
 
 // Changes the pitch and the decay, and carries on from the same level and phase.
-pub fn Oscillator.tune(edit self, tone: Tone) { @powers = Powers(tone) }
+pub fn Oscillator.tune(edit self, tone: Tone) { (@powers, @tone) = (Powers(tone), tone) }
 
 // Silences the oscillator until it's next tuned. It goes on decaying in the meantime.
 pub fn Oscillator.mute(edit self, decay: F64) {
   @powers = Powers.silent(one * (-decay * block_size).exp())
+  @tone = none
 }
 
 pub fn Oscillator.is_ringing(self) -> Bool { rough_size(@state) > @cutoff }
@@ -76,6 +80,29 @@ pub simd fn next_block(edit bank: [Oscillator]) -> Block {
     }
 
     oscillator.state = state * oscillator.powers.leap
+  }
+
+  sum
+}
+
+// The same, for a block that starts this many samples after the onset of a hit that may bend.
+pub fn bent_block(edit bank: [Oscillator], bend: Bend?, rate: SampleRate, start: Size) -> Block {
+  if bend is none { return next_block(edit bank) }
+  clock = List.filled_by(block_size + 1, n => bent_at(F64(start + n) / F64(rate), bend))
+  var sum = [0.0; block_size]
+  for edit oscillator in bank {
+    if not oscillator.is_ringing() { continue }
+    Tone { decay, angle } = oscillator.tone else {
+      oscillator.state = oscillator.state * oscillator.powers.leap
+      continue
+    }
+
+    state = oscillator.state
+    for n, (multiplier, w) in clock {
+      oscillator.state =
+        state * polar((-decay * F64(n)).exp(), angle * F64(rate) * (w - clock[0].1))
+      if n < block_size and angle * multiplier.abs() <= pi { sum[n] += oscillator.state.re }
+    }
   }
 
   sum

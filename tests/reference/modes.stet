@@ -2,7 +2,7 @@
 
 import math { tau }
 import ../../sound/complex { polar }
-import ../../sound/hit { Controls, Resonator, SampleRate, decay_of }
+import ../../sound/hit { Bend, Controls, Resonator, SampleRate, decay_of }
 import ../../sound/tone { Mode, Tone }
 
 const sixty_db = 6.907755278982137
@@ -32,4 +32,21 @@ pub fn under(resonator: Resonator, controls: Controls) -> Resonator {
   }
 
   Resonator { ..resonator, frequency, ring: resonator.ring * controls.ring }
+}
+
+// Returns what a bend multiplies each frequency by at t seconds, and the integral of that.
+pub fn bent_at(t: F64, bend: Bend?) -> (F64, F64) {
+  given = bend else return (1.0, t)
+  var stop = 0.0, multiplier = 1.0, w = t
+  for at, depth in given.depths {
+    stop = max(stop, given.time / F64(at + 1) * (depth.abs() / 1e-6).ln())
+  }
+
+  for at, depth in given.depths {
+    time = given.time / F64(at + 1)
+    if t < stop { multiplier += depth * (-t / time).exp() }
+    w += depth * time * (1.0 - (-min(t, stop) / time).exp())
+  }
+
+  (multiplier, w)
 }

@@ -1,6 +1,6 @@
 // Plays a hit a buffer at a time, as an audio callback does.
 
-import ./bank { Block, Oscillator, block_size, next_block }
+import ./bank { Block, Oscillator, bent_block, block_size }
 import ../../sound/hit { Controls, Hit, PlayError }
 import ./modes { mode_of, under }
 
@@ -116,7 +116,7 @@ inline fn Voice.start_block(edit self) {
     @block = [0.0; block_size]
     @unplayed = min(block_size, @hit.onset - @position)
   } else {
-    @block = next_block(edit @oscillators)
+    @block = bent_block(edit @oscillators, @hit.bend, @hit.sample_rate, @position - @hit.onset)
     @unplayed = block_size
   }
 }
