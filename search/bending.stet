@@ -5,11 +5,12 @@ import math { tau }
 import ../sound/fade { Fade }
 import ../sound/hit { Bend, Hit, Resonator, SampleRate, decay_of, frequency_of, ring_of }
 import ../sound/lanes { lane_count }
+import ../sound/tone { Tone }
 import ../sound/warp { Warp }
 import ./ending { Ending }
-import ./focus { Guess, guess_fall }
-import ./leftover { recorded_energy }
+import ./focus { Guess, guess_falls }
 import ./partials { Fit, Partial, most_partials, most_terms }
+import ./products { correlate }
 import ./pursuit { Options }
 import ./sketch { Sketch }
 
@@ -44,18 +45,20 @@ pub fn find_bending(
   errors: [F64],
 ) -> Bending? {
   require if ending is some(given) { given.fade.end <= signal.size }
+  require steady.onset <= steady.attack.size
 
   claim if result is some(found) { found.ending.fade.end == (ending?.fade.end else signal.size) }
 
   (rate, given) = (steady.sample_rate, ending?.fade else Fade { end: signal.size })
   sketch = Sketch(signal[..given.end], rate, options)
   if sketch.size < fewest_rows { return none }
-  guess = guess_fall(sketch)
-  if not (guess.focus > sure_focus or may_hide_a_bend(steady, errors, sketch)) { return none }
+  guesses = guess_falls(sketch)
+  is_sure = guesses.any(guess => guess.focus > sure_focus)
+  if not (is_sure or may_hide_a_bend(steady, errors, sketch)) { return none }
 
   is_faded = given.length > 1
   fade = if is_faded { F64(given.length) / sketch.stride } else { first_fade * sketch.rate }
-  fit = try best_fit(sketch, guess.refined(sketch), fade)
+  fit = try best_fit(sketch, guesses, fade)
   bend = Bend { time: fit.warp.time / sketch.rate, depths: fit.warp.depths }
   if not (curve_of(fit, sketch) > least_curve and bend.is_playable()) { return none }
 
@@ -80,6 +83,8 @@ pub fn find_bending(
 // A slight bend hardly changes the focus. But it gives the strongest resonator a neighbor that
 // overlaps it, unless the budget ran out before one could be found.
 fn may_hide_a_bend(steady: Hit, errors: [F64], sketch: Sketch) -> Bool {
+  require steady.onset <= steady.attack.size
+
   tones = steady.resonators.map(resonator => Partial {
     decay: max(decay_of(resonator.ring, steady.sample_rate), 1.0 / (sketch.end * sketch.stride)),
     angle: tau * resonator.frequency / F64(steady.sample_rate),
@@ -89,29 +94,48 @@ fn may_hide_a_bend(steady: Hit, errors: [F64], sketch: Sketch) -> Bool {
 
   strongest = tones.max_by(tone => tone.energy()) else return false
   least = 1e-4 * strongest.energy()
-  if tones.count(tone => tone.energy() > least and overlap(tone, strongest) > 0.1) > 1 {
-    return true
-  }
+  if tones.count(tone => tone.energy() > least and tone.overlaps(strongest)) > 1 { return true }
 
   [.., before, after] = errors else return false
-  late = (F64(steady.onset) + sketch.opening * sketch.stride).to_int_clamped(0, steady.attack.size)
-  before - after > 10.0 * least and recorded_energy(steady.attack[late..]) > 10.0 * least
+  if not (before - after > 10.0 * least) { return false }
+
+  // The neighbor would then still be in the attack. These rise from nothing, so that they take
+  // little from a click or from another partial.
+  size = (0.3 * F64(steady.sample_rate)).to_int_clamped(0)
+  left = steady.attack[steady.onset..].first_items(size).map(x => F64(x))
+  [0.01, 0.04].any(time => {
+    decay = strongest.decay + 1.0 / (time * F64(steady.sample_rate))
+    product = correlate(left, Tone { decay, angle: strongest.angle }.pole()).timed
+    8.0 * decay.powi(3) * product.size_squared() > 0.3 * least
+  })
 }
 
-// The share of their energy that two tones have in common.
-fn overlap(a: Partial, b: Partial) -> F64 {
-  4.0 * a.decay * b.decay / ((a.decay + b.decay).powi(2) + (a.angle - b.angle).powi(2))
-}
-
-// Grows two fits side by side, and returns the one that explains the sketch more simply. One starts
-// from the guess. The other starts steady, and only takes a bend where that does more than another
-// partial would, which suits a slight one among many partials.
-fn best_fit(sketch: Sketch, guess: Guess, fade: F64) -> Fit? {
+// One fit starts from the best guess. Another starts steady, and only takes a bend where that does
+// more than another partial would, which suits a slight one among many partials.
+fn best_fit(sketch: Sketch, guesses: [Guess], fade: F64) -> Fit? {
+  guess = try guesses.map(rough => rough.refined(sketch)).max_by(refined => refined.focus)
   steady = Fit(sketch, Warp(0.03 * sketch.rate, []), fade)
   guessed = Fit(sketch, Warp(guess.time * sketch.rate, [guess.depth]), fade)
   goal = complete_share * steady.error
-  var growing = [steady, guessed].map(fit => started(fit, sketch)), finished = List<Fit>()
-  var least = steady.error
+  var fits = completed([steady, guessed].map(fit => started(fit, sketch)), sketch, goal)
+
+  // While the bend was still rough, partials may have been added to make up for it. They then hold
+  // it where it is, so the fit is grown again without them.
+  best = try simplest(fits, goal)
+  thinned = best.without_overlaps(sketch)
+  if best.warp.depths.is_empty() or thinned.partials.size == best.partials.size { return best }
+  fits.append(completed([thinned.settled(sketch, 12).reweighed(sketch)], sketch, goal))
+  simplest(fits, goal)
+}
+
+// Each partial or term has to pay its way.
+fn simplest(fits: [Fit], goal: F64) -> Fit? {
+  fits.min_by(fit => max(fit.error, goal) * F64(1.4).powi(fit.partials.size + fit.warp.depths.size))
+}
+
+// Grows the fits side by side until one reaches the goal, and drops any that falls far behind.
+fn completed(take fits: List<Fit>, sketch: Sketch, goal: F64) -> List<Fit> {
+  var growing = fits, finished = List<Fit>(), least = F64.infinity()
   for _ in 0..most_partials + most_terms {
     for fit in growing { least = min(least, fit.error) }
     if least < goal { break }
@@ -124,9 +148,7 @@ fn best_fit(sketch: Sketch, guess: Guess, fade: F64) -> Fit? {
     growing = next
   }
 
-  (finished + growing).min_by(
-    fit => max(fit.error, goal) * F64(1.4).powi(fit.partials.size + fit.warp.depths.size)
-  )
+  finished + growing
 }
 
 // Gives a fit its first partial, and as many terms as that partial's pitch calls for. The fade is
@@ -157,7 +179,7 @@ fn grown(fit: Fit, sketch: Sketch) -> Fit? {
   }
 
   // Steps can't find a fade that is far from the last one, and more partials would stand in for it.
-  if fit.partials.size <= 3 and sketch.end - 4.0 * fit.fade < F64(sketch.size * lane_count) {
+  if fit.partials.size <= 4 and sketch.end - 4.0 * fit.fade < F64(sketch.size * lane_count) {
     for scale in [0.3, 4.0] {
       tries.push(fit.with_fade(sketch, scale * fit.fade).settled(sketch, 5))
     }

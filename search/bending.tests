@@ -1,6 +1,7 @@
 import ./drums { drum, plain_fall, rate }
 import ./recording { Recording }
 import ./selection { Selection }
+import ./leftover
 
 fn bending_of(samples: [F32], ending: Ending? = none, budget: Size = 16) -> Bending? {
   recording = Recording(samples, rate, 40)

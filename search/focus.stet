@@ -29,18 +29,18 @@ const listed_times = [0.012, 0.03, 0.075]
 // a steady pitch does.
 pub data Guess { depth: F64, time: F64, focus: F64 }
 
-// Returns the best of the listed falls, even if a steady pitch is better.
-pub fn guess_fall(sketch: Sketch) -> Guess {
-  var best = Guess { depth: 0.0, time: listed_times[0], focus: 0.0 }
-  for time in listed_times {
+// Returns the best depth for each of the listed times, even if a steady pitch is better.
+pub fn guess_falls(sketch: Sketch) -> List<Guess> {
+  listed_times.map(time => {
     peaks = peaks_under(sketch, listed_depths, Lanes.all(time))
+    var best = Guess { depth: 0.0, time, focus: 0.0 }
     for k in 1..lane_count {
       focus = peaks.at[k] / peaks.at[0]
       if focus > best.focus { best = Guess { depth: listed_depths.at[k], time, focus } }
     }
-  }
 
-  best
+    best
+  })
 }
 
 // The eight ways to step from a fall. A longer time comes with a smaller depth, since the two

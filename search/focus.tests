@@ -12,7 +12,8 @@ fn interval(depth: F64, time: F64, t: F64) -> F64 {
 test "a guess has the pitch falling by about the right interval" {
   (depth, time) = (each(0.5, 1.0, 2.5), each(0.02, 0.04))
   sketch = Sketch(drum(plain_fall(depth, time)), rate, Options {})
-  guess = guess_fall(sketch).refined(sketch)
+  guesses = guess_falls(sketch).map(rough => rough.refined(sketch))
+  guess = guesses.max_by(refined => refined.focus) else never
   expect guess.focus > 1.2
   for t in [0.03, 0.06, 0.1] {
     expect (interval(guess.depth, guess.time, t) / interval(depth, time, t)).is_near(1.0, 0.2)
@@ -20,7 +21,7 @@ test "a guess has the pitch falling by about the right interval" {
 }
 
 test "no fall brings a steady drum into much better focus" {
-  expect guess_fall(Sketch(drum(none), rate, Options {})).focus < 1.05
+  expect guess_falls(Sketch(drum(none), rate, Options {})).all(guess => guess.focus < 1.05)
 }
 
 test "under the right bend, the strongest tone is the loudest partial" {

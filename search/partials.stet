@@ -31,12 +31,18 @@ const longest_fade_share = 0.8
 const least_progress = 0.02
 
 // A step of 1 in any unknown counts as this share of the error.
-const stiffness = 1e-3
+const stiffness = 1e-2
 
 // The decay and the angle are for one of the sketch's samples.
 pub data Partial { decay: F64, angle: F64, amplitude: F64, phase: F64 }
 
 pub fn Partial.energy(self) -> F64 { @amplitude * @amplitude / (4.0 * @decay) }
+
+// Whether they have over a tenth of their energy in common.
+pub fn Partial.overlaps(self, other: Partial) -> Bool {
+  gap = Complex { re: @decay + other.decay, im: @angle - other.angle }
+  4.0 * @decay * other.decay > 0.1 * gap.size_squared()
+}
 
 pub type Fit {
   pub readonly warp: Warp,
@@ -139,8 +145,17 @@ inline fn sum_of(row: ComplexLanes) -> Complex {
   Complex { re: row.re.at.sum(), im: row.im.at.sum() }
 }
 
+// Drops each partial that overlaps a stronger one.
+pub fn Fit.without_overlaps(self, sketch: Sketch) -> Fit {
+  partials = @partials.filter(
+    own => not @partials.any(other => other.energy() > own.energy() and other.overlaps(own))
+  )
+
+  Fit { ..self, partials }.measured(sketch)
+}
+
 // Gives the bend this many terms, if it has fewer. The new ones have no depth yet.
-pub fn Fit.with_terms(self, count: Size) -> Fit {
+pub fn Fit.with_terms(take self, count: Size) -> Fit {
   require count <= most_terms
 
   var depths = copy @warp.depths
