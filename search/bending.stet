@@ -1,33 +1,48 @@
 // Finds whether a drum's pitch falls. Steady tones can only fit a fall by canceling each other,
 // which they stop doing once they're edited.
 
-import math { tau }
 import ../sound/fade { Fade }
-import ../sound/hit { Bend, Hit, Resonator, SampleRate, decay_of, frequency_of, ring_of }
+import ../sound/hit { Bend, Hit, Resonator, frequency_of, ring_of }
 import ../sound/lanes { lane_count }
-import ../sound/tone { Tone }
 import ../sound/warp { Warp }
 import ./ending { Ending }
 import ./focus { Guess, guess_falls }
-import ./partials { Fit, Partial, most_partials, most_terms }
-import ./products { correlate }
+import ./partials { Fit, least_curve, most_partials, most_terms, typical_time }
 import ./pursuit { Options }
 import ./sketch { Sketch }
+import ./steadiness { is_plainly_steady }
 
 // A sketch of fewer rows, which is 32 ms, has too little of a fall to measure.
 const fewest_rows = 16
 
-// No steady drum is brought into focus this much by a fall.
-const sure_focus = 1.15
+// The strongest partial has to ring for this many seconds. A shorter one fits too many bends.
+const least_ring = 0.08
 
-// A bend has to curve the strongest partial's phase by this many radians after the click.
-const least_curve = 0.02
+// The partials have to leave under this share of the sketch with their bend, and this many times as
+// much without it.
+const most_left = 0.2
+const least_gain = 4.0
 
 // A fit is complete once it leaves this share of the sketch.
 const complete_share = 1e-6
 
 // A fade that the ending didn't have is looked for from this many seconds.
 const first_fade = 0.005
+
+// The shapes of bend that are tried in turn, each with this multiple of the last one's time. A fall
+// that starts slowly or has a corner needs a longer time than it seems to have.
+data Shape { terms: Size, slowing: F64 = 1.0 } where terms <= most_terms
+
+const shapes = [
+  Shape { terms: 1 },
+  Shape { terms: 3 },
+  Shape { terms: most_terms },
+  Shape { terms: most_terms, slowing: 2.0 },
+  Shape { terms: most_terms, slowing: 2.0 },
+]
+
+// A longer time isn't tried once one partial leaves under this share of the sketch.
+const close_share = 1e-3
 
 pub data Bending {
   bend: Bend,
@@ -36,7 +51,7 @@ pub data Bending {
 }
 
 // Returns none for a signal whose pitch is steady. `steady` and `errors` are its analysis with no
-// bend, and are only used to save time, so that the answer is the same at any budget.
+// bend, and are only used to save time.
 pub fn find_bending(
   signal: [F32],
   ending: Ending?,
@@ -53,14 +68,15 @@ pub fn find_bending(
   sketch = Sketch(signal[..given.end], rate, options)
   if sketch.size < fewest_rows { return none }
   guesses = guess_falls(sketch)
-  is_sure = guesses.any(guess => guess.focus > sure_focus)
-  if not (is_sure or may_hide_a_bend(steady, errors, sketch)) { return none }
+  if is_plainly_steady(steady, errors, given.end, guesses, options) { return none }
 
+  // A fade that starts out too long can hide among the partials' decays, and would stay so.
   is_faded = given.length > 1
-  fade = if is_faded { F64(given.length) / sketch.stride } else { first_fade * sketch.rate }
+  longest = min(given.length, given.end / 2)
+  fade = if is_faded { F64(longest) / sketch.stride } else { first_fade * sketch.rate }
   fit = try best_fit(sketch, guesses, fade)
   bend = Bend { time: fit.warp.time / sketch.rate, depths: fit.warp.depths }
-  if not (curve_of(fit, sketch) > least_curve and bend.is_playable()) { return none }
+  if not (is_convincing(fit, sketch) and bend.is_playable()) { return none }
 
   is_needed = is_faded or fit.with_fade(sketch, 1.0).error > 1.5 * fit.error
   length = if is_needed { (fit.fade * sketch.stride).round() } else { 1.0 }
@@ -80,41 +96,20 @@ pub fn find_bending(
   }
 }
 
-// A slight bend hardly changes the focus. But it gives the strongest resonator a neighbor that
-// overlaps it, unless the budget ran out before one could be found.
-fn may_hide_a_bend(steady: Hit, errors: [F64], sketch: Sketch) -> Bool {
-  require steady.onset <= steady.attack.size
-
-  tones = steady.resonators.map(resonator => Partial {
-    decay: max(decay_of(resonator.ring, steady.sample_rate), 1.0 / (sketch.end * sketch.stride)),
-    angle: tau * resonator.frequency / F64(steady.sample_rate),
-    amplitude: resonator.amplitude,
-    phase: resonator.phase,
-  })
-
-  strongest = tones.max_by(tone => tone.energy()) else return false
-  least = 1e-4 * strongest.energy()
-  if tones.count(tone => tone.energy() > least and tone.overlaps(strongest)) > 1 { return true }
-
-  [.., before, after] = errors else return false
-  if not (before - after > 10.0 * least) { return false }
-
-  // The neighbor would then still be in the attack. These rise from nothing, so that they take
-  // little from a click or from another partial.
-  size = (0.3 * F64(steady.sample_rate)).to_int_clamped(0)
-  left = steady.attack[steady.onset..].first_items(size).map(x => F64(x))
-  [0.01, 0.04].any(time => {
-    decay = strongest.decay + 1.0 / (time * F64(steady.sample_rate))
-    product = correlate(left, Tone { decay, angle: strongest.angle }.pole()).timed
-    8.0 * decay.powi(3) * product.size_squared() > 0.3 * least
-  })
+// A bend has enough freedom to fit a little of anything, so it has to be needed.
+fn is_convincing(fit: Fit, sketch: Sketch) -> Bool {
+  strongest = fit.partials.max_by(partial => partial.energy()) else return false
+  fit.curve(sketch) > least_curve
+    and ring_of(strongest.decay, 1) > least_ring * sketch.rate
+    and fit.error < most_left * sketch.product(sketch.samples, sketch.samples)
+    and fit.without_bend(sketch).settled(sketch, 6).error > least_gain * fit.error
 }
 
 // One fit starts from the best guess. Another starts steady, and only takes a bend where that does
 // more than another partial would, which suits a slight one among many partials.
 fn best_fit(sketch: Sketch, guesses: [Guess], fade: F64) -> Fit? {
   guess = try guesses.map(rough => rough.refined(sketch)).max_by(refined => refined.focus)
-  steady = Fit(sketch, Warp(0.03 * sketch.rate, []), fade)
+  steady = Fit(sketch, Warp(typical_time * sketch.rate, []), fade)
   guessed = Fit(sketch, Warp(guess.time * sketch.rate, [guess.depth]), fade)
   goal = complete_share * steady.error
   var fits = completed([steady, guessed].map(fit => started(fit, sketch)), sketch, goal)
@@ -157,12 +152,13 @@ fn started(empty: Fit, sketch: Sketch) -> Fit {
   require empty.partials.is_empty()
 
   var tried = empty.with_partial(sketch).settled(sketch, 6, holds_fade: true), best = copy tried
-  for terms in [1, 3, most_terms] {
-    if empty.warp.depths.is_empty() { break }
-    tried = tried.with_terms(terms)
-    for _ in 0..3 { tried = tried.tracked(sketch) }
+  for Shape { terms, slowing } in shapes {
+    is_close = best.error < close_share * empty.error
+    if empty.warp.depths.is_empty() or (slowing > 1.0 and is_close) { break }
+    tried = tried.tracked(sketch, slowing * tried.warp.time, terms)
+    for _ in 0..2 { tried = tried.tracked(sketch, tried.warp.time, terms) }
     tried = tried.settled(sketch, 4, holds_fade: true)
-    if tried.error * F64(1.15).powi(terms - best.warp.depths.size) < best.error {
+    if tried.error * F64(1.35).powi(terms - best.warp.depths.size) < best.error {
       best = copy tried
     }
   }
@@ -174,9 +170,7 @@ fn started(empty: Fit, sketch: Sketch) -> Fit {
 fn grown(fit: Fit, sketch: Sketch) -> Fit? {
   var tries = List<Fit>()
   if fit.partials.size < most_partials { tries.push(fit.with_partial(sketch).settled(sketch, 2)) }
-  if fit.warp.depths.size < most_terms {
-    tries.push(fit.with_terms(fit.warp.depths.size + 1).settled(sketch, 5))
-  }
+  if fit.warp.depths.size < most_terms { tries.push(fit.with_term().settled(sketch, 5)) }
 
   // Steps can't find a fade that is far from the last one, and more partials would stand in for it.
   if fit.partials.size <= 4 and sketch.end - 4.0 * fit.fade < F64(sketch.size * lane_count) {
@@ -187,13 +181,4 @@ fn grown(fit: Fit, sketch: Sketch) -> Fit? {
 
   next = (try tries.min_by(tried => tried.error)).settled(sketch, 12).reweighed(sketch)
   if next.error < 0.9 * fit.error { next } else { none }
-}
-
-// How far the strongest partial's phase is ahead of a straight line while it's loud, in radians.
-// It's below 0 for a pitch that rises.
-fn curve_of(fit: Fit, sketch: Sketch) -> F64 {
-  strongest = fit.partials.max_by(partial => partial.energy()) else return 0.0
-  (start, span) = (sketch.opening / 2.0, min(1.0 / strongest.decay, F64(sketch.size * lane_count)))
-  [first, middle, last] = [0.0, span / 3.0, span].map(at => fit.warp.lead_at(start + at)) else never
-  strongest.angle * (middle - first - (last - first) / 3.0)
 }

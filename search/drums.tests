@@ -2,6 +2,10 @@
 
 import ../sound/hit { Bend, Hit, Resonator }
 import ../sound/voice { Voice }
+import ./leftover { subtract }
+import ./pursuit { Options, pursue }
+import ./recording { Recording }
+import ./selection { Selection }
 
 pub const rate = 4000
 
@@ -20,3 +24,12 @@ pub fn drum(take bend: Bend?, fade: Size? = none) -> List<F32> {
 }
 
 pub fn plain_fall(depth: F64, time: F64) -> Bend { Bend { time, depths: [depth] } }
+
+// Returns what steady resonators make of a drum, and the error after each.
+pub fn analyzed(samples: [F32]) -> (Hit, List<F64>) {
+  recording = Recording(samples, rate, 40)
+  var chosen = Selection(recording, 16), attack = copy samples
+  pursue(edit chosen, recording, Options {})
+  subtract(edit attack, chosen.resonators(), rate)
+  (Hit { sample_rate: rate, onset: 0, resonators: chosen.resonators(), attack }, chosen.errors)
+}

@@ -81,7 +81,7 @@ simd fn peaks_under(sketch: Sketch, depths: Lanes, times: Lanes) -> Lanes {
   for n in 0..size {
     window = min(F64(n + 1) / sketch.opening, 1.0) * (1.0 - F64(n) / F64(size)).powi(2)
     sample = sketch.samples[n / lane_count].at[n % lane_count]
-    placed.push(Placed { samples: Lanes.all(sample * window), places })
+    placed.push(Placed { samples: Lanes.all(sample * window), places: places * squeeze })
     (places, sharpness) = (places + sharpness + ones, sharpness * fall)
   }
 
@@ -113,8 +113,7 @@ pub simd fn strongest_tone(sketch: Sketch, samples: Rows, clock: Rows) -> Tone {
   for bin, power in spectra_of(placed) {
     for k, gain in (power / energy).at {
       if gain > most {
-        (best, most) =
-          (Tone { decay: decays.at[k], angle: tau * squeeze * F64(bin) / period }, gain)
+        (best, most) = (Tone { decay: decays.at[k], angle: tau * F64(bin) / period }, gain)
       }
     }
   }
@@ -130,9 +129,8 @@ simd fn spectra_of(sounds: [Placed]) -> List<Lanes> {
   simd512.enable()
   var rows = List.filled(period, complex_zeros)
   for placed in sounds {
-    places = placed.places * squeeze
-    whole = Lanes.by(k => places.at[k].floor())
-    late = (places - whole) * placed.samples
+    whole = Lanes.by(k => placed.places.at[k].floor())
+    late = (placed.places - whole) * placed.samples
     for k in 0..lane_count {
       at = whole.at[k].to_int_clamped(0, 1 << 30)
       rows[at % period].re.at[k] += placed.samples.at[k] - late.at[k]

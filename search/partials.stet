@@ -24,14 +24,17 @@ pub const most_terms = 6
 // A bend whose time is under this many seconds is over with the click.
 const shortest_time = 0.005
 
+// A bend that there's no guess for starts with this time.
+pub const typical_time = 0.03
+
+// A curve of fewer radians than this isn't worth a bend.
+pub const least_curve = 0.01
+
 // A longer fade could stand in for the partials' own decay.
 const longest_fade_share = 0.8
 
 // The fit has settled once a step removes less than this share of the error.
 const least_progress = 0.02
-
-// A step of 1 in any unknown counts as this share of the error.
-const stiffness = 1e-2
 
 // The decay and the angle are for one of the sketch's samples.
 pub data Partial { decay: F64, angle: F64, amplitude: F64, phase: F64 }
@@ -53,10 +56,18 @@ pub type Fit {
 } where partials.size <= most_partials, warp.depths.size <= most_terms
 
 // Starts with no partials, which leave all of the sketch.
-pub fn Fit.new(sketch: Sketch, take warp: Warp, fade: F64) -> Fit {
-  require warp.depths.size <= most_terms
+pub fn Fit.new(sketch: Sketch, bend: Warp, fade: F64) -> Fit {
+  require bend.depths.size <= most_terms
 
+  claim result.partials.is_empty()
+
+  warp = Warp(allowed_time(bend.time, sketch), copy bend.depths)
   Fit { warp, fade, partials: [], error: 0.0, opening_weight: 1.0 }.measured(sketch)
+}
+
+// A bend that is slower than half of the sketch couldn't be told from a change of frequency.
+fn allowed_time(time: F64, sketch: Sketch) -> F64 {
+  time.clamp(shortest_time * sketch.rate, F64(sketch.size * lane_count) / 2.0)
 }
 
 fn Fit.measured(take self, sketch: Sketch) -> Fit {
@@ -110,6 +121,15 @@ simd fn Fit.left(self, sketch: Sketch, frame: Frame) -> Rows {
   left
 }
 
+// How far the strongest partial's phase is ahead of a straight line, in radians, from well after
+// the click and for as long as it's loud. It's below 0 for a pitch that rises.
+pub fn Fit.curve(self, sketch: Sketch) -> F64 {
+  strongest = @partials.max_by(partial => partial.energy()) else return 0.0
+  (start, span) = (2.0 * sketch.opening, min(1.0 / strongest.decay, F64(sketch.size * lane_count)))
+  (first, last) = (@warp.lead_at(start), @warp.lead_at(start + span))
+  strongest.angle * (@warp.lead_at(start + span / 3.0) - first - (last - first) / 3.0)
+}
+
 // As in the pursuit, the opening's error never counts for more than half of the late error.
 pub fn Fit.reweighed(self, sketch: Sketch) -> Fit {
   late = Fit { ..self, opening_weight: 0.0 }.measured(sketch).error
@@ -154,13 +174,18 @@ pub fn Fit.without_overlaps(self, sketch: Sketch) -> Fit {
   Fit { ..self, partials }.measured(sketch)
 }
 
-// Gives the bend this many terms, if it has fewer. The new ones have no depth yet.
-pub fn Fit.with_terms(take self, count: Size) -> Fit {
-  require count <= most_terms
+// Makes the partials steady, with the phases that they had once the bend was over.
+pub fn Fit.without_bend(self, sketch: Sketch) -> Fit {
+  lead = @warp.lead_at(sketch.end)
+  partials = @partials.map(own => Partial { ..own, phase: own.phase + own.angle * lead })
+  Fit { ..self, partials, warp: Warp(@warp.time, []) }.measured(sketch)
+}
 
-  var depths = copy @warp.depths
-  depths.grow_to(count, 0.0)
-  Fit { ..self, warp: Warp(@warp.time, depths) }
+// The new term has no depth yet.
+pub fn Fit.with_term(self) -> Fit {
+  require @warp.depths.size < most_terms
+
+  Fit { ..self, warp: Warp(@warp.time, @warp.depths + [0.0]) }
 }
 
 pub fn Fit.with_fade(self, sketch: Sketch, length: F64) -> Fit {
@@ -169,6 +194,11 @@ pub fn Fit.with_fade(self, sketch: Sketch, length: F64) -> Fit {
 
 // Each partial has four unknowns. The fade's length, the bend's time and its depths follow them.
 type Unknown = decay | angle | amplitude | phase
+
+// What a step of 1 in any unknown counts as. Many terms have large depths that mostly cancel.
+fn Fit.stiffness(self) -> F64 {
+  @error * if @warp.depths.size < 4 { 1e-2 } else { 1e-5 }
+}
 
 fn Fit.unknowns(self) -> Size { 4 * @partials.size + 2 + @warp.depths.size }
 
@@ -239,12 +269,10 @@ fn Fit.moved(self, sketch: Sketch, steps: [F64], share: F64) -> Fit {
   shared = steps[4 * @partials.size..]
   depths = List.filled_by(
     @warp.depths.size,
-    term => @warp.depths[term] + share * shared[2 + term] * ratio.clamp(0.5, 2.0),
+    term => @warp.depths[term] + share * shared[2 + term] * ratio.clamp(0.1, 10.0),
   )
 
-  // A bend that is slower than this couldn't be told from a change of frequency.
-  longest_time = F64(sketch.size * lane_count) / 2.0
-  time = (@warp.time * (share * shared[1]).exp()).clamp(shortest_time * sketch.rate, longest_time)
+  time = allowed_time(@warp.time * (share * shared[1]).exp(), sketch)
   Fit { ..self, partials, warp: Warp(time, depths) }.with_fade(
     sketch,
     @fade * (share * shared[0]).exp(),
@@ -266,7 +294,7 @@ pub fn Fit.settled(take self, sketch: Sketch, most_steps: Size, holds_fade: Bool
 fn Fit.stepped(self, sketch: Sketch, holds_fade: Bool) -> Fit? {
   frame = @frame(sketch)
   slopes = @slopes(sketch, frame, holds_fade, holds_time: false)
-  equations = Equations(sketch, slopes, @left(sketch, frame), stiffness * @error)
+  equations = Equations(sketch, slopes, @left(sketch, frame), @stiffness())
   for damping in [1e-10, 1e-4, 1e-1] {
     steps = equations.solve(damping)
     for share in [1.0, 0.4, 0.1] {
@@ -279,23 +307,29 @@ fn Fit.stepped(self, sketch: Sketch, holds_fade: Bool) -> Fit? {
 }
 
 // A step can only mend a phase that is out by a radian or so, and a rough bend may be out by many
-// turns. This follows the first partial's phase through them all, and moves the bend to match,
-// whether or not that lowers the error.
-pub fn Fit.tracked(self, sketch: Sketch) -> Fit {
-  partial = @partials.first() else return self
-  frame = @frame(sketch)
+// turns. This follows the first partial's phase through them all, and fits a bend of this time and
+// this many terms to it, whether or not that lowers the error.
+pub fn Fit.tracked(self, sketch: Sketch, time: F64, terms: Size) -> Fit {
+  require terms <= most_terms
 
-  // A bend with several terms can take almost any time, so it would wander.
-  var slopes = @slopes(sketch, frame, holds_fade: true, holds_time: @warp.depths.size > 1)
+  partial = @partials.first() else return self
+
+  // One term's time is tuned as well. With several, almost any time will do, so it would wander.
+  depths = if terms == 1 { copy @warp.depths.first_items(1) } else { List.filled(terms, 0.0) }
+  start = Fit { ..copy self, warp: Warp(allowed_time(time, sketch), depths) }
+  (frame, start_frame) = (@frame(sketch), start.frame(sketch))
+  var slopes = start.slopes(sketch, start_frame, holds_fade: true, holds_time: terms > 1)
   (slopes[Int(Unknown.decay)], slopes[Int(Unknown.amplitude)]) = (blank, blank)
+
   var left = blank, ahead = 0.0
   for row, heard in heard_near(partial, sketch, frame) {
     turns = (heard.im.atan2(heard.re) - ahead) / tau
     ahead += tau * (turns - turns.round())
-    left[row] = slopes[Int(Unknown.phase)][row] * ahead
+    bent = (frame.clock[row] - start_frame.clock[row]) * partial.angle
+    left[row] = slopes[Int(Unknown.phase)][row] * (bent + Lanes.all(ahead))
   }
 
-  @moved(sketch, Equations(sketch, slopes, left, stiffness * @error).solve(1e-10), 1.0)
+  start.moved(sketch, Equations(sketch, slopes, left, start.stiffness()).solve(1e-12), 1.0)
 }
 
 // Returns the sound within a quarter of a partial's frequency, for each row. Its phase is how far

@@ -25,9 +25,15 @@ test "from near by, a fit settles on the partials, their bend and their fade" {
 
 test "tracking finds a bend that is many turns from the guess" {
   sketch = Sketch(drum(Bend { time: 0.05, depths: [6.0, -6.0, 2.0] }), rate, Options {})
-  var fit = start(sketch, plain_fall(2.6, 0.06)).with_terms(3)
-  expect fit.settled(sketch, 12).with_partial(sketch).settled(sketch, 12).error > 1.0
-  for _ in 0..3 { fit = fit.tracked(sketch) }
+  var fit = start(sketch, plain_fall(2.6, 0.06))
+  stepped = fit.with_term().with_term().settled(sketch, 12)
+  expect stepped.with_partial(sketch).settled(sketch, 12).error > 1.0
+
+  // It only hears the partial while that seems to ring, so steps have to mend its decay in between.
+  for _ in 0..3 {
+    fit = fit.tracked(sketch, fit.warp.time, 3).settled(sketch, 4)
+  }
+
   expect_exact(fit.settled(sketch, 12).with_partial(sketch).settled(sketch, 40))
 }
 
