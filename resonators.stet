@@ -6,6 +6,8 @@ pub module
 // A panic would stop the host.
 must not panic
 
+import ./search/bending { Bending, find_bending }
+import ./search/bent { find_bent_resonators }
 import ./search/checks {
   gives_back, has_energy, is_faint, is_in_proportion, keeps_proportion, reproduces,
 }
@@ -15,6 +17,7 @@ import ./search/onset { find_onset }
 import ./search/pursuit
 import ./search/recording { Recording }
 import ./search/selection { Selection, has_no_repeats, is_falling }
+import ./search/steadiness { telling_budget }
 import ./sound/hit as hits
 import ./sound/voice as voices
 
@@ -98,12 +101,28 @@ export fn analyze(
   onset = options.onset else find_onset(samples)
   if onset > samples.size { fail :late_onset }
 
-  plain = split(samples, rate, budget, options, onset, none)
-  ending = find_ending(samples[onset..], plain.hit.attack[onset..], rate) else return plain
-  split(samples, rate, budget, options, onset, ending)
+  var steady = split(samples, rate, budget, options, onset, none)
+  ending = find_ending(samples[onset..], steady.hit.attack[onset..], rate)
+  if ending is not none {
+    steady = split(samples, rate, budget, options, onset, ending)
+  }
+
+  // Whether it bends mustn't depend on a budget that cut the search short.
+  is_cut_short = steady.hit.resonators.size == budget and budget < telling_budget
+  fuller = if is_cut_short {
+    some(split(samples, rate, telling_budget, options, onset, ending))
+  } else {
+    none
+  }
+
+  told = fuller else steady
+  bending =
+    find_bending(samples[onset..], ending, options, told.hit, told.errors) else return steady
+  split(samples, rate, budget, options, onset, bending.ending, bending)
 }
 
-// Analyzes a recording whose resonators have this ending, or else ring until it's over.
+// Analyzes a recording whose resonators have this ending, or else ring until it's over. If they
+// bend, the ending is the bending's.
 fn split(
   samples: [F32],
   rate: SampleRate,
@@ -111,11 +130,13 @@ fn split(
   options: Options,
   onset: Size,
   ending: Ending?,
+  bending: Bending? = none,
 ) -> Analysis fails AnalysisError {
   require onset <= samples.size
+  require if bending is some(given) { ending == given.ending }
   require if ending is some(given) { given.fade.end <= samples.size - onset }
 
-  fade = ending?.fade
+  (fade, bend) = (ending?.fade, bending?.bend)
   end = onset + (fade?.end else samples.size - onset)
 
   // Hundreds of resonators can peak together where a recording was clipped, and the attack has to
@@ -125,9 +146,14 @@ fn split(
     invariant most <= budget
     decreases most
 
-    (resonators, errors) = find_resonators(samples[onset..], rate, most, options, ending)
+    (resonators, errors) = if bending is some(given) {
+      find_bent_resonators(samples[onset..], rate, most, options, given)
+    } else {
+      find_resonators(samples[onset..], rate, most, options, ending)
+    }
+
     var attack = copy samples
-    leftover.subtract(edit attack[onset..end], resonators, rate, fade)
+    leftover.subtract(edit attack[onset..end], resonators, rate, fade, bend)
     if not attack.all(x => x.is_finite()) { fail :too_loud }
     if not keeps_proportion(attack, samples) {
       if resonators.is_empty() { fail :failed_check }
@@ -136,7 +162,7 @@ fn split(
     }
 
     if not has_energy(attack[onset..], errors[errors.size - 1]) { fail :failed_check }
-    hit = Hit { sample_rate: rate, onset, resonators, attack, end, fade: ending?.hit_fade() }
+    hit = Hit { sample_rate: rate, onset, resonators, attack, end, fade: ending?.hit_fade(), bend }
     played = render(hit) catch _ { fail :failed_check }
     if not gives_back(played, samples) { fail :failed_check }
     return Analysis { hit, errors }

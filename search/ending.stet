@@ -112,7 +112,7 @@ pub fn Ending.hit_fade(self) -> Size? {
 pub fn Ending.restored(self, signal: [F32]) -> List<F32> {
   require @fade.end <= signal.size
 
-  claim result.size <= signal.size
+  claim result.size == @fitted
 
   List.filled_by(@fitted, n => F32(F64(signal[n]) / @fade.level_at(n)))
 }

@@ -3,7 +3,7 @@
 
 import ../sound/bank { Bank, frame_size }
 import ../sound/fade { Fade }
-import ../sound/hit { Controls, Resonator, SampleRate }
+import ../sound/hit { Bend, Controls, Resonator, SampleRate }
 import ../sound/lanes { Lanes, lane_count, zeros }
 import ./products { energy }
 
@@ -16,8 +16,9 @@ pub fn subtract(
   resonators: [Resonator],
   rate: SampleRate,
   fade: Fade? = none,
+  bend: Bend? = none,
 ) {
-  _ = play(resonators, rate, fade, samples.size, (at, played) => {
+  _ = play(resonators, rate, fade, bend, samples.size, (at, played) => {
     subtract_frame(edit samples[at..at + played.size], played)
   })
 }
@@ -34,11 +35,12 @@ pub fn measure(
   resonators: [Resonator],
   rate: SampleRate,
   fade: Fade? = none,
+  bend: Bend? = none,
 ) -> Left {
   require opening <= samples.size
 
   var early = 0.0, late = 0.0, left = [0.0; frame_size]
-  end = play(resonators, rate, fade, samples.size, (at, played) => {
+  end = play(resonators, rate, fade, bend, samples.size, (at, played) => {
     for n, sample in samples[at..at + played.size] { left[n] = F64(sample) - played[n] }
     split = (opening - at).clamp(0, played.size)
     early += energy(left[..split])
@@ -77,12 +79,13 @@ inline fn play(
   resonators: [Resonator],
   rate: SampleRate,
   fade: Fade?,
+  bend: Bend?,
   size: Size,
   hear: fn(Size, [F64]),
 ) -> Size {
   claim result <= size
 
-  var bank = Bank(resonators, rate), frame = [0.0; frame_size], at: Size = 0
+  var bank = Bank(resonators, rate, bend), frame = [0.0; frame_size], at: Size = 0
   bank.strike()
   bank.tune(Controls {})
   while at < min(size, fade?.end else size) and bank.is_ringing() {

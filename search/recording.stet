@@ -8,7 +8,7 @@ import math { tau }
 import cpu/simd512
 import ../sound/complex { Complex }
 import ../sound/fade { Fade }
-import ../sound/hit { Resonator, SampleRate, decay_of }
+import ../sound/hit { Bend, Resonator, SampleRate, decay_of }
 import ../sound/lanes { ComplexLanes, Lanes, complex_zeros, inverses, lane_count, ones }
 import ../sound/tone { Tone }
 import ./leftover { Left, measure }
@@ -25,7 +25,7 @@ const energy_rounding = 5e-12
 // up to this, times (amplitude / decay)^2. The worst are at 0 Hz and half the sample rate.
 const pole_rounding = 1e-16
 
-// The samples from the onset on. If they were faded, the search is given them with the fade taken
+// The samples from the onset on. If they fade or bend, the search is given them with that taken
 // off, but every error is still that of the original.
 pub type Recording {
   pub readonly samples: [F32],
@@ -34,6 +34,9 @@ pub type Recording {
   pub readonly energy: Left,
   original: [F32],
   fade: Fade?,
+  bend: Bend?,
+  // An earlier search chose these, and they're played along with any tones.
+  earlier: List<Resonator>,
 } where signal.opening <= samples.size <= original.size
 
 pub fn Recording.new(samples: [F32], rate: SampleRate, opening: Size) -> Recording {
@@ -49,12 +52,23 @@ pub fn Recording.under(
   samples: [F32],
   rate: SampleRate,
   opening: Size,
+  take bend: Bend? = none,
+  take earlier: List<Resonator> = [],
 ) -> Recording {
   from original, samples
   require opening <= samples.size <= original.size
 
-  energy = measure(original, opening, [], rate)
-  Recording { samples, rate, signal: Signal(samples, opening), energy, original, fade }
+  energy = measure(original, opening, earlier, rate, fade, bend)
+  Recording {
+    samples,
+    rate,
+    signal: Signal(samples, opening),
+    energy,
+    original,
+    fade,
+    bend,
+    earlier,
+  }
 }
 
 // What makes a resonator the tone that it is. Its amplitude and phase change at every refit.
@@ -114,16 +128,17 @@ pub fn Recording.left_by(self, tones: [Probe], weights: [Complex]) -> Left {
 fn Recording.played(self, tones: [Probe], weights: [Complex]) -> Left {
   require weights.size == tones.size
 
-  measure(@original, @signal.opening, resonators_of(tones, weights), @rate, @fade)
+  resonators = @earlier + resonators_of(tones, weights)
+  measure(@original, @signal.opening, resonators, @rate, @fade, @bend)
 }
 
-// Returns none if rounding could have spoiled the answer, or if there's a fade, which the closed
-// form knows nothing of.
+// Returns none if rounding could have spoiled the answer, or if there's a fade, a bend or an
+// earlier search, which the closed form knows nothing of.
 fn Recording.computed(self, tones: [Probe], weights: [Complex]) -> Left? {
   require weights.size == tones.size
 
   if tones.is_empty() { return @energy }
-  if @fade is not none { return none }
+  if @fade is not none or @bend is not none or not @earlier.is_empty() { return none }
   var product = 0.0, late_product = 0.0, rounding = energy_rounding * @energy.error
   for at, tone in tones {
     product += (weights[at] * tone.product).re

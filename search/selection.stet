@@ -174,3 +174,15 @@ pub fn Selection.resonators(self) -> List<Resonator> {
 
   resonators_of(@tones, @weights)
 }
+
+// Returns these resonators and their errors, and then those of a selection that carried on from
+// them. It's left out if it didn't start from this error, or chose one of the same tones.
+pub fn Selection.followed_by(self, rest: Selection) -> (List<Resonator>, List<F64>) {
+  claim result.0.size <= @tones.size + rest.tones.size and has_no_repeats(result.0)
+  claim result.1.size == result.0.size + 1
+  claim is_falling(result.1)
+
+  tones = @tones + rest.tones
+  if rest.errors[0] != @error() or repeats_a_tone(tones) { return (@resonators(), @errors) }
+  (resonators_of(tones, @weights + rest.weights), @errors + rest.errors[1..])
+}

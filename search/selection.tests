@@ -1,4 +1,5 @@
 import ../sound/complex { polar }
+import ../sound/fade { Fade }
 import ../tests/reference/modes { mode_of }
 import ../sound/plain { as_recorded, samples_of }
 import ./leftover { measure }
@@ -111,4 +112,18 @@ test "a tone may give the click back, though that raises the last error" {
   expect chosen.offer_all([Resonator { ..level, amplitude: 1.0 }])
   expect least < chosen.error() < chosen.errors[0]
   expect chosen.late_error < 1e-9
+}
+
+test "a selection is followed by one that carried on from it, and by no other" {
+  // Under a fade, as under a bend, every error is measured by playing.
+  (fade, carries_on) = (Fade { end: both.size }, each(true, false))
+  whole = Recording.under(fade, both, both, 8000, 20)
+  first = halfway(whole, 1)
+  earlier = if carries_on { first.resonators() } else { [] }
+  recording = Recording.under(fade, both, both, 8000, 20, none, earlier)
+  var rest = Selection(recording, 1)
+  expect rest.offer_all([high])
+  (resonators, errors) = first.followed_by(rest)
+  expect resonators.map(own => own.frequency) == if carries_on { [200.0, 900.0] } else { [200.0] }
+  expect errors.size == resonators.size + 1 and (errors[errors.size - 1] < 1e-12) == carries_on
 }

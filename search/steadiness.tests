@@ -1,4 +1,3 @@
-import ../sound/hit { Bend }
 import ./drums { analyzed, drum, plain_fall, rate }
 import ./focus { guess_falls }
 

@@ -2,7 +2,7 @@
 
 import math { tau }
 import random
-import resonators { Controls, Hit, Options, Resonator, Voice, analyze, render }
+import resonators { Bend, Controls, Hit, Options, Resonator, Voice, analyze, render }
 import ./plain { dot, energy_of, fade_at, is_within }
 
 const rate = 48_000
@@ -120,11 +120,23 @@ test "a kick that is turned in the middle of its fall stays down, with no click"
 
 test "a tom whose pitch is steady keeps its three resonators" {
   hit = hit_of(tom(96_000, lead: 0.0))
-  expect hit.resonators.size == 3
+  expect hit.resonators.size == 3 and hit.bend is none
   for index, found in hit.resonators.sorted_by(r => r.frequency) {
     expect found.frequency.is_near([110.0, 175.0, 235.0][index], 0.01)
     expect found.ring.is_near([1.0, 0.7, 0.5][index], 0.01)
   }
+}
+
+test "a caller can read a kick's bend, change it and remove it" {
+  hit = hit_of(faded(kick(short)))
+  bend = hit.bend else panic("no bend")
+  expect bend.time.is_near(0.03, 1e-4) and bend.depths.size == 1
+  expect bend.depths[0].is_near(2.5, 0.01) and hit.resonators[0].frequency.is_near(50.0, 0.01)
+
+  lead = each(0.0, 0.2)
+  changed = if lead == 0.0 { none } else { some(Bend { time: 0.05, depths: [lead / 0.05] }) }
+  built = List.filled_by(short, n => partial(n, falling(n, lead, 0.05), 0.8, 0.8, 50.0, damped))
+  expect matches(render(Hit { ..hit, bend: changed }, damped), faded(built))
 }
 
 // The rest are drawn, at a rate that keeps them quick.
@@ -180,8 +192,8 @@ fn Drawn.built(self, controls: Controls = Controls {}) -> List<F64> {
   faded(sound, @fade, @end)
 }
 
-fn Drawn.hit(self) -> Hit {
-  analyze(@built().map(x => F32(x)), low_rate, 32, Options { onset: 0 }).hit
+fn Drawn.hit(self, budget: Size = 32) -> Hit {
+  analyze(@built().map(x => F32(x)), low_rate, budget, Options { onset: 0 }).hit
 }
 
 fn expect_built_that_way(seed: Int) {
@@ -196,6 +208,10 @@ fn expect_built_that_way(seed: Int) {
 
 test "however a drum's pitch falls and it ends, an edit is the drum built that way" (seed: Int) {
   expect_built_that_way(seed)
+}
+
+test "so is each of these, whose fall was once missed or whose fade was misjudged" {
+  expect_built_that_way(each(317_939, 404_057, 407_148, 411_773))
 }
 
 fn expect_no_swell(seed: Int) {
@@ -218,4 +234,18 @@ fn expect_no_swell(seed: Int) {
 
 test "whenever a drum is damped, it's no louder than its partials should be by then" (seed: Int) {
   expect_no_swell(seed)
+}
+
+test "a drum whose pitch is steady gets no bend" (seed: Int) {
+  var rng = random.new(seed)
+  expect Drawn { ..Drawn(edit rng), start: 1.0 }.hit().bend is none
+}
+
+test "a drum has the same bend at any budget, however slight its fall" {
+  var rng = random.new(1)
+  drum = Drawn { ..Drawn(edit rng), start: each(1.02, 3.0) }
+  bend = drum.hit().bend else panic("no bend")
+  small = drum.hit(each(0, 1, 4)).bend else panic("no bend")
+  expect small.time.is_near(bend.time, 1e-3) and small.depths.size == bend.depths.size
+  expect small.depths[0].is_near(bend.depths[0], 0.01 * bend.depths[0])
 }

@@ -2,7 +2,7 @@
 
 import math { pi, tau }
 import random
-import resonators { Controls, Hit, Options, Resonator, SampleRate, analyze, render }
+import resonators { Bend, Controls, Hit, Options, Resonator, SampleRate, analyze, render }
 import ../demo/kit { Drum }
 import ./plain { energy_of, fade_at, is_within, plain_render, record }
 
@@ -56,6 +56,37 @@ test "the rules hold for any samples, at any rate" (
   budget: Size,
 ) {
   expect_rules(samples.map(x => F32(x) / 32768.0), rate, budget)
+}
+
+// Its hit may have a bend that falls, rises or does both, and a fade that cuts the bend short.
+fn bent_drum(seed: Int) -> List<F32> {
+  var rng = random.new(seed)
+  tones = List.filled_by(1 + rng.below(4), _ => Resonator {
+    frequency: 400.0 * rng.float().powi(2),
+    ring: 0.05 + rng.float(),
+    amplitude: rng.float(),
+    phase: tau * rng.float(),
+  })
+
+  size = rng.below(600)
+  hit = Hit {
+    sample_rate: 2000,
+    onset: 0,
+    resonators: tones,
+    attack: List.filled_by(size, n => F32(0.1 * rng.normal() * (-F64(n) / 5.0).exp())),
+    end: size,
+    fade: if rng.below(2) == 0 { none } else { 1 + rng.below(200) },
+    bend: Bend {
+      time: 0.003 + 0.1 * rng.float(),
+      depths: [4.0 * rng.float().powi(2), 1.5 * rng.float() - 0.5],
+    },
+  }
+
+  render(hit)
+}
+
+test "the rules hold for drums whose pitch bends" (seed: Int, budget: u8) {
+  expect_rules(bent_drum(seed), 2000, budget % 12)
 }
 
 type Shape =
@@ -156,6 +187,10 @@ test "each further resonator leaves less in the attack, by the amount that is re
   seed: Int,
 ) {
   expect_each_step_helps(random_drum(seed), 2000, 5)
+}
+
+test "so does each on a drum that was once given a bend at some budgets and not at others" {
+  expect_each_step_helps(random_drum(20), 2000, 5)
 }
 
 test "so does each on a drum that dies away so fast that it could pass for a gate or a fade" {

@@ -14,6 +14,7 @@ fn expect_same(samples: [F32], rate: SampleRate, budget: Size, options: Options 
   expected = reference.analyze(samples, rate, budget, options)
   expect hit.onset == expected.hit.onset and hit.resonators.size == expected.hit.resonators.size
   expect hit.end == expected.hit.end and hit.fade == expected.hit.fade
+  expect hit.bend == expected.hit.bend
   for index, truth in expected.hit.resonators {
     found = hit.resonators[index]
     expect found.frequency.is_near(truth.frequency, 1e-4 / truth.ring)

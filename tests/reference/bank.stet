@@ -108,11 +108,16 @@ pub fn bent_block(edit bank: [Oscillator], bend: Bend?, rate: SampleRate, start:
   sum
 }
 
-pub simd fn subtract_modes(edit signal: [F64], modes: [Mode]) {
+pub simd fn subtract_modes(
+  edit signal: [F64],
+  modes: [Mode],
+  bend: Bend? = none,
+  rate: SampleRate = 1,
+) {
   var bank = modes.map(mode => Oscillator(mode))
   for at in 0..signal.size by block_size {
     if not bank.any(oscillator => oscillator.is_ringing()) { return }
-    block = next_block(edit bank)
+    block = bent_block(edit bank, bend, rate, at)
     if at + block_size <= signal.size {
       for lane in 0..block_size { signal[at + lane] -= block[lane] }
     } else {

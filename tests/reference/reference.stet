@@ -1,10 +1,15 @@
 // The package as it was before it was tuned, for tests to compare with. It plays every proposal to
 // measure its error, and keeps every product in its table. Don't speed it up, or share the search's
-// or the voice's code with it. It only borrows where the hit starts and how it ends.
+// or the voice's code with it. It only borrows where the hit starts, how it ends and how it bends.
 
-import resonators { Analysis, Controls, Hit, Options, SampleRate }
-import ../../search/ending { find_ending }
+import resonators { Analysis, Controls, Hit, Options, Resonator, SampleRate }
+import ../../search/bending { Bending, find_bending }
+import ../../search/bent { steadied }
+import ../../search/ending { Ending, find_ending }
 import ../../search/onset { find_onset }
+import ../../search/steadiness { telling_budget }
+import ../../sound/hit as hits { decay_of }
+import ../../sound/warp { Warp }
 import ./pursuit
 import ./selection { Faded, Selection }
 import ./voice { Voice }
@@ -19,16 +24,82 @@ pub fn analyze(
   onset = options.onset else find_onset(samples)
   signal = samples[onset..].map(x => F64(x))
   plain = fit(samples[..onset], signal, none, rate, budget, options)
-  ending = find_ending(samples[onset..], plain.hit.attack[onset..], rate) else return plain
+  ending = find_ending(samples[onset..], plain.hit.attack[onset..], rate)
+  told = fit_steady(samples[..onset], signal, ending, rate, max(budget, telling_budget), options)
+  if find_bending(samples[onset..], ending, options, told.hit, told.errors) is some(bending) {
+    return ended(fit_bent(samples[..onset], signal, bending, rate, budget, options), bending.ending)
+  }
 
+  if ending is none {
+    plain
+  } else {
+    fit_steady(samples[..onset], signal, ending, rate, budget, options)
+  }
+}
+
+fn fit_steady(
+  before: [F32],
+  signal: [F64],
+  ending: Ending?,
+  rate: SampleRate,
+  budget: Size,
+  options: Options,
+) -> Analysis {
+  given = ending else return fit(before, signal, none, rate, budget, options)
+  faded = under(given, signal)
+  restored = List.filled_by(given.fitted, n => F64(F32(signal[n] / faded.levels[n])))
+  ended(fit(before, restored, faded, rate, budget, options), given)
+}
+
+fn ended(take found: Analysis, ending: Ending) -> Analysis {
+  var analysis = found
+  analysis.hit.end = analysis.hit.onset + ending.fade.end
+  if ending.fade.length > 1 { analysis.hit.fade = ending.fade.length }
+  analysis
+}
+
+fn under(ending: Ending, signal: [F64]) -> Faded {
   (end, length) = (ending.fade.end, ending.fade.length)
   levels = List.filled_by(signal.size, n => (F64(end - n) / F64(length)).clamp(0.0, 1.0))
-  restored = List.filled_by(ending.fitted, n => F64(F32(signal[n] / levels[n])))
-  var found =
-    fit(samples[..onset], restored, Faded { samples: signal, levels }, rate, budget, options)
-  found.hit.end = onset + end
-  if length > 1 { found.hit.fade = length }
-  found
+  Faded { samples: copy signal, levels }
+}
+
+// The bend's own partials come first, and then whatever a pursuit finds in what they leave.
+fn fit_bent(
+  before: [F32],
+  signal: [F64],
+  bending: Bending,
+  rate: SampleRate,
+  budget: Size,
+  options: Options,
+) -> Analysis {
+  faded = Faded { ..under(bending.ending, signal), bend: bending.bend }
+  opening = pursuit.opening_size(options, rate, bending.ending.fitted)
+  var first = Selection(copy signal, rate, budget, opening, faded), accepted = List<Resonator>()
+  for share in [1.0, 1.0, 0.4, 0.1] {
+    for partial in bending.partials {
+      if accepted.has(partial) { continue }
+      if first.offer(
+        first.resonators + [Resonator { ..partial, amplitude: share * partial.amplitude }]
+      ) {
+        accepted.push(partial)
+        if share < 1.0 { _ = first.offer(copy accepted) }
+      }
+    }
+  }
+
+  restored =
+    List.filled_by(bending.ending.fitted, n => F32(F64(F32(first.left[n])) / faded.levels[n]))
+  decay = if accepted.is_empty() { 0.0 } else { decay_of(accepted[0].ring, rate) }
+  steady = steadied(restored, Warp.of(bending.bend, rate), decay, opening).map(x => F64(x))
+  depth = options.depth - 10.0 * (first.errors[0] / first.error()).log10()
+  left = Faded { ..faded, samples: first.left }
+  Analysis { hit, errors } =
+    fit(before, steady, left, rate, budget - accepted.size, Options { ..options, depth })
+  Analysis {
+    hit: Hit { ..hit, resonators: first.resonators + hit.resonators, bend: bending.bend },
+    errors: first.errors + errors[1..],
+  }
 }
 
 fn fit(

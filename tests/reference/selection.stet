@@ -2,7 +2,7 @@
 // plays each proposal, measures what it leaves, and refuses it if it would break a rule.
 
 import ./bank { subtract_modes }
-import ../../sound/hit { Resonator, SampleRate }
+import ../../sound/hit { Bend, Resonator, SampleRate }
 import ./modes { mode_of }
 import ./products { energy }
 
@@ -11,8 +11,8 @@ import ./products { energy }
 // fallen by 40 dB by then gets no tones.
 pub const least_gain = 1e-4
 
-// A recording, and the level that its fade gives the resonators at each sample.
-pub data Faded { samples: List<F64>, levels: List<F64> }
+// A recording, the level that its fade gives the resonators at each sample, and their bend.
+pub data Faded { samples: List<F64>, levels: List<F64>, bend: Bend? = none }
 
 pub type Selection {
   pub readonly signal: List<F64>,  // What the resonators are fitted to.
@@ -22,7 +22,7 @@ pub type Selection {
   pub readonly opening: Size,  // The samples that a click is over within.
   pub readonly resonators: List<Resonator>,
   pub readonly residual: List<F64>,  // The signal minus the resonators.
-  pub readonly left: List<F64>,      // The same for the recording, under any fade.
+  pub readonly left: List<F64>,      // The same for the recording, under any fade and bend.
   // The energy that is left with no resonators, with one, and so on.
   pub readonly errors: List<F64>,
   pub readonly late_error: F64,  // The energy that is left after the opening.
@@ -102,14 +102,19 @@ fn repeats_a_tone(resonators: [Resonator]) -> Bool {
 }
 
 fn left_by(resonators: [Resonator], residual: [F64], faded: Faded?, rate: SampleRate) -> List<F64> {
-  Faded { samples, levels } = faded else return copy residual
-  inverted = residual_of(List.filled(samples.size, 0.0), resonators, rate)
+  Faded { samples, levels, bend } = faded else return copy residual
+  inverted = residual_of(List.filled(samples.size, 0.0), resonators, rate, bend)
   List.filled_by(samples.size, n => samples[n] + levels[n] * inverted[n])
 }
 
 // This uses the oscillators that a Voice does, so it subtracts exactly what a Voice will add.
-fn residual_of(signal: [F64], resonators: [Resonator], rate: SampleRate) -> List<F64> {
+fn residual_of(
+  signal: [F64],
+  resonators: [Resonator],
+  rate: SampleRate,
+  bend: Bend? = none,
+) -> List<F64> {
   var residual = copy signal
-  subtract_modes(edit residual, resonators.map(resonator => mode_of(resonator, rate)))
+  subtract_modes(edit residual, resonators.map(resonator => mode_of(resonator, rate)), bend, rate)
   residual
 }
