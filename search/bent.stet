@@ -12,8 +12,12 @@ import ./bending { Bending }
 import ./leftover { subtract }
 import ./pursuit { Options, opening_size, pursue }
 import ./recording { Recording, Voicing }
-import ./selection { Selection, has_no_repeats, is_falling }
+import ./selection { Chain, Selection, has_no_repeats, is_falling }
 import ./sinc { sinc_weight }
+
+// Taking the bend out isn't exact, so a pursuit that has added many tones may propose only ones
+// that are refused. If it added this many, another starts from what they really leave.
+pub const least_round = 16
 
 // Returns the resonators of a signal that starts at its onset, and the error after each.
 pub fn find_bent_resonators(
@@ -35,16 +39,26 @@ pub fn find_bent_resonators(
   var chosen = Selection(whole, budget)
   offer_all(edit chosen, partials)
 
-  earlier = chosen.resonators()
-  var left = copy signal
-  subtract(edit left, earlier, rate, ending.fade, bend)
-  decay = if earlier.first() is some(strongest) { decay_of(strongest.ring, rate) } else { 0.0 }
-  steady = steadied(ending.restored(left), Warp.of(bend, rate), decay, opening)
-  recording = Recording.under(ending.fade, signal, steady, rate, opening, bend, earlier)
-  var rest = Selection(recording, budget - chosen.tones.size)
-  reached = 10.0 * (chosen.errors[0] / chosen.error()).log10()
-  pursue(edit rest, recording, Options { ..options, depth: options.depth - reached })
-  chosen.followed_by(rest)
+  var chain = Chain(chosen)
+  decay = if chain.resonators.first() is some(first) { decay_of(first.ring, rate) } else { 0.0 }
+  loop {
+    invariant chain.resonators.size <= budget
+    decreases budget - chain.resonators.size
+
+    earlier = copy chain.resonators
+    var left = copy signal
+    subtract(edit left, earlier, rate, ending.fade, bend)
+    steady = steadied(ending.restored(left), Warp.of(bend, rate), decay, opening)
+    recording = Recording.under(ending.fade, signal, steady, rate, opening, copy bend, earlier)
+    var rest = Selection(recording, budget - earlier.size)
+    reached = 10.0 * (chain.errors[0] / chain.error()).log10()
+    pursue(edit rest, recording, Options { ..options, depth: options.depth - reached })
+    chain.add(rest)
+    count = chain.resonators.size
+    if count == budget or count < earlier.size + least_round { break }
+  }
+
+  (chain.resonators, chain.errors)
 }
 
 // Offers each partial until it's accepted. Two that overlap may each raise the error alone, so one
@@ -77,8 +91,9 @@ fn offer_all(edit chosen: Selection, partials: [Resonator]) {
   }
 }
 
-// The filter reads this many samples on either side, at one of this many places between two.
-const reach = 16
+// The filter reads this many samples on either side, at one of this many places between two. A
+// shorter one dulls a snare's wires, and the tones that are proposed for them are then refused.
+const reach = 64
 const places = 256
 const filters = List.filled_by(places + 1, place => filter_at(F64(place) / places))
 
@@ -90,7 +105,7 @@ fn filter_at(place: F64) -> [F32; 2 * reach] {
 
 // Plays the samples slower while the pitch is sharp, so that a tone that follows the bend becomes
 // steady. That slows its decay too, which is put right for a tone that has this one. A click that
-// would be stretched past the opening is cut off there.
+// would be stretched past the opening is cut off there, but for its faint last eighth.
 pub fn steadied(samples: [F32], warp: Warp, decay: F64, opening: Size) -> List<F32> {
   claim result.size == samples.size
 
@@ -107,7 +122,7 @@ pub fn steadied(samples: [F32], warp: Warp, decay: F64, opening: Size) -> List<F
 
       place = (F64(at - n) - lead) / (1.0 + next - lead)
       taps = filters[(place * places).round().to_int_clamped(0, places)]
-      if at < opening or n >= opening {
+      if at < opening or n >= opening - opening / 8 {
         steady[at] = gain * dot(padded[n + 1..][..taps.size], taps)
       }
 

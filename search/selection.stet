@@ -175,14 +175,29 @@ pub fn Selection.resonators(self) -> List<Resonator> {
   resonators_of(@tones, @weights)
 }
 
-// Returns these resonators and their errors, and then those of a selection that carried on from
-// them. It's left out if it didn't start from this error, or chose one of the same tones.
-pub fn Selection.followed_by(self, rest: Selection) -> (List<Resonator>, List<F64>) {
-  claim result.0.size <= @tones.size + rest.tones.size and has_no_repeats(result.0)
-  claim result.1.size == result.0.size + 1
-  claim is_falling(result.1)
+// The resonators of selections that each carried on from the last, and the error after each one.
+pub type Chain { pub readonly resonators: List<Resonator>, pub readonly errors: List<F64> }
+  where errors.size == resonators.size + 1
+  claim has_no_repeats(@resonators)
+  claim is_falling(@errors)
 
-  tones = @tones + rest.tones
-  if rest.errors[0] != @error() or repeats_a_tone(tones) { return (@resonators(), @errors) }
-  (resonators_of(tones, @weights + rest.weights), @errors + rest.errors[1..])
+pub fn Chain.new(first: Selection) -> Chain {
+  claim result.resonators.size == first.tones.size
+
+  Chain { resonators: first.resonators(), errors: copy first.errors }
+}
+
+pub fn Chain.error(self) -> F64 { @errors[@errors.size - 1] }
+
+// Adds nothing if the selection didn't start from this error, or chose one of the same tones.
+pub fn Chain.add(edit self, next: Selection) {
+  claim old @resonators.size <= @resonators.size <= old @resonators.size + next.tones.size
+
+  added = next.resonators()
+  if next.errors[0] != @error() or added.any(one => is_held(one, @resonators)) { return }
+  (@resonators, @errors) = (@resonators + added, @errors + next.errors[1..])
+}
+
+fn is_held(one: Resonator, resonators: [Resonator]) -> Bool {
+  resonators.any(other => other.frequency == one.frequency and other.ring == one.ring)
 }

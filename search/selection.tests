@@ -114,7 +114,7 @@ test "a tone may give the click back, though that raises the last error" {
   expect chosen.late_error < 1e-9
 }
 
-test "a selection is followed by one that carried on from it, and by no other" {
+test "a chain takes a selection that carried on from it, and no other" {
   // Under a fade, as under a bend, every error is measured by playing.
   (fade, carries_on) = (Fade { end: both.size }, each(true, false))
   whole = Recording.under(fade, both, both, 8000, 20)
@@ -123,7 +123,9 @@ test "a selection is followed by one that carried on from it, and by no other" {
   recording = Recording.under(fade, both, both, 8000, 20, none, earlier)
   var rest = Selection(recording, 1)
   expect rest.offer_all([high])
-  (resonators, errors) = first.followed_by(rest)
+  var chain = Chain(first)
+  chain.add(rest)
+  (resonators, errors) = (chain.resonators, chain.errors)
   expect resonators.map(own => own.frequency) == if carries_on { [200.0, 900.0] } else { [200.0] }
   expect errors.size == resonators.size + 1 and (errors[errors.size - 1] < 1e-12) == carries_on
 }

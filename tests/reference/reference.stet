@@ -4,14 +4,14 @@
 
 import resonators { Analysis, Controls, Hit, Options, Resonator, SampleRate }
 import ../../search/bending { Bending, find_bending }
-import ../../search/bent { steadied }
+import ../../search/bent { least_round, steadied }
 import ../../search/ending { Ending, find_ending }
 import ../../search/onset { find_onset }
 import ../../search/steadiness { telling_budget }
 import ../../sound/hit as hits { decay_of }
 import ../../sound/warp { Warp }
 import ./pursuit
-import ./selection { Faded, Selection }
+import ./selection { Faded, Selection, left_by }
 import ./voice { Voice }
 
 // The samples and the options have to be ones that the package accepts.
@@ -64,7 +64,7 @@ fn under(ending: Ending, signal: [F64]) -> Faded {
   Faded { samples: copy signal, levels }
 }
 
-// The bend's own partials come first, and then whatever a pursuit finds in what they leave.
+// The bend's own partials come first, and then whatever pursuits find in what they leave.
 fn fit_bent(
   before: [F32],
   signal: [F64],
@@ -88,17 +88,20 @@ fn fit_bent(
     }
   }
 
-  restored =
-    List.filled_by(bending.ending.fitted, n => F32(F64(F32(first.left[n])) / faded.levels[n]))
   decay = if accepted.is_empty() { 0.0 } else { decay_of(accepted[0].ring, rate) }
-  steady = steadied(restored, Warp.of(bending.bend, rate), decay, opening).map(x => F64(x))
-  depth = options.depth - 10.0 * (first.errors[0] / first.error()).log10()
-  left = Faded { ..faded, samples: first.left }
-  Analysis { hit, errors } =
-    fit(before, steady, left, rate, budget - accepted.size, Options { ..options, depth })
-  Analysis {
-    hit: Hit { ..hit, resonators: first.resonators + hit.resonators, bend: bending.bend },
-    errors: first.errors + errors[1..],
+  var resonators = copy first.resonators, errors = copy first.errors
+  loop {
+    left = left_by(resonators, signal, faded, rate)
+    restored = List.filled_by(bending.ending.fitted, n => F32(F64(F32(left[n])) / faded.levels[n]))
+    steady = steadied(restored, Warp.of(bending.bend, rate), decay, opening).map(x => F64(x))
+    depth = options.depth - 10.0 * (errors[0] / errors[errors.size - 1]).log10()
+    rest = Faded { ..faded, samples: left }
+    more = fit(before, steady, rest, rate, budget - resonators.size, Options { ..options, depth })
+    resonators.append(more.hit.resonators)
+    errors.append(more.errors[1..])
+    if more.hit.resonators.size < least_round {
+      return Analysis { hit: Hit { ..more.hit, resonators, bend: bending.bend }, errors }
+    }
   }
 }
 

@@ -101,7 +101,12 @@ fn repeats_a_tone(resonators: [Resonator]) -> Bool {
   false
 }
 
-fn left_by(resonators: [Resonator], residual: [F64], faded: Faded?, rate: SampleRate) -> List<F64> {
+pub fn left_by(
+  resonators: [Resonator],
+  residual: [F64],
+  faded: Faded?,
+  rate: SampleRate,
+) -> List<F64> {
   Faded { samples, levels, bend } = faded else return copy residual
   inverted = residual_of(List.filled(samples.size, 0.0), resonators, rate, bend)
   List.filled_by(samples.size, n => samples[n] + levels[n] * inverted[n])
