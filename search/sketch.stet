@@ -15,10 +15,11 @@ pub const most_rows = 256
 // The filter reads this many of the sketch's samples on either side.
 const reach = 6
 
-// A number for each of a sketch's samples. The rows that it doesn't use are zeros.
-pub type Rows = [Lanes; most_rows]
+// A number for each of a sketch's samples. The rows that it doesn't use are zeros. As an array, it
+// would nearly treble the stack that the C header asks of a host, even for a voice's calls.
+pub type Rows = List<Lanes> where it.size == most_rows
 
-pub const blank: Rows = [zeros; most_rows]
+pub const blank: Rows = List.filled(most_rows, zeros)
 
 // Positions and decays are measured in the sketch's own samples.
 pub type Sketch {
