@@ -52,6 +52,11 @@ fn print_resonators(analysis: Analysis) {
       error.to_fixed(1),
     ])
   }
+
+  if analysis.hit.bend is some(bend) {
+    start = (1.0 + bend.depths.sum()).to_fixed(2)
+    Console.print("They start at {start} times these frequencies, and fall to them.")
+  }
 }
 
 fn print_row(cells: [Text]) {

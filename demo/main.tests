@@ -1,9 +1,10 @@
-import resonators { Hit, Resonator }
+import resonators { Bend, Hit, Resonator }
 import system { FakeDisk, FakeEnv, FakeLog, FakeStdout }
 
-fn one_tone(frequency: F64, ring: F64, size: Size) -> List<F32> {
+fn one_tone(frequency: F64, ring: F64, size: Size, take bend: Bend? = none) -> List<F32> {
   tone = Resonator { frequency, ring, amplitude: 0.5 }
-  resonators.render(Hit { sample_rate: 2000, onset: 0, resonators: [tone], attack: [] }, tail: size)
+  hit = Hit { sample_rate: 2000, onset: 0, resonators: [tone], attack: [], bend }
+  resonators.render(hit, tail: size)
 }
 
 fn disk_with_hit() -> FakeDisk {
@@ -29,4 +30,15 @@ test "the demo lists a file's resonators, and saves it an octave up and twice as
 
   (saved, expected) = (wav.decode(io.read("new.wav")).samples, one_tone(200.0, 0.2, 400))
   expect saved.size == 400 and every n in 0..400 { saved[n].is_near(expected[n], 0.002) }
+}
+
+test "the demo says how sharp a drum starts, if its pitch falls" {
+  kick = one_tone(60.0, 0.5, 600, Bend { time: 0.03, depths: [1.5] })
+  io.save("kick.wav", wav.encode(Sound { rate: 2000, samples: kick }))
+  var stdout = FakeStdout.new()
+  env = FakeEnv { arguments: ["kick.wav"] }
+  expect (with Console = edit stdout, Log = FakeLog.new(), Env = env { main() }) == 0
+  lines = stdout.out.utf8_lossy().lines()
+  expect lines.size == 3 and lines[1].words().list()[0] == "60.0"
+  expect lines[2] == "They start at 2.50 times these frequencies, and fall to them."
 }
