@@ -7,6 +7,8 @@ fn main() {
   try_drum(:cymbal, 48_000, 4.0, 256, 25.0)
   try_drum(:snare, 48_000, 1.0, 1000, 25.0)
   try_drum(:bell, 96_000, 60.0, 64, 30.0)
+  try_drum(:kick, 96_000, 60.0, 64, 20.0)
+  try_gated(:kick, 96_000, 60.0, 64)
   try_gated(:tom, 192_000, 2.0, 64)
   try_gated(:cymbal, 48_000, 4.0, 256)
   try_gated(:snare, 48_000, 1.0, 1000)

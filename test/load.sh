@@ -5,6 +5,6 @@ set -eu
 stet build bench/load.stet -o tmp/load
 tmp/load > tmp/load.txt
 diff - tmp/load.txt <<END
-5059 resonators, and a mean error of -19.7721 dB
-4800 strikes, with an energy of 11267.9
+4537 resonators, and a mean error of -20.2003 dB
+4800 strikes, with an energy of 11030.3
 END

@@ -5,8 +5,8 @@ import resonators { Controls, Hit, analyze, render }
 import ../demo/kit { Drum }
 
 // In decibels over the recording's peak.
-const usual_limit = 11.0
-const extreme_limit = 13.0
+const usual_limit = 6.0
+const extreme_limit = 7.0
 
 data Blasts { drum: Text, number: u32, budget: Size, pitch: F64, ring: F64, decibels: F64 }
 
@@ -15,7 +15,7 @@ fn peak_of(samples: [F32]) -> F64 { F64(samples.map(x => x.abs()).max() else 0.0
 fn is_usual(controls: Controls) -> Bool { controls.pitch.abs() <= 24.0 and controls.ring <= 8.0 }
 
 // Takes come at two rates and two lengths.
-pub fn try_take(drum: Drum, number: u32, budget: Size, limit: F64 = usual_limit) {
+pub fn try_take(drum: Drum, number: u32, budget: Size) {
   (rate, seconds) =
     (if number % 2 == 0 { u32(44_100) } else { 48_000 }, if number % 4 < 2 { 0.5 } else { 1.0 })
   samples = drum.record(rate, seconds, number).samples
@@ -24,7 +24,7 @@ pub fn try_take(drum: Drum, number: u32, budget: Size, limit: F64 = usual_limit)
     for ring in [0.01, 0.1, 0.5, 1.0, 2.0, 8.0, 100.0] {
       controls = Controls { pitch, ring }
       decibels = 20.0 * (peak_of(render(hit, controls, samples.size)) / peak).log10()
-      if not (decibels <= if is_usual(controls) { limit } else { extreme_limit }) {
+      if not (decibels <= if is_usual(controls) { usual_limit } else { extreme_limit }) {
         fail Blasts { drum: drum.name, number, budget, pitch, ring, decibels }
       }
     }
@@ -37,9 +37,11 @@ fn main() {
   }
 
   // These are the loudest that slow/many_takes.stet meets.
+  try_take(:snare, 105, 12)
+  try_take(:snare, 213, 32)
+
+  // These rise by over 10 dB if their fall is fitted with steady resonators.
   try_take(:tom, 358, 128)
   try_take(:kick, 135, 32)
-
-  // The README also gives this one, which was the loudest of 2,000 kicks and 2,000 toms.
-  try_take(:tom, 1327, 32, limit: 11.8)
+  try_take(:tom, 1327, 32)
 }
