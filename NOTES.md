@@ -12,13 +12,17 @@ None.
 5. The leftover attack, and an unedited rendering, have exactly as many samples as my recording.
    Nothing drones on after it.
 6. Pitch, ring and attack are separate: turning one leaves the other two alone. Pitch and ring
-   leave the leftover alone. Moving either may still fade the resonators out at the hit's end.
+   leave the leftover alone. Ring leaves a fall in pitch as it was recorded, and pitch moves all of
+   it by one interval, in the same time. Moving either may still fade the resonators out at the
+   hit's end.
 7. Playing a hit is safe on an audio thread: it never allocates or panics, and the size of the
    host's buffers doesn't change the sound.
 8. A larger budget doesn't take the stick's click away from the attack control, on a noisy drum as
    on a clean one.
-9. What rings in my drum follows pitch and ring. Short partials that overlap in pitch are an accepted
-   limit: their start looks like a click, and may stay in the attack.
+9. What rings in my drum follows pitch and ring, whether its pitch is steady or falls. Damping it
+   doesn't make it swell back. There are two accepted limits. Short partials that overlap in pitch
+   have a start that looks like a click, and it may stay in the attack. And only a smooth fall that
+   all of the partials share is followed, as README.md sets out.
 10. However I turn pitch and ring, the resonators never stop with a click at the hit's end. This is
     about how a hit ends: a resonator that's pitched past half the sample rate may be muted at once,
     and a tiny ring may damp it at once.
@@ -48,7 +52,13 @@ None.
 - A sound of over 90 ms that ends too slowly for a zero crossing gets a fade of 15 ms if its own
   can't be measured or ruled out.
 - Under 1 ms of zeros at the very end is a zero crossing, unless the sound jumps to it.
-- Numbers that aren't finite are refused, and so are a negative frequency and a ring of 0 or less.
+- A fall that curves the strongest partial's phase by under 0.01 radians gets no bend.
+- A small budget, even one of 0, doesn't stop a bend from being found.
+- A resonator is muted for as long as a bend holds it past half the sample rate.
+- A bend made by hand may have any number of depths, of either sign, so it may rise too.
+- A bend starts again with each strike. A turn in the middle of it leaves its timing alone.
+- Numbers that aren't finite are refused, and so are a negative frequency, and a ring or a bend's
+  time of 0 or less.
 - A recording near the largest 32-bit float is refused if its attack would overflow.
 - A voice never limits, clips or normalizes its output. A negative amplitude or attack turns that
   part upside down.
