@@ -54,7 +54,8 @@ None.
 - Under 1 ms of zeros at the very end is a zero crossing, unless the sound jumps to it.
 - A fall that curves the strongest partial's phase by under 0.01 radians gets no bend.
 - A small budget, even one of 0, doesn't stop a bend from being found.
-- A resonator is muted for as long as a bend holds it past half the sample rate.
+- A resonator is muted for as long as a bend holds it past half the sample rate. One that is past
+  there without the bend is muted throughout.
 - A bend made by hand may have any number of depths, of either sign, so it may rise too.
 - A bend starts again with each strike. A turn in the middle of it leaves its timing alone.
 - Numbers that aren't finite are refused, and so are a negative frequency, and a ring or a bend's

@@ -15,7 +15,7 @@ pub fn plain_render(hit: Hit, controls: Controls, size: Size) -> List<F64> {
     (multiplier, w) = bent_at(seconds, hit.bend)
     for resonator in hit.resonators {
       frequency = resonator.frequency * F64(2).pow(controls.pitch / 12.0)
-      if seconds < 0.0 or frequency * multiplier.abs() > rate / 2.0 { continue }
+      if seconds < 0.0 or frequency * max(multiplier.abs(), 1.0) > rate / 2.0 { continue }
       level = resonator.amplitude * F64(1000).pow(-seconds / (resonator.ring * controls.ring))
       sample += faded * level * (tau * frequency * w + resonator.phase).cos()
     }

@@ -183,6 +183,11 @@ test "a tone is silent for as long as a bend holds it past half the sample rate"
   expect samples[..56].all(x => x == 0.0) and samples[56..].all(x => x != 0.0)
 }
 
+test "one that is pitched past there stays silent, even while a bend would hold it lower" {
+  hit = Hit { ..one_tone(2001.0, 1.0), bend: Bend { time: 0.01, depths: [-0.5] } }
+  expect render(hit, Controls { pitch: 12.0 }, 99).all(x => x == 0.0)
+}
+
 test "a bend with no depth is none, and one that never falls is a change of pitch" (seed: Int) {
   hit = Hit { ..random_hit(seed), bend: none }
   expect render(Hit { ..hit, bend: Bend { time: 1.0, depths: [0.0] } }) == render(hit)
