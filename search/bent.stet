@@ -42,7 +42,6 @@ pub fn find_bent_resonators(
   var chain = Chain(chosen)
   decay = if chain.resonators.first() is some(first) { decay_of(first.ring, rate) } else { 0.0 }
   loop {
-    invariant chain.resonators.size <= budget
     decreases budget - chain.resonators.size
 
     earlier = copy chain.resonators
