@@ -1,7 +1,10 @@
 # Notes
 
 ## Open questions
-None.
+- The wash's ticket asks that no hit's end or fade changes, and that ring 1 sounds as it did. It
+  also asks that a missed gate rings at 0.003 at most, and the one snare that's over that is heard
+  at ring 1. Both can't hold for it, so that kind of gate is now found, and its hit ends there. Is
+  that the right one to give up?
 
 ## Rules that must always hold
 1. I never get more resonators than my budget.
@@ -9,14 +12,16 @@ None.
 3. Each accepted tone lowers the remaining error, which includes the click.
 4. If I edit nothing, I hear my recording again, fade and silence included, within tolerance. That's
    a millionth of its peak (-120 dB) at every sample, plus the smallest step of a 32-bit float.
-5. The leftover attack, and an unedited rendering, have exactly as many samples as my recording.
+   The resonators, the attack and the wash add up to it.
+5. The attack, and an unedited rendering, have exactly as many samples as my recording.
    Nothing drones on after it.
-6. Pitch, ring and attack are separate: turning one leaves the other two alone. Pitch and ring
-   leave the leftover alone. Ring leaves a fall in pitch as it was recorded, and pitch moves all of
-   it by one interval, in the same time. Moving either may still fade the resonators out at the
-   hit's end.
-7. Playing a hit is safe on an audio thread: it never allocates or panics, and the size of the
-   host's buffers doesn't change the sound.
+6. Pitch, ring, attack and wash are separate: turning one leaves the others alone. Pitch leaves the
+   wash alone, and both pitch and ring leave the attack alone. Ring leaves a fall in pitch as it was
+   recorded, and pitch moves all of it by one interval, in the same time. Moving either may still
+   fade the resonators out at the hit's end.
+7. Playing a hit is safe on an audio thread at any ring: it never allocates or panics, and the size
+   of the host's buffers doesn't change the sound. The same hit and the same turns give the same
+   samples at every strike.
 8. A larger budget doesn't take the stick's click away from the attack control, on a noisy drum as
    on a clean one.
 9. What rings in my drum follows pitch and ring, whether its pitch is steady or falls. Damping it
@@ -28,9 +33,14 @@ None.
     and a tiny ring may damp it at once.
 11. With steady controls and a ring of 1 or less, only my recording's own silence follows the hit's
     `end`.
+12. Wires and wash follow ring. However I turn it, they never jump in level, swell back, bring up my
+    recording's hiss, or stop with a click. A longer ring keeps them noise, with no loop, buzz or
+    flutter.
+13. With ring 1, and attack and wash at the same level, I hear the whole leftover at that level.
 
 ## Other rules
-- Silence, an empty recording or a budget of 0 gives no resonators, and the attack is the recording.
+- Silence, an empty recording or a budget of 0 gives no resonators, and the attack and the wash add
+  up to the recording.
 - The search also stops early after eight tones in a row that each remove under 0.01% of the error,
   either in all or after the opening.
 - A budget above 2^24 counts as 2^24, which is more tones than any memory could refit.
@@ -38,7 +48,7 @@ None.
   reached.
 - If a click cancels the start of a much fainter tone, the true tone would raise the error. It's tried
   at half its level, and a faint, short resonator may then make room for the rest. If even half
-  raises the error, it stays in the attack.
+  raises the error, it stays in the leftover.
 - Rules 3 and 8 both stand, even though very short wires are then fitted less closely.
 - Where rules 8 and 9 meet in a short, dull thud, finding a wood block matters more. The thud counts
   as partials while one tone has a fifth of what rings.
@@ -61,10 +71,11 @@ None.
 - Numbers that aren't finite are refused, and so are a negative frequency, and a ring or a bend's
   time of 0 or less.
 - A recording near the largest 32-bit float is refused if its attack would overflow.
-- A voice never limits, clips or normalizes its output. A negative amplitude or attack turns that
-  part upside down.
+- A voice never limits, clips or normalizes its output. A negative amplitude, attack or wash turns
+  that part upside down.
 - A new voice is silent until it's struck, and striking it again cuts off what it was playing.
-- New pitch and ring settings take effect within 32 samples. The attack's level changes at once.
+- New pitch and ring settings take effect within 32 samples. The attack's and the wash's levels
+  change at once.
 - A ring above 1 moves a hit's fade later and keeps its length. With no `end`, a fade does nothing.
 - A hit's own fade of under 1 ms would click, so once it's edited it fades as if it had none.
 - If a ring above 1 is turned down during a hit, the fade takes at least 20 ms, even in a short hit.
