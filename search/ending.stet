@@ -4,7 +4,7 @@
 import ../sound/fade { Fade }
 import ../sound/hit { SampleRate, samples_in }
 import ./checks { is_faint }
-import ./envelope { estimate_fade }
+import ./envelope { doubtful_share, estimate_fade }
 import ./forecast { Forecast, Verdict, close_fit, loose_fit }
 import ./leftover { peak_of }
 import ./silence { Silence, crest_time }
@@ -43,8 +43,16 @@ pub fn find_ending(signal: [F32], attack: [F32], rate: SampleRate) -> Ending? {
     return ending
   }
 
-  if not silence.is_gate(signal, rate) { return none }
-  Ending { fade: Fade { end: silence.start }, fitted: silence.start }
+  if silence.is_gate(signal, rate) {
+    return Ending { fade: Fade { end: silence.start }, fitted: silence.start }
+  }
+
+  // A long fade on a noisy drum that has nearly died away barely shows in its level. If that were
+  // missed, an edit would ring through the silence.
+  if sound.size == signal.size { return none }
+  shortest = max(2 * silence.descent, samples_in(shortest_estimate, rate))
+  estimate = try estimate_fade(sound, shortest, doubtful_share)
+  settle_fade(sound, rate, estimate, is_slow: true, may_guess: false)
 }
 
 // Looks for a fade that ends with the sound. Its level suggests one that's longer than `shortest`,
@@ -71,7 +79,22 @@ fn find_fade(
   // follow that, and not a fade that is as fast, so then there's no need to spend time on it.
   is_slow = estimate is not none or peak_of(sound.last_items(crest / 8)) < peak / 3.0
   if not is_slow and peak_of(attack[max(end - crest, 0)..]) < followed_share * peak { return none }
+  settle_fade(sound, rate, estimate, is_slow, may_guess)
+}
 
+// Asks the tones about a fade that the sound may end with, and falls back on the estimate.
+fn settle_fade(
+  sound: [F32],
+  rate: SampleRate,
+  estimate: Size?,
+  is_slow: Bool,
+  may_guess: Bool,
+) -> Ending? {
+  require if estimate is some(length) { 1 <= length <= sound.size }
+
+  claim if result is some(ending) { ending.fade.end == sound.size }
+
+  (end, crest) = (sound.size, samples_in(crest_time, rate))
   match ask_tones(sound, rate, estimate else 0, is_slow) {
     :faded(length) => Ending { fade: Fade { end, length }, fitted: end - length }
     :unfaded => none

@@ -14,18 +14,21 @@ const fewest_blocks = 6
 // A fade has to leave less than this share of the levels' departure from a line.
 const most_unexplained = 0.3
 
+// Where silence follows, this share will do. A drum that dies away by itself leaves about all.
+pub const doubtful_share = 0.4
+
 // The levels that a fade gives the blocks, for each number of them that it could take.
 const shapes = List.filled_by(block_count, at => shape_of(at + 1))
 
 // Returns the length of a fade that ends with the sound, if it has one longer than `shortest`.
-pub fn estimate_fade(sound: [F32], shortest: Size) -> Size? {
+pub fn estimate_fade(sound: [F32], shortest: Size, allowed: F64 = most_unexplained) -> Size? {
   claim if result is some(length) { 1 <= length <= sound.size }
 
   var block = sound.size / block_count
   while block_count * block > shortest {
     decreases block
 
-    if blocks_faded(levels_of(sound, block)) is some(count) {
+    if blocks_faded(levels_of(sound, block), allowed) is some(count) {
       length = count * block
       if length > shortest and has_waves(sound.last_items(length)) { return length }
     }
@@ -66,13 +69,11 @@ fn detrended(levels: [F64; block_count]) -> [F64; block_count] {
   left
 }
 
-fn blocks_faded(levels: [F64; block_count]) -> Size? {
+fn blocks_faded(levels: [F64; block_count], allowed: F64) -> Size? {
   claim if result is some(count) { 1 <= count <= block_count }
 
   best = try shapes.find_min_by(shape => unexplained(levels, shape))
-  if best + 1 < fewest_blocks or not (unexplained(levels, shapes[best]) < most_unexplained) {
-    return none
-  }
+  if best + 1 < fewest_blocks or not (unexplained(levels, shapes[best]) < allowed) { return none }
 
   best + 1
 }

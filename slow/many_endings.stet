@@ -55,7 +55,7 @@ fn try_drum(drum: Drum) {
     report("{drum.name}, share of fades of {name} that were missed", F64(missed[at]) / takes, limit)
   }
 
-  report("{drum.name}, loudest sample in the silence", F64(leak), 0.005)
+  report("{drum.name}, loudest sample in the silence", F64(leak), 0.003)
 }
 
 fn main() {

@@ -244,6 +244,19 @@ test "and it ends with no click after a short fade" {
   expect render(hit_of(bent_kick(480, end)), Controls { pitch: -5.0 })[end - 1].abs() <= 0.01
 }
 
+test "a snare that had nearly died away under a long fade is silent after it" {
+  set_time_limit(120s)
+  (number, end) = each((71, 8793), (871, 8720))
+  var rng = random.new(end)
+  sound = Drum.snare.record(rate, 1.2, u32(number)).samples[..end + 2400].map(x => F64(x))
+  hit = hit_of(faded(sound, 4800, end)
+    .map(x => { (x * 32768.0 + rng.float() - rng.float()).round() / 32768.0 }))
+
+  for controls in [Controls { pitch: -5.0 }, Controls { ring: 0.9 }] {
+    expect render(hit, controls)[end..].all(x => x.abs() <= 0.0001)
+  }
+}
+
 test "a last sample of zero is a gate only if the sound jumps to it" {
   expect hit_of(kick(4800) + [0.0]).end == 4801
   expect hit_of(kick(5000) + [0.0]).end == 5000
