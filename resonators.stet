@@ -24,6 +24,7 @@ import ./sound/voice as voices
 pub type SampleRate = hits.SampleRate
 pub type Resonator = hits.Resonator
 pub type Bend = hits.Bend
+pub type Wash = hits.Wash
 pub type Hit = hits.Hit
 pub type Controls = hits.Controls
 pub type PlayError = hits.PlayError
@@ -211,7 +212,8 @@ export fn render(hit: Hit, controls: Controls = Controls {}, tail: Size = 0) -> 
     == (controls.is_playable()
       and hit.resonators.all(each => each.is_playable())
       and hit.attack.all(x => x.is_finite())
-      and (if hit.bend is some(bend) { bend.is_playable() } else { true }))
+      and (if hit.bend is some(bend) { bend.is_playable() } else { true })
+      and (if hit.wash is some(wash) { wash.samples.all(x => x.is_finite()) } else { true }))
 
   var voice = Voice.new(hit, controls), samples = List.filled(hit.attack.size + tail, F32(0))
   voice.strike()

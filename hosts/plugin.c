@@ -30,7 +30,7 @@ int main(void) {
   assert(analysis.ok.hit.resonators.size == 1);
 
   // The voice takes the hit, which leaves only the errors to free.
-  resonators_Controls controls = {.pitch = 12, .ring = 1, .attack = 1};
+  resonators_Controls controls = {.pitch = 12, .ring = 1, .attack = 1, .wash = 1};
   resonators_VoiceOrPlayError voice = resonators_Voice_new(analysis.ok.hit, &controls);
   assert(voice.kind == resonators_VoiceOrPlayError_ok);
   resonators_drop_F64List(&analysis.ok.errors);

@@ -29,11 +29,19 @@ pub data Bend {
   depths: List<F64>,
 }
 
+// What the resonators leave out after the click, such as a snare's wires.
+pub data Wash {
+  samples: List<F32>,  // From the hit's onset on.
+
+  // How many of them it takes to rise, as the attack hands over to it.
+  rise: Size = 0,
+}
+
 pub data Hit {
   sample_rate: SampleRate,
   onset: Size,  // The sample at which the resonators are struck.
   resonators: List<Resonator>,
-  attack: List<F32>,  // Whatever the resonators leave out, from the recording's first sample.
+  attack: List<F32>,  // What the other two parts leave out, from the recording's first sample.
 
   // The sample at which the resonators are stopped, unless a longer ring moves it later. Without
   // one, they ring until they die away, which may be long after the recording.
@@ -45,6 +53,8 @@ pub data Hit {
 
   // The fall that takes every resonator down to its own frequency. No control changes it.
   bend: Bend? = none,
+
+  wash: Wash? = none,
 }
 
 // The defaults leave a hit as it was recorded.
@@ -52,10 +62,16 @@ pub data Controls {
   pitch: F64 = 0.0,   // Semitones to move each resonator by.
   ring: F64 = 1.0,    // Multiplies each resonator's ring time, and is more than 0.
   attack: F64 = 1.0,  // Multiplies the attack's level.
+  wash: F64 = 1.0,    // Multiplies the wash's level.
 }
 
 // Why a hit can't be played. A bad resonator comes with its position in the list.
-pub type PlayError = bad_resonator(Size) | bad_attack_sample(Size) | bad_controls | bad_bend
+pub type PlayError =
+  | bad_resonator(Size)
+  | bad_attack_sample(Size)
+  | bad_controls
+  | bad_bend
+  | bad_wash_sample(Size)
 
 PlayError is Shown {
   fn text(self) -> Text {
@@ -65,6 +81,7 @@ PlayError is Shown {
       :bad_attack_sample(at) => "sample {at} of the attack isn't finite"
       :bad_controls => "the controls need finite numbers, and a ring above 0"
       :bad_bend => "the bend needs finite numbers, and a time above 0"
+      :bad_wash_sample(at) => "sample {at} of the wash isn't finite"
     }
   }
 }
@@ -80,13 +97,16 @@ pub fn Bend.is_playable(self) -> Bool {
 }
 
 pub fn Controls.is_playable(self) -> Bool {
-  [@pitch, @ring, @attack].all(x => x.is_finite()) and @ring > 0.0
+  [@pitch, @ring, @attack, @wash].all(x => x.is_finite()) and @ring > 0.0
 }
 
 pub fn Hit.check(self) fails PlayError {
   if @resonators.find_where(each => not each.is_playable()) is some(at) { fail :bad_resonator(at) }
   if @attack.find_where(x => not x.is_finite()) is some(at) { fail :bad_attack_sample(at) }
   if @bend is some(bend) and not bend.is_playable() { fail :bad_bend }
+  if @wash is some(wash) and wash.samples.find_where(x => not x.is_finite()) is some(at) {
+    fail :bad_wash_sample(at)
+  }
 }
 
 // Converts seconds to the nearest number of samples.

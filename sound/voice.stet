@@ -3,7 +3,8 @@
 import cpu/simd512
 import ./bank { Bank, Frame, block_size, frame_size }
 import ./fade { Fade }
-import ./hit { Controls, Hit, PlayError, samples_in }
+import ./hit { Controls, Hit, PlayError, Wash, samples_in }
+import ./wash { WashPlayer }
 
 // The seconds over which resonators fade out, once their pitch or ring has been moved.
 const fade_time = 0.02
@@ -23,6 +24,7 @@ pub type Voice {
   onset: Size,
   end: Size?,
   attack: List<F32>,
+  wash: WashPlayer,
   own_fade: Size,
   is_abrupt: Bool,  // Whether that is none, or too short to end an edit with.
   fade_size: Size,
@@ -57,6 +59,7 @@ export fn Voice.new(take hit: Hit, controls: Controls = Controls {}) -> Voice fa
     bank: Bank(hit.resonators, hit.sample_rate, hit.bend),
     position: hit.attack.size,
     attack: take hit.attack,
+    wash: WashPlayer(take hit.wash else Wash { samples: [] }),
   }
 }
 
@@ -101,7 +104,7 @@ export fn Voice.is_finished(self) -> Bool {
   claim never panics
   claim terminates
 
-  if @position < @attack.size { return false }
+  if @position < @attack.size or @wash.is_playing() { return false }
   if not @bank.is_ringing() or @has_faded() { return true }
   if @position <= @frame_start { return false }
 
@@ -120,6 +123,7 @@ export fn Voice.strike(edit self) {
   claim terminates
 
   @bank.strike()
+  @wash.strike()
   @is_tuned = false
   (@position, @frame_start, @frame_end) = (0, @onset, @onset)
   @is_damped = false
@@ -136,6 +140,7 @@ export simd fn Voice.fill(edit self, edit out: [F32]) {
   simd512.enable()
   if @position > longest_play {
     @bank.silence()
+    @wash.silence()
     out.fill(0.0)
     return
   }
@@ -152,7 +157,15 @@ export simd fn Voice.fill(edit self, edit out: [F32]) {
       count = min(count, @frame_end - @position)
       edit ringing = @frame[@position - @frame_start..][..count]
       if @fade is some(fade) { fade.apply(edit ringing, @position) }
+      @wash.add_to(edit ringing, @controls.wash)
       mix(edit out[done..done + count], ringing, attack.first_items(count), @controls.attack)
+    } else if @position >= @frame_end and @wash.is_playing() {
+      // The resonators are over, so their frame is free.
+      count = min(count, frame_size)
+      edit washing = @frame[..count]
+      washing.fill(0.0)
+      @wash.add_to(edit washing, @controls.wash)
+      mix(edit out[done..done + count], washing, attack.first_items(count), @controls.attack)
     } else {
       if @position < @frame_start { count = min(count, @frame_start - @position) }
       scale(edit out[done..done + count], attack.first_items(count), @controls.attack)

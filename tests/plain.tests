@@ -2,14 +2,19 @@
 
 import math { tau }
 import random
-import resonators { Bend, Controls, Hit, Resonator, SampleRate }
+import resonators { Bend, Controls, Hit, Resonator, SampleRate, Wash }
 import ./reference/modes { bent_at }
 
-// It plays a hit's own fade where it is, and knows nothing of what an edit does to the end.
+// It plays a hit's own fade where it is, and knows nothing of what an edit does to the end, or
+// of what ring does to the wash.
 pub fn plain_render(hit: Hit, controls: Controls, size: Size) -> List<F64> {
   rate = F64(hit.sample_rate)
   List.filled_by(size, n => {
     var sample = if n < hit.attack.size { controls.attack * F64(hit.attack[n]) } else { 0.0 }
+    if hit.wash is some(wash) and wash.samples.get(n - hit.onset) is some(washing) {
+      sample += controls.wash * F64(washing)
+    }
+
     seconds = F64(n - hit.onset) / rate
     faded = if hit.end is some(end) { fade_at(n, max(hit.fade else 1, 1), end) } else { 1.0 }
     (multiplier, w) = bent_at(seconds, hit.bend)
@@ -29,6 +34,13 @@ pub fn random_bend(edit rng: random.Rng) -> Bend? {
   if rng.below(2) == 0 { return none }
   depths = List.filled_by(rng.below(5), _ => (rng.normal() + 1.0) * rng.float().powi(3))
   Bend { time: (-9.0 * rng.float()).exp(), depths }
+}
+
+// Noise that may start at once, and dies away or is cut off.
+pub fn random_wash(edit rng: random.Rng) -> Wash {
+  (size, fall) = (rng.below(1 << rng.below(13)), 0.02 * rng.float().powi(2))
+  samples = List.filled_by(size, n => F32((rng.float() - 0.5) * (-fall * F64(n)).exp()))
+  Wash { samples, rise: rng.below(1 << rng.below(9)) }
 }
 
 // The level at sample n of a straight fade of this length, down to nothing at the end.

@@ -1,7 +1,7 @@
 import math { tau }
 import random
-import resonators { Bend, Controls, Hit, Resonator, Voice, render }
-import ./plain { fade_at, is_within, plain_render, random_bend }
+import resonators { Bend, Controls, Hit, Resonator, Voice, Wash, render }
+import ./plain { fade_at, is_within, plain_render, random_bend, random_wash }
 import ./reference/modes { bent_at }
 
 fn random_hit(seed: Int) -> Hit {
@@ -16,6 +16,11 @@ fn random_hit(seed: Int) -> Hit {
   attack = List.filled_by(rng.below(200), _ => F32(rng.float() - 0.5))
   (onset, bend) = (rng.below(100), random_bend(edit rng))
   Hit { sample_rate: 8000, onset, resonators: tones, attack, bend }
+}
+
+fn washed_hit(seed: Int) -> Hit {
+  var rng = random.new(seed)
+  Hit { ..random_hit(seed), wash: random_wash(edit rng) }
 }
 
 fn one_tone(frequency: F64, ring: F64) -> Hit {
@@ -41,6 +46,29 @@ test "each control does its own job, as the formula says" (
   expect is_within(render(hit, controls, tail), expected, 1e-6)
 }
 
+test "at ring 1 the wash is played as it is, at its own level and any pitch" (
+  seed: Int,
+  pitch: i8,
+  attack: i8,
+  wash: i8,
+) {
+  hit = washed_hit(seed)
+  controls = Controls {
+    pitch: F64(pitch) / 4.0,
+    attack: F64(attack) / 64.0,
+    wash: F64(wash) / 64.0,
+  }
+
+  expected = plain_render(hit, controls, hit.attack.size + 4200)
+  expect is_within(render(hit, controls, 4200), expected, 1e-6)
+}
+
+test "a hit whose wash is turned off sounds like one with none" (seed: Int) {
+  controls = Controls { ring: each(0.5, 1.0, 3.0) }
+  expect render(washed_hit(seed), Controls { ..controls, wash: 0.0 }, 999)
+    == render(random_hit(seed), Controls { ..controls, wash: 5.0 }, 999)
+}
+
 test "a ring time is the time that it takes to fall by 60 dB" {
   expect render(one_tone(1000.0, 0.1), tail: 801)[800].is_near(0.001, 1e-9)
 }
@@ -55,7 +83,7 @@ test "the size of the host's buffers doesn't change the sound" (
   end: u8?,
   sizes: List<u8>,
 ) {
-  hit = Hit { ..random_hit(seed), end: end.map(n => Size(n)) }
+  hit = Hit { ..washed_hit(seed), end: end.map(n => Size(n)) }
   controls = Controls { ring: 3.0 }
   var voice = Voice(hit, controls), heard = List<F32>()
   voice.strike()
@@ -85,10 +113,13 @@ fn play_in_buffers(hit: Hit, turns: [(u16, Controls)], size: Size) -> List<F32> 
 test "nor does it while the controls move, whether the frames are long or short" (seed: Int) {
   var rng = random.new(seed)
   fade: Size? = if rng.below(2) == 0 { rng.below(2000) } else { none }
-  hit = Hit { ..random_hit(seed), end: rng.below(3000), fade }
+  hit = Hit { ..washed_hit(seed), end: rng.below(3000), fade }
   turns = List.filled_by(rng.below(8), _ => {
     (pitch, ring) = (F64(rng.below(3)), 0.5 + 4.0 * F64(rng.below(3)))
-    (u16(rng.below(1 << rng.below(12))), Controls { pitch, ring, attack: rng.float() })
+    (
+      u16(rng.below(1 << rng.below(12))),
+      Controls { pitch, ring, attack: rng.float(), wash: rng.float() },
+    )
   })
 
   expect play_in_buffers(hit, turns, each(1, 33, 769)) == play_in_buffers(hit, turns, 4000)
@@ -108,7 +139,7 @@ test "turning pitch and ring mid-hit leaves the attack alone, and the other way 
 }
 
 test "a voice is silent until it's struck, and each strike starts again" (seed: Int, end: u8?) {
-  hit = Hit { ..random_hit(seed), end: end.map(n => Size(n)) }
+  hit = Hit { ..washed_hit(seed), end: end.map(n => Size(n)) }
   var voice = Voice(hit), buffer = List.filled(hit.attack.size + 50, F32(9))
   voice.fill(edit buffer)
   expect buffer.all(x => x == 0.0)
@@ -144,6 +175,8 @@ test "numbers that can't be played are refused" {
   expect render(hit, Controls { ring: bad }) fails :bad_controls
   expect render(hit, Controls { ring: 0.0 }) fails :bad_controls
   expect render(hit, Controls { attack: bad }) fails :bad_controls
+  expect render(hit, Controls { wash: bad }) fails :bad_controls
+  expect render(Hit { ..hit, wash: Wash { samples: [0.0, F32(bad)] } }) fails :bad_wash_sample(1)
 }
 
 test "a control that is turned mid-ring carries on from the same level and phase" {
@@ -224,7 +257,7 @@ test "a tone goes on decaying while it's pitched out of range" {
 }
 
 test "a voice that says it has finished stays silent" (seed: Int) {
-  var voice = Voice(random_hit(seed)), buffer = [F32(0); 7]
+  var voice = Voice(each(random_hit(seed), washed_hit(seed))), buffer = [F32(0); 7]
   expect voice.is_finished()
   voice.strike()
 
