@@ -1,5 +1,5 @@
-// Rebuilds a recorded drum hit from a few decaying tones and a leftover attack, and plays it with
-// separate controls for pitch, ring and attack.
+// Rebuilds a recorded drum hit from a few decaying tones, an attack and a wash, and plays it with
+// separate controls for pitch, ring, attack and wash.
 
 pub module
 
@@ -12,6 +12,7 @@ import ./search/checks {
   gives_back, has_energy, is_faint, is_in_proportion, keeps_proportion, reproduces,
 }
 import ./search/ending { Ending, find_ending }
+import ./search/handover { take_wash }
 import ./search/leftover
 import ./search/onset { find_onset }
 import ./search/pursuit
@@ -50,14 +51,15 @@ AnalysisError is Shown {
       :bad_options =>
         "the options need 0 < shortest_ring <= longest_ring, and a depth above 0, all finite"
       :late_onset => "the onset is past the end of the recording"
-      :too_loud => "the recording is so loud that its attack doesn't fit in 32-bit floats"
+      :too_loud => "the recording is so loud that its leftover doesn't fit in 32-bit floats"
       :failed_check => "the analysis didn't add up to the recording, which is a bug"
     }
   }
 }
 
 // Splits one channel of a recording into at most `budget` resonators, in the order that they were
-// found, and the attack that they leave. It allocates, so keep it off the audio thread.
+// found, and the attack and the wash that they leave. It allocates, so keep it off the audio
+// thread.
 export fn analyze(
   samples: [F32],
   rate: SampleRate,
@@ -77,14 +79,16 @@ export fn analyze(
       and result.hit.onset <= end <= samples.size
       and is_faint(samples, end)
       and identical(result.hit.attack[end..], samples[end..])
+      and result.hit.wash is some(wash)
+      and wash.samples.size == end - result.hit.onset
   }
 
   claim if succeeds {
-    has_energy(result.hit.attack[result.hit.onset..], result.errors[result.errors.size - 1])
+    has_energy(result.hit.leftover()[result.hit.onset..], result.errors[result.errors.size - 1])
   }
 
   claim if succeeds { reproduces(render(result.hit), samples) }
-  claim if succeeds { is_in_proportion(result.hit.attack, samples) }
+  claim if succeeds { is_in_proportion(result.hit.leftover(), samples) }
 
   claim (fails :bad_options) == not options.is_valid()
   claim if succeeds { samples.all(x => x.is_finite()) }
@@ -117,13 +121,38 @@ export fn analyze(
   }
 
   told = fuller else steady
-  bending =
-    find_bending(samples[onset..], ending, options, told.hit, told.errors) else return steady
-  split(samples, rate, budget, options, onset, bending.ending, bending)
+  bending = find_bending(samples[onset..], ending, options, told.hit, told.errors)
+    else return finished(steady, samples, options)
+  finished(split(samples, rate, budget, options, onset, bending.ending, bending), samples, options)
+}
+
+// Takes the wash out of the attack, and checks that the three parts add up.
+fn finished(take found: Analysis, samples: [F32], options: Options) -> Analysis
+    fails AnalysisError {
+  require found.hit.end is some(end) and found.hit.onset <= end <= found.hit.attack.size
+  require not found.errors.is_empty()
+
+  var hit = take found.hit
+  (onset, end) = (hit.onset, hit.end else hit.attack.size)
+  rise = pursuit.opening_size(options, hit.sample_rate, end - onset)
+  hit.wash = take_wash(edit hit.attack[onset..end], rise)
+  if not is_as_reported(hit.leftover(), onset, samples, found.errors[found.errors.size - 1]) {
+    fail :failed_check
+  }
+
+  played = render(hit) catch _ { fail :failed_check }
+  if not gives_back(played, samples) { fail :failed_check }
+  Analysis { hit, errors: take found.errors }
+}
+
+fn is_as_reported(left: [F32], onset: Size, samples: [F32], error: F64) -> Bool {
+  require onset <= left.size
+
+  keeps_proportion(left, samples) and has_energy(left[onset..], error)
 }
 
 // Analyzes a recording whose resonators have this ending, or else ring until it's over. If they
-// bend, the ending is the bending's.
+// bend, the ending is the bending's. The whole leftover is still in the attack.
 fn split(
   samples: [F32],
   rate: SampleRate,
@@ -162,10 +191,7 @@ fn split(
       continue
     }
 
-    if not has_energy(attack[onset..], errors[errors.size - 1]) { fail :failed_check }
     hit = Hit { sample_rate: rate, onset, resonators, attack, end, fade: ending?.hit_fade(), bend }
-    played = render(hit) catch _ { fail :failed_check }
-    if not gives_back(played, samples) { fail :failed_check }
     return Analysis { hit, errors }
   }
 }
@@ -193,11 +219,11 @@ fn find_resonators(
   (chosen.resonators(), chosen.errors)
 }
 
-// Whether the last error is the attack's energy from the onset on. This adds up the samples
+// Whether the last error is the leftover's energy from the onset on. This adds up the samples
 // plainly, and allows less than `has_energy` does, so that tests fail before a caller would be
 // refused.
 spec fn reports_its_error(analysis: Analysis, samples: [F32]) -> Bool {
-  left = analysis.hit.attack[analysis.hit.onset..].sum(x => F64(x) * F64(x))
+  left = analysis.hit.leftover()[analysis.hit.onset..].sum(x => F64(x) * F64(x))
   rounding = 1.5e-45 * F64(samples.size).sqrt()
   left.sqrt()
     .is_near(analysis.errors[analysis.errors.size - 1].sqrt(), 1e-6 * left.sqrt() + rounding)

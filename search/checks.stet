@@ -29,20 +29,20 @@ pub simd fn gives_back(played: [F32], samples: [F32]) -> Bool {
   misses == 0
 }
 
-// Whether the attack is at most 15 times as loud as the recording. Rounding to an F32 moves a
+// Whether the leftover is at most 15 times as loud as the recording. Rounding to an F32 moves a
 // sample by up to 6e-8 of itself, so a louder one could be out by more than `reproduces` allows.
-pub spec fn is_in_proportion(attack: [F32], samples: [F32]) -> Bool {
-  every left in attack {
+pub spec fn is_in_proportion(leftover: [F32], samples: [F32]) -> Bool {
+  every left in leftover {
     any peak in samples { F64(left.abs()) <= 15.0 * F64(peak.abs()) }
   }
 }
 
-pub simd fn keeps_proportion(attack: [F32], samples: [F32]) -> Bool {
-  claim if result { is_in_proportion(attack, samples) }
+pub simd fn keeps_proportion(leftover: [F32], samples: [F32]) -> Bool {
+  claim if result { is_in_proportion(leftover, samples) }
 
-  if samples.is_empty() { return attack.is_empty() }
+  if samples.is_empty() { return leftover.is_empty() }
   limit = 15.0 * F64(loudest(samples).abs())
-  attack.all(left => F64(left.abs()) <= limit)
+  leftover.all(left => F64(left.abs()) <= limit)
 }
 
 // A sound that has fallen to this share of its peak, by 60 dB, has died away.
@@ -61,9 +61,10 @@ pub inline fn loudest(samples: [F32]) -> F32 {
   samples.max_by(sample => sample.abs()) else 0.0
 }
 
-// Whether the attack's energy is this error, to a tenth of the least that a tone has to remove. The
-// attack's samples were each rounded to an F32, which matters once they're that type's smallest.
-pub fn has_energy(attack: [F32], error: F64) -> Bool {
-  (root, rounding) = (recorded_energy(attack).sqrt(), 1.5e-45 * F64(attack.size).sqrt())
+// Whether the leftover's energy is this error, to a tenth of the least that a tone has to remove.
+// The leftover's samples were each rounded to an F32, which matters once they're that type's
+// smallest.
+pub fn has_energy(leftover: [F32], error: F64) -> Bool {
+  (root, rounding) = (recorded_energy(leftover).sqrt(), 1.5e-45 * F64(leftover.size).sqrt())
   root.is_near(error.sqrt(), 5e-6 * root + rounding)
 }

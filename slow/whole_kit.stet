@@ -18,7 +18,7 @@ fn main() {
     found = analyze(recording.samples, rate, recording.budget).hit
     expected = reference.analyze(recording.samples, rate, recording.budget).hit
     gap = max(
-      largest_gap(found.attack, expected.attack),
+      largest_gap(found.leftover(), expected.leftover()),
       largest_gap(render(found, edit_by, rate), reference.render(expected, edit_by, rate)),
     )
 
@@ -29,5 +29,5 @@ fn main() {
     worst = max(worst, gap)
   }
 
-  Console.print("no sample of an attack or an edited hit is out by more than {worst}")
+  Console.print("no sample of a leftover or an edited hit is out by more than {worst}")
 }

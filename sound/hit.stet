@@ -1,6 +1,6 @@
 // A drum hit as a caller sees it, and the controls that reshape it.
 
-import math { tau }
+import math { pi, tau }
 
 // The natural logarithm of 1000, which is how far a tone falls in its ring time.
 const sixty_db = 6.907755278982137
@@ -107,6 +107,24 @@ pub fn Hit.check(self) fails PlayError {
   if @wash is some(wash) and wash.samples.find_where(x => not x.is_finite()) is some(at) {
     fail :bad_wash_sample(at)
   }
+}
+
+// Returns the attack and the wash together, which is all that the resonators leave out.
+pub fn Hit.leftover(self) -> List<F32> {
+  claim result.size == @attack.size
+
+  var sum = copy @attack
+  wash = @wash else return sum
+  edit struck = sum[min(@onset, sum.size)..]
+  for n, sample in wash.samples.first_items(struck.size) { struck[n] += sample }
+  sum
+}
+
+// The wash's share of the leftover, n samples after the onset. It has none for the first half of
+// its rise, which is where a click is loud.
+pub fn risen(n: Size, rise: Size) -> F64 {
+  if n >= rise { return 1.0 }
+  (pi * max(F64(n) / F64(rise) - 0.5, 0.0)).sin().powi(2)
 }
 
 // Converts seconds to the nearest number of samples.

@@ -23,7 +23,8 @@ const longest_play = 1 << 55
 pub type Voice {
   onset: Size,
   end: Size?,
-  attack: List<F32>,
+  size: Size,         // The attack's.
+  attack: List<F32>,  // Without the zeros at its end, where the wash has taken over.
   wash: WashPlayer,
   own_fade: Size,
   is_abrupt: Bool,  // Whether that is none, or too short to end an edit with.
@@ -49,6 +50,7 @@ export fn Voice.new(take hit: Hit, controls: Controls = Controls {}) -> Voice fa
   if not controls.is_playable() { fail :bad_controls }
 
   own_fade = hit.fade else 0
+  sounding = hit.attack.find_last_where(x => x != 0.0).map(last => last + 1) else 0
   Voice {
     onset: hit.onset,
     end: hit.end.map(end => max(end, hit.onset)),
@@ -58,7 +60,8 @@ export fn Voice.new(take hit: Hit, controls: Controls = Controls {}) -> Voice fa
     controls,
     bank: Bank(hit.resonators, hit.sample_rate, hit.bend),
     position: hit.attack.size,
-    attack: take hit.attack,
+    size: hit.attack.size,
+    attack: copy hit.attack[..sounding],
     wash: WashPlayer(take hit.wash else Wash { samples: [] }),
   }
 }
@@ -104,7 +107,7 @@ export fn Voice.is_finished(self) -> Bool {
   claim never panics
   claim terminates
 
-  if @position < @attack.size or @wash.is_playing() { return false }
+  if @position < @size or @wash.is_playing() { return false }
   if not @bank.is_ringing() or @has_faded() { return true }
   if @position <= @frame_start { return false }
 

@@ -59,7 +59,8 @@ test "pitch and ring leave a tom's click as it was recorded" {
 test "a click alone is all attack" {
   samples = sound([], 1.0)
   hit = analyze(samples, rate, 32).hit
-  expect hit.resonators.is_empty() and hit.attack == samples
+  expect hit.resonators.is_empty() and hit.leftover() == samples
+  expect energy_of(hit.wash?.samples else []) <= 1e-6 * energy_of(samples)
 }
 
 test "a short knock is found under the click" {
@@ -95,7 +96,7 @@ test "a pitch that bends is followed, and its click isn't" {
   samples = sound(body.map(p => Partial { ..p, bend: 0.08 }), 1.0)
   hit = analyze(samples, rate, 32).hit
   expect hit.resonators.all(r => r.frequency <= 1000.0)
-  expect energy_of(hit.attack[rate / 20..]) <= energy_of(samples[rate / 20..]) / 1000.0
+  expect energy_of(hit.leftover()[rate / 20..]) <= energy_of(samples[rate / 20..]) / 1000.0
 }
 
 type Stick = bright | dull | tick
@@ -125,7 +126,13 @@ test "a sound that dies away clearly sooner than the shortest ring gets no reson
   shortest_ring = 0.004 + 0.06 * rng.float()
   click = random_click(edit rng, stick, shortest_ring * (0.1 + 0.55 * rng.float()), rate / 10)
   hit = analyze(click, rate, budget, Options { shortest_ring }).hit
-  expect hit.resonators.is_empty() and hit.attack == click
+  expect hit.resonators.is_empty() and hit.leftover() == click
+  expect energy_of(hit.wash?.samples else []) <= 0.01 * energy_of(click)
+}
+
+// Whether the attack is the click, with or without the wash, to within this much energy.
+fn are_the_click(hit: Hit, click: [F32], allowed: F64) -> Bool {
+  [hit.attack, hit.leftover()].all(left => energy_of(mix(left, click.map(x => -x))) <= allowed)
 }
 
 test "whatever budget is to spare, the resonators are the partials and the attack is the click" (
@@ -145,7 +152,7 @@ test "whatever budget is to spare, the resonators are the partials and the attac
   hit = analyze(samples, rate, partials.size + spare, Options { onset: 0 }).hit
   expect hit.resonators.size == partials.size
   expect partials.all(p => near(hit, p.frequency, 1.0).size == 1)
-  expect energy_of(mix(hit.attack, click.map(x => -x))) <= energy_of(click) / 16.0
+  expect are_the_click(hit, click, energy_of(click) / 16.0)
 }
 
 test "several partials that ring only a little longer than a click all leave the attack" (
@@ -163,7 +170,7 @@ test "several partials that ring only a little longer than a click all leave the
   ringing = record(partials, rate, rate / 10)
   click = sound([], if has_click { 1.0 } else { 0.0 }, ringing.size)
   hit = analyze(mix(ringing, click), rate, partials.size + 4, Options { onset: 0 }).hit
-  expect energy_of(mix(hit.attack, click.map(x => -x))) <= energy_of(ringing) / 100.0
+  expect are_the_click(hit, click, energy_of(ringing) / 100.0)
 }
 
 test "a large budget that goes on a rattle doesn't take the click with it" {
@@ -172,7 +179,7 @@ test "a large budget that goes on a rattle doesn't take the click with it" {
   click = sound([], 1.0, rate / 10)
   rattle = List.filled_by(click.size, n => F32(0.025 * fall(n, 0.3) * rng.normal()))
   hit = analyze(mix(sound(body, 1.0, click.size), rattle), rate, 120).hit
-  expect energy_of(hit.attack[rate / 100..]) < 0.8 * energy_of(rattle[rate / 100..])
+  expect energy_of(hit.leftover()[rate / 100..]) < 0.8 * energy_of(rattle[rate / 100..])
   expect dot(hit.attack, click) >= 0.8 * energy_of(click)
 }
 

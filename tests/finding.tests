@@ -83,9 +83,10 @@ test "a small budget goes to the strongest partial" {
 }
 
 test "the stick's click is left in the attack, and the ring isn't" {
-  attack = analyze(record([thud], rate, 1000, click: 0.5), rate, 1).hit.attack
+  hit = analyze(record([thud], rate, 1000, click: 0.5), rate, 1).hit
   click = energy_of(record([], rate, 1000, click: 0.5))
-  expect energy_of(attack).is_near(click, 0.2 * click) and energy_of(attack[80..]) < 0.1 * click
+  expect [hit.attack, hit.leftover()].all(left => energy_of(left).is_near(click, 0.2 * click))
+  expect energy_of(hit.leftover()[80..]) < 0.1 * click
 }
 
 test "a recording's level only changes the amplitudes" {

@@ -171,21 +171,19 @@ test "the rules hold for extreme options" {
   expect_rules(random_drum(3), each(1, 2000, 0xffff_ffff), 6, options)
 }
 
-// A smaller budget stops the same search sooner, so its attack shows what each step really left.
+// A smaller budget stops the same search sooner, so its leftover shows what each step really left.
 fn expect_each_step_helps(samples: [F32], rate: SampleRate, most: Size) {
   errors = analyze(samples, rate, most).errors
   var before = F64.infinity()
   for budget, error in errors {
     hit = analyze(samples, rate, budget).hit
-    left = energy_of(hit.attack[hit.onset..])
+    left = energy_of(hit.leftover()[hit.onset..])
     expect hit.resonators.size == budget and left < before and left.is_near(error, 1e-6 * error)
     before = left
   }
 }
 
-test "each further resonator leaves less in the attack, by the amount that is reported" (
-  seed: Int,
-) {
+test "each further resonator leaves less, by the amount that is reported" (seed: Int) {
   expect_each_step_helps(random_drum(seed), 2000, 5)
 }
 
@@ -227,7 +225,7 @@ test "a bad recording or bad options are refused" {
   expect analyze([0.5], 2000, 4, options) fails :bad_options
 }
 
-test "an attack that would overflow is refused" {
+test "a leftover that would overflow is refused" {
   var samples = List.filled(100, F32.max_value())
   samples[50] = -F32.max_value()
   expect analyze(samples, 2000, 1) fails :too_loud

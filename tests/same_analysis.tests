@@ -24,6 +24,8 @@ fn expect_same(samples: [F32], rate: SampleRate, budget: Size, options: Options 
 
   for index, error in expected.errors { expect errors[index].is_near(error, 1e-5 * error) }
   expect is_within(hit.attack, expected.hit.attack.map(x => F64(x)), 1e-6)
+  expect is_within(hit.leftover(), expected.hit.leftover().map(x => F64(x)), 1e-6)
+  expect hit.wash?.rise == expected.hit.wash?.rise
 }
 
 test "the demo's drums get the reference's resonators" {

@@ -37,7 +37,7 @@ test "a snare keeps its click at any budget, and its shell and wires are fitted"
   expect share_of(stick, hit).is_near(1.0, 0.2)
   if budget == 256 {
     expect pitches.all(pitch => hit.resonators.any(r => r.frequency.is_near(pitch, 2.0)))
-    expect energy_of(hit.attack[rate / 50..]) <= 0.75 * energy_of(rattle[rate / 50..])
+    expect energy_of(hit.leftover()[rate / 50..]) <= 0.75 * energy_of(rattle[rate / 50..])
   }
 }
 
@@ -90,7 +90,7 @@ test "the longest pitched click isn't taken for a knock" {
   expect share_of(tick, hit).is_near(1.0, 0.2)
 }
 
-test "a shell alone is three resonators, and no attack" {
+test "a shell alone is three resonators, and no leftover" {
   hit = analyze(shell(), rate, 256).hit
-  expect hit.resonators.size == 3 and energy_of(hit.attack) <= 1e-6 * energy_of(shell())
+  expect hit.resonators.size == 3 and energy_of(hit.leftover()) <= 1e-6 * energy_of(shell())
 }

@@ -2,7 +2,8 @@
 // measure its error, and keeps every product in its table. Don't speed it up, or share the search's
 // or the voice's code with it. It only borrows where the hit starts, how it ends and how it bends.
 
-import resonators { Analysis, Controls, Hit, Options, Resonator, SampleRate }
+import math { pi }
+import resonators { Analysis, Controls, Hit, Options, Resonator, SampleRate, Wash }
 import ../../search/bending { Bending, find_bending }
 import ../../search/bent { least_round, steadied }
 import ../../search/ending { Ending, find_ending }
@@ -21,6 +22,24 @@ pub fn analyze(
   budget: Size,
   options: Options = Options {},
 ) -> Analysis {
+  var analysis = fit_whole(samples, rate, budget, options)
+  edit hit = analysis.hit
+  size = (hit.end else samples.size) - hit.onset
+  var wash = Wash { samples: [], rise: pursuit.opening_size(options, rate, size) }
+
+  // The handover is half a cosine, over the second half of the opening.
+  for n, edit left in hit.attack[hit.onset..][..size] {
+    progress = if n < wash.rise { max(2.0 * F64(n) / F64(wash.rise) - 1.0, 0.0) } else { 1.0 }
+    wash.samples.push(left * F32((1.0 - (pi * progress).cos()) / 2.0))
+    left -= wash.samples[n]
+  }
+
+  hit.wash = wash
+  analysis
+}
+
+// Leaves the whole leftover in the attack.
+fn fit_whole(samples: [F32], rate: SampleRate, budget: Size, options: Options) -> Analysis {
   onset = options.onset else find_onset(samples)
   signal = samples[onset..].map(x => F64(x))
   plain = fit(samples[..onset], signal, none, rate, budget, options)

@@ -16,6 +16,7 @@ pub type Voice {
   block: Block = [0.0; block_size],
   unplayed: Size = 0,
   position: Size,
+  is_struck: Bool = false,
   level: F64 = 1.0,         // How far the resonators had faded at the last sample.
   fade_left: F64 = 0.0,     // The samples from that one until they're gone.
   is_moved: Bool = false,   // Whether pitch or ring has been moved since the onset.
@@ -87,7 +88,7 @@ pub fn Voice.strike(edit self) {
     @oscillators[index].strike(mode_of(resonator, @hit.sample_rate).weight)
   }
 
-  @position = 0
+  (@position, @is_struck) = (0, true)
   @unplayed = 0
   (@level, @fade_left, @is_moved, @is_damped) = (1.0, 0.0, false, false)
 }
@@ -101,6 +102,13 @@ pub simd fn Voice.fill(edit self, edit out: [F32]) {
     for n in 0..count {
       if @position >= @hit.onset { @fade_sample(@position + n) }
       @block[block_size - @unplayed + n] *= @level
+    }
+
+    for n in 0..count {
+      if @is_struck and @hit.wash is some(wash) {
+        @block[block_size - @unplayed + n] += @controls.wash
+          * F64(wash.samples.get(@position + n - @hit.onset) else 0.0)
+      }
     }
 
     attack = @hit.attack[min(@position, @hit.attack.size)..].first_items(count)
