@@ -241,7 +241,8 @@ export fn render(hit: Hit, controls: Controls = Controls {}, tail: Size = 0) -> 
       and (if hit.bend is some(bend) { bend.is_playable() } else { true })
       and (if hit.wash is some(wash) { wash.samples.all(x => x.is_finite()) } else { true }))
 
-  var voice = Voice.new(hit, controls), samples = List.filled(hit.attack.size + tail, F32(0))
+  var voice = voices.voice_for(hit, controls, is_fixed: true)
+  var samples = List.filled(hit.attack.size + tail, F32(0))
   voice.strike()
   voice.fill(edit samples)
   samples

@@ -1,4 +1,7 @@
-// The straight line that takes a hit's resonators down to nothing.
+// The straight line that takes a hit's resonators or its wash down to nothing.
+
+// The seconds over which they fade out, once they've been edited.
+pub const fade_time = 0.02
 
 // The level at sample n is (end - n) / length, held between 0 and the ceiling. So a length of 1 is
 // a dead stop.
@@ -27,4 +30,11 @@ pub fn Fade.redirected(self, position: Size, goal: Fade) -> Fade {
   // should be whole.
   soonest = F64(position) + (ceiling * F64(goal.length) - 1e-6).ceil()
   Fade { end: soonest.to_int_clamped(goal.end, Size.largest()), length: goal.length, ceiling }
+}
+
+// The same, but it falls up to four times as steeply if that lets it end with the goal.
+pub fn Fade.hurried(self, position: Size, goal: Fade) -> Fade {
+  fitting = F64(goal.end - position) / @level_at(position) + 1e-6
+  if 4.0 * fitting < F64(goal.length) { return @redirected(position, goal) }
+  @redirected(position, Fade { ..goal, length: fitting.floor().to_int_clamped(1, goal.length) })
 }

@@ -2,14 +2,11 @@
 
 import cpu/simd512
 import ./bank { Bank, Frame, block_size, frame_size }
-import ./fade { Fade }
+import ./fade { Fade, fade_time }
 import ./hit { Controls, Hit, PlayError, Wash, samples_in }
-import ./wash { WashPlayer }
+import ./wash { WashPlayer, sounding }
 
-// The seconds over which resonators fade out, once their pitch or ring has been moved.
-const fade_time = 0.02
-
-// A hit's own fade takes the place of that one, unless it's under this many seconds and would
+// A hit's own fade takes the place of an edit's, unless it's under this many seconds and would
 // click.
 const click_time = 0.001
 
@@ -46,11 +43,17 @@ pub type Voice {
 
 // Returns a voice that is silent until it's struck. This allocates, unlike the other methods.
 export fn Voice.new(take hit: Hit, controls: Controls = Controls {}) -> Voice fails PlayError {
+  voice_for(hit, controls, is_fixed: false)
+}
+
+// A voice whose controls are fixed is quicker to make, but they mustn't be set again.
+pub fn voice_for(take hit: Hit, controls: Controls, is_fixed: Bool) -> Voice fails PlayError {
   hit.check()
   if not controls.is_playable() { fail :bad_controls }
 
   own_fade = hit.fade else 0
-  sounding = hit.attack.find_last_where(x => x != 0.0).map(last => last + 1) else 0
+  wash = take hit.wash else Wash { samples: [] }
+  length = hit.end.map(end => max(end - hit.onset, 0))
   Voice {
     onset: hit.onset,
     end: hit.end.map(end => max(end, hit.onset)),
@@ -61,13 +64,14 @@ export fn Voice.new(take hit: Hit, controls: Controls = Controls {}) -> Voice fa
     bank: Bank(hit.resonators, hit.sample_rate, hit.bend),
     position: hit.attack.size,
     size: hit.attack.size,
-    attack: copy hit.attack[..sounding],
-    wash: WashPlayer(take hit.wash else Wash { samples: [] }),
+    attack: copy sounding(hit.attack),
+    wash: WashPlayer(wash, hit.sample_rate, length, controls.ring, is_fixed),
   }
 }
 
 // Changes the controls, even while the hit rings. Within 32 samples, each resonator carries on from
-// its level and phase with the new pitch and ring, so there's no click.
+// its level and phase with the new pitch and ring, and the wash from its level, so there's no
+// click.
 export fn Voice.set_controls(edit self, controls: Controls) fails PlayError {
   claim never allocates
   claim never frees
@@ -80,6 +84,7 @@ export fn Voice.set_controls(edit self, controls: Controls) fails PlayError {
   is_moved = controls.pitch != @controls.pitch or controls.ring != @controls.ring
   if @controls.ring > max(controls.ring, 1.0) and @position > @onset { @is_damped = true }
   @controls = controls
+  @wash.set_ring(controls.ring)
   if is_moved {
     @cut_frame()
     @aim_fade()

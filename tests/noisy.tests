@@ -1,8 +1,8 @@
 // Drums that are mostly noise, built with any pitch and ring.
 
 import math { tau }
-import resonators { Controls, Hit, analyze, render }
-import ./plain { is_within }
+import resonators { Controls, Hit, Voice, analyze, render }
+import ./plain { energy_of, is_within }
 
 pub const rate = 48_000
 
@@ -45,4 +45,45 @@ pub fn hit_of(sound: [F64], budget: Size = 32) -> Hit {
   hit = analyze(samples, rate, budget).hit
   expect is_within(render(hit), samples.map(x => F64(x)), tolerance_of(sound))
   hit
+}
+
+pub fn level_of(samples: [F32]) -> F64 { (energy_of(samples) / F64(samples.size)).sqrt() }
+
+pub fn differences(samples: [F32]) -> List<F32> {
+  List.filled_by(samples.size, n => samples[n] - samples[max(n - 1, 0)])
+}
+
+// Returns the most decibels between two sounds' levels, or their brightness, in any 20 ms after the
+// opening where the built one can be heard. One follows the other if that's at most 3.
+pub fn worst_gap(played: [F32], built: [F64]) -> F64 {
+  expected = built.map(x => F32(x))
+  max(level_gap(played, expected), level_gap(differences(played), differences(expected)))
+}
+
+fn level_gap(played: [F32], expected: [F32]) -> F64 {
+  var worst = 0.0
+  for at in 480..=expected.size - 960 by 960 {
+    (level, wanted) = (level_of(played[at..at + 960]), level_of(expected[at..at + 960]))
+    if wanted > 0.001 { worst = max(worst, 20.0 * (level / wanted).log10().abs()) }
+  }
+
+  worst
+}
+
+// Plays in buffers of up to `buffer` samples, and turns ring at each of these samples.
+pub fn play_turned(
+  edit voice: Voice,
+  turns: [(Size, F64)],
+  size: Size,
+  buffer: Size = 120,
+) -> List<F32> {
+  var heard = List.filled(size, F32(9))
+  for index, (start, ring) in turns {
+    voice.set_controls(Controls { ring })
+    if index == 0 { voice.strike() }
+    end = turns.get(index + 1)?.0 else size
+    for at in start..end by buffer { voice.fill(edit heard[at..min(at + buffer, end)]) }
+  }
+
+  heard
 }
