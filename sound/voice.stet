@@ -84,7 +84,7 @@ export fn Voice.set_controls(edit self, controls: Controls) fails PlayError {
   is_moved = controls.pitch != @controls.pitch or controls.ring != @controls.ring
   if @controls.ring > max(controls.ring, 1.0) and @position > @onset { @is_damped = true }
   @controls = controls
-  @wash.set_ring(controls.ring)
+  @wash.set_ring(controls.ring, has_begun: @position > @onset)
   if is_moved {
     @cut_frame()
     @aim_fade()

@@ -96,11 +96,16 @@ pub fn WashPlayer.is_playing(self) -> Bool {
   }
 }
 
-// Takes effect from the next block. A wash that is over isn't revived.
-pub fn WashPlayer.set_ring(edit self, ring: F64) {
+// Takes effect from the next block. A wash that is over isn't revived, even if it had no time to
+// play at all, so this has to be told whether the onset has gone by.
+pub fn WashPlayer.set_ring(edit self, ring: F64, has_begun: Bool) {
   if ring == @ring { return }
   @ring = ring
-  if @age == 0 { return @strike() }
+  if @age == 0 {
+    if not has_begun { @strike() }
+    return
+  }
+
   if @moved is none and @is_playing() { @moved = @first_move(Fade { end: @samples.size }) }
 
   goal = @last_fade(@moved?.reached else return)
