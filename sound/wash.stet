@@ -71,7 +71,7 @@ pub fn sounding(samples: [F32]) -> [F32] {
 
 // Each recording gets its own noise, so that the two channels of one don't merge as they ring on.
 // Only signs count, since neither a wash's level nor its rounding should change that.
-fn seed_of(samples: [F32]) -> u64 {
+pub fn seed_of(samples: [F32]) -> u64 {
   var seed = u64(0)
   for at in 0..64 {
     seed = seed <<% 1 | u64(Int(samples.get(samples.size / 128 * (64 - at)) is some(x) and x < 0.0))

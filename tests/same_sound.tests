@@ -2,7 +2,7 @@
 
 import random
 import resonators { Controls, Hit, Resonator, Voice }
-import ./plain { random_bend }
+import ./plain { random_bend, random_wash }
 import ./reference/voice as reference
 
 // Some resonators are gone in a few samples, and some are at 0 Hz or half the sample rate.
@@ -18,7 +18,8 @@ fn random_hit(edit rng: random.Rng) -> Hit {
   end: Size? = if rng.below(2) == 0 { rng.below(3000) } else { none }
   fade: Size? = if rng.below(2) == 0 { rng.below(1 << rng.below(13)) } else { none }
   (onset, bend) = (rng.below(100), random_bend(edit rng))
-  Hit { sample_rate: 8000, onset, resonators: tones, attack, end, fade, bend }
+  wash = if rng.below(4) == 0 { none } else { some(random_wash(edit rng)) }
+  Hit { sample_rate: 8000, onset, resonators: tones, attack, end, fade, bend, wash }
 }
 
 // Each of the two rounds its own sum to an F32, and drops a resonator at about 180 dB down.
@@ -28,7 +29,7 @@ fn expect_same(heard: [F32], expected: [F32]) {
   }
 }
 
-type Action = strike | play(u8) | play_long(u8) | turn(i8, u8) | set_attack(u8)
+type Action = strike | play(u8) | play_long(u8) | turn(i8, u8) | set_attack(u8) | set_wash(u8)
 
 test "a voice follows the reference through strikes, turns and buffers of any size" (
   seed: Int,
@@ -52,6 +53,7 @@ test "a voice follows the reference through strikes, turns and buffers of any si
         ring: (F64(ring) + 1.0) / 64.0,
       }
       :set_attack(level) => controls.attack = F64(level) / 128.0
+      :set_wash(level) => controls.wash = F64(level) / 128.0
     }
 
     voice.set_controls(controls)

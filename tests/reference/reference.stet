@@ -1,6 +1,7 @@
 // The package as it was before it was tuned, for tests to compare with. It plays every proposal to
 // measure its error, and keeps every product in its table. Don't speed it up, or share the search's
-// or the voice's code with it. It only borrows where the hit starts, how it ends and how it bends.
+// or the voice's code with it. It only borrows where the hit starts, how it ends and how it bends,
+// and a wash's levels and noise.
 
 import math { pi }
 import resonators { Analysis, Controls, Hit, Options, Resonator, SampleRate, Wash }

@@ -3,6 +3,7 @@
 import ./bank { Block, Oscillator, bent_block, block_size }
 import ../../sound/hit { Controls, Hit, PlayError }
 import ./modes { mode_of, under }
+import ./wash { Washing }
 
 // The seconds over which resonators fade out, once their pitch or ring has been moved.
 const fade_time = 0.02
@@ -16,7 +17,7 @@ pub type Voice {
   block: Block = [0.0; block_size],
   unplayed: Size = 0,
   position: Size,
-  is_struck: Bool = false,
+  washing: Washing? = none,
   level: F64 = 1.0,         // How far the resonators had faded at the last sample.
   fade_left: F64 = 0.0,     // The samples from that one until they're gone.
   is_moved: Bool = false,   // Whether pitch or ring has been moved since the onset.
@@ -43,6 +44,10 @@ pub fn Voice.set_controls(edit self, controls: Controls) fails PlayError {
   is_over = @has_faded()
   if is_turned and @controls.ring > max(controls.ring, 1.0) { @is_damped = true }
   if is_turned { @is_moved = true }
+  if controls.ring != @controls.ring and edit @washing is some(washing) {
+    if is_turned { washing.turn(controls.ring) } else { washing = Washing(@hit, controls.ring) }
+  }
+
   @controls = controls
   @tune()
 
@@ -52,7 +57,7 @@ pub fn Voice.set_controls(edit self, controls: Controls) fails PlayError {
   }
 }
 
-// Whether the voice has nothing more to play until it's struck again.
+// Whether a voice with no wash has nothing more to play until it's struck again.
 pub fn Voice.is_finished(self) -> Bool {
   @position >= @hit.attack.size
     and (@has_faded()
@@ -88,7 +93,7 @@ pub fn Voice.strike(edit self) {
     @oscillators[index].strike(mode_of(resonator, @hit.sample_rate).weight)
   }
 
-  (@position, @is_struck) = (0, true)
+  (@position, @washing) = (0, Washing(@hit, @controls.ring))
   @unplayed = 0
   (@level, @fade_left, @is_moved, @is_damped) = (1.0, 0.0, false, false)
 }
@@ -105,9 +110,8 @@ pub simd fn Voice.fill(edit self, edit out: [F32]) {
     }
 
     for n in 0..count {
-      if @is_struck and @hit.wash is some(wash) {
-        @block[block_size - @unplayed + n] += @controls.wash
-          * F64(wash.samples.get(@position + n - @hit.onset) else 0.0)
+      if @position >= @hit.onset and edit @washing is some(washing) {
+        @block[block_size - @unplayed + n] += @controls.wash * washing.next(@controls.ring)
       }
     }
 
