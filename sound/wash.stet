@@ -137,7 +137,9 @@ fn WashPlayer.next_reached(self, reached: F64) -> F64 {
 // The fade that ends with the hit, or sooner if the recording's levels will have been used up.
 fn WashPlayer.last_fade(self, reached: F64) -> Fade {
   ((start, wait), stretch) = (@last_stretch(reached), max(@ring, 1.0))
-  var end = (F64(@age) + wait + (F64(@samples.size) - start) * stretch).round()
+
+  // The margin is for a sum that should be whole.
+  var end = (F64(@age) + wait + (F64(@samples.size) - start) * stretch + 1e-6).floor()
   if @end is some(given) { end = min(end, (F64(given) * stretch).floor()) }
   Fade { end: end.to_int_clamped(0, Size.largest()), length: @fade_size + 1 }
 }

@@ -18,14 +18,13 @@ fn random_hit(edit rng: random.Rng) -> Hit {
   end: Size? = if rng.below(2) == 0 { rng.below(3000) } else { none }
   fade: Size? = if rng.below(2) == 0 { rng.below(1 << rng.below(13)) } else { none }
   (onset, bend) = (rng.below(100), random_bend(edit rng))
-  wash = if rng.below(4) == 0 { none } else { some(random_wash(edit rng)) }
-  Hit { sample_rate: 8000, onset, resonators: tones, attack, end, fade, bend, wash }
+  Hit { sample_rate: 8000, onset, resonators: tones, attack, end, fade, bend }
 }
 
 // Each of the two rounds its own sum to an F32, and drops a resonator at about 180 dB down.
-fn expect_same(heard: [F32], expected: [F32]) {
+fn expect_same(heard: [F32], expected: [F32], slack: F32) {
   for n, sample in expected {
-    expect heard[n].is_near(sample, 1.2e-7 * sample.abs() + 2e-9)
+    expect heard[n].is_near(sample, 1.2e-7 * sample.abs() + 2e-9 + slack)
   }
 }
 
@@ -36,7 +35,11 @@ test "a voice follows the reference through strikes, turns and buffers of any si
   actions: List<Action>,
 ) {
   var rng = random.new(seed), controls = Controls {}
-  hit = random_hit(edit rng)
+  var hit = random_hit(edit rng), slack = F32(0)
+
+  // A wash's noise is the root of a difference between powers. Those are right to about 12 digits,
+  // so where they're nearly equal the root is right to six.
+  if each(false, true) { (hit.wash, slack) = (random_wash(edit rng), 1e-6) }
   var voice = Voice(hit), plain = reference.Voice(hit)
   for action in [Action.strike] + actions + [Action.play_long(100)] {
     var size: Size = 0
@@ -61,7 +64,7 @@ test "a voice follows the reference through strikes, turns and buffers of any si
     var heard = List.filled(size, F32(9)), expected = List.filled(size, F32(9))
     voice.fill(edit heard)
     plain.fill(edit expected)
-    expect_same(heard, expected)
+    expect_same(heard, expected, slack)
   }
 }
 

@@ -2,7 +2,7 @@
 
 import math { dot, tau }
 import random
-import resonators { Controls, Hit, Voice, Wash, analyze, render }
+import resonators { Controls, Hit, Options, Voice, Wash, analyze, render }
 import ./noisy { fallen, level_of, play_turned, rate }
 import ./plain { energy_of, fade_at, mix, random_wash }
 
@@ -18,8 +18,11 @@ fn random_turns(edit rng: random.Rng, size: Size) -> List<(Size, F64)> {
   turns.sorted_by(turn => turn.0)
 }
 
+// The first turn takes effect at once, and later ones at the next block of 32 samples from there.
 fn ring_at(turns: [(Size, F64)], n: Size) -> F64 {
-  turns.last_where(turn => turn.0 <= n)?.1 else 1.0
+  first = turns.first_where(turn => turn.1 != 1.0)?.0 else return 1.0
+  block = if n < first { n } else { n - (n - first) % 32 }
+  turns.last_where(turn => turn.0 <= block)?.1 else 1.0
 }
 
 fn only_wash(take samples: List<F32>) -> Hit {
@@ -43,7 +46,9 @@ fn expect_level_follows(seed: Int) {
   })
 
   turns = random_turns(edit rng, 2 * size)
-  var voice = Voice(analyze(samples, rate, 0).hit), built = List<F32>(), reached = 0.0
+  var voice = Voice(analyze(samples, rate, 0, Options { onset: 0 }).hit)
+  var built = List<F32>()
+  var reached = 0.0
   heard = play_turned(edit voice, turns, 7 * size)
   expect voice.is_finished()
 

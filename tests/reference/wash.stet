@@ -54,7 +54,7 @@ pub fn Washing.new(hit: Hit, ring: F64) -> Washing {
 fn Washing.left(self, ring: F64) -> F64 {
   unused = F64(@samples.size) - @reached
   last = min(unused, @last_size)
-  used_up = ((unused - last) * ring + last * max(ring, 1.0)).round()
+  used_up = ((unused - last) * ring + last * max(ring, 1.0) + 1e-6).floor()
   min(used_up, (@end * max(ring, 1.0)).floor() - @age)
 }
 
