@@ -16,6 +16,7 @@ data Arguments {
   pitch: F64 = 0.0,   // semitones to move it by
   ring: Ring = 1.0,   // how many times as long it rings
   attack: F64 = 1.0,  // how many times as loud its attack is
+  wash: F64 = 1.0,    // how many times as loud its wires or wash are
 }
 
 Arguments is cli.Cli { source as "HIT" }
@@ -27,7 +28,13 @@ fn main() -> u8 {
   print_resonators(analysis)
 
   if arguments.out is some(out) {
-    controls = Controls { pitch: arguments.pitch, ring: arguments.ring, attack: arguments.attack }
+    controls = Controls {
+      pitch: arguments.pitch,
+      ring: arguments.ring,
+      attack: arguments.attack,
+      wash: arguments.wash,
+    }
+
     tail = (F64(sound.samples.size) * (controls.ring - 1.0)).to_int_clamped(0)
     samples = resonators.render(analysis.hit, controls, tail)
     io.save(out.path(), wav.encode(Sound { rate: sound.rate, samples }))

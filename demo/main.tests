@@ -1,3 +1,4 @@
+import random
 import resonators { Bend, Hit, Resonator }
 import system { FakeDisk, FakeEnv, FakeLog, FakeStdout }
 
@@ -41,4 +42,14 @@ test "the demo says how sharp a drum starts, if its pitch falls" {
   lines = stdout.out.utf8_lossy().lines()
   expect lines.size == 3 and lines[1].words().list()[0] == "60.0"
   expect lines[2] == "They start at 2.50 times these frequencies, and fall to them."
+}
+
+test "the demo turns a hi-hat's wash down, and leaves its start" {
+  var rng = random.new(1)
+  hat = List.filled_by(400, n => F32(if n == 0 { 1.0 } else { 0.1 * rng.normal() }))
+  io.save("hat.wav", wav.encode(Sound { rate: 2000, samples: hat }))
+  env = FakeEnv { arguments: ["hat.wav", "--out", "new.wav", "--budget", "0", "--wash", "0.5"] }
+  expect (with Console = FakeStdout.new(), Log = FakeLog.new(), Env = env { main() }) == 0
+  saved = wav.decode(io.read("new.wav")).samples
+  expect saved[..10] == hat[..10] and saved[20..] == hat[20..].map(x => 0.5 * x)
 }
