@@ -118,6 +118,6 @@ fn main() {
   try_fall(:in_hertz, 0.02, 0.005, 0.005)
   try_fall(:in_semitones, 0.02, 0.005, 0.005)
   try_fall(:in_two_stages, 0.05, 0.02, 0.01)
-  try_fall(:after_a_pause, 0.7, 0.45, 0.15)
-  try_fall(:in_a_line, 0.8, 0.5, 0.25)
+  try_fall(:after_a_pause, 0.7, 0.45, 0.05)
+  try_fall(:in_a_line, 0.8, 0.5, 0.09)
 }

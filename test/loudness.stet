@@ -8,11 +8,17 @@ import ../demo/kit { Drum }
 const usual_limit = 6.0
 const extreme_limit = 7.0
 
+// At the longest ring, a snare's wires are still at their first level when its resonators peak.
+const longest_limit = 7.5
+
 data Blasts { drum: Text, number: u32, budget: Size, pitch: F64, ring: F64, decibels: F64 }
 
 fn peak_of(samples: [F32]) -> F64 { F64(samples.map(x => x.abs()).max() else 0.0) }
 
-fn is_usual(controls: Controls) -> Bool { controls.pitch.abs() <= 24.0 and controls.ring <= 8.0 }
+fn limit_for(controls: Controls) -> F64 {
+  if controls.ring > 8.0 { return longest_limit }
+  if controls.pitch.abs() <= 24.0 { usual_limit } else { extreme_limit }
+}
 
 // Takes come at two rates and two lengths.
 pub fn try_take(drum: Drum, number: u32, budget: Size) {
@@ -24,7 +30,7 @@ pub fn try_take(drum: Drum, number: u32, budget: Size) {
     for ring in [0.01, 0.1, 0.5, 1.0, 2.0, 8.0, 100.0] {
       controls = Controls { pitch, ring }
       decibels = 20.0 * (peak_of(render(hit, controls, samples.size)) / peak).log10()
-      if not (decibels <= if is_usual(controls) { usual_limit } else { extreme_limit }) {
+      if not (decibels <= limit_for(controls)) {
         fail Blasts { drum: drum.name, number, budget, pitch, ring, decibels }
       }
     }
@@ -38,6 +44,7 @@ fn main() {
 
   // These are the loudest that slow/many_takes.stet meets.
   try_take(:snare, 105, 12)
+  try_take(:snare, 213, 12)
   try_take(:snare, 213, 32)
 
   // These rise by over 10 dB if their fall is fitted with steady resonators.

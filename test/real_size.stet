@@ -32,7 +32,8 @@ pub fn try_drum(drum: Drum, rate: u32, seconds: F64, budget: Size, depth: F64) {
   reached = depth_of(errors, 0.0)
   Console.print(
     "{drum.name}, {seconds} s at {rate} Hz: {hit.resonators.size} resonators, -{reached.to_fixed(1)} dB, "
-      + "found in {took.ms()} ms, played at {speed_of(hit).to_fixed(0)} times real time"
+      + "found in {took.ms()} ms, played at {speed_of(hit).to_fixed(0)} times real time, "
+      + "or {speed_of(Hit { ..hit, wash: none }).to_fixed(0)} with no wash"
   )
 
   check(played.size == samples.size and worst <= 1e-6, "an unedited hit is the recording")
@@ -46,6 +47,13 @@ pub fn try_drum(drum: Drum, rate: u32, seconds: F64, budget: Size, depth: F64) {
     "the resonators explain a drum with no click",
   )
   check(dot(hit.attack, stick) >= 0.8 * dot(stick, stick), "the attack has the stick's click")
+
+  // A wash that rings twice as long has twice the energy, once the click's last trace is over.
+  (washed, longer) = (Hit { ..hit, resonators: [], attack: [] }, Controls { ring: 2.0 })
+  (once, twice) = (render(washed, tail: samples.size), render(washed, longer, 3 * samples.size))
+  (late, later) = (once[hit.onset + Int(rate) / 50..], twice[hit.onset + Int(rate) / 25..])
+  check(1.7 < dot(later, later) / dot(late, late) < 2.3, "the wash follows ring")
+  check(peak_of(twice[2 * samples.size..]) == 0.0, "the wash is over by the hit's later end")
 
   // Resonators that cancel each other in the recording would be unmasked by an edit.
   for pitch in [-24.0, -5.0, 0.0, 7.0, 24.0] {

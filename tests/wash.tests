@@ -28,6 +28,14 @@ test "turning its wash down, or removing it, takes away the wires and leaves the
   expect every n in after_20_ms..rate { F64(played[n]).is_near(shell(n), 0.02) }
 }
 
+test "a larger budget leaves more of the wires to the resonators, as README.md says" {
+  set_time_limit(120s)
+  (sound, (budget, share)) = (Noisy.snare.built(), each((32, 0.96), (256, 0.69)))
+  wires = List.filled_by(rate, n => F32(sound[n] - shell(n)))[after_20_ms..]
+  wash = hit_of(sound, budget).wash?.samples else []
+  expect (energy_of(wash[after_20_ms..]) / energy_of(wires)).is_near(share, 0.03)
+}
+
 test "at ring 1 and the same level, the attack and the wash are the whole leftover" {
   sound = Noisy.snare.built()
   hit = hit_of(sound)
