@@ -46,19 +46,21 @@
 - A budget above 2^24 counts as 2^24, which is more tones than any memory could refit.
 - The error includes the click and the start of any wires, so a `depth` below their level is never
   reached.
-- If a click cancels the start of a much fainter tone, the true tone would raise the error. It's tried
-  at half its level, and a faint, short resonator may then make room for the rest. If even half
-  raises the error, it stays in the leftover.
+- If a click cancels the start of a much fainter tone, the true tone would raise the error. It's
+  tried at half its level, and a faint, short resonator may then make room for the rest. If even
+  half raises the error, it stays in the leftover.
 - Rules 3 and 8 both stand, even though very short wires are then fitted less closely.
 - Where rules 8 and 9 meet in a short, dull thud, finding a wood block matters more. The thud counts
   as partials while one tone has a fifth of what rings.
 - Rule 3 may be judged on a closed form for each proposal's error, so long as the last error is
   measured on every call and the form is tested against playing.
-- The onset is the foot of the first rise to a tenth of the peak. What comes before it is all attack.
+- The onset is the foot of the first rise to a tenth of the peak. What comes before it is all
+  attack.
 - Silence is zeros, or a dither that is 60 dB below the peak and holds its level for 5 ms, or for up
   to 20 ms if zeros follow it.
 - A sound that has fallen by 60 dB has died away, so a gate or a fade after that is ignored.
-- A doubtful ending gets a fade, since a missed one clicks.
+- A doubtful ending gets a fade, since a missed one clicks. Where silence follows, less evidence
+  will do.
 - A sound of over 90 ms that ends too slowly for a zero crossing gets a fade of 15 ms if its own
   can't be measured or ruled out.
 - Under 1 ms of zeros at the very end is a zero crossing, unless the sound jumps to it.
@@ -70,19 +72,27 @@
 - A bend starts again with each strike. A turn in the middle of it leaves its timing alone.
 - Numbers that aren't finite are refused, and so are a negative frequency, and a ring or a bend's
   time of 0 or less.
-- A recording near the largest 32-bit float is refused if its attack would overflow.
+- A recording near the largest 32-bit float is refused if its leftover would overflow.
 - A voice never limits, clips or normalizes its output. A negative amplitude, attack or wash turns
   that part upside down.
 - A new voice is silent until it's struck, and striking it again cuts off what it was playing.
 - New pitch and ring settings take effect within 32 samples. The attack's and the wash's levels
   change at once.
-- A ring above 1 moves a hit's fade later and keeps its length. With no `end`, a fade does nothing.
+- A ring above 1 moves the resonators' fade later and keeps its length. With no `end`, a fade does
+  nothing.
 - A hit's own fade of under 1 ms would click, so once it's edited it fades as if it had none.
-- If a ring above 1 is turned down during a hit, the fade takes at least 20 ms, even in a short hit.
+- If a ring above 1 is turned down during a hit, the resonators' fade takes at least 20 ms, even in
+  a short hit.
 - A turn never makes a fade jump or rise. If it moves the end later, the level holds until the fade
   comes down to it. If it leaves too little room, the fade runs past the hit's end.
 - A hit whose pitch or ring was moved as it rang still fades if they're put back.
-- A hit whose `end` is at or before its onset plays only its attack.
+- A hit whose `end` is at or before its onset plays no resonators.
+- A wash whose ring hasn't been moved is played whole, even past an `end` that was set by hand. Once
+  it has been, the wash still fades if ring is put back. With no `end`, it ends when it's used up.
+- A wash that is over isn't revived by a turn. Zeros at its end don't count as part of it.
+- A late turn fades the wash in as little as 5 ms, if that lets it be over by the hit's end.
+- Each recording gets its own noise, so the two channels of a stereo hit stay apart as they ring on.
 - A voice that has played for 2^55 samples (over 5,000 years) stops until it's struck again.
 - A resonator is dropped once it has fallen by 180 dB, or up to 768 samples later.
-- The demo mixes a file's channels down to one, writes 32-bit floats, and takes a ring of at most 100.
+- The demo mixes a file's channels down to one, writes 32-bit floats, and takes a ring of at most
+  100.

@@ -169,8 +169,8 @@ fn split(
   (fade, bend) = (ending?.fade, bending?.bend)
   end = onset + (fade?.end else samples.size - onset)
 
-  // Hundreds of resonators can peak together where a recording was clipped, and the attack has to
-  // cancel them. Fewer have a lower peak, and with none the attack is the recording.
+  // Hundreds of resonators can peak together where a recording was clipped, and the leftover has to
+  // cancel them. Fewer have a lower peak, and with none the leftover is the recording.
   var most = budget
   loop {
     invariant most <= budget

@@ -60,7 +60,7 @@ pub data Hit {
 // The defaults leave a hit as it was recorded.
 pub data Controls {
   pitch: F64 = 0.0,   // Semitones to move each resonator by.
-  ring: F64 = 1.0,    // Multiplies each resonator's ring time, and is more than 0.
+  ring: F64 = 1.0,    // Multiplies each resonator's ring time and the wash's. It's more than 0.
   attack: F64 = 1.0,  // Multiplies the attack's level.
   wash: F64 = 1.0,    // Multiplies the wash's level.
 }

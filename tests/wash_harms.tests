@@ -132,6 +132,11 @@ test "an echo stays where it was, and damping turns it down and adds nothing bef
   heard = render(only_wash(samples), Controls { ring: each(0.5, 0.8) }, 24_000)
   expect level_of(heard[7200..8640]) < 1e-3
   expect 0.001 < level_of(heard[9600..10_560]) < 0.7 * level_of(samples[9600..10_560])
+
+  // A longer ring plays it as it was, under noise that has nothing in common with it.
+  (longer, echo) =
+    (render(only_wash(samples), Controls { ring: 2.0 }, 10_560), samples[9600..10_560])
+  expect (plain.dot(longer[9600..], echo) / energy_of(echo)).is_near(1.0, 0.1)
 }
 
 test "a ring near 1 is nearly the recording" {
