@@ -121,4 +121,8 @@ fn Washing.reach_next(edit self, ring: F64) {
   @reached = min(@reached + early / ring + (1.0 - early) / max(ring, 1.0), size)
 }
 
-fn power(halvings: PerBand, band: Size) -> F64 { (-halvings[band / 8].at[band % 8]).exp2() }
+fn power(halvings: PerBand, band: Size) -> F64 {
+  require band < band_count
+
+  (-halvings[band / 8].at[band % 8]).exp2()
+}
