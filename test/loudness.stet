@@ -26,10 +26,15 @@ pub fn try_take(drum: Drum, number: u32, budget: Size) {
     (if number % 2 == 0 { u32(44_100) } else { 48_000 }, if number % 4 < 2 { 0.5 } else { 1.0 })
   samples = drum.record(rate, seconds, number).samples
   (hit, peak) = (analyze(samples, rate, budget).hit, peak_of(samples))
-  for pitch in [-48.0, -24.0, -12.0, -5.0, 0.0, 7.0, 12.0, 24.0, 48.0] {
-    for ring in [0.01, 0.1, 0.5, 1.0, 2.0, 8.0, 100.0] {
+  (washed, dry) = (Hit { ..hit, resonators: [], attack: [] }, Hit { ..hit, wash: none })
+  for ring in [0.01, 0.1, 0.5, 1.0, 2.0, 8.0, 100.0] {
+    // The wash is slow to play in a test's build, and is the same at every pitch.
+    wash = render(washed, Controls { ring }, 2 * samples.size)
+    for pitch in [-48.0, -24.0, -12.0, -5.0, 0.0, 7.0, 12.0, 24.0, 48.0] {
       controls = Controls { pitch, ring }
-      decibels = 20.0 * (peak_of(render(hit, controls, samples.size)) / peak).log10()
+      var played = render(dry, controls, samples.size)
+      for n, sample in wash { played[n] += sample }
+      decibels = 20.0 * (peak_of(played) / peak).log10()
       if not (decibels <= limit_for(controls)) {
         fail Blasts { drum: drum.name, number, budget, pitch, ring, decibels }
       }

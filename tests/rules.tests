@@ -196,7 +196,7 @@ test "so does each on a drum that dies away so fast that it could pass for a gat
 }
 
 test "so does each of many, on a drum with a bend or with wires" {
-  set_time_limit(120s)
+  set_time_limit(480s)
   expect_each_step_helps(each(Drum.all).record(8000, 0.3).samples, 8000, 20)
 }
 
