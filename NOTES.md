@@ -1,10 +1,7 @@
 # Notes
 
 ## Open questions
-- The wash's ticket asks that no hit's end or fade changes, and that ring 1 sounds as it did. It
-  also asks that a missed gate rings at 0.003 at most, and the one snare that's over that is heard
-  at ring 1. Both can't hold for it, so that kind of gate is now found, and its hit ends there. Is
-  that the right one to give up?
+None.
 
 ## Rules that must always hold
 1. I never get more resonators than my budget.
@@ -27,7 +24,8 @@
 9. What rings in my drum follows pitch and ring, whether its pitch is steady or falls. Damping it
    doesn't make it swell back. There are two accepted limits. Short partials that overlap in pitch
    have a start that looks like a click, and it may stay in the attack. And only a smooth fall that
-   all of the partials share is followed, as README.md sets out.
+   all of the partials share is followed, as README.md sets out. What my floor leaves out counts as
+   a tone that the resonators missed, so pitch doesn't move it.
 10. However I turn pitch and ring, the resonators never stop with a click at the hit's end. This is
     about how a hit ends: a resonator that's pitched past half the sample rate may be muted at once,
     and a tiny ring may damp it at once.
@@ -37,6 +35,11 @@
     recording's hiss, or stop with a click. A longer ring keeps them noise, with no loop, buzz or
     flutter.
 13. With ring 1, and attack and wash at the same level, I hear the whole leftover at that level.
+14. With a floor, no resonator that the analysis gives me is faint, which is under the size of my
+    recording's largest sample times 10^(-floor / 20). A louder partial that stands clear of the
+    others is still found, even if a faint one would have been found before it.
+15. A floor never changes the onset, end, fade or bend. If no resonator would have been faint, it
+    changes nothing. It never changes how a hit is played, and without one it costs no time.
 
 ## Other rules
 - Silence, an empty recording or a budget of 0 gives no resonators, and the attack and the wash add
@@ -54,6 +57,10 @@
   as partials while one tone has a fifth of what rings.
 - Rule 3 may be judged on a closed form for each proposal's error, so long as the last error is
   measured on every call and the form is tested against playing.
+- Faint tones count toward neither the budget nor the `depth`, when a floor leaves them out.
+- A floor's peak is that of the whole recording, even if it comes before an `onset` that I give.
+- Where rules 3 and 14 meet, rule 3 stands. A loud tone that only helped by canceling faint ones is
+  turned down or left out with them.
 - The onset is the foot of the first rise to a tenth of the peak. What comes before it is all
   attack.
 - Silence is zeros, or a dither that is 60 dB below the peak and holds its level for 5 ms, or for up
@@ -70,8 +77,8 @@
   there without the bend is muted throughout.
 - A bend made by hand may have any number of depths, of either sign, so it may rise too.
 - A bend starts again with each strike. A turn in the middle of it leaves its timing alone.
-- Numbers that aren't finite are refused, and so are a negative frequency, and a ring or a bend's
-  time of 0 or less.
+- Numbers that aren't finite are refused, and so are a negative frequency, and a ring, a floor or
+  a bend's time of 0 or less.
 - A recording near the largest 32-bit float is refused if its leftover would overflow.
 - A voice never limits, clips or normalizes its output. A negative amplitude, attack or wash turns
   that part upside down.
