@@ -12,6 +12,7 @@ import ./search/checks {
   gives_back, has_energy, is_faint, is_in_proportion, keeps_proportion, reproduces,
 }
 import ./search/ending { Ending, find_ending }
+import ./search/floor { Floor, find_loud_resonators, is_loud, level_below }
 import ./search/handover { take_wash }
 import ./search/leftover
 import ./search/onset { find_onset }
@@ -48,8 +49,7 @@ AnalysisError is Shown {
   fn text(self) -> Text {
     match self {
       :bad_sample(at) => "sample {at} of the recording isn't finite"
-      :bad_options =>
-        "the options need 0 < shortest_ring <= longest_ring, and a depth above 0, all finite"
+      :bad_options => "the options need 0 < shortest_ring <= longest_ring, and depth and floor above 0, all finite"
       :late_onset => "the onset is past the end of the recording"
       :too_loud => "the recording is so loud that its leftover doesn't fit in 32-bit floats"
       :failed_check => "the analysis didn't add up to the recording, which is a bug"
@@ -70,6 +70,10 @@ export fn analyze(
   claim if succeeds { has_no_repeats(result.hit.resonators) }
   claim if succeeds { result.errors.size == result.hit.resonators.size + 1 }
   claim if succeeds { is_falling(result.errors) }
+  claim if succeeds and options.floor is some(floor) {
+    has_none_under(result.hit.resonators, floor, samples)
+  }
+
   claim if succeeds {
     result.hit.attack.size == samples.size and result.hit.sample_rate == rate
   }
@@ -107,7 +111,7 @@ export fn analyze(
   if onset > samples.size { fail :late_onset }
 
   var steady = split(samples, rate, budget, options, onset, none)
-  ending = find_ending(samples[onset..], steady.hit.attack[onset..], rate)
+  var ending = find_ending(samples[onset..], steady.hit.attack[onset..], rate)
   if ending is not none {
     steady = split(samples, rate, budget, options, onset, ending)
   }
@@ -122,8 +126,20 @@ export fn analyze(
 
   told = fuller else steady
   bending = find_bending(samples[onset..], ending, options, told.hit, told.errors)
-    else return finished(steady, samples, options)
-  finished(split(samples, rate, budget, options, onset, bending.ending, bending), samples, options)
+  var found = take steady
+  if bending is some(given) {
+    ending = given.ending
+    found = split(samples, rate, budget, options, onset, ending, bending)
+  }
+
+  // The floor comes last, so that it can't change the onset, the ending or the bend.
+  level = level_below(samples, options.floor else return finished(found, samples, options))
+  if not found.hit.resonators.all(each => is_loud(each, level)) {
+    floor = Floor { level, unfloored: found.hit }
+    found = split(samples, rate, budget, options, onset, ending, bending, floor)
+  }
+
+  finished(found, samples, options)
 }
 
 // Takes the wash out of the attack, and checks that the three parts add up.
@@ -161,6 +177,7 @@ fn split(
   onset: Size,
   ending: Ending?,
   bending: Bending? = none,
+  floor: Floor? = none,
 ) -> Analysis fails AnalysisError {
   require onset <= samples.size
   require if bending is some(given) { ending == given.ending }
@@ -176,7 +193,9 @@ fn split(
     invariant most <= budget
     decreases most
 
-    (resonators, errors) = if bending is some(given) {
+    (resonators, errors) = if floor is some(given) {
+      find_loud_resonators(samples[onset..], most, options, ending, given)
+    } else if bending is some(given) {
       find_bent_resonators(samples[onset..], rate, most, options, given)
     } else {
       find_resonators(samples[onset..], rate, most, options, ending)
@@ -217,6 +236,15 @@ fn find_resonators(
   var chosen = Selection(recording, budget)
   pursuit.pursue(edit chosen, recording, options)
   (chosen.resonators(), chosen.errors)
+}
+
+// Whether each resonator is within `floor` decibels of the size of the largest sample, or above it.
+spec fn has_none_under(resonators: [Resonator], floor: F64, samples: [F32]) -> Bool {
+  samples.is_empty() or any peak in samples {
+    (every sample in samples { sample.abs() <= peak.abs() }) and every resonator in resonators {
+      resonator.amplitude.abs() >= F64(peak.abs()) * F64(10).pow(-floor / 20.0)
+    }
+  }
 }
 
 // Whether the last error is the leftover's energy from the onset on. This adds up the samples

@@ -26,6 +26,9 @@ pub data Options {
 
   // The sample at which the drum was struck. By default, it's where the sound first rises.
   onset: Size? = none,
+
+  // Leaves out any resonator that is more than this many decibels below the recording's peak.
+  floor: F64? = none,
 }
 
 pub fn Options.is_valid(self) -> Bool {
@@ -33,6 +36,7 @@ pub fn Options.is_valid(self) -> Bool {
     and @longest_ring.is_finite()
     and 0.0 < @depth
     and @depth.is_finite()
+    and (if @floor is some(floor) { 0.0 < floor and floor.is_finite() } else { true })
 }
 
 // The samples that a click is over within. A very short signal keeps half of its own for the tones.

@@ -70,8 +70,14 @@ pub fn Selection.new(recording: Recording, budget: Size) -> Selection {
 
 pub fn Selection.error(self) -> F64 { @errors[@errors.size - 1] }
 
-// Proposes one more tone, with new weights for them all, and returns whether it was accepted.
-pub fn Selection.offer(edit self, tone: Voicing, take weights: List<Complex>) -> Bool {
+// Proposes one more tone, with new weights for them all, and returns whether it was accepted. It
+// has to remove the `least` share of the error.
+pub fn Selection.offer(
+  edit self,
+  tone: Voicing,
+  take weights: List<Complex>,
+  least: F64 = least_gain,
+) -> Bool {
   require weights.size == @tones.size + 1
 
   claim @has_same_task(old self)
@@ -91,9 +97,7 @@ pub fn Selection.offer(edit self, tone: Voicing, take weights: List<Complex>) ->
   tones = @tones + [@recording.probe(tone)]
   left = @recording.left_by(tones, weights)
   if not (left.error < @error() and left.late_error < @late_error) { return false }
-  if min(@error() - left.error, @late_error - left.late_error) < least_gain * @error() {
-    return false
-  }
+  if min(@error() - left.error, @late_error - left.late_error) < least * @error() { return false }
 
   (@tones, @weights, @late_error) = (tones, weights, left.late_error)
   @errors.push(left.error)

@@ -43,11 +43,15 @@ test "the rules hold for drums" (seed: Int, budget: u8) {
   expect_rules(random_drum(seed), 2000, budget % 12)
 }
 
-test "the rules hold for drums that were faded or gated, along any curve" (seed: Int, budget: u8) {
+fn faded_drum(seed: Int) -> List<F32> {
   var rng = random.new(seed), samples = random_drum(seed)
   (end, length, power) = (rng.below(320), 1 + rng.below(1 << rng.below(10)), 3.0 * rng.float())
   for n, edit sample in samples { sample *= F32(fade_at(n, length, end).pow(power)) }
-  expect_rules(samples, 2000, budget % 12)
+  samples
+}
+
+test "the rules hold for drums that were faded or gated, along any curve" (seed: Int, budget: u8) {
+  expect_rules(faded_drum(seed), 2000, budget % 12)
 }
 
 test "the rules hold for any samples, at any rate" (
@@ -143,8 +147,7 @@ fn add_odd_sound(edit sound: [F64], edit rng: random.Rng) {
   }
 }
 
-test "the rules hold for mixes of odd sounds, clipped or not, under any options" (seed: Int) {
-  var rng = random.new(seed)
+fn odd_mix(edit rng: random.Rng) -> (List<F32>, Options) {
   var sound = List.filled(1 + rng.below(1 << (2 + rng.below(11))), 0.0)
   for _ in 0..1 + rng.below(6) { add_odd_sound(edit sound, edit rng) }
   clip = if rng.below(4) == 0 { (-6.0 * rng.float()).exp() } else { 9.0 }
@@ -156,8 +159,48 @@ test "the rules hold for mixes of odd sounds, clipped or not, under any options"
     onset: if rng.below(2) == 0 { 0 } else { none },
   }
 
-  samples = sound.map(x => F32(x.clamp(-clip, clip)))
+  (sound.map(x => F32(x.clamp(-clip, clip))), options)
+}
+
+test "the rules hold for mixes of odd sounds, clipped or not, under any options" (seed: Int) {
+  var rng = random.new(seed)
+  (samples, options) = odd_mix(edit rng)
   expect_rules(samples, [u32(100), 8000, 192_000][rng.below(3)], rng.below(20), options)
+}
+
+fn expect_floor_rules(
+  samples: [F32],
+  rate: SampleRate,
+  budget: Size,
+  options: Options,
+  floor: F64,
+) {
+  expect_rules(samples, rate, budget, Options { ..options, floor })
+  plain = analyze(samples, rate, budget, options)
+  floored = analyze(samples, rate, budget, Options { ..options, floor })
+  level = F64(samples.map(x => x.abs()).max() else 0.0) * F64(10).pow(-floor / 20.0)
+  expect floored.hit.resonators.all(r => r.amplitude.abs() >= level)
+  expect floored.hit.onset == plain.hit.onset and floored.hit.end == plain.hit.end
+  expect floored.hit.fade == plain.hit.fade and floored.hit.bend == plain.hit.bend
+  expect floored == plain or plain.hit.resonators.any(r => r.amplitude.abs() < level)
+}
+
+test "the rules hold under a floor, for steady, faded and bent drums" (seed: Int, budget: u8) {
+  var rng = random.new(seed)
+  samples = [random_drum(seed), faded_drum(seed), bent_drum(seed)][rng.below(3)]
+  expect_floor_rules(samples, 2000, budget % 12, Options {}, 0.1 + 60.0 * rng.float().powi(2))
+}
+
+test "the rules hold under a floor, for odd sounds and any options" (seed: Int) {
+  var rng = random.new(seed)
+  (samples, options) = odd_mix(edit rng)
+  (rate, floor) = ([u32(100), 8000, 192_000][rng.below(3)], 0.1 + 60.0 * rng.float().powi(2))
+  expect_floor_rules(samples, rate, rng.below(20), options, floor)
+}
+
+test "the rules hold for extreme floors, however short, quiet or loud the sound" {
+  samples = shaped(each(Shape.all), each(0, 1, 3, 70), each(1e-44, 1.0, 1e37))
+  expect_floor_rules(samples, 2000, 8, Options {}, each(5e-324, 10.0, 1e308))
 }
 
 test "the rules hold for extreme options" {
