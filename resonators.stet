@@ -135,6 +135,11 @@ export fn analyze(
   // The floor comes last, so that it can't change the onset, the ending or the bend.
   level = level_below(samples, options.floor else return finished(found, samples, options))
   if not found.hit.resonators.all(each => is_loud(each, level)) {
+    // Nothing measures a bent partial as well as the bend's own fit, so each of those has its turn.
+    if bending is some(given) and budget < given.partials.size {
+      found = split(samples, rate, given.partials.size, options, onset, ending, bending)
+    }
+
     floor = Floor { level, unfloored: found.hit }
     found = split(samples, rate, budget, options, onset, ending, bending, floor)
   }

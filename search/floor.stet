@@ -2,14 +2,18 @@
 //
 // The search runs as if there were no floor, so a faint tone is still fitted, and doesn't pull the
 // loud ones toward itself. The loud ones are then offered to a new selection, which works out what
-// they leave by themselves.
+// they leave by themselves. Faint tones may have spent the budget or reached the depth before a
+// loud partial's turn came, so a second search looks for those in what the first one left.
 
 import math { tau }
 import ../sound/complex { polar }
-import ../sound/hit { Hit, Resonator }
+import ../sound/hit { Hit, Resonator, decay_of }
+import ../sound/warp { Warp }
+import ./atoms { most_tones }
+import ./bent { steadied }
 import ./checks { loudest }
 import ./ending { Ending }
-import ./pursuit { Options, opening_size }
+import ./pursuit { Aim, Options, opening_size, pursue }
 import ./recording { Recording, Voicing }
 import ./selection { Selection, has_no_repeats, is_falling }
 
@@ -33,6 +37,7 @@ pub fn find_loud_resonators(
   floor: Floor,
 ) -> (List<Resonator>, List<F64>) {
   require if ending is some(given) { given.fade.end <= signal.size }
+  require floor.unfloored.attack.size == floor.unfloored.onset + signal.size
 
   claim result.0.size <= budget and has_no_repeats(result.0)
   claim result.1.size == result.0.size + 1
@@ -43,19 +48,50 @@ pub fn find_loud_resonators(
   rate = unfloored.sample_rate
   opening = opening_size(options, rate, ending?.fitted else signal.size)
   recording = Recording.under(ending?.fade, signal, signal, rate, opening, copy unfloored.bend)
-  var wanted = copy unfloored.resonators, most = budget
-  loop {
-    invariant most <= budget
-    decreases most
+  var chosen = Selection(recording, budget)
+  offer_each(edit chosen, unfloored.resonators.filter(each => is_loud(each, level)))
 
-    var chosen = Selection(recording, most)
-    offer_each(edit chosen, wanted.filter(each => is_loud(each, level)))
-    wanted = chosen.resonators()
-    if wanted.all(each => is_loud(each, level)) { return (wanted, chosen.errors) }
+  goal = chosen.errors[0] * F64(10).pow(-options.depth / 10.0)
+  if chosen.error() > goal {
+    aim = Aim { level, count: budget - chosen.tones.size }
+    for partial in missed_by(unfloored, ending, options, aim) {
+      if chosen.error() > goal and is_loud(partial, level) { offer_each(edit chosen, [partial]) }
+    }
+  }
+
+  loop {
+    invariant chosen.budget <= budget
+    decreases chosen.budget
+
+    resonators = chosen.resonators()
+    if resonators.all(each => is_loud(each, level)) { return (resonators, chosen.errors) }
 
     // One had to be turned down so far that it's now faint.
-    most = wanted.size - 1
+    chosen = Selection(recording, resonators.size - 1)
+    offer_each(edit chosen, resonators.filter(each => is_loud(each, level)))
   }
+}
+
+// Returns the loud partials that are still in a hit's attack, and any faint ones that it took to
+// find them.
+fn missed_by(hit: Hit, ending: Ending?, options: Options, aim: Aim) -> List<Resonator> {
+  require hit.onset + (ending?.fade.end else 0) <= hit.attack.size
+
+  (left, rate) = (hit.attack[hit.onset..], hit.sample_rate)
+  var steady = if ending is some(given) { given.restored(left) } else { copy left }
+  opening = opening_size(options, rate, steady.size)
+  if hit.bend is some(bend) and hit.resonators.first() is some(first) {
+    steady = steadied(steady, Warp.of(bend, rate), decay_of(first.ring, rate), opening)
+  }
+
+  recording = Recording(steady, rate, opening)
+  var chosen = Selection(recording, most_tones)
+
+  // No loud partial is left once the error is well under the energy that the shortest would have.
+  span = min(0.5 / decay_of(options.shortest_ring, rate), F64(steady.size))
+  depth = 10.0 * (chosen.error() / (aim.level * aim.level * span / 8.0)).log10()
+  pursue(edit chosen, recording, Options { ..options, depth }, aim)
+  chosen.resonators()
 }
 
 // The shares of its weight that a tone is tried at. A small step in some direction nearly always

@@ -10,7 +10,7 @@ import ./opening { Opening }
 import ./products { Correlation, correlate, energy }
 import ./recording { Recording, Voicing }
 import ./refit { Click, Refit }
-import ./scores { Scores }
+import ./scores { Scores, standout_power }
 import ./selection { Selection, least_gain }
 import ./signal { Atom, Signal }
 import ./tuning { Tuned, Tuner }
@@ -77,6 +77,10 @@ const predicted_share = 0.9
 // a short burst of it, the best tone has much less.
 const dominant_share = 0.2
 
+// A search with an aim tries a tone that is 10 dB above most of its neighbors, as 1 in 1,000 of
+// noise's are. It can't ask for more, since a short partial's own skirts raise its neighbors.
+const promising_power = 10.0
+
 // The residual is never kept whole. Its products with a tone are the signal's minus the chosen
 // tones', and the selection works out its energy.
 type Pursuit {
@@ -97,8 +101,14 @@ type Pursuit {
 // Weights for some tones, and the start of the residual that they leave.
 data Fit { weights: Weights, head: List<F64> }
 
+// A search for `count` partials whose amplitude is at least `level`.
+pub data Aim { level: F64, count: Size }
+
 // Adds tones to an empty selection, until its budget is spent or nothing is left to find.
-pub fn pursue(edit chosen: Selection, recording: Recording, options: Options) {
+//
+// With an aim, it still adds faint partials, which could hide a short loud one. But noise has no
+// end of tones, so once it gets to that, it only tries those that stand out and may be loud.
+pub fn pursue(edit chosen: Selection, recording: Recording, options: Options, aim: Aim? = none) {
   require chosen.tones.size == 0
 
   claim chosen.has_same_task(old chosen)
@@ -107,18 +117,25 @@ pub fn pursue(edit chosen: Selection, recording: Recording, options: Options) {
   if not (wants_more(chosen, goal) and chosen.error() > 0.0) { return }
   if recording.signal.opening == recording.samples.size { return }
 
-  var pursuit = Pursuit(chosen, recording, options), refusals = 0
+  var pursuit = Pursuit(chosen, recording, options), refusals = 0, is_past_noise = false
   for _ in 0..pursuit.dictionary.size {
     // A tone that the selection refuses is taken back out of the refit.
     invariant pursuit.is_level_with(chosen)
 
     if not wants_more(chosen, goal) or refusals == most_refusals { break }
+    if aim is some(given) and given.is_met_by(chosen) { break }
     pursuit.scores.update(pursuit.late_modes(), slack * chosen.late_error)
     best = pursuit.scores.take_best() else break
     tuner = pursuit.tuner(chosen)
     tone = tuner.limit(pursuit.dictionary.tone(best))
     if pursuit.refit.atoms.items.any(atom => tuner.are_alike(atom.tone, tone)) { continue }
     if pursuit.meets_noise(chosen, best, tone) { pursuit.hold_click() }
+    if aim is some(given) and not is_past_noise and pursuit.is_noise(chosen, best, tone) {
+      pursuit.scores.drop_fainter(given.level, recording.signal.opening)
+      is_past_noise = true
+    }
+
+    if is_past_noise and not pursuit.stands_out(best, promising_power) { continue }
     refusals = if pursuit.add(edit chosen, tone) { 0 } else { refusals + 1 }
     for _ in 0..most_retunes {
       if not (goal < chosen.error() and misfit_of(chosen) < retune_share * pursuit.retuned_at) {
@@ -128,6 +145,10 @@ pub fn pursue(edit chosen: Selection, recording: Recording, options: Options) {
       pursuit.retune(edit chosen)
     }
   }
+}
+
+fn Aim.is_met_by(self, chosen: Selection) -> Bool {
+  chosen.weights.count(weight => weight.size_squared().sqrt() >= @level) >= @count
 }
 
 fn wants_more(chosen: Selection, goal: F64) -> Bool {
@@ -310,10 +331,19 @@ fn Pursuit.holds_click(self) -> Bool { not @refit.click.samples.is_empty() }
 fn Pursuit.meets_noise(edit self, chosen: Selection, best: Size, tone: Tone) -> Bool {
   require @is_level_with(chosen), best < @scores.count()
 
-  @signal.opening > 0
-    and not @holds_click()
-    and not @scores.stands_out(best, @dictionary.neighbors(best))
-    and not @dominates(chosen, tone)
+  @signal.opening > 0 and not @holds_click() and @is_noise(chosen, best, tone)
+}
+
+fn Pursuit.is_noise(edit self, chosen: Selection, best: Size, tone: Tone) -> Bool {
+  require @is_level_with(chosen), best < @scores.count()
+
+  not @stands_out(best, standout_power) and not @dominates(chosen, tone)
+}
+
+fn Pursuit.stands_out(edit self, index: Size, power: F64) -> Bool {
+  require index < @scores.count()
+
+  @scores.stands_out(index, @dictionary.neighbors(index), power)
 }
 
 // Short partials have such wide peaks that a few of them fill the spectrum, and none stands out.

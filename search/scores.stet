@@ -68,7 +68,7 @@ pub type Scores {
 pub fn Scores.count(self) -> Int { @drifts.size * group_size }
 
 // This is 15 dB. In noise, the strongest of thousands of tones has about 15 times the median power.
-const standout_power = 30.0
+pub const standout_power = 30.0
 
 const no_floats = [F32(0); group_size]
 const no_products = Products { re: no_floats, im: no_floats }
@@ -190,10 +190,33 @@ pub fn Scores.take_best(edit self) -> Size? {
     if scores[k] > scores[lane] or scores[lane].is_nan() { lane = k }
   }
 
-  edit winner = @normalizers[best]
-  (winner.cosine[lane], winner.cross[lane], winner.sine[lane]) = (0.0, 0.0, 0.0)
+  @normalizers[best].drop(lane)
   @rank(best)
   best * group_size + lane
+}
+
+// Gives a tone a score of 0 from now on.
+inline fn Normalizer.drop(edit self, lane: Size) {
+  (@cosine[lane], @cross[lane], @sine[lane]) = (0.0, 0.0, 0.0)
+}
+
+// Drops each tone whose score is too low for a partial that had this amplitude `lead` samples
+// before the signal. A partial may lie between the tones, so they're only held to half of it.
+pub fn Scores.drop_fainter(edit self, amplitude: F64, lead: Size) {
+  for shelf in copy @shelves {
+    start = 0.5 * amplitude * @scale * (-shelf.grid.decay * F64(lead)).exp()
+    least = start * start / 2.0 * (1.0 - shelf.end * shelf.end) / (1.0 - shelf.fall * shelf.fall)
+    for step in 0..shelf.grid.count by group_size {
+      group = (shelf.grid.first + step) / group_size
+      @refresh(group)
+      scores = @scores_of(group)
+      for lane in 0..group_size {
+        if F64(scores[lane]) < least { @normalizers[group].drop(lane) }
+      }
+
+      @rank(group)
+    }
+  }
 }
 
 // A group, and the most that the root of its best score can be.
@@ -263,13 +286,18 @@ simd fn Scores.refresh(edit self, group: Size) {
 
 // Whether a tone is a peak in what's left of the signal, far above most of its neighbors. A partial
 // is, and noise has no such peaks, however loud or long it is.
-pub fn Scores.stands_out(edit self, index: Size, neighbors: (Size, Size)) -> Bool {
+pub fn Scores.stands_out(
+  edit self,
+  index: Size,
+  neighbors: (Size, Size),
+  power: F64 = standout_power,
+) -> Bool {
   require index < @count(), neighbors.1 <= @count()
 
   (start, end) = neighbors
   @refresh(index / group_size)
   (own, lane) = (@products[index / group_size], index % group_size)
-  floor = F32(F64(own.re[lane]).hypot(F64(own.im[lane])) / F64(standout_power).sqrt())
+  floor = F32(F64(own.re[lane]).hypot(F64(own.im[lane])) / power.sqrt())
 
   // Each group is only refreshed while the count is still in doubt.
   (first, last) = (start / group_size, (end - 1) / group_size)

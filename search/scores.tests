@@ -105,3 +105,18 @@ test "a partial stands out of noise, and the noise doesn't, however fast it dies
   best = scores.take_best() else panic("something scores")
   expect scores.stands_out(best, dictionary.neighbors(best)) == (level > 0.0)
 }
+
+test "a partial keeps a tone near it, unless it's far under the amplitude that's asked for" (
+  seed: Int,
+) {
+  var rng = random.new(seed)
+  tone = Tone { decay: 0.01 + 0.09 * rng.float(), angle: 0.5 + 2.0 * rng.float() }
+  signal = samples_of([Mode { tone, weight: polar(1.0, 6.0 * rng.float()) }], 400)[10..]
+  dictionary = Dictionary(signal.size, 0.1, 0.01)
+  var scores = Scores(dictionary, as_recorded(signal), dot(signal, signal))
+  scores.drop_fainter(1.0, 10)
+  best = scores.take_best() else panic("a loud partial was dropped")
+  expect dictionary.tone(best).angle.is_near(tone.angle, 0.1)
+  scores.drop_fainter(12.0, 10)
+  expect scores.take_best() is none
+}
