@@ -2,7 +2,7 @@
 
 import cli
 import io
-import resonators { Analysis, Controls }
+import resonators { Analysis, Controls, Options }
 import ./kit { Drum }
 import ./wav { Sound }
 
@@ -13,6 +13,7 @@ data Arguments {
   source: cli.File,   // a WAV file, or one of kick, tom, snare, bell and cymbal
   out: cli.File?,     // where to save the reshaped hit
   budget: Size = 24,  // the most resonators to use
+  floor: F64?,        // leave out resonators more than this many decibels below the peak
   pitch: F64 = 0.0,   // semitones to move it by
   ring: Ring = 1.0,   // how many times as long it rings
   attack: F64 = 1.0,  // how many times as loud its attack is
@@ -24,7 +25,8 @@ Arguments is cli.Cli { source as "HIT" }
 fn main() -> u8 {
   arguments = cli.read<Arguments>("demo") catch e { return cli.report(e) }
   sound = load(arguments.source.path())
-  analysis = resonators.analyze(sound.samples, sound.rate, arguments.budget)
+  options = Options { floor: arguments.floor }
+  analysis = resonators.analyze(sound.samples, sound.rate, arguments.budget, options)
   print_resonators(analysis)
 
   if arguments.out is some(out) {

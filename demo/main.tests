@@ -53,3 +53,19 @@ test "the demo turns a hi-hat's wash down, and leaves its start" {
   saved = wav.decode(io.read("new.wav")).samples
   expect saved[..10] == hat[..10] and saved[20..] == hat[20..].map(x => 0.5 * x)
 }
+
+test "with a floor, the demo lists just the snare's ten partials" {
+  set_time_limit(120s)
+  var stdout = FakeStdout.new()
+  env = FakeEnv { arguments: ["snare", "--floor", "30"] }
+  expect (with Console = edit stdout, Log = FakeLog.new(), Env = env { main() }) == 0
+  frequencies = stdout.out.utf8_lossy().lines().filter_map(line => line.words().first()?.to_float())
+  expect frequencies.size == 10 and frequencies.all(frequency => frequency < 1000.0)
+}
+
+test "the demo fails on a bad floor" {
+  env = FakeEnv { arguments: ["snare", "--floor", each("0", "-6")] }
+  with Console = FakeStdout.new(), Log = FakeLog.new(), Env = env {
+    expect main() fails :bad_options
+  }
+}
