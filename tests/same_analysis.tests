@@ -60,3 +60,37 @@ test "random drums get the reference's resonators, under random options" {
 
   expect_same(samples, 4000, rng.below(30), options)
 }
+
+test "under a floor, drums with clear partials get about the reference's resonators" {
+  set_time_limit(120s)
+  var rng = random.new(each(0..60))
+
+  // The faint ones ring for longer, so they're often found first.
+  tones = List.filled_by(2 + rng.below(6), order => {
+    is_loud = order == 0 or rng.below(2) == 0
+    Resonator {
+      frequency: 250.0 * F64(order + 1) + 20.0 * rng.float(),
+      ring: if is_loud { 0.08 + 0.1 * rng.float() } else { 8.0 * rng.float() + 1.0 },
+      amplitude: (if is_loud { 0.4 } else { 0.08 }) * (1.0 + 0.25 * rng.float()),
+      phase: 3.0 * rng.normal(),
+    }
+  })
+
+  samples = record(tones, 8000, 8000, click: 0.1 * rng.float())
+  peak = F64(samples.map(x => x.abs()).max() else 0.0)
+  (budget, options) = (rng.below(9), Options { floor: 20.0 * (peak / 0.2).log10() })
+  Analysis { hit, errors } = analyze(samples, 8000, budget, options)
+  expected = reference.analyze(samples, 8000, budget, options)
+  expect hit.onset == expected.hit.onset and hit.resonators.size == expected.hit.resonators.size
+  expect hit.end == expected.hit.end and hit.fade == expected.hit.fade
+  expect hit.bend == expected.hit.bend
+
+  // A partial that the budget didn't reach pulls at its neighbors, as it does without a floor.
+  pull = if budget < tones.size { 0.2 } else { 0.01 }
+  for index, truth in expected.hit.resonators {
+    expect hit.resonators[index].frequency.is_near(truth.frequency, 2.0)
+    expect hit.resonators[index].amplitude.is_near(truth.amplitude, pull * truth.amplitude)
+  }
+
+  for index, error in expected.errors { expect errors[index].is_near(error, 0.01 * errors[0]) }
+}
