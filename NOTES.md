@@ -60,7 +60,7 @@ None.
 - Faint tones count toward neither the budget nor the `depth`, when a floor leaves them out.
 - A floor's peak is that of the whole recording, even if it comes before an `onset` that I give.
 - Where rules 3 and 14 meet, rule 3 stands. A loud tone that only helped by canceling faint ones is
-  turned down or left out with them.
+  left out with them.
 - The onset is the foot of the first rise to a tenth of the peak. What comes before it is all
   attack.
 - Silence is zeros, or a dither that is 60 dB below the peak and holds its level for 5 ms, or for up

@@ -54,10 +54,14 @@ static void open_a_hat(void) {
   static float recording[SIZE];
   for (int n = 0; n < SIZE; n++) recording[n] = (float)(wash_level(1, n) * (rand() & 64 ? 1 : -1));
 
-  resonators_Options options = {.shortest_ring = 0.02, .longest_ring = 20, .depth = 60};
+  // A floor of 12 dB keeps the noise in the wash, and not in faint resonators.
+  resonators_Options options = {
+      .shortest_ring = 0.02, .longest_ring = 20, .depth = 60,
+      .floor = {.is_some = true, .value = 12}};
   resonators_AnalysisOrAnalysisError analysis =
-      resonators_analyze((resonators_F32Slice){recording, SIZE}, RATE, 0, &options);
+      resonators_analyze((resonators_F32Slice){recording, SIZE}, RATE, 16, &options);
   assert(analysis.kind == resonators_AnalysisOrAnalysisError_ok);
+  assert(analysis.ok.hit.resonators.size == 0);
 
   // The wash is half as loud, and rings on past the recording.
   resonators_Controls controls = {.pitch = 0, .ring = 3, .attack = 1, .wash = 0.5};

@@ -6,7 +6,7 @@
 // loud partial's turn came, so a second search looks for those in what the first one left.
 
 import math { tau }
-import ../sound/complex { polar }
+import ../sound/complex { Complex, polar }
 import ../sound/hit { Hit, Resonator, decay_of }
 import ../sound/warp { Warp }
 import ./atoms { most_tones }
@@ -48,28 +48,30 @@ pub fn find_loud_resonators(
   rate = unfloored.sample_rate
   opening = opening_size(options, rate, ending?.fitted else signal.size)
   recording = Recording.under(ending?.fade, signal, signal, rate, opening, copy unfloored.bend)
-  var chosen = Selection(recording, budget)
-  offer_each(edit chosen, unfloored.resonators.filter(each => is_loud(each, level)))
+  var chosen = select(recording, budget, unfloored.resonators, level)
 
   goal = chosen.errors[0] * F64(10).pow(-options.depth / 10.0)
-  if chosen.error() > goal {
-    aim = Aim { level, count: budget - chosen.tones.size }
-    for partial in missed_by(unfloored, ending, options, aim) {
-      if chosen.error() > goal and is_loud(partial, level) { offer_each(edit chosen, [partial]) }
+  if chosen.error() <= goal { return (chosen.resonators(), chosen.errors) }
+  aim = Aim { level, count: budget - chosen.tones.size }
+  for partial in missed_by(unfloored, ending, options, aim) {
+    invariant chosen.budget == budget and has_only_loud(chosen, level)
+
+    (voicing, weight) = parts_of(partial)
+    if chosen.error() > goal and is_loud(voicing.at_weight(weight), level) {
+      _ = chosen.offer(voicing, chosen.weights + [weight], least: 0.0)
     }
   }
 
-  loop {
-    invariant chosen.budget <= budget
-    decreases chosen.budget
+  (chosen.resonators(), chosen.errors)
+}
 
-    resonators = chosen.resonators()
-    if resonators.all(each => is_loud(each, level)) { return (resonators, chosen.errors) }
+spec fn has_only_loud(chosen: Selection, level: F64) -> Bool {
+  every at, tone in chosen.tones { is_loud(tone.voicing.at_weight(chosen.weights[at]), level) }
+}
 
-    // One had to be turned down so far that it's now faint.
-    chosen = Selection(recording, resonators.size - 1)
-    offer_each(edit chosen, resonators.filter(each => is_loud(each, level)))
-  }
+fn parts_of(resonator: Resonator) -> (Voicing, Complex) {
+  voicing = Voicing { frequency: resonator.frequency, ring: resonator.ring }
+  (voicing, polar(resonator.amplitude, resonator.phase))
 }
 
 // Returns the loud partials that are still in a hit's attack, and any faint ones that it took to
@@ -94,27 +96,58 @@ fn missed_by(hit: Hit, ending: Ending?, options: Options, aim: Aim) -> List<Reso
   chosen.resonators()
 }
 
-// The shares of its weight that a tone is tried at. A small step in some direction nearly always
-// lowers the error, both in all and after the opening.
-const shares = [1.0, 0.4, 0.1].map(share => polar(share, 0.0))
-  + List.filled_by(8, eighth => polar(0.01, tau * F64(eighth) / 8.0))
+// Selects the loud resonators as they are, but for any that only helped by canceling faint ones.
+fn select(recording: Recording, budget: Size, resonators: [Resonator], level: F64) -> Selection {
+  from recording
 
-// Offers the resonators in turn. Some that cancel each other may only help together, so one may
-// have to come in at a share of its weight until the rest have. Any gain will do, since each has
-// earned its place, and the faint tones that are now in the error would dwarf a short one's.
-fn offer_each(edit chosen: Selection, resonators: [Resonator]) {
+  claim result.budget == budget and has_only_loud(result, level)
+
+  var wanted = resonators.filter(each => is_loud(each, level))
+  loop {
+    decreases wanted.size
+
+    var chosen = Selection(recording, budget)
+    whole = offer_each(edit chosen, wanted)
+    wanted = []
+    for at, resonator in chosen.resonators() {
+      if chosen.weights[at] == whole[at] and is_loud(resonator, level) { wanted.push(resonator) }
+    }
+
+    if wanted.size == chosen.tones.size { return chosen }
+  }
+}
+
+// A tone that removes this share of the error by itself is a partial. Each of the wires' removes
+// much less.
+const partial_gain = 0.01
+
+// A slight step in one of these directions nearly always lowers the error, both in all and after
+// the opening.
+const slight_shares = List.filled_by(8, eighth => polar(1e-3, tau * F64(eighth) / 8.0))
+
+// Offers the resonators in turn, and returns the whole weights of those that were accepted. Any
+// gain will do, since each has earned its place, and the faint tones in the error may dwarf a short
+// one.
+//
+// Tones that cancel each other only help together, so one may wait at a slight share of its weight
+// until the rest have come. Keeping just those that help by themselves would pick out the wires
+// that happen to match the click, and take it from the attack.
+fn offer_each(edit chosen: Selection, resonators: [Resonator]) -> List<Complex> {
   claim chosen.has_same_task(old chosen)
+  claim result.size == chosen.tones.size <= old chosen.tones.size + resonators.size
 
   var whole = copy chosen.weights
   for resonator in resonators {
     invariant whole.size == chosen.tones.size
 
-    voicing = Voicing { frequency: resonator.frequency, ring: resonator.ring }
-    weight = polar(resonator.amplitude, resonator.phase)
+    (voicing, weight) = parts_of(resonator)
     is_accepted = chosen.offer(voicing, whole + [weight], least: 0.0)
-      or shares.any(share => chosen.offer(voicing, chosen.weights + [weight * share], least: 0.0))
+      or chosen.offer(voicing, chosen.weights + [weight], least: partial_gain)
+      or slight_shares.any(
+        share => chosen.offer(voicing, chosen.weights + [weight * share], least: 0.0)
+      )
     if is_accepted { whole.push(weight) }
   }
 
-  _ = chosen.offer_retuned(chosen.tones.map(tone => tone.voicing), whole)
+  whole
 }

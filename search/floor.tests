@@ -21,7 +21,7 @@ test "loud tones that only help together are all kept whole" {
   expect kept(tones, tones).map(each => each.amplitude.to_fixed(6)) == ["1.000000", "0.900000"]
 }
 
-test "a tone that would have to be faint to lower the error is left out" {
+test "a loud tone that would raise the error is left out" {
   stray = Resonator { ..loud, frequency: 900.0, amplitude: 0.5 }
   expect kept([loud, Resonator { ..stray, amplitude: 0.05 }], [loud, stray]) == [loud]
 }

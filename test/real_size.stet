@@ -1,7 +1,7 @@
 // Analyzes and plays drums of real sizes, and checks the rules. The times that it prints only mean
 // something in an optimized build.
 
-import resonators { Controls, Hit, Voice, analyze, render }
+import resonators { Controls, Hit, Options, Voice, analyze, render }
 import ../demo/kit { Drum, Take }
 
 data Broken { rule: Text }
@@ -80,6 +80,34 @@ pub fn try_gated(drum: Drum, rate: u32, seconds: F64, budget: Size) {
   check(peak_of(edited[max(end - 1, 0)..]) <= 0.001, "an edit fades to silence with it")
 }
 
+// Times an analysis with a floor against one without.
+pub fn try_floor(drum: Drum, rate: u32, seconds: F64, budget: Size, floor: F64) {
+  Take { samples, stick, .. } = drum.record(rate, seconds)
+  start = Clock.monotonic()
+  plain = analyze(samples, rate, budget).hit
+  middle = Clock.monotonic()
+  hit = analyze(samples, rate, budget, Options { floor }).hit
+  (before, after) = (middle - start, Clock.monotonic() - middle)
+  Console.print(
+    "{drum.name}, floor of {floor}: {hit.resonators.size} resonators in {after.ms()} ms, "
+      + "against {plain.resonators.size} in {before.ms()} ms"
+  )
+
+  level = F64(peak_of(samples)) * F64(10).pow(-floor / 20.0)
+  check(hit.resonators.all(each => each.amplitude >= level), "no resonator is under the floor")
+  check(
+    plain.resonators.first_items(drum.partials).all(each => {
+      each.amplitude < 1.01 * level or hit.resonators.any(kept => kept.frequency == each.frequency)
+    }),
+    "a floor keeps each partial that is above it",
+  )
+  check(dot(hit.attack, stick) >= 0.9 * dot(plain.attack, stick), "the attack keeps its click")
+  check(
+    hit.end == plain.end and hit.fade == plain.fade and hit.bend == plain.bend,
+    "a floor leaves the ending and the bend alone",
+  )
+}
+
 // Plays a second in small buffers, with a ring so long that no resonator stops early.
 fn speed_of(hit: Hit) -> F64 {
   var voice = Voice(hit, Controls { ring: 100.0 }), buffer = [F32(0); 128]
@@ -99,4 +127,7 @@ fn main() {
   try_drum(:cymbal, 48_000, 1.0, 64, 11.0)
   try_gated(:tom, 48_000, 1.0, 32)
   try_gated(:snare, 44_100, 0.5, 32)
+  try_floor(:snare, 48_000, 1.5, 24, 30.0)
+  try_floor(:snare, 48_000, 0.5, 160, 50.0)
+  try_floor(:cymbal, 48_000, 1.0, 64, 25.0)
 }

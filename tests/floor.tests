@@ -200,3 +200,12 @@ test "a drum with a budget to spare keeps its click, and gets no resonator for i
   expect_only_at(hit, [190.0, 330.0, 410.0])
   expect dot(hit.attack, stick).is_near(energy_of(stick), 0.2 * energy_of(stick))
 }
+
+test "a floor that cuts through hundreds of wires leaves the click in the attack" {
+  set_time_limit(120s)
+  set_max_claim_steps(200_000_000)
+  hit = floored(Noisy.snare.built().map(x => F32(x)), 48.0, 256)
+  stick = List.filled_by(rate, n => F32(click(n)))
+  expect 100 < hit.resonators.size < 256
+  expect dot(hit.attack, stick).is_near(energy_of(stick), 0.1 * energy_of(stick))
+}

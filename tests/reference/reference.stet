@@ -24,7 +24,10 @@ pub fn analyze(
   options: Options = Options {},
 ) -> Analysis {
   var analysis = fit_whole(samples, rate, budget, options)
-  if options.floor is some(floor) { analysis = floored(analysis, samples, budget, options, floor) }
+  if options.floor is some(floor) {
+    analysis = floored(analysis, samples, budget, options, floor)
+  }
+
   edit hit = analysis.hit
   size = (hit.end else samples.size) - hit.onset
   var wash = Wash { samples: [], rise: pursuit.opening_size(options, rate, size) }
@@ -45,18 +48,24 @@ const ample_budget = 64
 
 // Takes the first loud resonators of a search that isn't cut short. The package goes about it in
 // another way, so the two only agree on partials that stand clear, and not to the last digit.
-fn floored(plain: Analysis, samples: [F32], budget: Size, options: Options, floor: F64) -> Analysis {
+fn floored(
+  plain: Analysis,
+  samples: [F32],
+  budget: Size,
+  options: Options,
+  floor: F64,
+) -> Analysis {
   level = F64(samples.map(x => x.abs()).max() else 0.0) * F64(10).pow(-floor / 20.0)
   if not plain.hit.resonators.any(each => each.amplitude.abs() < level) { return plain }
 
   deep = Options { ..options, depth: max(options.depth, 60.0) }
   all = fit_whole(samples, plain.hit.sample_rate, max(budget, ample_budget), deep).hit.resonators
-  var hit = Hit { ..plain.hit, resonators: [], attack: copy samples }
+  var hit = Hit { ..copy plain.hit, resonators: [], attack: copy samples }
   var errors = copy plain.errors[..1]
   for resonator in all.filter(each => each.amplitude.abs() >= level).first_items(budget) {
     if errors[errors.size - 1] <= errors[0] * F64(10).pow(-options.depth / 10.0) { break }
     hit.resonators.push(resonator)
-    played = render(Hit { ..hit, attack: [] }, tail: samples.size)
+    played = render(Hit { ..copy hit, attack: [] }, tail: samples.size)
     hit.attack = List.filled_by(samples.size, n => samples[n] - played[n])
     errors.push(hit.attack[hit.onset..].sum(x => F64(x) * F64(x)))
   }
