@@ -186,6 +186,10 @@ fn split(
 ) -> Analysis fails AnalysisError {
   require onset <= samples.size
   require if bending is some(given) { ending == given.ending }
+  require if floor is some(given) {
+    given.unfloored.onset == onset and given.unfloored.attack.size == samples.size
+  }
+
   require if ending is some(given) { given.fade.end <= samples.size - onset }
 
   (fade, bend) = (ending?.fade, bending?.bend)

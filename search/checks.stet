@@ -57,6 +57,9 @@ pub spec fn is_faint(samples: [F32], start: Size) -> Bool {
 
 pub inline fn loudest(samples: [F32]) -> F32 {
   claim samples.is_empty() or any sample in samples { identical(sample, result) }
+  claim if samples.all(x => x.is_finite()) {
+    every sample in samples { sample.abs() <= result.abs() }
+  }
 
   samples.max_by(sample => sample.abs()) else 0.0
 }

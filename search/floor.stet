@@ -109,7 +109,11 @@ fn select(recording: Recording, budget: Size, resonators: [Resonator], level: F6
     var chosen = Selection(recording, budget)
     whole = offer_each(edit chosen, wanted)
     wanted = []
-    for at, resonator in chosen.resonators() {
+    found = chosen.resonators()
+    for at, resonator in found {
+      invariant wanted.size <= at
+      invariant wanted.size < at or every earlier in 0..at { is_loud(found[earlier], level) }
+
       if chosen.weights[at] == whole[at] and is_loud(resonator, level) { wanted.push(resonator) }
     }
 
