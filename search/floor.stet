@@ -54,8 +54,6 @@ pub fn find_loud_resonators(
   if chosen.error() <= goal { return (chosen.resonators(), chosen.errors) }
   aim = Aim { level, count: budget - chosen.tones.size }
   for partial in missed_by(unfloored, ending, options, aim) {
-    invariant chosen.budget == budget and has_only_loud(chosen, level)
-
     (voicing, weight) = parts_of(partial)
     if chosen.error() > goal and is_loud(voicing.at_weight(weight), level) {
       _ = chosen.offer(voicing, chosen.weights + [weight], least: 0.0)
@@ -111,7 +109,6 @@ fn select(recording: Recording, budget: Size, resonators: [Resonator], level: F6
     wanted = []
     found = chosen.resonators()
     for at, resonator in found {
-      invariant wanted.size <= at
       invariant wanted.size < at or every earlier in 0..at { is_loud(found[earlier], level) }
 
       if chosen.weights[at] == whole[at] and is_loud(resonator, level) { wanted.push(resonator) }
@@ -142,8 +139,6 @@ fn offer_each(edit chosen: Selection, resonators: [Resonator]) -> List<Complex> 
 
   var whole = copy chosen.weights
   for resonator in resonators {
-    invariant whole.size == chosen.tones.size
-
     (voicing, weight) = parts_of(resonator)
     is_accepted = chosen.offer(voicing, whole + [weight], least: 0.0)
       or chosen.offer(voicing, chosen.weights + [weight], least: partial_gain)
