@@ -173,7 +173,8 @@ fn is_as_reported(left: [F32], onset: Size, samples: [F32], error: F64) -> Bool 
 }
 
 // Analyzes a recording whose resonators have this ending, or else ring until it's over. If they
-// bend, the ending is the bending's. The whole leftover is still in the attack.
+// bend, the ending is the bending's. With a floor, it starts from the resonators that were found
+// without one. The whole leftover is still in the attack.
 fn split(
   samples: [F32],
   rate: SampleRate,
