@@ -116,7 +116,10 @@ test "a partial keeps a tone near it, unless it's far under the amplitude that's
   var scores = Scores(dictionary, as_recorded(signal), dot(signal, signal))
   scores.drop_fainter(1.0, 10)
   best = scores.take_best() else panic("a loud partial was dropped")
-  expect dictionary.tone(best).angle.is_near(tone.angle, 0.1)
+
+  // A partial midway between two tones may get either, and they're at most two decays apart.
+  near = dictionary.tone(best)
+  expect near.angle.is_near(tone.angle, 2.0 * near.decay)
   scores.drop_fainter(12.0, 10)
   expect scores.take_best() is none
 }
