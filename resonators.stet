@@ -9,7 +9,7 @@ must not panic
 import ./search/bending { Bending, find_bending }
 import ./search/bent { find_bent_resonators }
 import ./search/checks {
-  gives_back, has_energy, is_faint, is_in_proportion, keeps_proportion, reproduces,
+  gives_back, has_energy, is_faint, is_in_proportion, keeps_proportion, loudest, reproduces,
 }
 import ./search/ending { Ending, find_ending }
 import ./search/floor { Floor, find_loud_resonators, is_loud, level_below }
@@ -133,7 +133,8 @@ export fn analyze(
   }
 
   // The floor comes last, so that it can't change the onset, the ending or the bend.
-  level = level_below(samples, options.floor else return finished(found, samples, options))
+  decibels = options.floor else return finished(found, samples, options)
+  level = level_below(samples, decibels)
   if not found.hit.resonators.all(each => is_loud(each, level)) {
     // Nothing measures a bent partial as well as the bend's own fit, so each of those has its turn.
     if bending is some(given) and budget < given.partials.size {
@@ -144,6 +145,8 @@ export fn analyze(
     found = split(samples, rate, budget, options, onset, ending, bending, floor)
   }
 
+  // The prover needs a long search without this step.
+  proof loud_is_not_under(found.hit.resonators, decibels, samples)
   finished(found, samples, options)
 }
 
@@ -254,6 +257,19 @@ spec fn has_none_under(resonators: [Resonator], floor: F64, samples: [F32]) -> B
     (every sample in samples { sample.abs() <= peak.abs() }) and every resonator in resonators {
       resonator.amplitude.abs() >= F64(peak.abs()) * F64(10).pow(-floor / 20.0)
     }
+  }
+}
+
+proof fn loud_is_not_under(resonators: [Resonator], floor: F64, samples: [F32]) {
+  require samples.all(x => x.is_finite())
+  require resonators.all(each => is_loud(each, level_below(samples, floor)))
+
+  claim has_none_under(resonators, floor, samples)
+
+  spec peak = loudest(samples)
+  prove every sample in samples { sample.abs() <= peak.abs() }
+  prove every resonator in resonators {
+    resonator.amplitude.abs() >= F64(peak.abs()) * F64(10).pow(-floor / 20.0)
   }
 }
 
