@@ -266,6 +266,7 @@ proof fn loud_is_not_under(resonators: [Resonator], floor: F64, samples: [F32]) 
 
   claim has_none_under(resonators, floor, samples)
 
+  // The loudest sample is the peak that the claim asks for.
   spec peak = loudest(samples)
   prove every sample in samples { sample.abs() <= peak.abs() }
   prove every resonator in resonators {
