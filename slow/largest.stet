@@ -13,6 +13,7 @@ fn main() {
   try_gated(:cymbal, 48_000, 4.0, 256)
   try_gated(:snare, 48_000, 1.0, 1000)
   try_gated(:bell, 96_000, 60.0, 64)
+  try_floor(:snare, 48_000, 0.5, 160, 50.0)
   try_floor(:snare, 192_000, 2.0, 64, 45.0)
   try_floor(:snare, 48_000, 1.0, 1000, 30.0)
   try_floor(:snare, 48_000, 1.0, 1000, 60.0)

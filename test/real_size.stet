@@ -128,6 +128,5 @@ fn main() {
   try_gated(:tom, 48_000, 1.0, 32)
   try_gated(:snare, 44_100, 0.5, 32)
   try_floor(:snare, 48_000, 1.5, 24, 30.0)
-  try_floor(:snare, 48_000, 0.5, 160, 50.0)
   try_floor(:cymbal, 48_000, 1.0, 64, 25.0)
 }
